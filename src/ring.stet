@@ -71,3 +71,13 @@ pub fn Ring.piece(self, at: Size, to: Size) -> [u8] {
   first = @cell(at)
   @cells[first..min(first + (to - at), @cells.size)]
 }
+
+// Returns a copy of the bytes from `at` up to `to`.
+pub fn Ring.read(self, at: Size, to: Size) -> List<u8> {
+  proved require @start <= at < to <= @end
+  claim result == @stream[at..to]
+
+  var bytes = copy @piece(at, to)
+  if at + bytes.size < to { bytes.extend(@piece(at + bytes.size, to)) }
+  bytes
+}

@@ -1,7 +1,5 @@
 fn Ring.held(self) -> List<u8> {
-  var bytes = List<u8>()
-  while @start + bytes.size < @end { bytes.extend(@piece(@start + bytes.size, @end)) }
-  bytes
+  if @start == @end { [] } else { @read(@start, @end) }
 }
 
 test "bytes that wrap around come back in two pieces" {

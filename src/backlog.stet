@@ -1,0 +1,65 @@
+// The part of the stream that some reader still needs. All readers share it.
+import ./records { Tally, count_delimiters, delimiters_in, is_boundary }
+import ./ring { Capacity, Ring }
+
+pub type Backlog {
+  pub readonly delimiter: u8,
+  pub readonly memory: Ring,
+  delimiter_count: Size = 0,
+  // The offset after the stream's last delimiter.
+  pub readonly whole_end: Size = 0,
+  pub readonly has_ended: Bool = false,
+}
+  claim @delimiter_count == delimiters_in(@memory.stream, @delimiter)
+  claim @whole_end <= @memory.end and is_boundary(@memory.stream, @whole_end, @delimiter)
+  claim every at in @whole_end..@memory.end { @memory.stream[at] != @delimiter }
+
+pub fn Backlog.new(capacity: Capacity, delimiter: u8) -> Backlog {
+  Backlog { delimiter, memory: Ring.new(capacity) }
+}
+
+// The offset of the oldest byte that's kept.
+pub fn Backlog.start(self) -> Size { @memory.start }
+
+pub fn Backlog.end(self) -> Size { @memory.end }
+
+pub fn Backlog.append(edit self, bytes: [u8]) {
+  proved require bytes.size <= @memory.free()
+  claim @memory.stream == old @memory.stream + bytes
+
+  if bytes.find_last(@delimiter) is some(last) { @whole_end = @end() + last + 1 }
+  @delimiter_count += count_delimiters(bytes, @delimiter)
+  @memory.append(bytes)
+}
+
+pub fn Backlog.mark_ended(edit self) { @has_ended = true }
+
+// Forgets the bytes before `to`.
+pub fn Backlog.trim(edit self, to: Size) {
+  proved require @start() <= to <= @end()
+  claim @start() == to
+
+  @memory.trim(to)
+}
+
+// Returns the next bytes from `at` on: at least one, and at most `max_bytes`.
+pub fn Backlog.read(self, at: Size, max_bytes: Size) -> List<u8> {
+  proved require @start() <= at < @end() and max_bytes > 0
+  claim 0 < result.size <= min(max_bytes, @end() - at)
+  claim result == @memory.stream[at..at + result.size]
+
+  @memory.read(at, min(at + max_bytes, @end()))
+}
+
+// Whether the stream so far stops in the middle of a record.
+pub fn Backlog.has_open_record(self) -> Bool { @whole_end < @end() }
+
+// Returns the size of the whole stream so far.
+pub fn Backlog.total(self) -> Tally {
+  claim result.bytes == @memory.stream.size
+  claim result.records
+    == delimiters_in(@memory.stream, @delimiter)
+      + if is_boundary(@memory.stream, result.bytes, @delimiter) { 0 } else { 1 }
+
+  Tally { bytes: @end(), records: @delimiter_count + if @has_open_record() { 1 } else { 0 } }
+}

@@ -1,0 +1,20 @@
+fn total_of(pieces: [Str]) -> Tally {
+  var backlog = Backlog.new(64, '\n')
+  for piece in pieces { backlog.append(piece) }
+  backlog.total()
+}
+
+expect total_of([]) == Tally {}
+expect total_of(["\n\n"]) == Tally { bytes: 2, records: 2 }
+expect total_of(["a", "b\nc", "\n"]) == Tally { bytes: 5, records: 2 }
+expect total_of(["a\n", "", "b"]) == Tally { bytes: 3, records: 2 }
+
+test "trimming frees memory, and leaves the total and the later bytes alone" {
+  var backlog = Backlog.new(4, 0)
+  backlog.append(['a', 0, 'b', '\n'])
+  backlog.trim(3)
+  backlog.append("cde")
+  expect backlog.read(3, 3) == "\ncd"
+  expect backlog.read(6, 3) == "e"
+  expect backlog.total() == Tally { bytes: 7, records: 2 }
+}

@@ -1,0 +1,19 @@
+// Records are runs of bytes that end with a delimiter. A stream's last record may lack one.
+
+// An amount of the stream.
+pub data Tally { bytes: Int = 0, records: Int = 0 }
+
+pub spec fn delimiters_in(bytes: [u8], delimiter: u8) -> Int {
+  bytes.count(byte => byte == delimiter)
+}
+
+// Whether a record can start at this offset.
+pub spec fn is_boundary(stream: [u8], at: Int, delimiter: u8) -> Bool {
+  at == 0 or (0 < at <= stream.size and stream[at - 1] == delimiter)
+}
+
+pub fn count_delimiters(bytes: [u8], delimiter: u8) -> Size {
+  claim result == delimiters_in(bytes, delimiter)
+
+  bytes.count(byte => byte == delimiter)
+}
