@@ -1,0 +1,121 @@
+// The backlog with all of its readers: how much input may come in, what each reader is sent next,
+// and who has failed. It knows nothing of processes or pipes.
+import ./backlog { Backlog }
+import ./policy { Terms }
+import ./reader { Reader }
+import ./ring { Capacity }
+
+pub type Status = active | complete | failed(Failure)
+
+pub type Failure =
+  | quit      // It exited, or closed its input, before it had read all that it was due.
+  | bad_exit  // It read all that it was due, but didn't exit with 0.
+  | run_stopped
+
+// Why a run ended early.
+pub type Stop = essential_failed(name: Text) | input_failed(reason: Text)
+
+pub data Seat { reader: Reader, status: Status = :active }
+
+pub type Hub {
+  pub readonly backlog: Backlog,
+  pub readonly seats: List<Seat>,
+  pub readonly stop: Stop? = none,
+}
+
+pub fn Hub.new(readers: [Terms], take backlog: Backlog) -> Hub {
+  seats = readers.map(terms => Seat { reader: Reader.new(terms, backlog.delimiter) })
+  Hub { backlog, seats }
+}
+
+pub fn Hub.wants_input(self) -> Bool {
+  not @backlog.has_ended and @seats.any(seat => seat.status is :active)
+}
+
+// Returns how many more bytes the readers that hold the input up will let in.
+fn Hub.room(self) -> Int {
+  capacity = @backlog.memory.capacity()
+  var room = capacity
+  for seat in @seats {
+    if seat.status is :active and seat.reader.terms.holds_input_at(capacity) is some(max_lag) {
+      room = min(room, max_lag - (@backlog.end() - seat.reader.position))
+    }
+  }
+
+  room
+}
+
+// Adds as much of `input` to the stream as there's room for, and returns how much that was.
+pub fn Hub.admit(edit self, input: [u8]) -> Size {
+  count = min(input.size, @room())
+  @backlog.append(input[..count])
+  @trim()
+  count
+}
+
+pub fn Hub.end_input(edit self) { @backlog.mark_ended() }
+
+// Forgets the bytes that no active reader needs.
+fn Hub.trim(edit self) {
+  var needed_from = @backlog.end()
+  for seat in @seats {
+    if seat.status is :active { needed_from = min(needed_from, seat.reader.position) }
+  }
+
+  @backlog.trim(needed_from)
+}
+
+// Makes a reader's next bytes pending, if it has none.
+pub fn Hub.refill(edit self, index: Size) {
+  edit seat = @seats[index]
+  if seat.status is not :active { return }
+  seat.reader.refill(@backlog)
+  @trim()
+}
+
+// Returns the bytes to write to a reader next.
+pub fn Hub.pending(self, index: Size) -> [u8] {
+  seat = @seats[index]
+  if seat.status is :active { seat.reader.outbox.pending() } else { [] }
+}
+
+pub fn Hub.mark_sent(edit self, index: Size, count: Size) { @seats[index].reader.mark_sent(count) }
+
+// Whether a reader has been sent all that it's due, so that its input can be closed.
+pub fn Hub.is_drained(self, index: Size) -> Bool {
+  @seats[index].status is :active and @seats[index].reader.is_drained(@backlog)
+}
+
+// Records that a reader's command has exited.
+pub fn Hub.finish(edit self, index: Size, has_succeeded: Bool, left_unread: Bool) {
+  if not @is_drained(index) or left_unread {
+    @fail_reader(index, :quit)
+  } else if not has_succeeded {
+    @fail_reader(index, :bad_exit)
+  } else {
+    @seats[index].status = :complete
+  }
+}
+
+// Gives up on a reader, if it's still active. Without an essential one there's no use in reading
+// on, but once the whole stream is in, the others may as well have it.
+pub fn Hub.fail_reader(edit self, index: Size, failure: Failure) {
+  edit seat = @seats[index]
+  if seat.status is not :active { return }
+  seat.status = :failed(failure)
+  if seat.reader.terms.is_essential and not @backlog.has_ended {
+    @stop_run(:essential_failed(seat.reader.terms.name))
+  }
+
+  @trim()
+}
+
+// Gives up on every reader that's still active.
+pub fn Hub.stop_run(edit self, stop: Stop) {
+  if @stop is none { @stop = stop }
+  for edit seat in @seats {
+    if seat.status is :active { seat.status = :failed(:run_stopped) }
+  }
+
+  @trim()
+}

@@ -1,0 +1,76 @@
+import ./policy { Policy }
+
+fn essential(policy: Policy) -> Terms { Terms { name: "essential", policy, is_essential: true } }
+
+fn optional(policy: Policy) -> Terms { Terms { name: "optional", policy, is_essential: false } }
+
+fn hub_of(memory: Capacity, readers: [Terms]) -> Hub { Hub.new(readers, Backlog.new(memory, '\n')) }
+
+// Offers input while no reader reads, and returns how much was let in.
+fn Hub.offer(edit self, input: [u8]) -> Int {
+  var taken = 0
+  loop {
+    count = @admit(input[taken..])
+    if count == 0 { return taken }
+    taken += count
+  }
+}
+
+// Sends a reader all that's waiting for it, up to `max_bytes`, and returns that.
+fn Hub.send(edit self, index: Size, max_bytes: Int = 1000) -> List<u8> {
+  var sent = List<u8>()
+  loop {
+    @refill(index)
+    bytes = copy @pending(index).first_items(max_bytes - sent.size)
+    if bytes.is_empty() { return sent }
+    @mark_sent(index, bytes.size)
+    sent.extend(bytes)
+  }
+}
+
+fn Hub.statuses(self) -> List<Status> { @seats.map(seat => seat.status) }
+
+test "the slowest blocking reader holds the input up, and the backlog is trimmed behind it" {
+  var hub = hub_of(4, [essential(:block), optional(:block)])
+  expect hub.offer("abcdef") == 4
+  expect hub.send(0) == "abcd"
+  expect hub.offer("ef") == 0 and hub.backlog.start() == 0
+  expect hub.send(1) == "abcd"
+  expect hub.backlog.start() == 4 and hub.offer("ef") == 2
+  expect hub.send(0) == "ef" and hub.send(1) == "ef"
+}
+
+test "an optional reader that quits no longer holds the input up" {
+  var hub = hub_of(4, [essential(:block), optional(:block)])
+  expect hub.offer("abcdef") == 4 and hub.send(0) == "abcd"
+  hub.finish(1, has_succeeded: true, left_unread: false)
+  expect hub.offer("ef") == 2 and hub.send(0) == "ef"
+  hub.end_input()
+  hub.finish(0, has_succeeded: true, left_unread: false)
+  expect hub.statuses() == [:complete, :failed(:quit)] and hub.stop is none
+}
+
+test "an essential reader that quits stops the run" {
+  var hub = hub_of(4, [essential(:block), optional(:block)])
+  hub.finish(0, has_succeeded: true, left_unread: false)
+  expect hub.statuses() == [:failed(:quit), :failed(:run_stopped)]
+  expect hub.stop == :essential_failed("essential") and not hub.wants_input()
+}
+
+test "once the input has ended, the others finish without an essential reader" {
+  var hub = hub_of(4, [essential(:block), optional(:block)])
+  expect hub.offer("abc") == 3 and hub.send(0) == "abc"
+  hub.end_input()
+  hub.finish(0, has_succeeded: false, left_unread: false)
+  expect hub.send(1) == "abc"
+  hub.finish(1, has_succeeded: true, left_unread: false)
+  expect hub.statuses() == [:failed(:bad_exit), :complete]
+}
+
+test "a reader that leaves bytes in its pipe hasn't completed" {
+  var hub = hub_of(4, [essential(:block)])
+  expect hub.offer("abc") == 3 and hub.send(0) == "abc"
+  hub.end_input()
+  hub.finish(0, has_succeeded: true, left_unread: true)
+  expect hub.statuses() == [:failed(:quit)]
+}
