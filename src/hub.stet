@@ -7,7 +7,16 @@ import ./ring { Capacity }
 
 pub type Status = active | complete | failed(Failure)
 
+pub fn Status.name(self) -> Str {
+  match self {
+    :active => "active"
+    :complete => "complete"
+    :failed(_) => "failed"
+  }
+}
+
 pub type Failure =
+  | not_started(reason: Text)
   | quit      // It exited, or closed its input, before it had read all that it was due.
   | bad_exit  // It read all that it was due, but didn't exit with 0.
   | run_stopped

@@ -12,3 +12,7 @@ pub fn Terms.holds_input_at(self, memory: Size) -> Int? {
     :block => memory
   }
 }
+
+pub fn Terms.role(self) -> Str {
+  if @is_essential { "essential" } else { "optional" }
+}
