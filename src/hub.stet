@@ -128,3 +128,8 @@ pub fn Hub.stop_run(edit self, stop: Stop) {
 
   @trim()
 }
+
+// Whether a reader's command should be ended. One that only closed its input may finish its work.
+pub fn Hub.must_cut_off(self, index: Size) -> Bool {
+  @stop is not none or (@seats[index].status is :failed(failure) and failure is not :quit)
+}

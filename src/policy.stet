@@ -16,3 +16,7 @@ pub fn Terms.holds_input_at(self, memory: Size) -> Int? {
 pub fn Terms.role(self) -> Str {
   if @is_essential { "essential" } else { "optional" }
 }
+
+pub fn Policy.parse(text: Str) -> Policy? {
+  if text == "block" { :block } else { none }
+}

@@ -1,0 +1,74 @@
+// The command line.
+import cli
+import settings
+import ./policy { Policy, Terms }
+import ./relay { Request }
+import ./ring { Capacity }
+
+// Copies standard input to several commands, each with its own policy for falling behind.
+//
+// A POLICY is one of:
+//   block       hold everyone up
+pub data Options {
+  readers: List<ReaderOption>,
+  memory: Text = "16M",  // how much of the backlog to keep in memory
+  null: Bool,            // records end with a NUL, and not a newline
+}
+
+pub Options is cli.Cli { memory as "-m --memory SIZE", null as "-0 --null" }
+
+pub type ReaderOption =
+  | essential(Text, Text, Text)  // a reader that the run can't do without
+  | optional(Text, Text, Text)   // a reader that may fail
+
+pub ReaderOption is cli.Cli {
+  essential as "-e --essential NAME POLICY COMMAND"
+  optional as "-o --optional NAME POLICY COMMAND"
+}
+
+pub data Invalid { message: Text }
+
+pub fn Options.delimiter(self) -> u8 {
+  if @null { 0 } else { '\n' }
+}
+
+pub fn Options.capacity(self) -> Capacity {
+  size = settings.SizeBase.binary.parse_size(@memory) else 0
+  Capacity.of(size)
+    else fail Invalid { message: "--memory has to be a size from 1 to 1T, such as 64M" }
+}
+
+pub fn Options.requests(self) -> List<Request> {
+  var requests = List<Request>()
+  for reader in @readers {
+    request = reader.request()
+    if requests.any(earlier => earlier.terms.name == request.terms.name) {
+      fail Invalid { message: "two readers are named {request.terms.name}" }
+    }
+
+    requests.push(request)
+  }
+
+  if requests.is_empty() {
+    fail Invalid { message: "name a reader with --essential or --optional" }
+  }
+
+  requests
+}
+
+fn ReaderOption.request(self) -> Request {
+  match self {
+    :essential(name, policy, command) | :optional(name, policy, command) => {
+      if name.is_blank() { fail Invalid { message: "a reader needs a name" } }
+      if command.is_blank() { fail Invalid { message: "{name} needs a command" } }
+      terms = Terms {
+        name,
+        policy: Policy.parse(policy)
+          else fail Invalid { message: "the policy of {name} has to be block" },
+        is_essential: self is :essential(_, _, _),
+      }
+
+      Request { terms, command }
+    }
+  }
+}

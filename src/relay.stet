@@ -1,0 +1,129 @@
+// The event loop, which moves bytes from standard input through the hub to the readers' commands.
+import exec
+import tasks
+import ./account { Account, Outcome }
+import ./backlog { Backlog }
+import ./hub { Hub }
+import ./policy { Terms }
+import ./process { Process, StartFailure }
+import ./reader { batch_bytes }
+
+// A reader as the user asked for it. Its command is a line for the shell.
+pub data Request { terms: Terms, command: Text }
+
+// Some inputs and outputs can't be waited for, and are tried this often.
+const poll_interval = 5ms
+
+type Job = running(Process) | ended(Outcome)
+
+type Relay {
+  hub: Hub,
+  jobs: List<Job> = [],  // There's one for each of the hub's seats.
+  // The bytes that have been read from the input, and how many of them the hub has admitted.
+  inbox: List<u8> = [],
+  admitted: Size = 0,
+}
+
+// Copies standard input to the readers, until all of their commands have ended.
+pub fn run(requests: [Request], take backlog: Backlog) -> Account {
+  var relay = Relay { hub: Hub.new(requests.map(request => request.terms), backlog) }
+  for request in requests { relay.start(request) }
+  relay.run()
+  outcomes = relay.jobs.map(job => {
+    :ended(outcome) = job else panic("the loop runs until every command has ended")
+    outcome
+  })
+
+  Account.of(relay.hub, outcomes)
+}
+
+fn Relay.start(edit self, request: Request) {
+  // An optional reader that blocks would hold everyone up if it closed its input unnoticed.
+  counts_unread = request.terms.is_essential
+  started = Process.start(request.command, counts_unread) catch StartFailure(failure) {
+    @hub.fail_reader(@jobs.size, :not_started(failure.reason))
+    return @jobs.push(:ended(Outcome {}))
+  }
+
+  @jobs.push(:running(started))
+}
+
+fn Relay.run(edit self) {
+  loop {
+    for index in 0..@jobs.size { @reap(index) }
+    @pump()
+    if @jobs.all(job => job is :ended(_)) { return }
+    @cut_off_failed()
+    @wait()
+  }
+}
+
+fn Relay.reap(edit self, index: Size) {
+  :running(process) = @jobs[index] else return
+  written = @hub.seats[index].reader.outbox.sent_bytes
+  outcome = process.reap(written, @hub.backlog.delimiter) else return
+  @jobs[index] = :ended(outcome)
+  @hub.finish(index, outcome.ending == :exited(0), left_unread: outcome.unread.bytes > 0)
+}
+
+// Feeds the readers and admits input, until the inbox is empty or a reader holds it up.
+fn Relay.pump(edit self) {
+  loop {
+    for index in 0..@jobs.size { @feed(index) }
+    if @admitted == @inbox.size { return }
+    count = @hub.admit(@inbox[@admitted..])
+    if count == 0 { return }
+    @admitted += count
+  }
+}
+
+// Writes to a reader just once, so that one with a long way to catch up can't starve the rest.
+fn Relay.feed(edit self, index: Size) {
+  if edit @jobs[index] is :running(process) {
+    @hub.refill(index)
+    if not @hub.pending(index).is_empty() {
+      count = process.write(@hub.pending(index)) else return @hub.fail_reader(index, :quit)
+      @hub.mark_sent(index, count)
+      @hub.refill(index)
+    }
+
+    if @hub.is_drained(index) { process.close_input() }
+  }
+}
+
+fn Relay.cut_off_failed(edit self) {
+  now = Clock.monotonic()
+  for index, edit job in @jobs {
+    if edit job is :running(process) and @hub.must_cut_off(index) { process.cut_off(now) }
+  }
+}
+
+// Waits until a pipe has room, a command ends, a deadline passes or input arrives.
+fn Relay.wait(edit self) {
+  var awaited = List<exec.Awaited>(), timeout = forever
+  for index, job in @jobs {
+    :running(process) = job else continue
+    awaited.append(process.awaited(has_pending: not @hub.pending(index).is_empty()))
+    if process.deadline() is some(deadline) { timeout = min(timeout, deadline - Clock.monotonic()) }
+  }
+
+  if @admitted < @inbox.size or not @hub.wants_input() { return wait_for_any(awaited, timeout) }
+
+  (_, input) = tasks.race(() => wait_for_any(awaited, timeout), () => Stdin.read(batch_bytes))
+  match take input {
+    :ok(bytes) => {
+      @inbox = bytes
+      @admitted = 0
+    }
+    :closed => @hub.end_input()
+    :failed(reason) => @hub.stop_run(:input_failed("{reason}"))
+    :malformed => @hub.stop_run(:input_failed("the read broke"))
+    :timed_out | :canceled => {}
+  }
+}
+
+fn wait_for_any(awaited: [exec.Awaited], timeout: Duration) {
+  if tasks.limit_waits(timeout, () => Exec.wait_for_any(awaited)) is :unknown {
+    _ = tasks.sleep(poll_interval)
+  }
+}
