@@ -64,7 +64,7 @@ pub fn Account.text(self) -> Text {
     rows.push([
       entry.terms.name,
       entry.terms.role(),
-      "{entry.terms.policy}",
+      entry.terms.policy.name(),
       entry.sent.records.with_commas(),
       entry.missed.records.with_commas(),
       entry.sent.bytes.with_commas(),

@@ -51,6 +51,29 @@ pub fn Backlog.read(self, at: Size, max_bytes: Size) -> List<u8> {
   @memory.read(at, min(at + max_bytes, @end()))
 }
 
+// Returns the offset after the first delimiter at or after `from`, if one has arrived.
+pub fn Backlog.record_end(self, from: Size) -> Size? {
+  proved require @memory.start <= from <= @end()
+  claim (result is none) == (from >= @whole_end)
+  claim if result is some(after) {
+    from < after <= @whole_end
+      and @memory.stream[after - 1] == @delimiter
+      and every at in from..after - 1 { @memory.stream[at] != @delimiter }
+  }
+
+  var searched_to = from
+  while searched_to < @whole_end {
+    invariant from <= searched_to <= @end() and (searched_to == from or searched_to < @whole_end)
+    invariant every at in from..searched_to { @memory.stream[at] != @delimiter }
+
+    piece = @memory.piece(searched_to, @whole_end)
+    if piece.find(@delimiter) is some(index) { return searched_to + index + 1 }
+    searched_to += piece.size
+  }
+
+  none
+}
+
 // Whether the stream so far stops in the middle of a record.
 pub fn Backlog.has_open_record(self) -> Bool { @whole_end < @end() }
 

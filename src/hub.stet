@@ -56,10 +56,32 @@ fn Hub.room(self) -> Int {
 
 // Adds as much of `input` to the stream as there's room for, and returns how much that was.
 pub fn Hub.admit(edit self, input: [u8]) -> Size {
-  count = min(input.size, @room())
-  @backlog.append(input[..count])
+  // With at most half of the memory replaced at a time, a record that fits in the other half is
+  // seen whole by a skipping reader that keeps up.
+  count = min(min(input.size, @room()), @backlog.memory.capacity().ceil_div(2))
+  if count == 0 { return 0 }
+  @apply_policies(memory_start: @backlog.end() + count - @backlog.memory.capacity())
   @trim()
+  @backlog.append(input[..count])
   count
+}
+
+// Deals with the readers that will be too far behind once the memory starts at `memory_start`.
+fn Hub.apply_policies(edit self, memory_start: Int) {
+  for edit seat in @seats {
+    if seat.status is not :active { continue }
+    match seat.reader.terms.policy {
+      :block => {}
+      :skip(max_lag) => {
+        seat.reader.skip_to(@backlog, memory_start)
+
+        // A record that's still arriving isn't stale, however long it is.
+        if max_lag is some(lag) {
+          seat.reader.skip_to(@backlog, min(@backlog.end() - lag, @backlog.whole_end))
+        }
+      }
+    }
+  }
 }
 
 pub fn Hub.end_input(edit self) { @backlog.mark_ended() }

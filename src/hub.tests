@@ -74,3 +74,54 @@ test "a reader that leaves bytes in its pipe hasn't completed" {
   hub.finish(0, has_succeeded: true, left_unread: true)
   expect hub.statuses() == [:failed(:quit)]
 }
+
+// Offers input a byte at a time to a reader that keeps up, and returns what it's sent.
+fn Hub.trickle(edit self, index: Size, input: [u8]) -> List<u8> {
+  var sent = List<u8>()
+  for byte in input {
+    expect @offer([byte]) == 1
+    sent.extend(@send(index))
+  }
+
+  sent
+}
+
+test "a skipping reader loses its oldest whole records, and holds nobody up" {
+  var hub = hub_of(8, [essential(:skip(none))])
+  expect hub.offer("one\ntwo\nthree\nx\n") == 16
+  expect hub.send(0) == "three\nx\n"
+  expect hub.offer("four\nfive\n") == 10
+  expect hub.send(0) == "five\n"
+}
+
+test "a record that's half written is finished before any are skipped" {
+  var hub = hub_of(8, [optional(:skip(none))])
+  expect hub.offer("first\n") == 6 and hub.send(0, max_bytes: 2) == "fi"
+  expect hub.offer("second\nthird\nlast\n") == 18
+  expect hub.send(0) == "rst\nlast\n"
+}
+
+test "a record that's longer than the memory is skipped whole" {
+  var hub = hub_of(4, [optional(:skip(none))])
+  expect hub.trickle(0, "a\nvery long\nb\n") == "a\nb\n"
+}
+
+test "a last record without a delimiter is sent once the input ends, unless it's too long" {
+  (last, expected) = each(("end", "end"), ("endless", ""))
+  var hub = hub_of(4, [optional(:skip(none))])
+  expect hub.trickle(0, "a\n{last}") == "a\n"
+  hub.end_input()
+  expect hub.send(0) == expected and hub.is_drained(0)
+}
+
+test "a limit on lag skips records that are still in memory" {
+  var hub = hub_of(100, [optional(:skip(4)), optional(:skip(none))])
+  expect hub.offer("a\nb\nc\nd\n") == 8 and hub.offer("e\n") == 2
+  expect hub.send(0) == "c\nd\ne\n"
+  expect hub.send(1) == "a\nb\nc\nd\ne\n"
+}
+
+test "a limit on lag doesn't skip a long record for a reader that keeps up" {
+  var hub = hub_of(100, [optional(:skip(0))])
+  expect hub.trickle(0, "a long record\nb\n") == "a long record\nb\n"
+}

@@ -56,7 +56,7 @@ table Mistake | arguments: Str              | message: Str {
   same_name   | "-e a block x -o a block y" | "two readers are named a"
   no_name     | "-e '' block x"             | "a reader needs a name"
   no_command  | "-e a block ' '"            | "a needs a command"
-  bad_policy  | "-e a wait x"               | "the policy of a has to be block"
+  bad_policy  | "-e a wait x"               | "the policy of a has to be block, skip or skip=SIZE"
   no_memory   | "-m 0 -e a block x"         | "--memory has to be a size from 1 to 1T, such as 64M"
 }
 

@@ -1,14 +1,15 @@
 // The command line.
 import cli
-import settings
-import ./policy { Policy, Terms }
+import ./policy { Policy, Terms, parse_size }
 import ./relay { Request }
 import ./ring { Capacity }
 
 // Copies standard input to several commands, each with its own policy for falling behind.
 //
-// A POLICY is one of:
-//   block       hold everyone up
+// Each COMMAND is a line for the shell. When its reader is too far behind, its POLICY says to:
+// block       hold everyone up
+// skip        skip its oldest whole records
+// skip=SIZE   the same, as soon as it's SIZE behind
 pub data Options {
   readers: List<ReaderOption>,
   memory: Text = "16M",  // how much of the backlog to keep in memory
@@ -33,9 +34,8 @@ pub fn Options.delimiter(self) -> u8 {
 }
 
 pub fn Options.capacity(self) -> Capacity {
-  size = settings.SizeBase.binary.parse_size(@memory) else 0
-  Capacity.of(size)
-    else fail Invalid { message: "--memory has to be a size from 1 to 1T, such as 64M" }
+  if parse_size(@memory) is some(size) and Capacity.of(size) is some(capacity) { return capacity }
+  fail Invalid { message: "--memory has to be a size from 1 to 1T, such as 64M" }
 }
 
 pub fn Options.requests(self) -> List<Request> {
@@ -64,7 +64,7 @@ fn ReaderOption.request(self) -> Request {
       terms = Terms {
         name,
         policy: Policy.parse(policy)
-          else fail Invalid { message: "the policy of {name} has to be block" },
+          else fail Invalid { message: "the policy of {name} has to be block, skip or skip=SIZE" },
         is_essential: self is :essential(_, _, _),
       }
 

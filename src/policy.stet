@@ -1,15 +1,31 @@
 // What the user asks for each reader.
+import settings
 
 // What happens when a reader falls further behind than the memory can hold.
-pub type Policy = block
+pub type Policy =
+  | block
+  // With a `max_lag`, it also skips the records that are more than that many bytes old.
+  | skip(max_lag: Size?)
 
 pub data Terms { name: Text, policy: Policy, is_essential: Bool }
 
-// Returns how far a reader may fall behind before the input waits for it, or none if the input
-// never does.
-pub fn Terms.holds_input_at(self, memory: Size) -> Int? {
-  match @policy {
-    :block => memory
+// Reads "block", "skip" or "skip=SIZE".
+pub fn Policy.parse(text: Str) -> Policy? {
+  match text.cut('=') {
+    ("block", none) => :block
+    ("skip", none) => :skip(none)
+    ("skip", some(size)) => :skip(try parse_size(size))
+    else => none
+  }
+}
+
+// Reads a number of bytes, such as "4096" or "64K".
+pub fn parse_size(text: Str) -> Size? { Size.of(try settings.SizeBase.binary.parse_size(text)) }
+
+pub fn Policy.name(self) -> Str {
+  match self {
+    :block => "block"
+    :skip(_) => "skip"
   }
 }
 
@@ -17,6 +33,14 @@ pub fn Terms.role(self) -> Str {
   if @is_essential { "essential" } else { "optional" }
 }
 
-pub fn Policy.parse(text: Str) -> Policy? {
-  if text == "block" { :block } else { none }
+// Returns how far a reader may fall behind before the input waits for it, or none if the input
+// never does.
+pub fn Terms.holds_input_at(self, memory: Size) -> Int? {
+  match @policy {
+    :block => memory
+    :skip(_) => none
+  }
 }
+
+expect Policy.parse("skip=64K") == :skip(65536)
+expect Policy.parse(each("", "Block", "block=1", "skip=", "skip=-1", "skip=1=2")) is none

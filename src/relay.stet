@@ -39,7 +39,7 @@ pub fn run(requests: [Request], take backlog: Backlog) -> Account {
 
 fn Relay.start(edit self, request: Request) {
   // An optional reader that blocks would hold everyone up if it closed its input unnoticed.
-  counts_unread = request.terms.is_essential
+  counts_unread = request.terms.is_essential or request.terms.policy is not :block
   started = Process.start(request.command, counts_unread) catch StartFailure(failure) {
     @hub.fail_reader(@jobs.size, :not_started(failure.reason))
     return @jobs.push(:ended(Outcome {}))

@@ -61,3 +61,19 @@ expect_account 'no reader was left'
 expect_exit 3 -e backup block 'cat; touch whole' < .
 expect_account "the input couldn't be read"
 [ ! -e whole ]
+
+# A skipping reader that's stuck until the backup is done gets whole records, in order, up to the
+# last one. The account has exactly those.
+rm saved
+expect_exit 0 -m 100K -e backup block 'cat > a; touch saved' \
+  -o preview skip 'until [ -e saved ]; do sleep 0.1; done; cat > b' < in
+cmp in a
+sort -cnu b
+[ "$(grep -cFxf b in)" = "$(wc -l < b)" ]
+[ "$(tail -n 1 b)" = 300000 ]
+[ "$(wc -l < b)" -lt 300000 ]
+[ "$(tr -d , < err | awk '$1 == "preview" { print $4, $4 + $5, $6 }')" \
+  = "$(wc -l < b) 300000 $(wc -c < b)" ]
+
+printf 'a\nb\0c' | expect_exit 0 --null -e preview skip 'cat > b'
+expect_account 'preview +essential +skip +2 +0 +5 +0 +complete'
