@@ -1,0 +1,42 @@
+import clock { FakeRandom }
+import system { FakeDisk }
+
+with Fs, Disk, FileInfo, FileControl = FakeDisk.new(), Random = FakeRandom.new()
+
+// Returns a spool that starts a new file after every four bytes.
+fn small_spool() -> Spool { Spool.new(".", 4 * files_per_allowance) }
+
+test "bytes are read back by their offset in the stream, from files that have no names" {
+  var spool = small_spool()
+  for index, piece in ["ab", "cd", "ef"] { spool.add(100 + 2 * index, piece) }
+  expect spool.read(101, 2) == "bc"
+  expect spool.read(101, 9) == "bcd"
+  expect spool.read(104, 9) == "ef"
+  expect io.list_names(".").is_empty()
+}
+
+test "a file is freed once all of it is trimmed" {
+  var spool = small_spool()
+  spool.add(0, "abcd")
+  spool.add(4, "ef")
+  spool.trim(3)
+  expect spool.segments.size == 2 and spool.read(3, 9) == "d"
+  spool.trim(4)
+  expect spool.segments.size == 1
+  spool.trim(6)
+  expect spool.segments.is_empty()
+
+  spool.add(50, "later")
+  expect spool.read(50, 9) == "later"
+}
+
+test "a write that fails can be tried again" {
+  first = each("a", "abcd")
+  var spool = small_spool()
+  spool.add(0, first)
+  Fs.free_bytes = 1
+  expect spool.add(first.size, "xyz") fails io.Error { reason: :full, .. }
+  Fs.free_bytes = 100
+  spool.add(first.size, "12")
+  expect spool.read(first.size, 9) == "12"
+}
