@@ -113,6 +113,8 @@ pub fn describe_failure(failure: Failure) -> Text {
     :not_started(reason) => "couldn't be started: {reason}"
     :quit => "quit before the end of the stream"
     :bad_exit => "ended with an error"
+    :over_allowance => "used up its disk allowance"
+    :disk_failed(reason) => "the disk failed: {reason}"
     :run_stopped => "cut off when the run stopped"
   }
 }

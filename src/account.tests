@@ -1,4 +1,5 @@
 import ./backlog { Backlog }
+import ./spool { Spool }
 
 // Returns a hub whose two readers have been sent all of a stream that ends without a newline.
 fn drained_hub() -> Hub {
@@ -6,7 +7,7 @@ fn drained_hub() -> Hub {
     Terms { name: "backup", policy: :block, is_essential: true },
     Terms { name: "preview", policy: :block, is_essential: false },
   ]
-  var hub = Hub.new(readers, Backlog.new(64, '\n'))
+  var hub = Hub.new(readers, Backlog.new(64, '\n', Spool.new(".", 0)))
   expect hub.admit("one\ntwo\nthree") == 13
   hub.end_input()
   for index in 0..2 {

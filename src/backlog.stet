@@ -1,25 +1,28 @@
-// The part of the stream that some reader still needs. All readers share it.
+// The part of the stream that some reader still needs. All readers share it. Its newest
+// bytes are in memory, and any older ones are on disk.
 import ./records { Tally, count_delimiters, delimiters_in, is_boundary }
 import ./ring { Capacity, Ring }
+import ./spool { Spool }
 
 pub type Backlog {
   pub readonly delimiter: u8,
   pub readonly memory: Ring,
+  disk: Spool,
+  // The offset of the oldest byte that's kept.
+  pub readonly start: Size = 0,
   delimiter_count: Size = 0,
   // The offset after the stream's last delimiter.
   pub readonly whole_end: Size = 0,
   pub readonly has_ended: Bool = false,
 }
+  claim @start <= @memory.start
   claim @delimiter_count == delimiters_in(@memory.stream, @delimiter)
   claim @whole_end <= @memory.end and is_boundary(@memory.stream, @whole_end, @delimiter)
   claim every at in @whole_end..@memory.end { @memory.stream[at] != @delimiter }
 
-pub fn Backlog.new(capacity: Capacity, delimiter: u8) -> Backlog {
-  Backlog { delimiter, memory: Ring.new(capacity) }
+pub fn Backlog.new(capacity: Capacity, delimiter: u8, take disk: Spool) -> Backlog {
+  Backlog { delimiter, memory: Ring.new(capacity), disk }
 }
-
-// The offset of the oldest byte that's kept.
-pub fn Backlog.start(self) -> Size { @memory.start }
 
 pub fn Backlog.end(self) -> Size { @memory.end }
 
@@ -36,18 +39,30 @@ pub fn Backlog.mark_ended(edit self) { @has_ended = true }
 
 // Forgets the bytes before `to`.
 pub fn Backlog.trim(edit self, to: Size) {
-  proved require @start() <= to <= @end()
-  claim @start() == to
+  proved require @start <= to <= @end()
+  claim @start == to
 
-  @memory.trim(to)
+  @start = to
+  @disk.trim(to)
+  if to > @memory.start { @memory.trim(to) }
+}
+
+// Moves the oldest bytes in memory to disk: at least one, and at most `max_bytes`.
+pub fn Backlog.spill(edit self, max_bytes: Size) {
+  proved require 0 < max_bytes <= @end() - @memory.start
+
+  piece = @memory.piece(@memory.start, @memory.start + max_bytes)
+  @disk.add(@memory.start, piece)
+  @memory.trim(@memory.start + piece.size)
 }
 
 // Returns the next bytes from `at` on: at least one, and at most `max_bytes`.
 pub fn Backlog.read(self, at: Size, max_bytes: Size) -> List<u8> {
-  proved require @start() <= at < @end() and max_bytes > 0
-  claim 0 < result.size <= min(max_bytes, @end() - at)
-  claim result == @memory.stream[at..at + result.size]
+  proved require @start <= at < @end() and max_bytes > 0
+  claim if succeeds { 0 < result.size <= min(max_bytes, @end() - at) }
+  claim if at >= @memory.start { succeeds and result == @memory.stream[at..at + result.size] }
 
+  if at < @memory.start { return @disk.read(at, min(max_bytes, @memory.start - at)) }
   @memory.read(at, min(at + max_bytes, @end()))
 }
 

@@ -19,6 +19,8 @@ pub type Failure =
   | not_started(reason: Text)
   | quit      // It exited, or closed its input, before it had read all that it was due.
   | bad_exit  // It read all that it was due, but didn't exit with 0.
+  | over_allowance
+  | disk_failed(reason: Text)
   | run_stopped
 
 // Why a run ended early.
@@ -62,8 +64,34 @@ pub fn Hub.admit(edit self, input: [u8]) -> Size {
   if count == 0 { return 0 }
   @apply_policies(memory_start: @backlog.end() + count - @backlog.memory.capacity())
   @trim()
-  @backlog.append(input[..count])
-  count
+  @free_memory(count)
+  admitted = min(count, @backlog.memory.free())
+  @backlog.append(input[..admitted])
+  admitted
+}
+
+// Spills until `count` bytes of memory are free. If the disk fails, the reader that's furthest
+// behind is treated as if it had used up its allowance: an optional one is dropped, and an
+// essential one holds the input up.
+fn Hub.free_memory(edit self, count: Size) {
+  while @backlog.memory.free() < count {
+    @backlog.spill(count - @backlog.memory.free()) catch e {
+      index = @furthest_behind() else panic("the backlog is empty unless a reader is active")
+      if @seats[index].reader.terms.is_essential { return }
+      @fail_reader(index, :disk_failed("{e}"))
+    }
+  }
+}
+
+// Returns an active reader that needs the oldest byte in the backlog, and an essential one if it
+// can.
+fn Hub.furthest_behind(self) -> Size? {
+  @seats.find_where(seat => seat.is_active_at(@backlog.start) and seat.reader.terms.is_essential)
+    else @seats.find_where(seat => seat.is_active_at(@backlog.start))
+}
+
+fn Seat.is_active_at(self, position: Size) -> Bool {
+  @status is :active and @reader.position == position
 }
 
 // Deals with the readers that will be too far behind once the memory starts at `memory_start`.
@@ -72,6 +100,10 @@ fn Hub.apply_policies(edit self, memory_start: Int) {
     if seat.status is not :active { continue }
     match seat.reader.terms.policy {
       :block => {}
+      // An essential reader is never this far behind, because it holds the input up first.
+      :spill(allowance) => if memory_start - seat.reader.position > allowance {
+        seat.status = :failed(:over_allowance)
+      }
       :skip(max_lag) => {
         seat.reader.skip_to(@backlog, memory_start)
 
@@ -100,7 +132,7 @@ fn Hub.trim(edit self) {
 pub fn Hub.refill(edit self, index: Size) {
   edit seat = @seats[index]
   if seat.status is not :active { return }
-  seat.reader.refill(@backlog)
+  seat.reader.refill(@backlog) catch e { return @fail_reader(index, :disk_failed("{e}")) }
   @trim()
 }
 

@@ -1,10 +1,17 @@
+import clock { FakeRandom }
+import system { FakeDisk }
 import ./policy { Policy }
+import ./spool { Spool }
+
+with Fs, Disk, FileInfo, FileControl = FakeDisk.new(), Random = FakeRandom.new()
 
 fn essential(policy: Policy) -> Terms { Terms { name: "essential", policy, is_essential: true } }
 
 fn optional(policy: Policy) -> Terms { Terms { name: "optional", policy, is_essential: false } }
 
-fn hub_of(memory: Capacity, readers: [Terms]) -> Hub { Hub.new(readers, Backlog.new(memory, '\n')) }
+fn hub_of(memory: Capacity, readers: [Terms]) -> Hub {
+  Hub.new(readers, Backlog.new(memory, '\n', Spool.new(".", 256)))
+}
 
 // Offers input while no reader reads, and returns how much was let in.
 fn Hub.offer(edit self, input: [u8]) -> Int {
@@ -34,9 +41,9 @@ test "the slowest blocking reader holds the input up, and the backlog is trimmed
   var hub = hub_of(4, [essential(:block), optional(:block)])
   expect hub.offer("abcdef") == 4
   expect hub.send(0) == "abcd"
-  expect hub.offer("ef") == 0 and hub.backlog.start() == 0
+  expect hub.offer("ef") == 0 and hub.backlog.start == 0
   expect hub.send(1) == "abcd"
-  expect hub.backlog.start() == 4 and hub.offer("ef") == 2
+  expect hub.backlog.start == 4 and hub.offer("ef") == 2
   expect hub.send(0) == "ef" and hub.send(1) == "ef"
 }
 
@@ -124,4 +131,47 @@ test "a limit on lag skips records that are still in memory" {
 test "a limit on lag doesn't skip a long record for a reader that keeps up" {
   var hub = hub_of(100, [optional(:skip(0))])
   expect hub.trickle(0, "a long record\nb\n") == "a long record\nb\n"
+}
+
+test "spilling readers share one copy on disk" {
+  var hub = hub_of(4, [essential(:spill(8)), optional(:spill(8))])
+  Fs.free_bytes = 8
+  expect hub.offer("abcdefghijkl") == 12
+  expect hub.send(0) == "abcdefghijkl" and hub.send(1) == "abcdefghijkl"
+  expect hub.backlog.start == 12
+}
+
+test "an optional reader is dropped at the first byte over its allowance" {
+  var hub = hub_of(4, [optional(:spill(3)), essential(:spill(100))])
+  expect hub.offer("abcdefg") == 7 and hub.statuses() == [:active, :active]
+  expect hub.offer("h") == 1 and hub.statuses() == [:failed(:over_allowance), :active]
+  expect hub.must_cut_off(0) and not hub.must_cut_off(1)
+  expect hub.send(0) == "" and hub.send(1) == "abcdefgh"
+}
+
+test "an essential reader that has used up its allowance holds the input up" {
+  var hub = hub_of(4, [essential(:spill(3))])
+  expect hub.offer("abcdefghi") == 7
+  expect hub.send(0) == "abcdefg"
+  expect hub.offer("hi") == 2 and hub.send(0) == "hi"
+}
+
+test "on a full disk, an optional reader is dropped and an essential one holds the input up" {
+  var hub = hub_of(4, [optional(:spill(100)), essential(:spill(100))])
+  Fs.free_bytes = 0
+  expect hub.offer("abcdefghij") == 4 and hub.statuses() == [:active, :active]
+  expect hub.send(1) == "abcd"
+  expect hub.offer("efghij") == 4
+  expect hub.statuses() is [:failed(:disk_failed(_)), :active]
+
+  Fs.free_bytes = 100
+  expect hub.offer("ij") == 2 and hub.send(1) == "efghij"
+}
+
+test "a reader fails if its bytes can't be read back" {
+  var hub = hub_of(4, [optional(:spill(100))])
+  expect hub.offer("abcdefgh") == 8
+  Disk.read_at.answer_next(:failed(:other))
+  expect hub.send(0) == ""
+  expect hub.statuses() is [:failed(:disk_failed(_))]
 }

@@ -2,15 +2,31 @@
 //
 // Copies standard input to the commands, and ends with an account of what each was sent.
 import cli
+import file_changes
 import io
 import system
 import ./backlog { Backlog }
 import ./options { Invalid, Options }
-import ./relay
+import ./relay { Request }
+import ./spool { Spool }
+
+fn new_backlog(options: Options, requests: [Request]) -> Backlog {
+  folder = options.spill_folder()
+  largest_allowance = requests.map(request => request.terms.policy.disk_allowance()).max() else 0
+
+  // A folder that's wrong is better found now than hours into the stream.
+  if largest_allowance > 0 {
+    _ = file_changes.create_unnamed(folder) catch e {
+      fail Invalid { message: "can't spill to {e}" }
+    }
+  }
+
+  Backlog.new(options.capacity(), options.delimiter(), Spool.new(folder, largest_allowance))
+}
 
 fn run(options: Options) -> u8 {
   requests = options.requests()
-  account = relay.run(requests, Backlog.new(options.capacity(), options.delimiter()))
+  account = relay.run(requests, new_backlog(options, requests))
   io.print_error("fanout: {account.text()}")
   account.exit_code()
 }

@@ -56,7 +56,8 @@ table Mistake | arguments: Str              | message: Str {
   same_name   | "-e a block x -o a block y" | "two readers are named a"
   no_name     | "-e '' block x"             | "a reader needs a name"
   no_command  | "-e a block ' '"            | "a needs a command"
-  bad_policy  | "-e a wait x"               | "the policy of a has to be block, skip or skip=SIZE"
+  bad_policy  | "-e a wait x"               | "the policy of a has to be block, spill=SIZE, skip or skip=SIZE"
+  no_folder   | "-d gone -e a spill=1M x"   | "can't spill to \"gone\": no such file or folder"
   no_memory   | "-m 0 -e a block x"         | "--memory has to be a size from 1 to 1T, such as 64M"
 }
 

@@ -1,5 +1,6 @@
 // The command line.
 import cli
+import settings
 import ./policy { Policy, Terms, parse_size }
 import ./relay { Request }
 import ./ring { Capacity }
@@ -8,15 +9,19 @@ import ./ring { Capacity }
 //
 // Each COMMAND is a line for the shell. When its reader is too far behind, its POLICY says to:
 // block       hold everyone up
+// spill=SIZE  keep up to SIZE more on disk; past that, drop it, or wait if it's essential
 // skip        skip its oldest whole records
 // skip=SIZE   the same, as soon as it's SIZE behind
 pub data Options {
   readers: List<ReaderOption>,
   memory: Text = "16M",  // how much of the backlog to keep in memory
+  spill_dir: cli.File?,  // where to keep the rest ($TMPDIR or /var/tmp by default)
   null: Bool,            // records end with a NUL, and not a newline
 }
 
-pub Options is cli.Cli { memory as "-m --memory SIZE", null as "-0 --null" }
+pub Options is cli.Cli {
+  memory as "-m --memory SIZE", spill_dir as "-d --spill-dir FOLDER", null as "-0 --null"
+}
 
 pub type ReaderOption =
   | essential(Text, Text, Text)  // a reader that the run can't do without
@@ -31,6 +36,11 @@ pub data Invalid { message: Text }
 
 pub fn Options.delimiter(self) -> u8 {
   if @null { 0 } else { '\n' }
+}
+
+pub fn Options.spill_folder(self) -> Path {
+  // /tmp is often kept in memory.
+  @spill_dir?.path() else settings.path("TMPDIR") else "/var/tmp"
 }
 
 pub fn Options.capacity(self) -> Capacity {
@@ -63,8 +73,9 @@ fn ReaderOption.request(self) -> Request {
       if command.is_blank() { fail Invalid { message: "{name} needs a command" } }
       terms = Terms {
         name,
-        policy: Policy.parse(policy)
-          else fail Invalid { message: "the policy of {name} has to be block, skip or skip=SIZE" },
+        policy: Policy.parse(policy) else fail Invalid {
+          message: "the policy of {name} has to be block, spill=SIZE, skip or skip=SIZE",
+        },
         is_essential: self is :essential(_, _, _),
       }
 

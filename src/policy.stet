@@ -4,15 +4,18 @@ import settings
 // What happens when a reader falls further behind than the memory can hold.
 pub type Policy =
   | block
+  // It may fall `allowance` bytes further behind, on disk.
+  | spill(allowance: Size)
   // With a `max_lag`, it also skips the records that are more than that many bytes old.
   | skip(max_lag: Size?)
 
 pub data Terms { name: Text, policy: Policy, is_essential: Bool }
 
-// Reads "block", "skip" or "skip=SIZE".
+// Reads "block", "spill=SIZE", "skip" or "skip=SIZE".
 pub fn Policy.parse(text: Str) -> Policy? {
   match text.cut('=') {
     ("block", none) => :block
+    ("spill", some(size)) => :spill(try parse_size(size))
     ("skip", none) => :skip(none)
     ("skip", some(size)) => :skip(try parse_size(size))
     else => none
@@ -25,8 +28,13 @@ pub fn parse_size(text: Str) -> Size? { Size.of(try settings.SizeBase.binary.par
 pub fn Policy.name(self) -> Str {
   match self {
     :block => "block"
+    :spill(_) => "spill"
     :skip(_) => "skip"
   }
+}
+
+pub fn Policy.disk_allowance(self) -> Size {
+  if self is :spill(allowance) { allowance } else { 0 }
 }
 
 pub fn Terms.role(self) -> Str {
@@ -38,9 +46,10 @@ pub fn Terms.role(self) -> Str {
 pub fn Terms.holds_input_at(self, memory: Size) -> Int? {
   match @policy {
     :block => memory
+    :spill(allowance) => if @is_essential { memory + allowance } else { none }
     :skip(_) => none
   }
 }
 
 expect Policy.parse("skip=64K") == :skip(65536)
-expect Policy.parse(each("", "Block", "block=1", "skip=", "skip=-1", "skip=1=2")) is none
+expect Policy.parse(each("", "Block", "block=1", "spill", "skip=", "skip=-1", "skip=1=2")) is none

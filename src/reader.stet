@@ -27,7 +27,7 @@ pub fn Reader.new(terms: Terms, delimiter: u8) -> Reader {
 
 // If the outbox is empty, fills it with what's next in the backlog.
 pub fn Reader.refill(edit self, backlog: Backlog) {
-  require backlog.start() <= @position <= backlog.end()
+  require backlog.start <= @position <= backlog.end()
 
   if not @outbox.is_empty() or @position == backlog.end() { return }
   if @terms.policy is :skip(_) { return @take_whole_records(backlog) }

@@ -77,3 +77,24 @@ sort -cnu b
 
 printf 'a\nb\0c' | expect_exit 0 --null -e preview skip 'cat > b'
 expect_account 'preview +essential +skip +2 +0 +5 +0 +complete'
+
+# A spilling reader that's stuck until the backup is done still gets every byte. One with too small
+# an allowance is cut off, and doesn't see an end of input. Nothing is left on disk.
+rm saved
+mkdir spill
+expect_exit 0 -m 64K -d spill -e backup block 'cat > a; touch saved' \
+  -e index spill=2M 'until [ -e saved ]; do sleep 0.1; done; cat > b' \
+  -o small spill=100K 'until [ -e saved ]; do sleep 0.1; done; cat > c; touch whole' < in
+cmp in a
+cmp in b
+expect_account 'small .* failed: used up its disk allowance'
+[ ! -e whole ]
+rmdir spill
+
+# A limit on the size of files stands in for a full disk.
+(
+  ulimit -f 200
+  expect_exit 0 -m 64K -d . -e index spill=1G 'sleep 0.3; cksum > sum' -o stuck spill=1G 'sleep 50' < in
+)
+[ "$(cat sum)" = "$(cksum < in)" ]
+expect_account 'stuck .* failed: the disk failed'
