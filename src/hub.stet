@@ -67,6 +67,7 @@ pub fn Hub.admit(edit self, input: [u8]) -> Size {
   @free_memory(count)
   admitted = min(count, @backlog.memory.free())
   @backlog.append(input[..admitted])
+  @trim()  // There may be no reader left to need even these bytes.
   admitted
 }
 

@@ -1,6 +1,7 @@
 import clock { FakeRandom }
 import system { FakeDisk }
 import ./policy { Policy }
+import ./records { Tally }
 import ./spool { Spool }
 
 with Fs, Disk, FileInfo, FileControl = FakeDisk.new(), Random = FakeRandom.new()
@@ -174,4 +175,121 @@ test "a reader fails if its bytes can't be read back" {
   Disk.read_at.answer_next(:failed(:other))
   expect hub.send(0) == ""
   expect hub.statuses() is [:failed(:disk_failed(_))]
+}
+
+type Small = Int where 1 <= it <= 12
+type Kind = block | spill | skip | skip_soon
+data Choice { kind: Kind, size: Small, is_essential: Bool }
+
+type Step =
+  | input(letters: Small, ends_record: Bool)
+  | send(reader: u8, bytes: Small)
+  | quit(reader: u8)
+  | set_disk(is_full: Bool)
+
+fn Choice.terms(self) -> Terms {
+  policy: Policy = match @kind {
+    :block => :block
+    :spill => :spill(@size)
+    :skip => :skip(none)
+    :skip_soon => :skip(@size)
+  }
+
+  Terms { name: "reader", policy, is_essential: @is_essential }
+}
+
+fn records_of(bytes: [u8]) -> List<List<u8>> {
+  var records = List<List<u8>>(), record = List<u8>()
+  for byte in bytes {
+    record.push(byte)
+    if byte == '\n' { records.push(replace(edit record, [])) }
+  }
+
+  if not record.is_empty() { records.push(record) }
+  records
+}
+
+// Returns how many whole records of the stream a reader got. They have to be in order, and only a
+// reader that failed may have been left with the start of another.
+fn whole_records(stream: [u8], received: [u8], may_be_cut: Bool) -> Int {
+  var rest = Deque.of(records_of(stream)), count = 0
+  for record in records_of(received) {
+    if may_be_cut and record.last() != '\n' and received != stream {
+      expect rest.any(original => original.starts_with(record))
+      break
+    }
+
+    while rest.first() is some(next) and next != record { rest.pop_front() }
+    expect rest.pop_front() is not none
+    count += 1
+  }
+
+  count
+}
+
+// A hub, with a plain record of all that went in and came out.
+type Trial { hub: Hub, stream: List<u8> = [], received: List<List<u8>> }
+
+fn Trial.play(edit self, step: Step) {
+  match step {
+    :input(letters, ends_record) => {
+      // Counting up makes it unlikely that two records are alike.
+      var input = List.filled_by(letters, i => u8('A' + (@stream.size + i) % 50))
+      if ends_record { input.push('\n') }
+      taken = @hub.offer(input)
+      @stream.extend(input[..taken])
+      if taken < input.size { expect @hub.seats.any(seat => seat.may_hold_input()) }
+    }
+    :send(reader, bytes) => @send(Int(reader) % @received.size, bytes)
+    :quit(reader) => {
+      index = Int(reader) % @received.size
+      if not @hub.seats[index].reader.terms.is_essential { @hub.finish(index, true, false) }
+    }
+    :set_disk(is_full) => Fs.free_bytes = if is_full { 0 } else { 1 << 20 }
+  }
+}
+
+fn Trial.send(edit self, index: Size, max_bytes: Int) {
+  @received[index].extend(@hub.send(index, max_bytes))
+}
+
+fn Seat.may_hold_input(self) -> Bool {
+  policy = @reader.terms.policy
+  @status is :active and (policy is :block or (policy is :spill(_) and @reader.terms.is_essential))
+}
+
+test "in any order of events, each reader gets what its policy promises" (
+  memory: Small,
+  choices: [Choice; 3],
+  steps: List<Step>,
+) {
+  var trial = Trial {
+    hub: hub_of(memory, choices.map(choice => choice.terms())),
+    received: List.filled(3, []),
+  }
+
+  for step in steps { trial.play(step) }
+  trial.hub.end_input()
+  for index in 0..3 {
+    trial.send(index, 1 << 20)
+    trial.hub.finish(index, has_succeeded: true, left_unread: false)
+  }
+
+  Trial { hub, stream, received } = take trial
+  expect hub.backlog.start == stream.size
+  expect hub.backlog.total() == Tally { bytes: stream.size, records: records_of(stream).size }
+  for index, seat in hub.seats {
+    is_complete = seat.status is :complete
+    if choices[index].is_essential { expect is_complete }
+    if choices[index].kind is :block | :spill {
+      expect if is_complete {
+        stream == received[index]
+      } else {
+        stream.starts_with(received[index])
+      }
+    }
+
+    records = whole_records(stream, received[index], may_be_cut: not is_complete)
+    expect seat.reader.sent(hub.backlog, Tally {}) == Tally { bytes: received[index].size, records }
+  }
 }
