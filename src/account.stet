@@ -104,6 +104,7 @@ fn Entry.result(self) -> Text {
 fn describe_stop(stop: Stop) -> Text {
   match stop {
     :essential_failed(name) => "{name} failed"
+    :interrupted => "a signal arrived"
     :input_failed(reason) => "the input couldn't be read: {reason}"
   }
 }

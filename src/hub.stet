@@ -24,7 +24,7 @@ pub type Failure =
   | run_stopped
 
 // Why a run ended early.
-pub type Stop = essential_failed(name: Text) | input_failed(reason: Text)
+pub type Stop = essential_failed(name: Text) | input_failed(reason: Text) | interrupted
 
 pub data Seat { reader: Reader, status: Status = :active }
 

@@ -4,9 +4,11 @@
 import cli
 import file_changes
 import io
+import sockets
 import system
 import ./backlog { Backlog }
 import ./options { Invalid, Options }
+import ./process
 import ./relay { Request }
 import ./spool { Spool }
 
@@ -33,7 +35,14 @@ fn run(options: Options) -> u8 {
 
 fn main() -> u8 {
   options = cli.read<Options>("fanout") catch e { return cli.report(e) }
-  run(options) catch Invalid(invalid) {
-    io.report(2, "fanout: {system.unquoted_line(invalid.message)}")
-  }
+
+  // A signal cancels the relay, which then needs long enough to end the readers' commands.
+  (exit_code, received) = sockets.until_signal([:int, :term, :hup], process.grace * 2, () => {
+    run(options) catch Invalid(invalid) {
+      io.report(2, "fanout: {system.unquoted_line(invalid.message)}")
+    }
+  })
+
+  if received is some(signal) { Signals.exit_with_signal(signal) }
+  exit_code
 }

@@ -51,6 +51,24 @@ test "an essential reader that quits cuts the others off, without an end of inpu
   })
 }
 
+test "a signal cuts the readers off, and there's still an account" with scenarios {
+  with_tool(() => {
+    tool = start_command("-e backup block 'save a' -o preview skip 'save b'")
+    tool.type_text("one\ntw")
+    _ = tasks.sleep(1s)
+    tool.signal(:term)
+    expect tool.wait_for_exit(1m) == 143
+    expect tool.stderr() == """
+      fanout: stopped after 2 records (6 bytes), because a signal arrived
+      reader   role       policy  records sent  missed  bytes sent  missed  result
+      backup   essential  block              2       0           6       0  failed: cut off when the run stopped (signal 15)
+      preview  optional   skip               1       1           4       2  failed: cut off when the run stopped (signal 15)
+
+      """
+    expect read_file("a") is none and read_file("b") is none
+  })
+}
+
 table Mistake | arguments: Str              | message: Str {
   no_readers  | ""                          | "name a reader with --essential or --optional"
   same_name   | "-e a block x -o a block y" | "two readers are named a"

@@ -24,11 +24,17 @@ type Relay {
   admitted: Size = 0,
 }
 
-// Copies standard input to the readers, until all of their commands have ended.
+// Copies standard input to the readers, until all of their commands have ended. If the task is
+// canceled, it cuts them off, and still gives an account.
 pub fn run(requests: [Request], take backlog: Backlog) -> Account {
   var relay = Relay { hub: Hub.new(requests.map(request => request.terms), backlog) }
   for request in requests { relay.start(request) }
   relay.run()
+  if not relay.is_done() {
+    relay.hub.stop_run(:interrupted)
+    tasks.uncanceled(forever, () => relay.run())
+  }
+
   outcomes = relay.jobs.map(job => {
     :ended(outcome) = job else panic("the loop runs until every command has ended")
     outcome
@@ -48,11 +54,13 @@ fn Relay.start(edit self, request: Request) {
   @jobs.push(:running(started))
 }
 
+fn Relay.is_done(self) -> Bool { @jobs.all(job => job is :ended(_)) }
+
 fn Relay.run(edit self) {
-  loop {
+  while tasks.yield_now() {
     for index in 0..@jobs.size { @reap(index) }
     @pump()
-    if @jobs.all(job => job is :ended(_)) { return }
+    if @is_done() { return }
     @cut_off_failed()
     @wait()
   }

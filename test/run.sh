@@ -98,3 +98,13 @@ rmdir spill
 )
 [ "$(cat sum)" = "$(cksum < in)" ]
 expect_account 'stuck .* failed: the disk failed'
+
+# A signal is noticed even if the input never pauses, and the program then ends by that signal.
+"$PROGRAM" -e backup block 'touch started; cat > /dev/null; touch whole' < /dev/zero 2> err &
+until [ -e started ]; do sleep 0.1; done
+kill $!
+code=0
+wait $! || code=$?
+[ "$code" = 143 ]
+expect_account 'because a signal arrived'
+[ ! -e whole ]
