@@ -32,6 +32,8 @@ pub type Hub {
   pub readonly backlog: Backlog,
   pub readonly seats: List<Seat>,
   pub readonly stop: Stop? = none,
+  // Why the disk last refused an essential reader's bytes, if it ever has.
+  pub readonly disk_trouble: Text? = none,
 }
 
 pub fn Hub.new(readers: [Terms], take backlog: Backlog) -> Hub {
@@ -78,7 +80,11 @@ fn Hub.free_memory(edit self, count: Size) {
   while @backlog.memory.free() < count {
     @backlog.spill(count - @backlog.memory.free()) catch e {
       index = @furthest_behind() else panic("the backlog is empty unless a reader is active")
-      if @seats[index].reader.terms.is_essential { return }
+      if @seats[index].reader.terms.is_essential {
+        @disk_trouble = "{e}"
+        return
+      }
+
       @fail_reader(index, :disk_failed("{e}"))
     }
   }

@@ -51,6 +51,20 @@ test "an essential reader that quits cuts the others off, without an end of inpu
   })
 }
 
+test "a failure is told once, while the stream goes on" with scenarios {
+  with_tool(() => {
+    tool = start_command("-e backup block 'save a' -o preview skip 'exit 0'")
+    for line in ["one\n", "two\n"] {
+      tool.type_text(line)
+      _ = tasks.sleep(1s)
+      expect tool.stderr() == "fanout: preview failed: quit before the end of the stream\n"
+    }
+
+    tool.close_input()
+    expect tool.wait_for_exit(1m) == 0 and read_file("a") == "one\ntwo\n"
+  })
+}
+
 test "a signal cuts the readers off, and there's still an account" with scenarios {
   with_tool(() => {
     tool = start_command("-e backup block 'save a' -o preview skip 'save b'")

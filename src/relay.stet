@@ -4,6 +4,7 @@ import tasks
 import ./account { Account, Outcome }
 import ./backlog { Backlog }
 import ./hub { Hub }
+import ./notices { Notices }
 import ./policy { Terms }
 import ./process { Process, StartFailure }
 import ./reader { batch_bytes }
@@ -22,6 +23,7 @@ type Relay {
   // The bytes that have been read from the input, and how many of them the hub has admitted.
   inbox: List<u8> = [],
   admitted: Size = 0,
+  notices: Notices = Notices.new(),
 }
 
 // Copies standard input to the readers, until all of their commands have ended. If the task is
@@ -62,6 +64,7 @@ fn Relay.run(edit self) {
     @pump()
     if @is_done() { return }
     @cut_off_failed()
+    @notices.print_new(@hub)
     @wait()
   }
 }

@@ -98,6 +98,7 @@ rmdir spill
 )
 [ "$(cat sum)" = "$(cksum < in)" ]
 expect_account 'stuck .* failed: the disk failed'
+expect_account 'holding the input up'
 
 # A signal is noticed even if the input never pauses, and the program then ends by that signal.
 "$PROGRAM" -e backup block 'touch started; cat > /dev/null; touch whole' < /dev/zero 2> err &
