@@ -116,6 +116,7 @@ pub fn describe_failure(failure: Failure) -> Text {
     :bad_exit => "ended with an error"
     :over_allowance => "used up its disk allowance"
     :disk_failed(reason) => "the disk failed: {reason}"
+    :too_slow => "ran out of time to drain"
     :run_stopped => "cut off when the run stopped"
   }
 }

@@ -21,6 +21,7 @@ pub type Failure =
   | bad_exit  // It read all that it was due, but didn't exit with 0.
   | over_allowance
   | disk_failed(reason: Text)
+  | too_slow  // It was still going when the time to drain ran out.
   | run_stopped
 
 // Why a run ended early.
@@ -43,6 +44,12 @@ pub fn Hub.new(readers: [Terms], take backlog: Backlog) -> Hub {
 
 pub fn Hub.wants_input(self) -> Bool {
   not @backlog.has_ended and @seats.any(seat => seat.status is :active)
+}
+
+// Whether the input has ended and only optional readers, if any, have yet to finish.
+pub fn Hub.is_draining(self) -> Bool {
+  @backlog.has_ended
+    and not @seats.any(seat => seat.status is :active and seat.reader.terms.is_essential)
 }
 
 // Returns how many more bytes the readers that hold the input up will let in.

@@ -28,7 +28,7 @@ fn new_backlog(options: Options, requests: [Request]) -> Backlog {
 
 fn run(options: Options) -> u8 {
   requests = options.requests()
-  account = relay.run(requests, new_backlog(options, requests))
+  account = relay.run(requests, new_backlog(options, requests), options.drain)
   io.print_error("fanout: {account.text()}")
   account.exit_code()
 }

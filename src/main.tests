@@ -65,6 +65,15 @@ test "a failure is told once, while the stream goes on" with scenarios {
   })
 }
 
+test "the time to drain starts when the essential readers have finished" with scenarios {
+  with_tool(() => {
+    readers = "-e backup block 'sleep 100 save a' -o soon skip 'sleep 105 save b' -o late skip 'sleep 115 save c'"
+    result = run_command("--drain 10s {readers}", "one\n")
+    expect result.exit_code == 0 and result.stderr.contains("late failed: ran out of time to drain")
+    expect read_file("a") == "one\n" and read_file("b") == "one\n" and read_file("c") is none
+  })
+}
+
 test "a signal cuts the readers off, and there's still an account" with scenarios {
   with_tool(() => {
     tool = start_command("-e backup block 'save a' -o preview skip 'save b'")

@@ -16,11 +16,15 @@ pub data Options {
   readers: List<ReaderOption>,
   memory: Text = "16M",  // how much of the backlog to keep in memory
   spill_dir: cli.File?,  // where to keep the rest ($TMPDIR or /var/tmp by default)
+  drain: Duration?,      // how long to wait for optional readers, once the rest have finished
   null: Bool,            // records end with a NUL, and not a newline
 }
 
 pub Options is cli.Cli {
-  memory as "-m --memory SIZE", spill_dir as "-d --spill-dir FOLDER", null as "-0 --null"
+  memory as "-m --memory SIZE"
+  spill_dir as "-d --spill-dir FOLDER"
+  drain as "--drain DURATION"
+  null as "-0 --null"
 }
 
 pub type ReaderOption =

@@ -76,9 +76,13 @@ pub fn Process.cut_off(edit self, now: MonotonicTime) {
   }
 }
 
-// Returns when `cut_off` next has something to do.
-pub fn Process.deadline(self) -> MonotonicTime? {
-  if @stage is :terminating(kill_at) { kill_at } else { none }
+// Returns when `cut_off` next has something to do, if the first call is due at `cut_off_at`.
+pub fn Process.deadline(self, cut_off_at: MonotonicTime?) -> MonotonicTime? {
+  match @stage {
+    :running => cut_off_at
+    :terminating(kill_at) => kill_at
+    :killed => none
+  }
 }
 
 // Returns what to wait for: the command's exit and, if there's something to write, room for it.

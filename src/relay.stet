@@ -23,13 +23,15 @@ type Relay {
   // The bytes that have been read from the input, and how many of them the hub has admitted.
   inbox: List<u8> = [],
   admitted: Size = 0,
+  drain_time: Duration?,
+  drain_deadline: MonotonicTime? = none,
   notices: Notices = Notices.new(),
 }
 
 // Copies standard input to the readers, until all of their commands have ended. If the task is
 // canceled, it cuts them off, and still gives an account.
-pub fn run(requests: [Request], take backlog: Backlog) -> Account {
-  var relay = Relay { hub: Hub.new(requests.map(request => request.terms), backlog) }
+pub fn run(requests: [Request], take backlog: Backlog, drain_time: Duration?) -> Account {
+  var relay = Relay { hub: Hub.new(requests.map(request => request.terms), backlog), drain_time }
   for request in requests { relay.start(request) }
   relay.run()
   if not relay.is_done() {
@@ -104,8 +106,16 @@ fn Relay.feed(edit self, index: Size) {
 
 fn Relay.cut_off_failed(edit self) {
   now = Clock.monotonic()
+  if @drain_deadline is none and @hub.is_draining() and @drain_time is some(time) {
+    @drain_deadline = now + time
+  }
+
+  is_overdue = @drain_deadline is some(deadline) and now >= deadline
   for index, edit job in @jobs {
-    if edit job is :running(process) and @hub.must_cut_off(index) { process.cut_off(now) }
+    if is_overdue { @hub.fail_reader(index, :too_slow) }
+    if edit job is :running(process) and (is_overdue or @hub.must_cut_off(index)) {
+      process.cut_off(now)
+    }
   }
 }
 
@@ -115,7 +125,9 @@ fn Relay.wait(edit self) {
   for index, job in @jobs {
     :running(process) = job else continue
     awaited.append(process.awaited(has_pending: not @hub.pending(index).is_empty()))
-    if process.deadline() is some(deadline) { timeout = min(timeout, deadline - Clock.monotonic()) }
+    if process.deadline(@drain_deadline) is some(deadline) {
+      timeout = min(timeout, deadline - Clock.monotonic())
+    }
   }
 
   if @admitted < @inbox.size or not @hub.wants_input() { return wait_for_any(awaited, timeout) }

@@ -109,3 +109,8 @@ wait $! || code=$?
 [ "$code" = 143 ]
 expect_account 'because a signal arrived'
 [ ! -e whole ]
+
+# An optional reader that never reads can't keep the program from ending.
+expect_exit 0 --drain 100ms -e backup block 'cat > a' -o stuck skip 'sleep 100' < in
+cmp in a
+expect_account 'stuck +optional +skip +0 +300,000 .*ran out of time'
