@@ -101,7 +101,7 @@ fn Entry.result(self) -> Text {
   "failed: {describe_failure(failure)}{ending}"
 }
 
-fn describe_stop(stop: Stop) -> Text {
+pub fn describe_stop(stop: Stop) -> Text {
   match stop {
     :essential_failed(name) => "{name} failed"
     :interrupted => "a signal arrived"

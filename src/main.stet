@@ -10,6 +10,7 @@ import ./backlog { Backlog }
 import ./options { Invalid, Options }
 import ./process
 import ./relay { Request }
+import ./report
 import ./spool { Spool }
 
 fn new_backlog(options: Options, requests: [Request]) -> Backlog {
@@ -30,6 +31,12 @@ fn run(options: Options) -> u8 {
   requests = options.requests()
   account = relay.run(requests, new_backlog(options, requests), options.drain)
   io.print_error("fanout: {account.text()}")
+  if options.report is some(file) {
+    as_cleanup(() => io.save_or_print(file.path(), add => add(report.encode(account)))) catch e {
+      return io.report(3, "fanout: the report wasn't saved: {e}")
+    }
+  }
+
   account.exit_code()
 }
 

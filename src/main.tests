@@ -76,7 +76,7 @@ test "the time to drain starts when the essential readers have finished" with sc
 
 test "a signal cuts the readers off, and there's still an account" with scenarios {
   with_tool(() => {
-    tool = start_command("-e backup block 'save a' -o preview skip 'save b'")
+    tool = start_command("--report r -e backup block 'save a' -o preview skip 'save b'")
     tool.type_text("one\ntw")
     _ = tasks.sleep(1s)
     tool.signal(:term)
@@ -89,6 +89,32 @@ test "a signal cuts the readers off, and there's still an account" with scenario
 
       """
     expect read_file("a") is none and read_file("b") is none
+    expect (read_file("r") else "").contains(
+      `"input_ended":false,"stopped_because":"a signal arrived"`
+    )
+  })
+}
+
+test "the account can be saved as JSON" with scenarios {
+  with_tool(() => {
+    result = run_command("--report r -e all spill=0 'save a' -o some skip 'save b exit 5'", "a\nb")
+    expect result.exit_code == 0
+    expect read_file("r")
+      == `{"offered":{"bytes":3,"records":2},"input_ended":true,"readers":[`
+        + `{"name":"all","essential":true,"policy":"spill","status":"complete","exit_code":0,`
+        + `"sent":{"bytes":3,"records":2},"missed":{"bytes":0,"records":0}},`
+        + `{"name":"some","essential":false,"policy":"skip","status":"failed",`
+        + `"reason":"ended with an error","exit_code":5,`
+        + `"sent":{"bytes":3,"records":2},"missed":{"bytes":0,"records":0}}]}`
+        + "\n"
+  })
+}
+
+test "a report that can't be saved is an error, and the account is still printed" with scenarios {
+  with_tool(() => {
+    result = run_command("--report gone/r -e backup block 'save a'", "a\n")
+    expect result.exit_code == 3 and result.stderr.contains("complete")
+    expect result.stderr.contains("the report wasn't saved")
   })
 }
 

@@ -17,6 +17,7 @@ pub data Options {
   memory: Text = "16M",  // how much of the backlog to keep in memory
   spill_dir: cli.File?,  // where to keep the rest ($TMPDIR or /var/tmp by default)
   drain: Duration?,      // how long to wait for optional readers, once the rest have finished
+  report: cli.File?,     // also save the account there, as JSON
   null: Bool,            // records end with a NUL, and not a newline
 }
 
@@ -24,6 +25,7 @@ pub Options is cli.Cli {
   memory as "-m --memory SIZE"
   spill_dir as "-d --spill-dir FOLDER"
   drain as "--drain DURATION"
+  report as "--report FILE"
   null as "-0 --null"
 }
 
