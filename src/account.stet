@@ -29,6 +29,9 @@ pub fn Account.of(hub: Hub, outcomes: [Outcome]) -> Account {
 }
 
 fn entry_for(hub: Hub, seat: Seat, outcome: Outcome) -> Entry {
+  claim result.sent.records + result.missed.records == hub.backlog.total().records
+  claim result.sent.bytes + result.missed.bytes == hub.backlog.total().bytes
+
   offered = hub.backlog.total()
   sent = seat.reader.sent(hub.backlog, outcome.unread)
   missed = Tally { bytes: offered.bytes - sent.bytes, records: offered.records - sent.records }

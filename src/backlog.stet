@@ -26,6 +26,14 @@ pub fn Backlog.new(capacity: Capacity, delimiter: u8, take disk: Spool) -> Backl
 
 pub fn Backlog.end(self) -> Size { @memory.end }
 
+// Whether two backlogs differ only in which bytes they keep, and where.
+pub spec fn Backlog.has_same_stream(self, other: Backlog) -> Bool {
+  @memory.stream == other.memory.stream
+    and @memory.capacity() == other.memory.capacity()
+    and @delimiter == other.delimiter
+    and @has_ended == other.has_ended
+}
+
 pub fn Backlog.append(edit self, bytes: [u8]) {
   proved require bytes.size <= @memory.free()
   claim @memory.stream == old @memory.stream + bytes

@@ -36,8 +36,38 @@ pub type Hub {
   // Why the disk last refused an essential reader's bytes, if it ever has.
   pub readonly disk_trouble: Text? = none,
 }
+  claim every seat in @seats { seat.is_sound(@backlog) }
+
+// An active reader can go on from where it is, and a complete one was sent all that it was due.
+spec fn Seat.is_sound(self, backlog: Backlog) -> Bool {
+  match @status {
+    :active => @reader.follows(backlog)
+    :complete => backlog.has_ended and @reader.has_had_all(backlog.memory.stream)
+    :failed(_) => true
+  }
+}
+
+// Whether the input is ever meant to wait for this reader, and it's at least a full memory behind.
+spec fn Seat.is_in_the_way(self, backlog: Backlog) -> Bool {
+  terms = @reader.terms
+  @status is :active
+    and (terms.policy is :block or (terms.policy is :spill(_) and terms.is_essential))
+    and backlog.end() - @reader.position >= backlog.memory.capacity()
+}
+
+// Whether making room for input has dropped nobody but optional readers that spill.
+spec fn spares_the_rest(before: [Seat], after: [Seat]) -> Bool {
+  after.size == before.size and every index, seat in before {
+    terms = seat.reader.terms
+    after[index].reader.terms == terms
+      and (after[index].status == seat.status
+        or (terms.policy is :spill(_) and not terms.is_essential))
+  }
+}
 
 pub fn Hub.new(readers: [Terms], take backlog: Backlog) -> Hub {
+  require backlog.end() == 0
+
   seats = readers.map(terms => Seat { reader: Reader.new(terms, backlog.delimiter) })
   Hub { backlog, seats }
 }
@@ -54,24 +84,45 @@ pub fn Hub.is_draining(self) -> Bool {
 
 // Returns how many more bytes the readers that hold the input up will let in.
 fn Hub.room(self) -> Int {
-  capacity = @backlog.memory.capacity()
-  var room = capacity
-  for seat in @seats {
-    if seat.status is :active and seat.reader.terms.holds_input_at(capacity) is some(max_lag) {
-      room = min(room, max_lag - (@backlog.end() - seat.reader.position))
-    }
+  spec memory = @backlog.memory.capacity()
+  claim 0 <= result <= memory
+  claim every seat in @seats { result <= seat.room(@backlog) }
+  claim if result == 0 {
+    any seat in @seats { seat.is_in_the_way(@backlog) }
   }
 
+  var room: Int = @backlog.memory.capacity()
+  for seat in @seats { room = min(room, seat.room(@backlog)) }
   room
+}
+
+fn Seat.room(self, backlog: Backlog) -> Int {
+  capacity = backlog.memory.capacity()
+  if @status is :active and @reader.terms.holds_input_at(capacity) is some(max_lag) {
+    max_lag - (backlog.end() - @reader.position)
+  } else {
+    capacity
+  }
 }
 
 // Adds as much of `input` to the stream as there's room for, and returns how much that was.
 pub fn Hub.admit(edit self, input: [u8]) -> Size {
+  require not @backlog.has_ended
+  claim result <= input.size
+    and @backlog.memory.stream == old @backlog.memory.stream + input[..result]
+  claim spares_the_rest(old @seats, @seats) and @stop == old @stop
+
+  // Neither a skipping reader nor an optional one that spills ever holds the input up.
+  claim if result == 0 and input.size > 0 {
+    any seat in @seats { seat.is_in_the_way(@backlog) }
+  }
+
   // With at most half of the memory replaced at a time, a record that fits in the other half is
   // seen whole by a skipping reader that keeps up.
   count = min(min(input.size, @room()), @backlog.memory.capacity().ceil_div(2))
   if count == 0 { return 0 }
-  @apply_policies(memory_start: @backlog.end() + count - @backlog.memory.capacity())
+  memory_start = @backlog.end() + count - @backlog.memory.capacity()
+  for edit seat in @seats { seat.apply_policy(@backlog, memory_start) }
   @trim()
   @free_memory(count)
   admitted = min(count, @backlog.memory.free())
@@ -80,11 +131,59 @@ pub fn Hub.admit(edit self, input: [u8]) -> Size {
   admitted
 }
 
+// Whether memory can start at `memory_start` without this reader going over its allowance.
+spec fn Seat.allows(self, memory_start: Int) -> Bool {
+  if @status is :active {
+    memory_start - @reader.position <= @reader.terms.policy.disk_allowance()
+  }
+}
+
+// Deals with a reader that will be too far behind once the memory starts at `memory_start`.
+fn Seat.apply_policy(edit self, backlog: Backlog, memory_start: Int) {
+  proved require @is_sound(backlog) and memory_start <= backlog.end()
+  proved require memory_start + backlog.memory.capacity() - backlog.end() <= @room(backlog)
+  claim @is_sound(backlog) and @allows(memory_start) and @reader.terms == old @reader.terms
+  claim @status == old @status
+    or (@reader.terms.policy is :spill(_)
+      and not @reader.terms.is_essential
+      and not (old self).allows(memory_start))
+
+  if @status is not :active { return }
+  match @reader.terms.policy {
+    :block => {}
+    // An essential reader is never this far behind, because it holds the input up first.
+    :spill(allowance) => if memory_start - @reader.position > allowance {
+      @status = :failed(:over_allowance)
+    }
+    :skip(max_lag) => {
+      @reader.skip_to(backlog, memory_start)
+
+      // A record that's still arriving isn't stale, however long it is.
+      if max_lag is some(lag) {
+        @reader.skip_to(backlog, min(backlog.end() - lag, backlog.whole_end))
+      }
+    }
+  }
+}
+
 // Spills until `count` bytes of memory are free. If the disk fails, the reader that's furthest
 // behind is treated as if it had used up its allowance: an optional one is dropped, and an
 // essential one holds the input up.
 fn Hub.free_memory(edit self, count: Size) {
+  spec memory_start = old @backlog.end() + count - old @backlog.memory.capacity()
+  proved require count <= @backlog.memory.capacity()
+  proved require every seat in @seats { seat.allows(memory_start) }
+  claim @backlog.has_same_stream(old @backlog)
+  claim spares_the_rest(old @seats, @seats) and @stop == old @stop
+  claim if count > 0 and @backlog.memory.free() == 0 {
+    any seat in @seats { seat.is_in_the_way(@backlog) }
+  }
+
   while @backlog.memory.free() < count {
+    invariant @backlog.has_same_stream(old @backlog)
+    invariant spares_the_rest(old @seats, @seats) and @stop == old @stop
+    invariant every seat in @seats { seat.is_sound(@backlog) and seat.allows(memory_start) }
+
     @backlog.spill(count - @backlog.memory.free()) catch e {
       index = @furthest_behind() else panic("the backlog is empty unless a reader is active")
       if @seats[index].reader.terms.is_essential {
@@ -108,32 +207,16 @@ fn Seat.is_active_at(self, position: Size) -> Bool {
   @status is :active and @reader.position == position
 }
 
-// Deals with the readers that will be too far behind once the memory starts at `memory_start`.
-fn Hub.apply_policies(edit self, memory_start: Int) {
-  for edit seat in @seats {
-    if seat.status is not :active { continue }
-    match seat.reader.terms.policy {
-      :block => {}
-      // An essential reader is never this far behind, because it holds the input up first.
-      :spill(allowance) => if memory_start - seat.reader.position > allowance {
-        seat.status = :failed(:over_allowance)
-      }
-      :skip(max_lag) => {
-        seat.reader.skip_to(@backlog, memory_start)
-
-        // A record that's still arriving isn't stale, however long it is.
-        if max_lag is some(lag) {
-          seat.reader.skip_to(@backlog, min(@backlog.end() - lag, @backlog.whole_end))
-        }
-      }
-    }
-  }
-}
-
 pub fn Hub.end_input(edit self) { @backlog.mark_ended() }
 
 // Forgets the bytes that no active reader needs.
 fn Hub.trim(edit self) {
+  claim @backlog.has_same_stream(old @backlog)
+  claim identical(@seats, old @seats) and @stop == old @stop
+
+  // Nothing is kept that nobody needs.
+  claim @backlog.start == @backlog.end() or any seat in @seats { seat.is_active_at(@backlog.start) }
+
   var needed_from = @backlog.end()
   for seat in @seats {
     if seat.status is :active { needed_from = min(needed_from, seat.reader.position) }
@@ -160,6 +243,10 @@ pub fn Hub.mark_sent(edit self, index: Size, count: Size) { @seats[index].reader
 
 // Whether a reader has been sent all that it's due, so that its input can be closed.
 pub fn Hub.is_drained(self, index: Size) -> Bool {
+  claim if result {
+    @backlog.has_ended and @seats[index].reader.has_had_all(@backlog.memory.stream)
+  }
+
   @seats[index].status is :active and @seats[index].reader.is_drained(@backlog)
 }
 
@@ -177,6 +264,17 @@ pub fn Hub.finish(edit self, index: Size, has_succeeded: Bool, left_unread: Bool
 // Gives up on a reader, if it's still active. Without an essential one there's no use in reading
 // on, but once the whole stream is in, the others may as well have it.
 pub fn Hub.fail_reader(edit self, index: Size, failure: Failure) {
+  require index < @seats.size
+  claim @backlog.has_same_stream(old @backlog) and @seats.size == old @seats.size
+  claim @seats[index].status is not :active
+    and @seats[index].reader.terms == old @seats[index].reader.terms
+
+  // An optional reader's failure touches no other reader.
+  claim if not @seats[index].reader.terms.is_essential {
+    @stop == old @stop
+      and every other, seat in @seats { other == index or identical(seat, old @seats[other]) }
+  }
+
   edit seat = @seats[index]
   if seat.status is not :active { return }
   seat.status = :failed(failure)

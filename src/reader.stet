@@ -2,7 +2,7 @@
 import ./backlog { Backlog }
 import ./outbox { Outbox }
 import ./policy { Terms }
-import ./records { Tally }
+import ./records { Tally, is_boundary }
 
 // How much a reader takes from the backlog at a time, which is what a pipe holds.
 pub const batch_bytes = 64 << 10
@@ -25,9 +25,38 @@ pub fn Reader.new(terms: Terms, delimiter: u8) -> Reader {
   Reader { terms, outbox: Outbox.new(delimiter) }
 }
 
+// What has to hold between the backlog and a reader that's still being fed.
+pub spec fn Reader.follows(self, backlog: Backlog) -> Bool {
+  stream = backlog.memory.stream
+  is_at_boundary = is_boundary(stream, @position, backlog.delimiter)
+
+  // All that it still needs is kept, and no more of that is on disk than it's allowed.
+  backlog.start <= @position <= backlog.end()
+    and backlog.memory.start - @position <= @terms.policy.disk_allowance()
+    and match @terms.policy {
+      :block => @outbox.sent + @outbox.pending() == stream[..@position]
+      :spill(_) => true
+      :skip(_) => if @is_mid_record {
+        not is_at_boundary
+      } else {
+        is_at_boundary or (backlog.has_ended and @position == backlog.end())
+      }
+    }
+}
+
+// Whether the reader has been sent all that its policy promises of this stream.
+pub spec fn Reader.has_had_all(self, stream: [u8]) -> Bool {
+  @outbox.is_empty() and match @terms.policy {
+    :block => @outbox.sent == stream
+    :spill(_) => @outbox.sent_bytes == stream.size
+    :skip(_) => @position == stream.size
+  }
+}
+
 // If the outbox is empty, fills it with what's next in the backlog.
 pub fn Reader.refill(edit self, backlog: Backlog) {
-  require backlog.start <= @position <= backlog.end()
+  proved require @follows(backlog)
+  claim @follows(backlog) and @terms == old @terms
 
   if not @outbox.is_empty() or @position == backlog.end() { return }
   if @terms.policy is :skip(_) { return @take_whole_records(backlog) }
@@ -35,14 +64,35 @@ pub fn Reader.refill(edit self, backlog: Backlog) {
 }
 
 fn Reader.take_batch(edit self, take batch: List<u8>) {
+  proved require @outbox.is_empty()
+
   @position += batch.size
   @batch_end = @position
   @outbox.fill(batch)
 }
 
+// The offset of a batch that has just been put in the outbox.
+spec fn Reader.batch_start(self) -> Int { @position - @outbox.pending().size }
+
 // A skipping reader only takes a record once all of it has arrived. The outbox then has its own
 // copy, so a record that's half written can be finished however far the backlog moves on.
 fn Reader.take_whole_records(edit self, backlog: Backlog) {
+  proved require @terms.policy is :skip(_) and @follows(backlog) and @outbox.is_empty()
+  claim @follows(backlog) and @terms == old @terms
+  spec stream = backlog.memory.stream
+
+  // It takes whole records, which come after any that it has had.
+  claim @batch_start() >= old @position and @outbox.pending() == stream[@batch_start()..@position]
+  claim if not @outbox.is_empty() {
+    is_boundary(stream, @batch_start(), backlog.delimiter)
+      and (is_boundary(stream, @position, backlog.delimiter)
+        or (backlog.has_ended and @position == stream.size))
+  }
+
+  // It passes over no record here, and takes one if one is waiting.
+  claim every at in old @position..@batch_start() { not is_boundary(stream, at, backlog.delimiter) }
+  claim if @outbox.is_empty() { @position >= backlog.whole_end }
+
   if @is_mid_record {
     record_end = backlog.record_end(@position)
     @position = record_end else backlog.end()
@@ -57,7 +107,9 @@ fn Reader.take_whole_records(edit self, backlog: Backlog) {
 
 // Skips every record that starts before `to` and isn't in the outbox yet.
 pub fn Reader.skip_to(edit self, backlog: Backlog, to: Int) {
-  require @terms.policy is :skip(_)
+  proved require @terms.policy is :skip(_) and @follows(backlog) and to <= backlog.end()
+  claim @follows(backlog) and @terms == old @terms
+  claim @position == max(old @position, to) and identical(@outbox, old @outbox)
 
   if to <= @position { return }
   @is_mid_record = backlog.memory.piece(to - 1, to)[0] != backlog.delimiter
@@ -66,6 +118,7 @@ pub fn Reader.skip_to(edit self, backlog: Backlog, to: Int) {
 
 pub fn Reader.mark_sent(edit self, count: Size) {
   require count <= @outbox.pending().size
+  claim @outbox.sent + @outbox.pending() == old @outbox.sent + (old @outbox).pending()
 
   @outbox.mark_sent(count)
 }

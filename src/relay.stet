@@ -92,6 +92,9 @@ fn Relay.pump(edit self) {
 
 // Writes to a reader just once, so that one with a long way to catch up can't starve the rest.
 fn Relay.feed(edit self, index: Size) {
+  // A reader is only shown the end of its input once it has had all that it's due.
+  claim before Process.close_input(_) { last Hub.is_drained(_, index) returned true }
+
   if edit @jobs[index] is :running(process) {
     @hub.refill(index)
     if not @hub.pending(index).is_empty() {
