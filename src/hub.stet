@@ -4,59 +4,22 @@ import ./backlog { Backlog }
 import ./policy { Terms }
 import ./reader { Reader }
 import ./ring { Capacity }
-
-pub type Status = active | complete | failed(Failure)
-
-pub fn Status.name(self) -> Str {
-  match self {
-    :active => "active"
-    :complete => "complete"
-    :failed(_) => "failed"
-  }
-}
-
-pub type Failure =
-  | not_started(reason: Text)
-  | quit      // It exited, or closed its input, before it had read all that it was due.
-  | bad_exit  // It read all that it was due, but didn't exit with 0.
-  | over_allowance
-  | disk_failed(reason: Text)
-  | too_slow  // It was still going when the time to drain ran out.
-  | run_stopped
+import ./seat
 
 // Why a run ended early.
 pub type Stop = essential_failed(name: Text) | input_failed(reason: Text) | interrupted
 
-pub data Seat { reader: Reader, status: Status = :active }
-
 pub type Hub {
   pub readonly backlog: Backlog,
-  pub readonly seats: List<Seat>,
+  pub readonly seats: List<seat.Seat>,
   pub readonly stop: Stop? = none,
   // Why the disk last refused an essential reader's bytes, if it ever has.
   pub readonly disk_trouble: Text? = none,
 }
   claim every seat in @seats { seat.is_sound(@backlog) }
 
-// An active reader can go on from where it is, and a complete one was sent all that it was due.
-spec fn Seat.is_sound(self, backlog: Backlog) -> Bool {
-  match @status {
-    :active => @reader.follows(backlog)
-    :complete => backlog.has_ended and @reader.has_had_all(backlog.memory.stream)
-    :failed(_) => true
-  }
-}
-
-// Whether the input is ever meant to wait for this reader, and it's at least a full memory behind.
-spec fn Seat.is_in_the_way(self, backlog: Backlog) -> Bool {
-  terms = @reader.terms
-  @status is :active
-    and (terms.policy is :block or (terms.policy is :spill(_) and terms.is_essential))
-    and backlog.end() - @reader.position >= backlog.memory.capacity()
-}
-
 // Whether making room for input has dropped nobody but optional readers that spill.
-spec fn spares_the_rest(before: [Seat], after: [Seat]) -> Bool {
+spec fn spares_the_rest(before: [seat.Seat], after: [seat.Seat]) -> Bool {
   after.size == before.size and every index, seat in before {
     terms = seat.reader.terms
     after[index].reader.terms == terms
@@ -68,7 +31,7 @@ spec fn spares_the_rest(before: [Seat], after: [Seat]) -> Bool {
 pub fn Hub.new(readers: [Terms], take backlog: Backlog) -> Hub {
   require backlog.end() == 0
 
-  seats = readers.map(terms => Seat { reader: Reader.new(terms, backlog.delimiter) })
+  seats = readers.map(terms => seat.Seat { reader: Reader.new(terms, backlog.delimiter) })
   Hub { backlog, seats }
 }
 
@@ -96,15 +59,6 @@ fn Hub.room(self) -> Int {
   room
 }
 
-fn Seat.room(self, backlog: Backlog) -> Int {
-  capacity = backlog.memory.capacity()
-  if @status is :active and @reader.terms.holds_input_at(capacity) is some(max_lag) {
-    max_lag - (backlog.end() - @reader.position)
-  } else {
-    capacity
-  }
-}
-
 // Adds as much of `input` to the stream as there's room for, and returns how much that was.
 pub fn Hub.admit(edit self, input: [u8]) -> Size {
   require not @backlog.has_ended
@@ -129,41 +83,6 @@ pub fn Hub.admit(edit self, input: [u8]) -> Size {
   @backlog.append(input[..admitted])
   @trim()  // There may be no reader left to need even these bytes.
   admitted
-}
-
-// Whether memory can start at `memory_start` without this reader going over its allowance.
-spec fn Seat.allows(self, memory_start: Int) -> Bool {
-  if @status is :active {
-    memory_start - @reader.position <= @reader.terms.policy.disk_allowance()
-  }
-}
-
-// Deals with a reader that will be too far behind once the memory starts at `memory_start`.
-fn Seat.apply_policy(edit self, backlog: Backlog, memory_start: Int) {
-  proved require @is_sound(backlog) and memory_start <= backlog.end()
-  proved require memory_start + backlog.memory.capacity() - backlog.end() <= @room(backlog)
-  claim @is_sound(backlog) and @allows(memory_start) and @reader.terms == old @reader.terms
-  claim @status == old @status
-    or (@reader.terms.policy is :spill(_)
-      and not @reader.terms.is_essential
-      and not (old self).allows(memory_start))
-
-  if @status is not :active { return }
-  match @reader.terms.policy {
-    :block => {}
-    // An essential reader is never this far behind, because it holds the input up first.
-    :spill(allowance) => if memory_start - @reader.position > allowance {
-      @status = :failed(:over_allowance)
-    }
-    :skip(max_lag) => {
-      @reader.skip_to(backlog, memory_start)
-
-      // A record that's still arriving isn't stale, however long it is.
-      if max_lag is some(lag) {
-        @reader.skip_to(backlog, min(backlog.end() - lag, backlog.whole_end))
-      }
-    }
-  }
 }
 
 // Spills until `count` bytes of memory are free. If the disk fails, the reader that's furthest
@@ -201,10 +120,6 @@ fn Hub.free_memory(edit self, count: Size) {
 fn Hub.furthest_behind(self) -> Size? {
   @seats.find_where(seat => seat.is_active_at(@backlog.start) and seat.reader.terms.is_essential)
     else @seats.find_where(seat => seat.is_active_at(@backlog.start))
-}
-
-fn Seat.is_active_at(self, position: Size) -> Bool {
-  @status is :active and @reader.position == position
 }
 
 pub fn Hub.end_input(edit self) { @backlog.mark_ended() }
@@ -263,7 +178,7 @@ pub fn Hub.finish(edit self, index: Size, has_succeeded: Bool, left_unread: Bool
 
 // Gives up on a reader, if it's still active. Without an essential one there's no use in reading
 // on, but once the whole stream is in, the others may as well have it.
-pub fn Hub.fail_reader(edit self, index: Size, failure: Failure) {
+pub fn Hub.fail_reader(edit self, index: Size, failure: seat.Failure) {
   require index < @seats.size
   claim @backlog.has_same_stream(old @backlog) and @seats.size == old @seats.size
   claim @seats[index].status is not :active

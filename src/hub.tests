@@ -3,6 +3,7 @@ import system { FakeDisk }
 import ./policy { Policy }
 import ./records { Tally }
 import ./spool { Spool }
+import ./seat
 
 with Fs, Disk, FileInfo, FileControl = FakeDisk.new(), Random = FakeRandom.new()
 
@@ -36,7 +37,7 @@ fn Hub.send(edit self, index: Size, max_bytes: Int = 1000) -> List<u8> {
   }
 }
 
-fn Hub.statuses(self) -> List<Status> { @seats.map(seat => seat.status) }
+fn Hub.statuses(self) -> List<seat.Status> { @seats.map(seat => seat.status) }
 
 test "the slowest blocking reader holds the input up, and the backlog is trimmed behind it" {
   var hub = hub_of(4, [essential(:block), optional(:block)])
@@ -238,7 +239,7 @@ fn Trial.play(edit self, step: Step) {
       if ends_record { input.push('\n') }
       taken = @hub.offer(input)
       @stream.extend(input[..taken])
-      if taken < input.size { expect @hub.seats.any(seat => seat.may_hold_input()) }
+      if taken < input.size { expect @hub.seats.any(seat => may_hold_input(seat)) }
     }
     :send(reader, bytes) => @send(Int(reader) % @received.size, bytes)
     :quit(reader) => {
@@ -253,9 +254,10 @@ fn Trial.send(edit self, index: Size, max_bytes: Int) {
   @received[index].extend(@hub.send(index, max_bytes))
 }
 
-fn Seat.may_hold_input(self) -> Bool {
-  policy = @reader.terms.policy
-  @status is :active and (policy is :block or (policy is :spill(_) and @reader.terms.is_essential))
+fn may_hold_input(seat: seat.Seat) -> Bool {
+  policy = seat.reader.terms.policy
+  seat.status is :active
+    and (policy is :block or (policy is :spill(_) and seat.reader.terms.is_essential))
 }
 
 test "in any order of events, each reader gets what its policy promises" (

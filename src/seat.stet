@@ -1,0 +1,89 @@
+// A reader with its status, and what its policy asks of the input and of the reader itself.
+import ./backlog
+import ./reader
+
+pub type Status = active | complete | failed(Failure)
+
+pub fn Status.name(self) -> Str {
+  match self {
+    :active => "active"
+    :complete => "complete"
+    :failed(_) => "failed"
+  }
+}
+
+pub type Failure =
+  | not_started(reason: Text)
+  | quit      // It exited, or closed its input, before it had read all that it was due.
+  | bad_exit  // It read all that it was due, but didn't exit with 0.
+  | over_allowance
+  | disk_failed(reason: Text)
+  | too_slow  // It was still going when the time to drain ran out.
+  | run_stopped
+
+pub data Seat { reader: reader.Reader, status: Status = :active }
+
+// An active reader can go on from where it is, and a complete one was sent all that it was due.
+pub spec fn Seat.is_sound(self, backlog: backlog.Backlog) -> Bool {
+  match @status {
+    :active => @reader.follows(backlog)
+    :complete => backlog.has_ended and @reader.has_had_all(backlog.memory.stream)
+    :failed(_) => true
+  }
+}
+
+// Whether the input is ever meant to wait for this reader, and it's at least a full memory behind.
+pub spec fn Seat.is_in_the_way(self, backlog: backlog.Backlog) -> Bool {
+  terms = @reader.terms
+  @status is :active
+    and (terms.policy is :block or (terms.policy is :spill(_) and terms.is_essential))
+    and backlog.end() - @reader.position >= backlog.memory.capacity()
+}
+
+pub fn Seat.room(self, backlog: backlog.Backlog) -> Int {
+  capacity = backlog.memory.capacity()
+  if @status is :active and @reader.terms.holds_input_at(capacity) is some(max_lag) {
+    max_lag - (backlog.end() - @reader.position)
+  } else {
+    capacity
+  }
+}
+
+// Whether memory can start at `memory_start` without this reader going over its allowance.
+pub spec fn Seat.allows(self, memory_start: Int) -> Bool {
+  if @status is :active {
+    memory_start - @reader.position <= @reader.terms.policy.disk_allowance()
+  }
+}
+
+// Deals with a reader that will be too far behind once the memory starts at `memory_start`.
+pub fn Seat.apply_policy(edit self, backlog: backlog.Backlog, memory_start: Int) {
+  proved require @is_sound(backlog) and memory_start <= backlog.end()
+  proved require memory_start + backlog.memory.capacity() - backlog.end() <= @room(backlog)
+  claim @is_sound(backlog) and @allows(memory_start) and @reader.terms == old @reader.terms
+  claim @status == old @status
+    or (@reader.terms.policy is :spill(_)
+      and not @reader.terms.is_essential
+      and not (old self).allows(memory_start))
+
+  if @status is not :active { return }
+  match @reader.terms.policy {
+    :block => {}
+    // An essential reader is never this far behind, because it holds the input up first.
+    :spill(allowance) => if memory_start - @reader.position > allowance {
+      @status = :failed(:over_allowance)
+    }
+    :skip(max_lag) => {
+      @reader.skip_to(backlog, memory_start)
+
+      // A record that's still arriving isn't stale, however long it is.
+      if max_lag is some(lag) {
+        @reader.skip_to(backlog, min(backlog.end() - lag, backlog.whole_end))
+      }
+    }
+  }
+}
+
+pub fn Seat.is_active_at(self, position: Size) -> Bool {
+  @status is :active and @reader.position == position
+}
