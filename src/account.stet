@@ -3,7 +3,7 @@ import unicode
 import ./hub { Hub, Stop }
 import ./policy { Terms }
 import ./records { Tally }
-import ./seat
+import ./seat { Failure, Seat, Status }
 
 // How a command ended: with an exit code, or by a signal.
 pub type Ending = exited(Int) | killed(Int)
@@ -12,7 +12,7 @@ pub type Ending = exited(Int) | killed(Int)
 // started.
 pub data Outcome { ending: Ending? = none, unread: Tally = Tally {} }
 
-pub data Entry { terms: Terms, status: seat.Status, ending: Ending?, sent: Tally, missed: Tally }
+pub data Entry { terms: Terms, status: Status, ending: Ending?, sent: Tally, missed: Tally }
 
 pub data Account { offered: Tally, has_input_ended: Bool, stop: Stop?, entries: List<Entry> }
 
@@ -29,7 +29,7 @@ pub fn Account.of(hub: Hub, outcomes: [Outcome]) -> Account {
   }
 }
 
-fn entry_for(hub: Hub, seat: seat.Seat, outcome: Outcome) -> Entry {
+fn entry_for(hub: Hub, seat: Seat, outcome: Outcome) -> Entry {
   claim result.sent.records + result.missed.records == hub.backlog.total().records
   claim result.sent.bytes + result.missed.bytes == hub.backlog.total().bytes
 
@@ -113,7 +113,7 @@ pub fn describe_stop(stop: Stop) -> Text {
   }
 }
 
-pub fn describe_failure(failure: seat.Failure) -> Text {
+pub fn describe_failure(failure: Failure) -> Text {
   match failure {
     :not_started(reason) => "couldn't be started: {reason}"
     :quit => "quit before the end of the stream"

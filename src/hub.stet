@@ -4,14 +4,14 @@ import ./backlog { Backlog }
 import ./policy { Terms }
 import ./reader { Reader }
 import ./ring { Capacity }
-import ./seat
+import ./seat { Failure, Seat, Status }
 
 // Why a run ended early.
 pub type Stop = essential_failed(name: Text) | input_failed(reason: Text) | interrupted
 
 pub type Hub {
   pub readonly backlog: Backlog,
-  pub readonly seats: List<seat.Seat>,
+  pub readonly seats: List<Seat>,
   pub readonly stop: Stop? = none,
   // Why the disk last refused an essential reader's bytes, if it ever has.
   pub readonly disk_trouble: Text? = none,
@@ -19,7 +19,7 @@ pub type Hub {
   claim every seat in @seats { seat.is_sound(@backlog) }
 
 // Whether making room for input has dropped nobody but optional readers that spill.
-spec fn spares_the_rest(before: [seat.Seat], after: [seat.Seat]) -> Bool {
+spec fn spares_the_rest(before: [Seat], after: [Seat]) -> Bool {
   after.size == before.size and every index, seat in before {
     terms = seat.reader.terms
     after[index].reader.terms == terms
@@ -31,7 +31,7 @@ spec fn spares_the_rest(before: [seat.Seat], after: [seat.Seat]) -> Bool {
 pub fn Hub.new(readers: [Terms], take backlog: Backlog) -> Hub {
   require backlog.end() == 0
 
-  seats = readers.map(terms => seat.Seat { reader: Reader.new(terms, backlog.delimiter) })
+  seats = readers.map(terms => Seat { reader: Reader.new(terms, backlog.delimiter) })
   Hub { backlog, seats }
 }
 
@@ -178,7 +178,7 @@ pub fn Hub.finish(edit self, index: Size, has_succeeded: Bool, left_unread: Bool
 
 // Gives up on a reader, if it's still active. Without an essential one there's no use in reading
 // on, but once the whole stream is in, the others may as well have it.
-pub fn Hub.fail_reader(edit self, index: Size, failure: seat.Failure) {
+pub fn Hub.fail_reader(edit self, index: Size, failure: Failure) {
   require index < @seats.size
   claim @backlog.has_same_stream(old @backlog) and @seats.size == old @seats.size
   claim @seats[index].status is not :active

@@ -3,7 +3,7 @@ import system { FakeDisk }
 import ./policy { Policy }
 import ./records { Tally }
 import ./spool { Spool }
-import ./seat
+import ./seat { Failure, Seat, Status }
 
 with Fs, Disk, FileInfo, FileControl = FakeDisk.new(), Random = FakeRandom.new()
 
@@ -37,7 +37,7 @@ fn Hub.send(edit self, index: Size, max_bytes: Int = 1000) -> List<u8> {
   }
 }
 
-fn Hub.statuses(self) -> List<seat.Status> { @seats.map(seat => seat.status) }
+fn Hub.statuses(self) -> List<Status> { @seats.map(seat => seat.status) }
 
 test "the slowest blocking reader holds the input up, and the backlog is trimmed behind it" {
   var hub = hub_of(4, [essential(:block), optional(:block)])
@@ -254,7 +254,7 @@ fn Trial.send(edit self, index: Size, max_bytes: Int) {
   @received[index].extend(@hub.send(index, max_bytes))
 }
 
-fn may_hold_input(seat: seat.Seat) -> Bool {
+fn may_hold_input(seat: Seat) -> Bool {
   policy = seat.reader.terms.policy
   seat.status is :active
     and (policy is :block or (policy is :spill(_) and seat.reader.terms.is_essential))

@@ -1,6 +1,6 @@
 // A reader with its status, and what its policy asks of the input and of the reader itself.
-import ./backlog
-import ./reader
+import ./backlog { Backlog }
+import ./reader { Reader }
 
 pub type Status = active | complete | failed(Failure)
 
@@ -21,10 +21,10 @@ pub type Failure =
   | too_slow  // It was still going when the time to drain ran out.
   | run_stopped
 
-pub data Seat { reader: reader.Reader, status: Status = :active }
+pub data Seat { reader: Reader, status: Status = :active }
 
 // An active reader can go on from where it is, and a complete one was sent all that it was due.
-pub spec fn Seat.is_sound(self, backlog: backlog.Backlog) -> Bool {
+pub spec fn Seat.is_sound(self, backlog: Backlog) -> Bool {
   match @status {
     :active => @reader.follows(backlog)
     :complete => backlog.has_ended and @reader.has_had_all(backlog.memory.stream)
@@ -33,14 +33,14 @@ pub spec fn Seat.is_sound(self, backlog: backlog.Backlog) -> Bool {
 }
 
 // Whether the input is ever meant to wait for this reader, and it's at least a full memory behind.
-pub spec fn Seat.is_in_the_way(self, backlog: backlog.Backlog) -> Bool {
+pub spec fn Seat.is_in_the_way(self, backlog: Backlog) -> Bool {
   terms = @reader.terms
   @status is :active
     and (terms.policy is :block or (terms.policy is :spill(_) and terms.is_essential))
     and backlog.end() - @reader.position >= backlog.memory.capacity()
 }
 
-pub fn Seat.room(self, backlog: backlog.Backlog) -> Int {
+pub fn Seat.room(self, backlog: Backlog) -> Int {
   capacity = backlog.memory.capacity()
   if @status is :active and @reader.terms.holds_input_at(capacity) is some(max_lag) {
     max_lag - (backlog.end() - @reader.position)
@@ -57,7 +57,7 @@ pub spec fn Seat.allows(self, memory_start: Int) -> Bool {
 }
 
 // Deals with a reader that will be too far behind once the memory starts at `memory_start`.
-pub fn Seat.apply_policy(edit self, backlog: backlog.Backlog, memory_start: Int) {
+pub fn Seat.apply_policy(edit self, backlog: Backlog, memory_start: Int) {
   proved require @is_sound(backlog) and memory_start <= backlog.end()
   proved require memory_start + backlog.memory.capacity() - backlog.end() <= @room(backlog)
   claim @is_sound(backlog) and @allows(memory_start) and @reader.terms == old @reader.terms
