@@ -118,6 +118,22 @@ test "a report that can't be saved is an error, and the account is still printed
   })
 }
 
+test "whatever fails, a lossless reader that sees the end has had every byte" with scenarios {
+  // This is more than the memory, an outbox and a pipe can hold between them.
+  input = List.filled_by(4000, number => number.zero_pad(63)).join("\n")
+  readers = "-e backup block 'save a' -e index spill=1M 'sleep 5 save b' -o preview skip 'sleep 1'"
+  with_tool(() => {
+    var exit_code = 0
+    simulate(() => {
+      exit_code = run_command("-m 32K -d . {readers}", input).exit_code
+    })
+
+    for name in ["a", "b"] {
+      if read_file(name) is some(saved) { expect saved == input } else { expect exit_code != 0 }
+    }
+  })
+}
+
 table Mistake | arguments: Str              | message: Str {
   no_readers  | ""                          | "name a reader with --essential or --optional"
   same_name   | "-e a block x -o a block y" | "two readers are named a"

@@ -1,5 +1,6 @@
 // The event loop, which moves bytes from standard input through the hub to the readers' commands.
 import exec
+import net
 import tasks
 import ./account { Account, Outcome }
 import ./backlog { Backlog }
@@ -11,9 +12,6 @@ import ./reader { batch_bytes }
 
 // A reader as the user asked for it. Its command is a line for the shell.
 pub data Request { terms: Terms, command: Text }
-
-// Some inputs and outputs can't be waited for, and are tried this often.
-const poll_interval = 5ms
 
 type Job = running(Process) | ended(Outcome)
 
@@ -149,7 +147,18 @@ fn Relay.wait(edit self) {
 }
 
 fn wait_for_any(awaited: [exec.Awaited], timeout: Duration) {
-  if tasks.limit_waits(timeout, () => Exec.wait_for_any(awaited)) is :unknown {
-    _ = tasks.sleep(poll_interval)
-  }
+  tasks.limit_waits(timeout, () => {
+    if Exec.wait_for_any(awaited) is not :unknown { return }
+
+    // The system can't wait for all of these at once, so each gets a task.
+    tasks.each_index(awaited.size, index => {
+      match awaited[index] {
+        :child(child) => _ = Exec.wait_without_reaping(child)
+        :readable(pipe) => _ = Net.wait_for_any([pipe], [])
+        :writable(pipe) => _ = Net.wait_for_any([], [pipe])
+      }
+
+      tasks.cancel_siblings()
+    })
+  })
 }
