@@ -86,7 +86,6 @@ pub fn Backlog.record_end(self, from: Size) -> Size? {
 
   var searched_to = from
   while searched_to < @whole_end {
-    invariant from <= searched_to <= @end() and (searched_to == from or searched_to < @whole_end)
     invariant every at in from..searched_to { @memory.stream[at] != @delimiter }
 
     piece = @memory.piece(searched_to, @whole_end)

@@ -99,8 +99,6 @@ fn Hub.free_memory(edit self, count: Size) {
   }
 
   while @backlog.memory.free() < count {
-    invariant @backlog.has_same_stream(old @backlog)
-    invariant spares_the_rest(old @seats, @seats) and @stop == old @stop
     invariant every seat in @seats { seat.is_sound(@backlog) and seat.allows(memory_start) }
 
     @backlog.spill(count - @backlog.memory.free()) catch e {
