@@ -19,6 +19,11 @@ pub data Account { offered: Tally, has_input_ended: Bool, stop: Stop?, entries: 
 pub fn Account.of(hub: Hub, outcomes: [Outcome]) -> Account {
   require outcomes.size == hub.seats.size
 
+  // Every reader is in the account, with its own status.
+  claim result.entries.size == hub.seats.size and every index, seat in hub.seats {
+    result.entries[index].terms == seat.reader.terms and result.entries[index].status == seat.status
+  }
+
   var entries = List<Entry>()
   for index, seat in hub.seats { entries.push(entry_for(hub, seat, outcomes[index])) }
   Account {
