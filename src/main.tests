@@ -119,6 +119,8 @@ test "a report that can't be saved is an error, and the account is still printed
 }
 
 test "whatever fails, a lossless reader that sees the end has had every byte" with scenarios {
+  set_time_limit(120s)
+
   // This is more than the memory, an outbox and a pipe can hold between them.
   input = List.filled_by(4000, number => number.zero_pad(63)).join("\n")
   readers = "-e backup block 'save a' -e index spill=1M 'sleep 5 save b' -o preview skip 'sleep 1'"

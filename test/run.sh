@@ -49,9 +49,9 @@ expect_account 'lazy +essential +block +0 +1 +0 +6 +failed: quit'
 
 # When an essential reader quits, no part of another's pipeline sees the stream end. That goes even
 # for one that ignores SIGTERM.
-yes | expect_exit 1 -e backup block 'head -c 1000000 > /dev/null' \
+yes | expect_exit 1 -e backup block 'until [ -e ready ]; do sleep 0.1; done; head -c 1000000 > a' \
   -o index block 'cat | (cat > /dev/null; touch whole)' \
-  -o stubborn block 'trap "" TERM; cat > /dev/null; touch whole'
+  -o stubborn block 'trap "" TERM; touch ready; cat > /dev/null; touch whole'
 expect_account 'because backup failed'
 expect_account 'stubborn .*signal 9'
 [ ! -e whole ]
@@ -96,7 +96,8 @@ rmdir spill
 # A limit on the size of files stands in for a full disk.
 (
   ulimit -f 200
-  expect_exit 0 -m 64K -d . -e index spill=1G 'sleep 0.3; cksum > sum' -o stuck spill=1G 'sleep 50' < in
+  expect_exit 0 -m 64K -d . -o stuck spill=1G 'sleep 50' \
+    -e index spill=1G 'until grep -q holding err; do sleep 0.1; done; cksum > sum' < in
 )
 [ "$(cat sum)" = "$(cksum < in)" ]
 expect_account 'stuck .* failed: the disk failed'
