@@ -1,0 +1,131 @@
+#!/bin/sh
+# Tries every reason for a cut-off on every shape of pipeline, with both kinds of last command that
+# survive SIGTERM. No command may see its input end, each has to get SIGTERM, and none may outlive
+# the run. If nothing cuts them off, all of them have to see the end.
+set -eu
+
+# Each of these commands is given its reader's name, and leaves files that say what it has seen.
+write_commands() {
+  # Passes on the first line, and the rest only when it's told to.
+  cat > front <<'END'
+echo $$ >> pids
+read -r line
+echo "$line"
+touch "$1.started"
+until [ -e go ]; do sleep 0.5; done
+cat
+END
+
+  cat > ignores <<'END'
+trap '' TERM
+echo $$ >> pids
+touch "$1.ready"
+cat > /dev/null
+touch "$1.whole"
+END
+
+  cat > catches <<'END'
+trap 'touch "$1.term"' TERM
+echo $$ >> pids
+touch "$1.ready"
+until cat > /dev/null; do :; done
+touch "$1.whole"
+END
+}
+
+# In these lines for bash, FRONT and LAST stand for the commands above.
+shapes='
+pair          FRONT | LAST
+long          FRONT | cat | gzip | cat | LAST
+middle        FRONT | LAST | cat
+script        cat | sh -c "FRONT | (cat | LAST); true"
+front_group   timeout 100 FRONT | LAST
+last_group    FRONT | timeout 100 LAST
+session       FRONT | setsid -w LAST
+job_control   set -m; FRONT | LAST
+orphan        (FRONT <&3 | LAST &) 3<&0; until [ -e NAME.whole ]; do sleep 0.5; done
+named_pipe    mkfifo NAME.pipe; LAST < NAME.pipe & FRONT > NAME.pipe; wait
+substituted   LAST < <(FRONT)
+'
+
+count() { ls | grep -c "$1" || true; }
+wait_for() { until [ -e "$1" ]; do sleep 0.1; done; }
+
+expect() {
+  [ "$2" = "$3" ] && return
+  echo "$reason: expected $2 for $1, but got $3:" $(ls | grep -e whole -e term)
+  cat err
+  exit 1
+}
+
+# Writes the stream, and brings the cut-off about once every command is ready for it.
+produce() {
+  echo first
+  until [ "$(count '\.ready$')" = "$total" ] && [ "$(count '\.started$')" = "$total" ]; do
+    [ ! -e ended ] || return 0
+    sleep 0.1
+  done
+
+  case $reason in
+    none) touch go ;;
+    essential) touch quit; wait_for ended ;;
+    signal) kill "$(cat pid)"; wait_for ended ;;
+    allowance | disk) seq 300000 ;;
+    drain) echo second ;;
+  esac
+}
+
+# run REASON EXIT_CODE RESULT POLICY OPTIONS...
+run() {
+  reason=$1 expected_code=$2 result=$3 policy=$4
+  shift 4
+  mkdir "$reason"
+  cd "$reason"
+  write_commands
+  total=0
+  while read -r shape line; do
+    [ -n "$shape" ] || continue
+    for last in ignores catches; do
+      name=$shape-$last
+      echo "$line" | sed "s/FRONT/sh front NAME/; s/LAST/sh $last NAME/; s/NAME/$name/g" > "$name"
+      set -- "$@" -o "$name" "$policy" "bash $name"
+      total=$((total + 1))
+    done
+  done <<END
+$shapes
+END
+
+  produce | {
+    code=0
+    timeout 100 sh -c 'echo $$ > pid; exec "$@"' sh "$PROGRAM" -m 64K -d . "$@" 2> err || code=$?
+    echo "$code" > ended
+  }
+
+  expect 'the exit code' "$expected_code" "$(cat ended)"
+  expect "readers with '$result'" "$total" "$(grep -c " optional .* $result" err)"
+  expect 'commands left' 0 "$(for pid in $(cat pids); do [ ! -e "/proc/$pid" ] || echo; done | wc -l)"
+  if [ "$reason" = none ]; then
+    expect 'ends of input' "$total" "$(count '\.whole$')"
+    expect SIGTERMs 0 "$(count '\.term$')"
+  else
+    expect 'ends of input' 0 "$(count '\.whole$')"
+    expect SIGTERMs "$((total / 2))" "$(count '\.term$')"
+  fi
+}
+
+runs=
+start() { "$@" & runs="$runs $!"; }
+
+# A limit on the size of files stands in for a full disk.
+with_full_disk() { ulimit -f 200; "$@"; }
+
+start run none 0 complete block
+start run essential 1 'cut off' block -e index block 'until [ -e quit ]; do sleep 0.1; done'
+start run signal 143 'cut off' skip
+start run drain 0 'ran out of time' block --drain 1ms
+start run allowance 0 'used up' spill=100K
+start with_full_disk run disk 0 'the disk failed' spill=1G
+
+status=0
+for pid in $runs; do wait "$pid" || status=1; done
+exit "$status"
