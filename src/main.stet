@@ -44,7 +44,8 @@ fn main() -> u8 {
   options = cli.read<Options>("fanout") catch e { return cli.report(e) }
 
   // A signal cancels the relay, which then needs long enough to end the readers' commands.
-  (exit_code, received) = sockets.until_signal([:int, :term, :hup], process.grace * 2, () => {
+  time_to_stop = process.max_cut_off_time + 5s
+  (exit_code, received) = sockets.until_signal([:int, :term, :hup], time_to_stop, () => {
     run(options) catch Invalid(invalid) {
       io.report(2, "fanout: {system.unquoted_line(invalid.message)}")
     }

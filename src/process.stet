@@ -2,20 +2,38 @@
 import exec
 import net
 import ./account { Ending, Outcome }
+import ./family { Family }
+import ./keeper { Keeper }
 import ./records { Tally, count_delimiters }
 
 // How long a command has to exit, between SIGTERM and SIGKILL.
-pub const grace = 5s
+const grace = 5s
+
+// How long to try to pause a reader and hold its pipes, which usually takes milliseconds. No event
+// tells of that work, so it's polled.
+const pause_limit = 5s
+const poll_interval = 1ms
+
+pub const max_cut_off_time = pause_limit + grace
 
 pub type Process {
   child: exec.Child,
   input: net.Conn?,
   // Our own copy of the pipe's reading end, from which we learn what the command left unread.
   witness: net.Conn?,
+  family: Family,
+  keeper: Keeper? = none,
   stage: Stage = :running,
 }
 
-type Stage = running | terminating(kill_at: MonotonicTime) | killed
+// The steps of a cut-off, each with the time at which it's over at the latest.
+type Stage =
+  | running
+  | pausing(until: MonotonicTime)      // The commands are paused, so that they make no new pipes.
+  | holding(until: MonotonicTime)      // The keeper takes hold of the pipes that they have.
+  | signaling(until: MonotonicTime)    // SIGTERM is on its way to them.
+  | terminating(until: MonotonicTime)  // They run again, and may tidy up.
+  | killed
 
 pub data StartFailure { reason: Text }
 
@@ -42,7 +60,13 @@ pub fn Process.start(command: Str, counts_unread: Bool) -> Process {
     :failed(reason) => fail StartFailure { reason: "{reason}" }
   }
 
-  Process { child, input: writing_end, witness: if counts_unread { reading_end } else { none } }
+  family = Family.of(Exec.pid(child))
+  Process {
+    child,
+    input: writing_end,
+    witness: if counts_unread { reading_end } else { none },
+    family,
+  }
 }
 
 // Writes as much as the pipe has room for, and returns how much that was. Returns none if the
@@ -59,28 +83,53 @@ pub fn Process.write(self, bytes: [u8]) -> Size? {
 // Shows the command the end of its input.
 pub fn Process.close_input(edit self) { @input = none }
 
-// Asks the command to exit, and kills it if it's called again once the grace period is over. The
-// input stays open, so that the command can't mistake this for the end of the stream.
+// Takes the next step towards ending the command, and never waits. Its input and the pipes inside
+// it stay open, so that no part of it can mistake this for the end of the stream.
 pub fn Process.cut_off(edit self, now: MonotonicTime) {
+  // SIGTERM is only sent once the pipes are held.
+  claim before Exec.signal(_, kind, _) {
+    kind != :term or last Process.holds_pipes(_) returned true
+  }
+
   // A signal fails only if the command is gone or isn't ours to signal, and then we can only wait.
+  // A look at /proc that fails is tried again at the next call.
   match @stage {
-    :running => {
+    :running => @stage = :pausing(now + pause_limit)
+    // With its pipes not held, it's safer for the command not to run again.
+    :pausing(until) | :holding(until) | :terminating(until) if now >= until => @kill()
+    :pausing(until) => if (@family.pause() catch _ { false }) { @stage = :holding(until) }
+    :holding(until) => if @holds_pipes() {
       _ = Exec.signal(@child, :term, true)
-      @stage = :terminating(now + grace)
+      @stage = :signaling(until)
     }
-    :terminating(kill_at) if now >= kill_at => {
-      _ = Exec.signal(@child, :kill, true)
-      @stage = :killed
+    :signaling(until) => if now >= until or (@family.has_been_told() catch _ { false }) {
+      @family.release(:cont)
+      @stage = :terminating(now + grace)
     }
     :terminating(_) | :killed => {}
   }
 }
 
+// Starts the keeper if it has to, and returns whether the paused commands' pipes are held.
+fn Process.holds_pipes(edit self) -> Bool {
+  pids = @family.paused_ids()
+  if pids.is_empty() { return true }
+  if @keeper is none { @keeper = Keeper.start(pids) }
+  edit @keeper is some(keeper) and keeper.is_ready()
+}
+
+fn Process.kill(edit self) {
+  @family.release(:kill)
+  _ = Exec.signal(@child, :kill, true)
+  @stage = :killed
+}
+
 // Returns when `cut_off` next has something to do, if the first call is due at `cut_off_at`.
-pub fn Process.deadline(self, cut_off_at: MonotonicTime?) -> MonotonicTime? {
+pub fn Process.deadline(self, cut_off_at: MonotonicTime?, now: MonotonicTime) -> MonotonicTime? {
   match @stage {
     :running => cut_off_at
-    :terminating(kill_at) => kill_at
+    :pausing(_) | :holding(_) | :signaling(_) => now + poll_interval
+    :terminating(until) => until
     :killed => none
   }
 }
@@ -94,7 +143,7 @@ pub fn Process.awaited(self, has_pending: Bool) -> List<exec.Awaited> {
 
 // Returns how the command ended, or none if it's still running. `written` is how many bytes went
 // into its pipe.
-pub fn Process.reap(self, written: Size, delimiter: u8) -> Outcome? {
+pub fn Process.reap(edit self, written: Size, delimiter: u8) -> Outcome? {
   if not Exec.has_ended(@child) { return none }
   ending: Ending = match exec.wait_for_end(@child) {
     :exited(code) => :exited(code)
@@ -102,6 +151,9 @@ pub fn Process.reap(self, written: Size, delimiter: u8) -> Outcome? {
     :timed_out => return none  // This task was canceled, and the status is left for next time.
     :gone => panic("a command is only reaped once")
   }
+
+  // If the shell exited by itself just as it was being paused, it may have left others paused.
+  @family.release(:cont)
 
   var unread = List<u8>()
   if @witness is some(pipe) {

@@ -70,7 +70,7 @@ fn Relay.run(edit self) {
 }
 
 fn Relay.reap(edit self, index: Size) {
-  :running(process) = @jobs[index] else return
+  :running(process) = edit @jobs[index] else return
   written = @hub.seats[index].reader.outbox.sent_bytes
   outcome = process.reap(written, @hub.backlog.delimiter) else return
   @jobs[index] = :ended(outcome)
@@ -123,11 +123,12 @@ fn Relay.cut_off_failed(edit self) {
 // Waits until a pipe has room, a command ends, a deadline passes or input arrives.
 fn Relay.wait(edit self) {
   var awaited = List<exec.Awaited>(), timeout = forever
+  now = Clock.monotonic()
   for index, job in @jobs {
     :running(process) = job else continue
     awaited.append(process.awaited(has_pending: not @hub.pending(index).is_empty()))
-    if process.deadline(@drain_deadline) is some(deadline) {
-      timeout = min(timeout, deadline - Clock.monotonic())
+    if process.deadline(@drain_deadline, now) is some(deadline) {
+      timeout = min(timeout, deadline - now)
     }
   }
 
@@ -148,7 +149,11 @@ fn Relay.wait(edit self) {
 
 fn wait_for_any(awaited: [exec.Awaited], timeout: Duration) {
   tasks.limit_waits(timeout, () => {
-    if Exec.wait_for_any(awaited) is not :unknown { return }
+    match Exec.wait_for_any(awaited) {
+      :ready(indexes) => if not indexes.all(index => is_false_alarm(awaited[index])) { return }
+      :unknown => {}
+      else => return
+    }
 
     // The system can't wait for all of these at once, so each gets a task.
     tasks.each_index(awaited.size, index => {
@@ -161,4 +166,9 @@ fn wait_for_any(awaited: [exec.Awaited], timeout: Duration) {
       tasks.cancel_siblings()
     })
   })
+}
+
+// A command that has ever been paused is reported as ready from then on.
+fn is_false_alarm(ready: exec.Awaited) -> Bool {
+  ready is :child(child) and not Exec.has_ended(child)
 }

@@ -59,6 +59,39 @@ check tidies_up short 0 'one\ntwo\ntidied\n' drain \
   --drain 500ms -e backup block cat -o upload block 'sh slow.sh | sh tidy.sh'
 check not_cut_off short 0 'whole\n' complete -e backup block 'gzip | sh up.sh'
 
+# What a script reads with $(...) doesn't end either.
+check captured short 0 '' drain \
+  --drain 500ms -o upload block 'trap : TERM; part=$(sh slow.sh); echo whole'
+
+# A command gets one SIGTERM, and the pipelines that it starts to tidy up end as usual.
+cat > counts.sh <<'END'
+trap 'echo "$(echo term | cat)" | cat' TERM
+sleep 30
+sleep 1
+END
+check one_signal short 0 'term\n' drain --drain 1s -o upload block 'sh counts.sh'
+
+# The backup is done long before the stubborn reader is killed.
+check others_go_on numbers 0 '1000000\nstill there\n' 'used up' -m 64K -d . \
+  -o stubborn spill=100K 'trap "" TERM; touch deaf; sleep 3; echo still there; sleep 30' \
+  -e backup block 'until [ -e deaf ]; do sleep 0.1; done; wc -l'
+
+# Scripts that keep starting pipelines are cut off, whatever they're in the middle of.
+cat > chunks.sh <<'END'
+trap : TERM
+while :; do
+  (head -c 1000; echo end) | sh -c 'trap "" TERM; tail -n 1 | grep -q end || echo fragment'
+done
+END
+set --
+for number in $(seq 20); do set -- "$@" -o "chunks$number" skip 'sh chunks.sh'; done
+check busy /dev/zero 1 '' stopped --null -e index block 'timeout 1 cat > /dev/null' "$@"
+
 status=0
 for pid in $cases; do wait "$pid" || status=1; done
+
+# A pipeline that dies of SIGTERM isn't given the rest of its 5 seconds.
+timeout 4 "$PROGRAM" --drain 100ms -o upload block 'sh slow.sh | gzip | cat' < short > out 2> err \
+  || { echo "a reader that had gone was waited for: $(cat err)"; status=1; }
+
 exit "$status"

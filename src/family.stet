@@ -1,0 +1,119 @@
+// All the processes of one reader, which are found through /proc.
+import io
+import system
+import unix
+
+type Pid = Int where it > 1
+
+// The start time tells a process from a later one that has been given the same ID.
+data Member { pid: Pid, start_time: Int }
+
+pub type Family {
+  // The process that std/exec puts above the reader's shell, and that adopts its orphans.
+  tracker: Pid?,
+  paused: Set<Member> = Set(),  // Each comes after its parent.
+}
+
+// The family is empty if its shell has already gone.
+pub fn Family.of(shell: Int) -> Family {
+  if parent_of(shell) is some(tracker) and parent_of(tracker) == unix.Process.pid() {
+    Family { tracker: Pid.of(tracker) }
+  } else {
+    Family { tracker: none }
+  }
+}
+
+fn parent_of(pid: Int) -> Int? {
+  if pid > 0 and Machine.process(pid) is :ok(info) { info.parent } else { none }
+}
+
+pub fn Family.paused_ids(self) -> List<Int> { @paused.map(member => member.pid) }
+
+// Sends SIGSTOP to the processes that it can find, and returns whether all of them have come to
+// rest. Until then they may start others, so call it again.
+pub fn Family.pause(edit self) -> Bool {
+  tracker = @tracker else return true
+  eldest = children_of(tracker)
+  var unvisited = copy eldest, is_at_rest = true
+  while unvisited.pop() is some(pid) {
+    // Children wait for their parent, since a shell with job control goes on to its next command
+    // if it sees one of them stop.
+    if @pause_one(pid) { unvisited.append(children_of(pid)) } else { is_at_rest = false }
+  }
+
+  // One that exited meanwhile may have left orphans.
+  is_at_rest and children_of(tracker) == eldest
+}
+
+// Returns whether the process is at rest, has gone or is out of reach.
+fn Family.pause_one(edit self, pid: Pid) -> Bool {
+  member = Member.find(pid) else return true
+  if not member.signal(:stop) { return true }
+  if @paused.add(member) { return false }
+
+  // One in state D is stuck in the kernel, as in a vfork of a child that's paused, and will stop as
+  // it comes out.
+  state = field(status_of(pid), "State") else return true
+  not (state.starts_with("R") or state.starts_with("S"))
+}
+
+// Whether SIGTERM has reached each paused process that doesn't ignore it.
+pub fn Family.has_been_told(self) -> Bool {
+  @paused.all(member => {
+    status = status_of(member.pid)
+    has_sigterm(status, "ShdPnd")
+      or has_sigterm(status, "SigIgn")
+      or Member.find(member.pid) != member
+  })
+}
+
+// Sends the paused processes SIGCONT or SIGKILL. Children go first, because their parent might
+// otherwise see that they're stopped, or exit and have the kernel hang them up.
+pub fn Family.release(edit self, kind: unix.SignalKind) {
+  for member in reverse @paused.keys() { _ = member.signal(kind) }
+  @paused = Set()
+}
+
+// Returns none if the process has gone or is hidden.
+fn Member.find(pid: Pid) -> Member? {
+  match Machine.process(pid) {
+    :ok(info) => Member { pid, start_time: try info.start_time }
+    :failed(:missing | :denied) => none
+    :failed(reason) => fail io.error("/proc/{pid}", reason)
+  }
+}
+
+// Returns false if the process has gone, or belongs to another user.
+fn Member.signal(self, kind: unix.SignalKind) -> Bool {
+  ProcessControl.signal_exact(@pid, @start_time, kind) is :done
+}
+
+fn children_of(pid: Pid) -> List<Pid> {
+  threads = io.list_names("/proc/{pid}/task") catch io.Error { reason: :missing | :denied, .. } {
+    []
+  }
+
+  threads.flat_map(thread => {
+    read_if_there("/proc/{pid}/task/{thread}/children")
+      .words()
+      .filter_map(word => Pid.of(try word.to_int()))
+  })
+}
+
+fn status_of(pid: Pid) -> Text { read_if_there("/proc/{pid}/status") }
+
+// The text is empty if the file's process has gone or is hidden.
+fn read_if_there(path: Path) -> Text {
+  io.read(path).utf8_lossy() catch io.Error { reason: :missing | :denied, .. } { "" }
+}
+
+fn field(status: Str, name: Str) -> Str? {
+  (_, rest) = status.cut_text("\n{name}:\t")
+  (try rest).cut('\n').0
+}
+
+// Whether a status has SIGTERM in this set of signals, which is a mask in hexadecimal.
+fn has_sigterm(status: Str, name: Str) -> Bool {
+  mask = field(status, name)?.last_bytes(4).parse_digits(16) else return false
+  mask & (1 << (unix.SignalKind.term.number - 1)) != 0
+}

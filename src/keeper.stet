@@ -1,0 +1,46 @@
+// Keeps the pipes between a reader's commands from ending when their writers exit.
+import exec
+import net
+
+// A pipe doesn't end while anyone has it open for writing, and /proc lets us open another
+// process's. A shell does that for us, since this program would need `may edit anything` to follow
+// those links.
+//
+// A shell has few descriptors, so each pipe goes to a subshell, which waits on an input that never
+// comes. The reading end is only there so that opening a named pipe can't block. If it were kept, a
+// writer wouldn't notice that its reader had gone.
+const script = """
+  exec 5<&0
+  for pid in $pids; do
+    for end in /proc/$pid/fd/*; do
+      if [ -p $end ] && command exec 4<>$end 3>>$end 4<&-; then read -r _ <&5 & fi
+    done
+  done
+  echo ready
+  wait
+  """
+
+// Dropping it lets go of the pipes.
+pub type Keeper { child: exec.Child, has_answered: Bool = false }
+
+// Starts to take hold of every pipe that these processes have open. Returns none if it can't start.
+pub fn Keeper.start(pids: [Int]) -> Keeper? {
+  options = exec.Start {
+    input: :pipe,
+    output: :pipe,
+    group: :tree(0s),
+    settings: [exec.any_env("pids", pids.map(pid => "{pid}").join(" "))],
+    input_permit: exec.any_input(),
+  }
+
+  :started(child) = exec.start(exec.any_shell("/bin/sh", script), options) else return none
+  Keeper { child }
+}
+
+// Whether it has got hold of all the pipes.
+pub fn Keeper.is_ready(edit self) -> Bool {
+  var answer = List<u8>()
+  if Exec.stream(@child, :output) is some(output) { _ = Net.read_some(output, edit answer, 1) }
+  if not answer.is_empty() { @has_answered = true }
+  @has_answered
+}
