@@ -14,7 +14,7 @@ const grace = 5s
 const pause_limit = 5s
 const poll_interval = 1ms
 
-pub const max_cut_off_time = pause_limit + grace
+pub const max_cut_off_time = pause_limit + grace + pause_limit
 
 pub type Process {
   child: exec.Child,
@@ -33,6 +33,7 @@ type Stage =
   | holding(until: MonotonicTime)      // The keeper takes hold of the pipes that they have.
   | signaling(until: MonotonicTime)    // SIGTERM is on its way to them.
   | terminating(until: MonotonicTime)  // They run again, and may tidy up.
+  | killing(until: MonotonicTime)      // They're paused, so that none sees another die.
   | killed
 
 pub data StartFailure { reason: Text }
@@ -96,7 +97,7 @@ pub fn Process.cut_off(edit self, now: MonotonicTime) {
   match @stage {
     :running => @stage = :pausing(now + pause_limit)
     // With its pipes not held, it's safer for the command not to run again.
-    :pausing(until) | :holding(until) | :terminating(until) if now >= until => @kill()
+    :pausing(until) | :holding(until) if now >= until => @kill()
     :pausing(until) => if (@family.pause() catch _ { false }) { @stage = :holding(until) }
     :holding(until) => if @holds_pipes() {
       _ = Exec.signal(@child, :term, true)
@@ -106,7 +107,9 @@ pub fn Process.cut_off(edit self, now: MonotonicTime) {
       @family.release(:cont)
       @stage = :terminating(now + grace)
     }
-    :terminating(_) | :killed => {}
+    :terminating(until) => if now >= until { @stage = :killing(now + pause_limit) }
+    :killing(until) => if now >= until or (@family.pause() catch _ { false }) { @kill() }
+    :killed => {}
   }
 }
 
@@ -128,7 +131,7 @@ fn Process.kill(edit self) {
 pub fn Process.deadline(self, cut_off_at: MonotonicTime?, now: MonotonicTime) -> MonotonicTime? {
   match @stage {
     :running => cut_off_at
-    :pausing(_) | :holding(_) | :signaling(_) => now + poll_interval
+    :pausing(_) | :holding(_) | :signaling(_) | :killing(_) => now + poll_interval
     :terminating(until) => until
     :killed => none
   }

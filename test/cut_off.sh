@@ -71,6 +71,14 @@ sleep 1
 END
 check one_signal short 0 'term\n' drain --drain 1s -o upload block 'sh counts.sh'
 
+# Nor does SIGKILL end the input of a pipeline that was started after SIGTERM.
+cat > late.sh <<'END'
+trap 'for copy in 1 2 3 4 5 6 7 8; do sleep 30 | setsid -w sh reads.sh & done; wait' TERM
+sleep 30
+END
+echo 'read -r line; echo whole' > reads.sh
+check late_pipelines short 0 '' drain --drain 1s -o a block 'sh late.sh' -o b block 'sh late.sh'
+
 # The backup is done long before the stubborn reader is killed.
 check others_go_on numbers 0 '1000000\nstill there\n' 'used up' -m 64K -d . \
   -o stubborn spill=100K 'trap "" TERM; touch deaf; sleep 3; echo still there; sleep 30' \
