@@ -51,6 +51,9 @@ substituted   LAST < <(FRONT)
 count() { ls | grep -c "$1" || true; }
 wait_for() { until [ -e "$1" ]; do sleep 0.1; done; }
 
+# A process in another folder has only been given the same ID.
+survivors() { for pid in $(cat pids); do [ ! "/proc/$pid/cwd" -ef . ] || echo "$pid"; done; }
+
 expect() {
   [ "$2" = "$3" ] && return
   echo "$reason: expected $2 for $1, but got $3:" $(ls | grep -e whole -e term)
@@ -103,13 +106,13 @@ END
 
   expect 'the exit code' "$expected_code" "$(cat ended)"
   expect "readers with '$result'" "$total" "$(grep -c " optional .* $result" err)"
-  expect 'commands left' 0 "$(for pid in $(cat pids); do [ ! -e "/proc/$pid" ] || echo; done | wc -l)"
   if [ "$reason" = none ]; then
     expect 'ends of input' "$total" "$(count '\.whole$')"
     expect SIGTERMs 0 "$(count '\.term$')"
   else
     expect 'ends of input' 0 "$(count '\.whole$')"
     expect SIGTERMs "$((total / 2))" "$(count '\.term$')"
+    expect 'commands left' 0 "$(survivors | wc -l)"
   fi
 }
 
