@@ -9,22 +9,19 @@ type Pid = Int where it > 1
 data Member { pid: Pid, start_time: Int }
 
 pub type Family {
-  // The process that std/exec puts above the reader's shell, and that adopts its orphans.
-  tracker: Pid?,
+  shell: Pid?,
+  // The process that std/exec puts above the shell, and that adopts its orphans.
+  tracker: Pid? = none,
   paused: Set<Member> = Set(),  // Each comes after its parent.
 }
 
-// The family is empty if its shell has already gone.
-pub fn Family.of(shell: Int) -> Family {
-  if parent_of(shell) is some(tracker) and parent_of(tracker) == unix.Process.pid() {
-    Family { tracker: Pid.of(tracker) }
-  } else {
-    Family { tracker: none }
-  }
-}
+pub fn Family.of(shell: Int) -> Family { Family { shell: Pid.of(shell) } }
 
-fn parent_of(pid: Int) -> Int? {
-  if pid > 0 and Machine.process(pid) is :ok(info) { info.parent } else { none }
+// Returns none if the shell has already exited by itself.
+fn Family.find_tracker(self) -> Pid? {
+  shell = try info_of(try @shell)
+  tracker = try Pid.of(shell.parent)
+  if info_of(tracker)?.parent == unix.Process.pid() { tracker } else { none }
 }
 
 pub fn Family.paused_ids(self) -> List<Int> { @paused.map(member => member.pid) }
@@ -32,6 +29,7 @@ pub fn Family.paused_ids(self) -> List<Int> { @paused.map(member => member.pid) 
 // Sends SIGSTOP to the processes that it can find, and returns whether all of them have come to
 // rest. Until then they may start others, so call it again.
 pub fn Family.pause(edit self) -> Bool {
+  if @tracker is none { @tracker = @find_tracker() }
   tracker = @tracker else return true
   eldest = children_of(tracker)
   var unvisited = copy eldest, is_at_rest = true
@@ -74,10 +72,12 @@ pub fn Family.release(edit self, kind: unix.SignalKind) {
   @paused = Set()
 }
 
+fn Member.find(pid: Pid) -> Member? { Member { pid, start_time: try info_of(pid)?.start_time } }
+
 // Returns none if the process has gone or is hidden.
-fn Member.find(pid: Pid) -> Member? {
+fn info_of(pid: Pid) -> unix.ProcessInfo? {
   match Machine.process(pid) {
-    :ok(info) => Member { pid, start_time: try info.start_time }
+    :ok(info) => info
     :failed(:missing | :denied) => none
     :failed(reason) => fail io.error("/proc/{pid}", reason)
   }

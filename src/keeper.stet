@@ -16,12 +16,12 @@ const script = """
       if [ -p $end ] && command exec 4<>$end 3>>$end 4<&-; then read -r _ <&5 & fi
     done
   done
-  echo ready
+  echo
   wait
   """
 
 // Dropping it lets go of the pipes.
-pub type Keeper { child: exec.Child, has_answered: Bool = false }
+pub type Keeper { child: exec.Child }
 
 // Starts to take hold of every pipe that these processes have open. Returns none if it can't start.
 pub fn Keeper.start(pids: [Int]) -> Keeper? {
@@ -37,10 +37,9 @@ pub fn Keeper.start(pids: [Int]) -> Keeper? {
   Keeper { child }
 }
 
-// Whether it has got hold of all the pipes.
-pub fn Keeper.is_ready(edit self) -> Bool {
+// Whether it has said that it holds all the pipes, which it only says once.
+pub fn Keeper.has_just_answered(self) -> Bool {
+  output = Exec.stream(@child, :output) else return false
   var answer = List<u8>()
-  if Exec.stream(@child, :output) is some(output) { _ = Net.read_some(output, edit answer, 1) }
-  if not answer.is_empty() { @has_answered = true }
-  @has_answered
+  Net.read_some(output, edit answer, 1) is :ok(count) and count > 0
 }

@@ -118,7 +118,7 @@ fn Process.holds_pipes(edit self) -> Bool {
   pids = @family.paused_ids()
   if pids.is_empty() { return true }
   if @keeper is none { @keeper = Keeper.start(pids) }
-  edit @keeper is some(keeper) and keeper.is_ready()
+  @keeper is some(keeper) and keeper.has_just_answered()
 }
 
 fn Process.kill(edit self) {
