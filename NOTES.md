@@ -1,20 +1,22 @@
 # Notes
 
 ## Open questions about the spec
-- **What if an essential reader uses up its disk allowance?** The spec only says what an optional one mustn't do. Here the essential one holds the input up until it has caught up a little, since that loses nothing.
-- **What becomes of the others when an essential reader fails?** If there's input still to read, the run stops and they're cut off. If the input has ended, they finish.
-- **May an optional reader hold everyone up?** Yes, if the user gives it the policy `block`, and only for as long as it's reading.
-- **What's a record?** A line, or with `--null` the bytes up to and including a NUL. Bytes after the last delimiter are one more record.
+- **What if a script's trap is waiting for an end of input?** Rules 5 and 7 clash there. A shell only runs a trap on TERM once the `$(…)` or the foreground pipeline that it's in has ended, and ending those could show it part of the stream as the whole. I keep rule 5, since a lost backup is worse than a missed tidy-up, so that shell is killed after 5 seconds with its trap not run. README.md says how to write the script so that it does run.
 
 ## Rules that must always hold
 1. A lossless reader is sent every byte in order, or is reported as failed.
 2. A skipping reader is sent only whole records, in order and once each, and its records sent plus its records skipped equal the records offered.
 3. An optional reader that quits or uses up its disk allowance never stops the others, and a skipping reader never holds anyone up.
 4. The backlog keeps every byte that a lossless reader still needs, and stays within the memory and the disk that I allowed.
-5. A reader that's cut off isn't shown an end of input, so my backup can't take half a stream for the whole.
+5. Cutting a reader off never lets any of its commands take part of the stream for the whole, within the limits that README.md gives.
 6. The exit code is 0 only if every essential reader finished.
+7. A reader that's cut off can still tidy up on SIGTERM, and none of its commands outlives the run.
 
 ## Other rules
+- An essential reader that uses up its disk allowance holds the input up until it has caught up a little.
+- When an essential reader fails with input still to read, the run stops and the others are cut off. If the input has ended, they finish.
+- An optional reader with the policy `block` may hold everyone up, but only for as long as it's reading.
+- A record is a line, or with `--null` the bytes up to and including a NUL. Bytes after the last delimiter are one more record.
 - Sizes are in powers of 1,024. `--memory` is from 1 byte to 1T, and is reserved at the start, so an amount that the system refuses ends the program with 102 before any reader starts.
 - Each reader also has up to 64K on its way to it, and what its pipe holds. A skipping reader's batch runs on to the end of a record. Those bytes don't count as lag, and are never skipped.
 - A record that's longer than half of `--memory` may be skipped even for a skipping reader that keeps up, and one that's longer than all of it always is. Lossless readers take records of any length.
@@ -26,4 +28,5 @@
 - When no reader is left, fanout stops reading, and exits with 0 if none was essential. The account covers only what was read.
 - Each failure is told on standard error as it happens. After a signal, fanout ends by that signal.
 - A reader runs in a session of its own, so it can't ask for a password on the terminal. What it leaves running after it exits by itself is left alone.
-- Rule 5 has two limits. If fanout is killed outright (SIGKILL, or a second Ctrl-C), its readers are killed too, but may see their input end first. And a producer that dies looks like one that has finished.
+- A cut-off holds every pipe that the reader's commands have open at that moment, even one that had been sent the whole stream. Pipes that they make afterwards, as to tidy up, end as usual.
+- The commands are paused for a moment before SIGTERM, so they also get SIGCONT. If they can't be paused and their pipes held within 5 seconds, as when the system has no processes to spare, they get SIGKILL with no SIGTERM.

@@ -37,9 +37,29 @@ Each reader has a name, a policy and a line for /bin/sh. It shares fanout's stan
 | `--report FILE` | Also save the account as JSON. |
 | `-0`, `--null` | Records end with a NUL, and not a newline. |
 
-A reader is complete if it reads all that it's sent, up to the end of the stream, and exits with 0. One that's cut off gets SIGTERM, and SIGKILL 5 seconds later, with its input still open, so that it can't take part of the stream for the whole. Ctrl-C, SIGTERM and SIGHUP cut every reader off, and the account is still printed. To finish cleanly, end the input instead.
+A reader is complete if it reads all that it's sent, up to the end of the stream, and exits with 0. Ctrl-C, SIGTERM and SIGHUP cut every reader off, and the account is still printed. To finish cleanly, end the input instead.
 
 The exit code is 0 if every essential reader is complete, 1 if one failed, 2 for a mistake in the command line, and 3 if the input couldn't be read or the report couldn't be saved.
+
+## When a reader is cut off
+Each of its commands gets SIGTERM, and SIGKILL 5 seconds later if it's still there. Meanwhile fanout keeps the reader's input open, and every pipe between its commands, including those inside scripts. So in `gzip | upload`, the uploader sees no end of input when gzip dies, and can't take part of the stream for the whole. The other readers carry on.
+
+A shell puts off a trap until the foreground pipeline or the `$(…)` that it's in has ended, which may now be never. To be sure that a script tidies up, have it run its work in the background and `wait`:
+```sh
+trap 'rm -f "$scratch"; exit 1' TERM
+exec 3<&0
+gzip <&3 | upload &
+wait $!
+```
+
+Some things are out of fanout's reach. Where one of these applies, use a format that marks its own end, and check for that before you publish.
+- **A command on another machine,** as behind `ssh`, or one that a service starts for the reader, as in a container. It may see its input end when the local command dies.
+- **A command that's run as another user,** as by `sudo`. It may not get the signals, may outlive the run, and may then see its input end. A pipe is only held if fanout may look into a process at one of its ends, and may open it.
+- **Commands that are joined by a socket or a terminal,** and not by a pipe. ksh93 joins its pipelines that way, and Node its children.
+- **A script that carries on after one of its commands has died,** as `cat > file; publish file` does under a trap that doesn't exit. Write `&&`.
+- **A system without /proc/PID/task/TID/children,** which the usual kernels have. Only the reader's own input is then kept open.
+- **fanout being killed outright,** by SIGKILL or a second Ctrl-C. Its readers are killed too, but may see their input end first.
+- **A producer or a command that dies for some other reason.** To whatever reads from it, it looks like one that has finished.
 
 ## What's proved
 These hold for the backlog and its bookkeeping, whatever the order of events.
@@ -49,6 +69,7 @@ These hold for the backlog and its bookkeeping, whatever the order of events.
 - The counts of the stream's records, and of the bytes and delimiters that went to each reader, are right. What a reader missed is worked out as the difference, so sent plus missed equals offered.
 - Input is only refused while a `block` reader or an essential `spill` reader is at least a full memory behind. Making room for input drops nobody but optional `spill` readers, and an optional reader's failure changes nothing for any other.
 - The code that feeds a reader only closes its input once the stream has ended and the reader has had all that it's due.
+- A cut-off only sends SIGTERM after its check that the pipes are held has passed. Finding and holding the pipes is only tested.
 - The account gives the exit code 0 only if every essential reader is complete.
 
 ## What's only tested
@@ -57,4 +78,4 @@ These hold for the backlog and its bookkeeping, whatever the order of events.
 - The account's corrections for a last record with no delimiter, and for bytes left unread in a pipe.
 - All that touches the system: reading the input, pipes, signals, cutting commands off, the command line and the printed account.
 
-The tests compare the bookkeeping with a plain record on generated events, run the whole program under simulated faults, and run the built one on real pipes with up to 350 MB. By hand, 10 GB went to four readers in 30 seconds, in 19 MB of memory.
+The tests compare the bookkeeping with a plain record on generated events, run the whole program under simulated faults, and run the built one on real pipes with up to 350 MB. They cut off real pipelines of eleven shapes, for five different reasons. By hand, 10 GB went to four readers in 30 seconds, in 19 MB of memory.
