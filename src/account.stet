@@ -9,8 +9,8 @@ import ./seat { Failure, Seat, Status }
 pub type Ending = exited(Int) | killed(Int)
 
 // What became of a reader's command, and what it left in its pipe. It has no ending if it never
-// started.
-pub data Outcome { ending: Ending? = none, unread: Tally = Tally {} }
+// started, and `unread` is none if there's no telling.
+pub data Outcome { ending: Ending? = none, unread: List<u8>? = [] }
 
 pub data Entry { terms: Terms, status: Status, ending: Ending?, sent: Tally, missed: Tally }
 
@@ -39,7 +39,7 @@ fn entry_for(hub: Hub, seat: Seat, outcome: Outcome) -> Entry {
   claim result.sent.bytes + result.missed.bytes == hub.backlog.total().bytes
 
   offered = hub.backlog.total()
-  sent = seat.reader.sent(hub.backlog, outcome.unread)
+  sent = seat.reader.sent(hub.backlog, outcome.unread else [])
   missed = Tally { bytes: offered.bytes - sent.bytes, records: offered.records - sent.records }
   Entry { terms: seat.reader.terms, status: seat.status, ending: outcome.ending, sent, missed }
 }
@@ -123,6 +123,7 @@ pub fn describe_failure(failure: Failure) -> Text {
     :not_started(reason) => "couldn't be started: {reason}"
     :quit => "quit before the end of the stream"
     :bad_exit => "ended with an error"
+    :unchecked => "couldn't check what it had read"
     :over_allowance => "used up its disk allowance"
     :disk_failed(reason) => "the disk failed: {reason}"
     :too_slow => "ran out of time to drain"

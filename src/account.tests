@@ -24,7 +24,7 @@ test "what a reader left in its pipe counts as missed" {
   hub.finish(1, has_succeeded: true, left_unread: true)
   account = Account.of(hub, [
     Outcome { ending: :exited(0) },
-    Outcome { ending: :exited(0), unread: Tally { bytes: 7, records: 1 } },
+    Outcome { ending: :exited(0), unread: copy "o\nthree".bytes },
   ])
   expect account.exit_code() == 0
   expect account.text() == """

@@ -292,6 +292,6 @@ test "in any order of events, each reader gets what its policy promises" (
     }
 
     records = whole_records(stream, received[index], may_be_cut: not is_complete)
-    expect seat.reader.sent(hub.backlog, Tally {}) == Tally { bytes: received[index].size, records }
+    expect seat.reader.sent(hub.backlog, []) == Tally { bytes: received[index].size, records }
   }
 }

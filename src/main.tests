@@ -6,6 +6,10 @@ import server/scenarios { CommandResult, read_file, run_command, start_command }
 // Plays a command line such as "save out", whose words are steps.
 fn shell(_program: Str) -> u8 {
   line = Env.args().last() else panic("the shell is given a line")
+
+  // A simulated pipe doesn't keep unread bytes, so the witness's helper has nothing to tell.
+  if line.contains("/proc/self/fd") { return 0 }
+
   var words = Deque.of("{line}".words().map(word => copy word))
   while words.pop_front() is some(step) {
     argument = words.pop_front() else panic("{step} needs an argument")

@@ -4,7 +4,7 @@ import net
 import ./account { Ending, Outcome }
 import ./family { Family }
 import ./keeper { Keeper }
-import ./records { Tally, count_delimiters }
+import ./witness { Witness }
 
 // How long a command has to exit, between SIGTERM and SIGKILL.
 const grace = 5s
@@ -19,8 +19,7 @@ pub const max_cut_off_time = pause_limit + grace + pause_limit
 pub type Process {
   child: exec.Child,
   input: net.Conn?,
-  // Our own copy of the pipe's reading end, from which we learn what the command left unread.
-  witness: net.Conn?,
+  witness: Witness,
   family: Family,
   keeper: Keeper? = none,
   stage: Stage = :running,
@@ -38,9 +37,9 @@ type Stage =
 
 pub data StartFailure { reason: Text }
 
-// Starts a shell line. If it `counts_unread`, writes don't notice that the command has closed its
-// input, since the pipe still has a reader.
-pub fn Process.start(command: Str, counts_unread: Bool) -> Process {
+// Starts a shell line. Writes only notice that the command has closed its input if it
+// `notices_close`, which takes one more process.
+pub fn Process.start(command: Str, notices_close: Bool) -> Process {
   (reading_end, writing_end) = match Exec.pipe() {
     :ok(reading, writing) => (reading, writing)
     :failed(reason) => fail StartFailure { reason: "{reason}" }
@@ -55,6 +54,12 @@ pub fn Process.start(command: Str, counts_unread: Bool) -> Process {
     input_permit: exec.any_input(),
   }
 
+  witness: Witness = if notices_close {
+    Witness.start_helper(writing_end) else fail StartFailure { reason: "its helper can't be run" }
+  } else {
+    :reading_end(reading_end)
+  }
+
   child = match exec.start(exec.any_shell("/bin/sh", command), options) {
     :started(started) => started
     :not_runnable => fail StartFailure { reason: "the shell can't be run" }
@@ -62,12 +67,7 @@ pub fn Process.start(command: Str, counts_unread: Bool) -> Process {
   }
 
   family = Family.of(Exec.pid(child))
-  Process {
-    child,
-    input: writing_end,
-    witness: if counts_unread { reading_end } else { none },
-    family,
-  }
+  Process { child, input: writing_end, witness, family }
 }
 
 // Writes as much as the pipe has room for, and returns how much that was. Returns none if the
@@ -82,7 +82,9 @@ pub fn Process.write(self, bytes: [u8]) -> Size? {
 }
 
 // Shows the command the end of its input.
-pub fn Process.close_input(edit self) { @input = none }
+pub fn Process.close_input(edit self) {
+  if @input.take() is not none { @witness.stop_writing() }
+}
 
 // Takes the next step towards ending the command, and never waits. Its input and the pipes inside
 // it stay open, so that no part of it can mistake this for the end of the stream.
@@ -146,7 +148,7 @@ pub fn Process.awaited(self, has_pending: Bool) -> List<exec.Awaited> {
 
 // Returns how the command ended, or none if it's still running. `written` is how many bytes went
 // into its pipe.
-pub fn Process.reap(edit self, written: Size, delimiter: u8) -> Outcome? {
+pub fn Process.reap(edit self, written: Size) -> Outcome? {
   if not Exec.has_ended(@child) { return none }
   ending: Ending = match exec.wait_for_end(@child) {
     :exited(code) => :exited(code)
@@ -158,13 +160,7 @@ pub fn Process.reap(edit self, written: Size, delimiter: u8) -> Outcome? {
   // If the shell exited by itself just as it was being paused, it may have left others paused.
   @family.release(:cont)
 
-  var unread = List<u8>()
-  if @witness is some(pipe) {
-    while Net.read_some(pipe, edit unread, written - unread.size) is :ok(count) and count > 0 {}
-  }
-
-  Outcome {
-    ending,
-    unread: Tally { bytes: unread.size, records: count_delimiters(unread, delimiter) },
-  }
+  @keeper = none
+  @input = none
+  Outcome { ending, unread: @witness.take_unread(written) }
 }

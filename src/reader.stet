@@ -2,7 +2,7 @@
 import ./backlog { Backlog }
 import ./outbox { Outbox }
 import ./policy { Terms }
-import ./records { Tally, is_boundary }
+import ./records { Tally, count_delimiters, is_boundary }
 
 // How much a reader takes from the backlog at a time, which is what a pipe holds.
 pub const batch_bytes = 64 << 10
@@ -130,13 +130,14 @@ pub fn Reader.is_drained(self, backlog: Backlog) -> Bool {
 
 // Returns what the reader was sent, less the bytes that it left `unread` in its pipe. A record
 // counts once all of it has gone.
-pub fn Reader.sent(self, backlog: Backlog, unread: Tally) -> Tally {
+pub fn Reader.sent(self, backlog: Backlog, unread: [u8]) -> Tally {
   has_open_record = backlog.has_open_record()
     and @batch_end == backlog.end()
     and @outbox.is_empty()
-    and unread.bytes == 0
+    and unread.is_empty()
+  delimiters = @outbox.sent_delimiters - count_delimiters(unread, backlog.delimiter)
   Tally {
-    bytes: @outbox.sent_bytes - unread.bytes,
-    records: @outbox.sent_delimiters - unread.records + if has_open_record { 1 } else { 0 },
+    bytes: @outbox.sent_bytes - unread.size,
+    records: delimiters + if has_open_record { 1 } else { 0 },
   }
 }

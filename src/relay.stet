@@ -47,8 +47,8 @@ pub fn run(requests: [Request], take backlog: Backlog, drain_time: Duration?) ->
 
 fn Relay.start(edit self, request: Request) {
   // An optional reader that blocks would hold everyone up if it closed its input unnoticed.
-  counts_unread = request.terms.is_essential or request.terms.policy is not :block
-  started = Process.start(request.command, counts_unread) catch StartFailure(failure) {
+  notices_close = request.terms.policy is :block and not request.terms.is_essential
+  started = Process.start(request.command, notices_close) catch StartFailure(failure) {
     @hub.fail_reader(@jobs.size, :not_started(failure.reason))
     return @jobs.push(:ended(Outcome {}))
   }
@@ -72,9 +72,10 @@ fn Relay.run(edit self) {
 fn Relay.reap(edit self, index: Size) {
   :running(process) = edit @jobs[index] else return
   written = @hub.seats[index].reader.outbox.sent_bytes
-  outcome = process.reap(written, @hub.backlog.delimiter) else return
+  outcome = process.reap(written) else return
   @jobs[index] = :ended(outcome)
-  @hub.finish(index, outcome.ending == :exited(0), left_unread: outcome.unread.bytes > 0)
+  unread = outcome.unread else return @hub.fail_reader(index, :unchecked)
+  @hub.finish(index, outcome.ending == :exited(0), left_unread: not unread.is_empty())
 }
 
 // Feeds the readers and admits input, until the inbox is empty or a reader holds it up.

@@ -14,8 +14,9 @@ pub fn Status.name(self) -> Str {
 
 pub type Failure =
   | not_started(reason: Text)
-  | quit      // It exited, or closed its input, before it had read all that it was due.
-  | bad_exit  // It read all that it was due, but didn't exit with 0.
+  | quit       // It exited, or closed its input, before it had read all that it was due.
+  | bad_exit   // It read all that it was due, but didn't exit with 0.
+  | unchecked  // There's no telling what it left in its pipe.
   | over_allowance
   | disk_failed(reason: Text)
   | too_slow  // It was still going when the time to drain ran out.

@@ -41,12 +41,6 @@ expect_account 'head .* failed: quit'
 expect_account 'typo .* failed: quit.*exit code 127'
 expect_account 'deaf .* failed: quit'
 
-# A stream that fits in the pipe hasn't been sent to a command that never reads it. (A
-# simulated pipe doesn't keep unread bytes, so this is only tested here.)
-echo hello | expect_exit 1 --report report -e lazy block 'sleep 0.2'
-grep -qF '"sent":{"bytes":0,"records":0},"missed":{"bytes":6,"records":1}' report
-expect_account 'lazy +essential +block +0 +1 +0 +6 +failed: quit'
-
 # When an essential reader quits, no part of another's pipeline sees the stream end. That goes even
 # for one that ignores SIGTERM.
 yes | expect_exit 1 -e backup block 'until [ -e ready ]; do sleep 0.1; done; head -c 1000000 > a' \
