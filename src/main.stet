@@ -6,6 +6,8 @@ import file_changes
 import io
 import sockets
 import system
+import tasks
+import ./account { Account }
 import ./backlog { Backlog }
 import ./options { Invalid, Options }
 import ./process
@@ -27,12 +29,18 @@ fn new_backlog(options: Options, requests: [Request]) -> Backlog {
   Backlog.new(options.capacity(), options.delimiter(), Spool.new(folder, largest_allowance))
 }
 
+// This isn't `as_cleanup`, whose time may be over by the end of a cut-off. After a signal,
+// `time_to_stop` limits it.
+fn save_report(account: Account, path: Path) {
+  tasks.uncanceled(forever, () => io.save_or_print(path, add => add(report.encode(account))))
+}
+
 fn run(options: Options) -> u8 {
   requests = options.requests()
   account = relay.run(requests, new_backlog(options, requests), options.drain)
   io.print_error("fanout: {account.text()}")
   if options.report is some(file) {
-    as_cleanup(() => io.save_or_print(file.path(), add => add(report.encode(account)))) catch e {
+    save_report(account, file.path()) catch e {
       return io.report(3, "fanout: the report wasn't saved: {e}")
     }
   }

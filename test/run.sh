@@ -107,6 +107,15 @@ wait $! || code=$?
 expect_account 'because a signal arrived'
 [ ! -e whole ]
 
+# The report is still saved after a signal if a reader takes all of its 5 seconds.
+"$PROGRAM" --report report -e stubborn block 'trap "" TERM; touch deaf; sleep 50' < /dev/zero 2> err &
+until [ -e deaf ]; do sleep 0.1; done
+kill $!
+code=0
+wait $! || code=$?
+[ "$code" = 143 ]
+grep -qs '"signal":9' report || { echo "no report: $(cat err)"; exit 1; }
+
 # An optional reader that never reads can't keep the program from ending.
 expect_exit 0 --drain 100ms -e backup block 'cat > a' -o stuck skip 'sleep 100' < in
 cmp in a
