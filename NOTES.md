@@ -29,4 +29,4 @@
 - Each failure is told on standard error as it happens. After a signal, fanout ends by that signal.
 - A reader runs in a session of its own, so it can't ask for a password on the terminal. What it leaves running after it exits by itself is left alone.
 - A cut-off holds every pipe that the reader's commands have open at that moment, even one that had been sent the whole stream. Pipes that they make afterwards, as to tidy up, end as usual.
-- The commands are paused for a moment before SIGTERM, so they also get SIGCONT. If they can't be paused and their pipes held within 5 seconds, as when the system has no processes to spare, they get SIGKILL with no SIGTERM.
+- The commands are paused for a moment before SIGTERM, so they also get SIGCONT. If they can't be paused and their pipes held within 5 seconds, as when the system has no processes to spare or none of them can be found, they get SIGKILL with no SIGTERM.

@@ -57,7 +57,7 @@ Some things are out of fanout's reach. Where one of these applies, use a format 
 - **A command that's run as another user,** as by `sudo`. It may not get the signals, may outlive the run, and may then see its input end. A pipe is only held if fanout may look into a process at one of its ends, and may open it.
 - **Commands that are joined by a socket or a terminal,** and not by a pipe. ksh93 joins its pipelines that way, and Node its children.
 - **A script that carries on after one of its commands has died,** as `cat > file; publish file` does under a trap that doesn't exit. Write `&&`.
-- **A system without /proc/PID/task/TID/children,** which the usual kernels have. Only the reader's own input is then kept open.
+- **Commands that can't be found and paused,** as when fanout has run out of descriptors, or on a system without /proc/PID/task/TID/children, which the usual kernels have. They get SIGKILL after 5 seconds, and no SIGTERM. One that's in a process group of its own, as under `timeout` or `setsid`, dies a moment after the rest, and may see its input end first.
 - **fanout being killed outright,** by SIGKILL or a second Ctrl-C. Its readers are killed too, but may see their input end first.
 - **A producer or a command that dies for some other reason.** To whatever reads from it, it looks like one that has finished.
 

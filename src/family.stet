@@ -27,10 +27,11 @@ fn Family.find_tracker(self) -> Pid? {
 pub fn Family.paused_ids(self) -> List<Int> { @paused.map(member => member.pid) }
 
 // Sends SIGSTOP to the processes that it can find, and returns whether all of them have come to
-// rest. Until then they may start others, so call it again.
+// rest. Until then they may start others, so call it again. Finding none doesn't count, since they
+// may only be hidden.
 pub fn Family.pause(edit self) -> Bool {
   if @tracker is none { @tracker = @find_tracker() }
-  tracker = @tracker else return true
+  tracker = @tracker else return false
   eldest = children_of(tracker)
   var unvisited = copy eldest, is_at_rest = true
   while unvisited.pop() is some(pid) {
@@ -40,7 +41,7 @@ pub fn Family.pause(edit self) -> Bool {
   }
 
   // One that exited meanwhile may have left orphans.
-  is_at_rest and children_of(tracker) == eldest
+  is_at_rest and not @paused.is_empty() and children_of(tracker) == eldest
 }
 
 // Returns whether the process is at rest, has gone or is out of reach.

@@ -9,11 +9,17 @@ import net
 // A shell has few descriptors, so each pipe goes to a subshell, which waits on an input that never
 // comes. The reading end is only there so that opening a named pipe can't block. If it were kept, a
 // writer wouldn't notice that its reader had gone.
+//
+// It passes over a pipe that it isn't allowed to open. If any other can't be opened, or a subshell
+// can't be started, the shell exits without answering.
 const script = """
   exec 5<&0
   for pid in $pids; do
     for end in /proc/$pid/fd/*; do
-      if [ -p $end ] && command exec 4<>$end 3>>$end 4<&-; then read -r _ <&5 & fi
+      [ -p $end ] && [ -r $end ] && [ -w $end ] || continue
+      if command exec 4<>$end 3>>$end 4<&-; then read -r _ <&5 &
+      elif [ -p $end ]; then exit 1
+      fi
     done
   done
   echo

@@ -1,6 +1,7 @@
 // These tests run the real main on a simulated machine, where `shell` stands in for /bin/sh.
 import io
 import tasks
+import unix { Machine, ProcessControl, ProcessInfo }
 import server/scenarios { CommandResult, read_file, run_command, start_command }
 
 // Plays a command line such as "save out", whose words are steps.
@@ -9,6 +10,8 @@ fn shell(_program: Str) -> u8 {
 
   // A simulated pipe doesn't keep unread bytes, so the witness's helper has nothing to tell.
   if line.contains("/proc/self/fd") { return 0 }
+
+  if line.contains("$pids") { return keeper() }
 
   var words = Deque.of("{line}".words().map(word => copy word))
   while words.pop_front() is some(step) {
@@ -25,8 +28,59 @@ fn shell(_program: Str) -> u8 {
   0
 }
 
+fn keeper() -> u8 {
+  io.write_stdout("\n") catch _ { return 1 }
+  _ = io.read_stdin() catch _ { return 1 }
+  0
+}
+
+// The simulated machine has no /proc. In this one, every reader's tracker is process 2, which has
+// one child. src/process.tests has the cut-offs that go wrong.
+const tracker = 2
+
+data FakeProc {}
+
+FakeProc is Machine {
+  forward memory, system, stay_awake
+
+  fn process(self, pid: Int) -> Machine.process {
+    parent = if pid == tracker { unix.Process.pid() } else { tracker }
+    :ok(ProcessInfo { name: "sh", parent, memory: none, start_time: 1 })
+  }
+}
+
+FakeProc is ProcessControl {
+  forward signal,
+    signal_group,
+    wait_for_exit,
+    set_resource_limit,
+    nice,
+    set_affinity,
+    lock_memory,
+    umask
+
+  fn signal_exact(
+    self,
+    _pid: Int,
+    _start_time: Int,
+    _what: unix.SignalKind,
+  ) -> ProcessControl.signal_exact {
+    :done
+  }
+}
+
+fn main_with_proc() -> u8 {
+  with Machine, ProcessControl = FakeProc {} { main() }
+}
+
 fn with_tool(scene: fn()) {
-  scenarios.run(main, autostart: false, other_programs: shell, scene)
+  scenarios.run(
+    main_with_proc,
+    autostart: false,
+    files: [("/proc/2/task/1/children", "3")],
+    other_programs: shell,
+    scene,
+  )
 }
 
 test "every reader gets the stream, and the account says so" with scenarios {

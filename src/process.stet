@@ -117,9 +117,7 @@ pub fn Process.cut_off(edit self, now: MonotonicTime) {
 
 // Starts the keeper if it has to, and returns whether the paused commands' pipes are held.
 fn Process.holds_pipes(edit self) -> Bool {
-  pids = @family.paused_ids()
-  if pids.is_empty() { return true }
-  if @keeper is none { @keeper = Keeper.start(pids) }
+  if @keeper is none { @keeper = Keeper.start(@family.paused_ids()) }
   @keeper is some(keeper) and keeper.has_just_answered()
 }
 

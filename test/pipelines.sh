@@ -2,6 +2,9 @@
 # Tries every reason for a cut-off on every shape of pipeline, with both kinds of last command that
 # survive SIGTERM. No command may see its input end, each has to get SIGTERM, and none may outlive
 # the run. If nothing cuts them off, all of them have to see the end.
+#
+# In two runs, the program is short of descriptors when the signal comes. With none, it can't pause
+# the commands, and with a few it can't hold their pipes. They then get SIGKILL and no SIGTERM.
 set -eu
 
 # Each of these commands is given its reader's name, and leaves files that say what it has seen.
@@ -54,6 +57,21 @@ wait_for() { until [ -e "$1" ]; do sleep 0.1; done; }
 # A process in another folder has only been given the same ID.
 survivors() { for pid in $(cat pids); do [ ! "/proc/$pid/cwd" -ef . ] || echo "$pid"; done; }
 
+paused() { for pid in $(cat pids); do grep -s '^State:.T' "/proc/$pid/status" || true; done | wc -l; }
+
+# Lets the program open just so many more files.
+leave_descriptors() {
+  limit=0 spare=$1
+  while [ -L "/proc/$(cat pid)/fd/$limit" ] || [ $((spare -= 1)) -ge 0 ]; do limit=$((limit + 1)); done
+  prlimit --pid "$(cat pid)" --nofile="$limit"
+}
+
+# Signals the program, and notes the most commands that were ever seen paused.
+signal_and_watch() {
+  kill "$(cat pid)"
+  until [ -e ended ]; do paused; sleep 0.2; done | sort -n | tail -n 1 > most_paused
+}
+
 expect() {
   [ "$2" = "$3" ] && return
   echo "$reason: expected $2 for $1, but got $3:" $(ls | grep -e whole -e term)
@@ -73,6 +91,8 @@ produce() {
     none) touch go ;;
     essential) touch quit; wait_for ended ;;
     signal) kill "$(cat pid)"; wait_for ended ;;
+    unpaused) leave_descriptors 0; signal_and_watch ;;
+    unheld) leave_descriptors 4; signal_and_watch ;;
     allowance | disk) seq 300000 ;;
     drain) echo second ;;
   esac
@@ -88,6 +108,9 @@ run() {
   total=0
   while read -r shape line; do
     [ -n "$shape" ] || continue
+
+    # Unless they're paused, only the commands in the shell's own group die at once. See README.md.
+    case $reason-$shape in unpaused-last_group | unpaused-session | unpaused-job_control) continue ;; esac
     for last in ignores catches; do
       name=$shape-$last
       echo "$line" | sed "s/FRONT/sh front NAME/; s/LAST/sh $last NAME/; s/NAME/$name/g" > "$name"
@@ -106,14 +129,16 @@ END
 
   expect 'the exit code' "$expected_code" "$(cat ended)"
   expect "readers with '$result'" "$total" "$(grep -c " optional .* $result" err)"
-  if [ "$reason" = none ]; then
-    expect 'ends of input' "$total" "$(count '\.whole$')"
-    expect SIGTERMs 0 "$(count '\.term$')"
-  else
-    expect 'ends of input' 0 "$(count '\.whole$')"
-    expect SIGTERMs "$((total / 2))" "$(count '\.term$')"
-    expect 'commands left' 0 "$(survivors | wc -l)"
-  fi
+  case $reason in
+    none) ends=$total terms=0 ;;
+    unpaused) ends=0 terms=0; expect 'paused commands' 0 "$(cat most_paused)" ;;
+    unheld) ends=0 terms=0; expect 'paused commands' "$((total * 2))" "$(cat most_paused)" ;;
+    *) ends=0 terms=$((total / 2)) ;;
+  esac
+
+  expect 'ends of input' "$ends" "$(count '\.whole$')"
+  expect SIGTERMs "$terms" "$(count '\.term$')"
+  [ "$reason" = none ] || expect 'commands left' 0 "$(survivors | wc -l)"
 }
 
 runs=
@@ -125,6 +150,8 @@ with_full_disk() { ulimit -f 200; "$@"; }
 start run none 0 complete block
 start run essential 1 'cut off' block -e index block 'until [ -e quit ]; do sleep 0.1; done'
 start run signal 143 'cut off' skip
+start run unpaused 143 '(signal 9)' skip
+start run unheld 143 '(signal 9)' skip
 start run drain 0 'ran out of time' block --drain 1ms
 start run allowance 0 'used up' spill=100K
 start with_full_disk run disk 0 'the disk failed' spill=1G

@@ -1,0 +1,92 @@
+// These tests cut off a scripted command, whose processes are 20 and its child 30, below the
+// tracker 10.
+import exec { FakeExec, FakeStreams, Script, Scripts }
+import system { FakeDisk }
+import tasks
+import unix { FakeMachine, FakeProcess, Machine, ProcessControl, ProcessInfo, SignalKind }
+
+with Fs, Disk, FileInfo, FileControl = FakeDisk.new()
+with Exec, Scripts = FakeExec.new(), Net = FakeStreams.new()
+with unix.Process, ProcessControl = FakeProcess.new(), Machine = FakeMachine.new()
+
+fn add_process(pid: Int, parent: Int) {
+  Machine.processes[pid] = ProcessInfo { name: "sh", parent, memory: none, start_time: 1 }
+  ProcessControl.live_pids.push(pid)
+}
+
+fn write_proc(path: Path, text: Str) { Fs.files[path.display()] = copy text.bytes }
+
+fn set_state(pid: Int, state: Str) {
+  write_proc("/proc/{pid}/status", "Name:\tsh\nState:\t{state}\nShdPnd:\t4000\n")
+}
+
+// Starts a command that ignores SIGTERM, and whose processes stop as soon as they're told to.
+fn start_stubborn() -> Process {
+  Exec.register_once("/bin/sh", Script { steps: [:sleep(1h)], ignores_signals: true })
+  process = Process.start("stubborn", notices_close: false)
+  add_process(Exec.pid(process.child), parent: 10)
+  for (pid, parent) in [(10, unix.Process.pid()), (20, 10), (30, 20)] {
+    add_process(pid, parent)
+    set_state(pid, "T")
+    write_proc("/proc/{parent}/task/1/children", "{pid}")
+  }
+
+  process
+}
+
+// Takes the steps of a cut-off as they fall due, and returns how long they took.
+fn Process.cut_off_fully(edit self) -> Duration {
+  start = Clock.monotonic()
+  while @deadline(cut_off_at: start, Clock.monotonic()) is some(deadline) {
+    _ = tasks.sleep(deadline - Clock.monotonic())
+    @cut_off(Clock.monotonic())
+    expect @input is not none
+  }
+
+  Clock.monotonic() - start
+}
+
+fn signals_to(pid: Int) -> List<SignalKind> {
+  var kinds = ProcessControl.sent_signals.filter(sent => sent.pid == pid).map(sent => sent.what)
+  kinds.dedup()
+  kinds
+}
+
+test "SIGTERM waits for the keeper, and SIGKILL for the grace" {
+  var process = start_stubborn()
+  Exec.register("/bin/sh", Script { steps: [:sleep(2s), :stdout("\n"), :read_to_end] })
+  expect 7s <= process.cut_off_fully() < 7100ms
+  expect Exec.signals == [:term, :kill]
+  expect signals_to(each(20, 30)) == [:stop, :cont, :stop, :kill]
+  expect Exec.start_settings[1].settings == [exec.any_env("pids", "20 30")]
+}
+
+type PauseTrouble = hidden | no_children_file | not_ours | never_stops
+
+test "commands that can't be paused get SIGKILL, and no SIGTERM" {
+  var process = start_stubborn()
+  Exec.register("/bin/sh", Script { steps: [:stdout("\n"), :read_to_end] })
+  match each(PauseTrouble.all) {
+    :hidden => _ = Machine.processes.swap_remove(10)
+    :no_children_file => _ = Fs.files.swap_remove("/proc/10/task/1/children")
+    :not_ours => ProcessControl.live_pids = []
+    :never_stops => set_state(30, "R")
+  }
+
+  expect 5s <= process.cut_off_fully() < 5100ms
+  expect Exec.signals == [:kill]
+  expect not ProcessControl.sent_signals.any(sent => sent.what is :cont)
+}
+
+test "commands whose pipes can't be held get SIGKILL, and never run again" {
+  var process = start_stubborn()
+  keeper = each(
+    Script { runnable: false },
+    Script { code: 2 },
+    Script { steps: [:sleep(6s), :stdout("\n"), :read_to_end] },
+  )
+  Exec.register("/bin/sh", keeper)
+  expect 5s <= process.cut_off_fully() < 5100ms
+  expect Exec.signals == [:kill]
+  expect signals_to(each(20, 30)) == [:stop, :kill]
+}
