@@ -30,6 +30,11 @@ pub fn Family.paused_ids(self) -> List<Int> { @paused.map(member => member.pid) 
 // rest. Until then they may start others, so call it again. Finding none doesn't count, since they
 // may only be hidden.
 pub fn Family.pause(edit self) -> Bool {
+  // It only says yes if it has paused some process, and every one that it met was at rest.
+  claim if succeeds and result {
+    not @paused_ids().is_empty() and Family.pause_one never returned false
+  }
+
   if @tracker is none { @tracker = @find_tracker() }
   tracker = @tracker else return false
   eldest = children_of(tracker)
@@ -46,6 +51,14 @@ pub fn Family.pause(edit self) -> Bool {
 
 // Returns whether the process is at rest, has gone or is out of reach.
 fn Family.pause_one(edit self, pid: Pid) -> Bool {
+  // A process only counts as paused once SIGSTOP has reached it, and not yet as being at rest.
+  claim every member in @paused {
+    (old @paused).has(member)
+      or (ProcessControl.signal_exact(member.pid, member.start_time, :stop) returned :done
+        and succeeds
+        and not result)
+  }
+
   member = Member.find(pid) else return true
   if not member.signal(:stop) { return true }
   if @paused.add(member) { return false }
@@ -69,6 +82,8 @@ pub fn Family.has_been_told(self) -> Bool {
 // Sends the paused processes SIGCONT or SIGKILL. Children go first, because their parent might
 // otherwise see that they're stopped, or exit and have the kernel hang them up.
 pub fn Family.release(edit self, kind: unix.SignalKind) {
+  proved require kind is :cont | :kill
+
   for member in reverse @paused.keys() { _ = member.signal(kind) }
   @paused = Set()
 }

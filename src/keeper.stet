@@ -27,10 +27,12 @@ const script = """
   """
 
 // Dropping it lets go of the pipes.
-pub type Keeper { child: exec.Child }
+pub type Keeper { child: exec.Child, pub readonly pids: ProofOnly<List<Int>> }
 
 // Starts to take hold of every pipe that these processes have open. Returns none if it can't start.
 pub fn Keeper.start(pids: [Int]) -> Keeper? {
+  claim if result is some(keeper) { keeper.pids == pids and exec.start returned :started(_) }
+
   options = exec.Start {
     input: :pipe,
     output: :pipe,
@@ -40,11 +42,13 @@ pub fn Keeper.start(pids: [Int]) -> Keeper? {
   }
 
   :started(child) = exec.start(exec.any_shell("/bin/sh", script), options) else return none
-  Keeper { child }
+  Keeper { child, pids: proof_only(pids) }
 }
 
 // Whether it has said that it holds all the pipes, which it only says once.
 pub fn Keeper.has_just_answered(self) -> Bool {
+  claim result == (Net.read_some returned :ok(1))
+
   output = Exec.stream(@child, :output) else return false
   var answer = List<u8>()
   Net.read_some(output, edit answer, 1) is :ok(count) and count > 0

@@ -24,6 +24,15 @@ pub type Process {
   keeper: Keeper? = none,
   stage: Stage = :running,
 }
+  // A keeper is only started for processes that were found and paused, and for all of those. It
+  // then stays for as long as they may run.
+  claim match @stage {
+    :running | :pausing(_) => @keeper is none
+    :holding(_) => not @family.paused_ids().is_empty()
+      and (if @keeper is some(keeper) { keeper.pids == @family.paused_ids() })
+    :signaling(_) | :terminating(_) | :killing(_) => @keeper is not none
+    :killed | :reaped => true
+  }
 
 // The steps of a cut-off, each with the time at which it's over at the latest.
 type Stage =
@@ -34,6 +43,7 @@ type Stage =
   | terminating(until: MonotonicTime)  // They run again, and may tidy up.
   | killing(until: MonotonicTime)      // They're paused, so that none sees another die.
   | killed
+  | reaped
 
 pub data StartFailure { reason: Text }
 
@@ -89,10 +99,37 @@ pub fn Process.close_input(edit self) {
 // Takes the next step towards ending the command, and never waits. Its input and the pipes inside
 // it stay open, so that no part of it can mistake this for the end of the stream.
 pub fn Process.cut_off(edit self, now: MonotonicTime) {
-  // SIGTERM is only sent once the pipes are held.
+  spec paused = (old @family).paused_ids()
+
+  // SIGTERM is only sent once some processes are paused, and the keeper of just those has answered.
   claim before Exec.signal(_, kind, _) {
-    kind != :term or last Process.holds_pipes(_) returned true
+    kind == :kill
+      or (kind == :term
+        and old @stage is :holding(_)
+        and not paused.is_empty()
+        and any Keeper.has_just_answered(keeper) returned true { keeper.pids == paused })
   }
+
+  claim if @stage is :holding(_) { old @stage is :holding(_) or Family.pause returned true }
+
+  // Paused processes only run again after SIGTERM.
+  claim before Family.release(_, kind) { kind == :kill or old @stage is :signaling(_) }
+  claim if @stage is :signaling(_) {
+    old @stage is :signaling(_) or Exec.signal(kind: :term) called
+  }
+
+  // They then have the whole grace to tidy up.
+  claim if old @stage is :signaling(_) {
+    @stage is :signaling(_) or @stage == :terminating(now + grace)
+  }
+
+  claim if old @stage is :terminating(until) and now < until {
+    @stage == old @stage and Exec.signal never called and ProcessControl.signal_exact never called
+  }
+
+  // The command's own input stays open.
+  claim (@input is none) == (old @input is none)
+  claim never uses Witness.stop_writing
 
   // A signal fails only if the command is gone or isn't ours to signal, and then we can only wait.
   // A look at /proc that fails is tried again at the next call.
@@ -111,12 +148,14 @@ pub fn Process.cut_off(edit self, now: MonotonicTime) {
     }
     :terminating(until) => if now >= until { @stage = :killing(now + pause_limit) }
     :killing(until) => if now >= until or (@family.pause() catch _ { false }) { @kill() }
-    :killed => {}
+    :killed | :reaped => {}
   }
 }
 
 // Starts the keeper if it has to, and returns whether the paused commands' pipes are held.
 fn Process.holds_pipes(edit self) -> Bool {
+  proved require @stage is :holding(_)
+
   if @keeper is none { @keeper = Keeper.start(@family.paused_ids()) }
   @keeper is some(keeper) and keeper.has_just_answered()
 }
@@ -133,7 +172,7 @@ pub fn Process.deadline(self, cut_off_at: MonotonicTime?, now: MonotonicTime) ->
     :running => cut_off_at
     :pausing(_) | :holding(_) | :signaling(_) | :killing(_) => now + poll_interval
     :terminating(until) => until
-    :killed => none
+    :killed | :reaped => none
   }
 }
 
@@ -158,6 +197,7 @@ pub fn Process.reap(edit self, written: Size) -> Outcome? {
   // If the shell exited by itself just as it was being paused, it may have left others paused.
   @family.release(:cont)
 
+  @stage = :reaped
   @keeper = none
   @input = none
   Outcome { ending, unread: @witness.take_unread(written) }
