@@ -2,6 +2,7 @@
 // bytes are in memory, and any older ones are on disk.
 import ./records { Tally, count_delimiters, delimiters_in, is_boundary }
 import ./ring { Capacity, Ring }
+import ./spill_file { disk_is_faithful }
 import ./spool { Spool }
 
 pub type Backlog {
@@ -16,11 +17,15 @@ pub type Backlog {
   pub readonly has_ended: Bool = false,
 }
   claim @start <= @memory.start
+  // The bytes that are kept, and aren't in memory, were written to disk. No other file is kept.
+  claim @disk.spans(@start, @memory.start) and @disk.is_from(@memory.stream)
   claim @delimiter_count == delimiters_in(@memory.stream, @delimiter)
   claim @whole_end <= @memory.end and is_boundary(@memory.stream, @whole_end, @delimiter)
   claim every at in @whole_end..@memory.end { @memory.stream[at] != @delimiter }
 
 pub fn Backlog.new(capacity: Capacity, delimiter: u8, take disk: Spool) -> Backlog {
+  require disk.is_empty()
+
   Backlog { delimiter, memory: Ring.new(capacity), disk }
 }
 
@@ -51,7 +56,9 @@ pub fn Backlog.trim(edit self, to: Size) {
   claim @start == to
 
   @start = to
+  prove @disk.is_from(@memory.stream)
   @disk.trim(to)
+  prove @disk.is_from(@memory.stream)
   if to > @memory.start { @memory.trim(to) }
 }
 
@@ -69,6 +76,7 @@ pub fn Backlog.read(self, at: Size, max_bytes: Size) -> List<u8> {
   proved require @start <= at < @end() and max_bytes > 0
   claim if succeeds { 0 < result.size <= min(max_bytes, @end() - at) }
   claim if at >= @memory.start { succeeds and result == @memory.stream[at..at + result.size] }
+  claim if succeeds and disk_is_faithful() { result == @memory.stream[at..at + result.size] }
 
   if at < @memory.start { return @disk.read(at, min(max_bytes, @memory.start - at)) }
   @memory.read(at, min(at + max_bytes, @end()))

@@ -1,50 +1,101 @@
-// The older part of the backlog, kept on disk. It's a queue of files that have no names, so the
-// system frees each one when it's closed, however this program ends.
-import file_changes
-import io
+// The older part of the backlog, kept on disk as a queue of files.
+import ./spill_file { SpillFile, disk_is_faithful }
 
 // The oldest file can't be freed until all of it has been read. So this many files make up the
 // largest allowance, which keeps both that waste and the number of open files small.
 const files_per_allowance = 64
 
 pub type Spool { folder: Path, file_bytes: Size, segments: Deque<Segment> = Deque() }
+  claim every i in 0..@segments.size {
+    @segments[i].start < @segments[i].end() <= @segments[@segments.size - 1].end()
+  }
 
-// A file that holds the stream's bytes from `start` up to `end`.
-type Segment { file: io.File, start: Size, end: Size }
+  // Each file starts where the one before it ends.
+  claim every i in 1..@segments.size { @segments[i - 1].end() == @segments[i].start }
+
+// A file that holds the stream's bytes from `start` on.
+type Segment { file: SpillFile, start: Size }
+
+fn Segment.end(self) -> Int { @start + @file.size }
+
+// Whether it has the bytes from `from` up to `to`, and no file that's wholly outside them.
+pub spec fn Spool.spans(self, from: Int, to: Int) -> Bool {
+  if @segments.size == 0 { return from == to }
+  @segments[0].start <= from < @segments[0].end()
+    and from < to
+    and @segments[@segments.size - 1].end() == to
+}
+
+// Whether what was written to each file is the part of this stream that belongs there.
+pub spec fn Spool.is_from(self, stream: [u8]) -> Bool {
+  every i in 0..@segments.size {
+    appears_at(stream, @segments[i].file.written, @segments[i].start)
+  }
+}
 
 pub fn Spool.new(folder: Path, largest_allowance: Size) -> Spool {
+  claim result.is_empty()
+
   Spool { folder, file_bytes: largest_allowance / files_per_allowance }
 }
 
+pub fn Spool.is_empty(self) -> Bool { @segments.is_empty() }
+
 // Adds the bytes at offset `at`, which follow any that it has. If it fails, it has none of them.
 pub fn Spool.add(edit self, at: Size, bytes: [u8]) {
-  require @segments.last() is none or @segments.last()?.end == at
-
-  if edit @segments.last() is some(last) and last.end - last.start < @file_bytes {
-    last.file.write_at(at - last.start, bytes)
-    last.end += bytes.size
-    return
+  require bytes.size > 0
+  require @segments.last() is none or @segments.last()?.end() == at
+  claim every from: Size {
+    if (old self).spans(from, at) {
+      @spans(from, if succeeds { at + bytes.size } else { at })
+    }
   }
 
-  file = file_changes.create_unnamed(@folder)
-  file.write_at(0, bytes)
-  @segments.push_back(Segment { file, start: at, end: at + bytes.size })
+  claim every stream: List<u8> {
+    if (old self).is_from(stream) and appears_at(stream, bytes, at) { @is_from(stream) }
+  }
+
+  if edit @segments.last() is some(last) and last.file.size < @file_bytes {
+    return last.file.add(bytes)
+  }
+
+  var file = SpillFile.create(@folder)
+  file.add(bytes)
+  @segments.push_back(Segment { file, start: at })
 }
 
 // Frees the files that only hold bytes before `to`.
 pub fn Spool.trim(edit self, to: Size) {
-  while @segments.first() is some(first) and first.end <= to { _ = @segments.pop_front() }
+  claim every from: Size, end: Size {
+    if (old self).spans(from, end) and from <= to { @spans(to, max(to, end)) }
+  }
+
+  claim every stream: List<u8> {
+    if (old self).is_from(stream) { @is_from(stream) }
+  }
+
+  while @segments.first() is some(first) and first.end() <= to {
+    spec gone = old @segments.size - @segments.size
+
+    invariant gone >= 0
+      and every i in 0..@segments.size { identical(@segments[i], (old @segments)[gone + i]) }
+    invariant gone == 0 or (old @segments)[gone - 1].end() <= to
+
+    _ = @segments.pop_front()
+  }
 }
 
 // Returns the next bytes from `at` on: at least one, and at most `max_bytes`.
 pub fn Spool.read(self, at: Size, max_bytes: Size) -> List<u8> {
   proved require max_bytes > 0
   claim if succeeds { 0 < result.size <= max_bytes }
+  claim every stream: List<u8> {
+    if succeeds and disk_is_faithful() and @is_from(stream) { appears_at(stream, result, at) }
+  }
 
   for segment in @segments {
-    if segment.start <= at < segment.end {
-      bytes = segment.file.read_exact(at - segment.start, min(max_bytes, segment.end - at))
-      return bytes else fail segment.file.error(:changed)
+    if segment.start <= at < segment.end() {
+      return segment.file.read(at - segment.start, min(max_bytes, segment.end() - at))
     }
   }
 

@@ -1,4 +1,5 @@
 import clock { FakeRandom }
+import io
 import system { FakeDisk }
 
 with Fs, Disk, FileInfo, FileControl = FakeDisk.new(), Random = FakeRandom.new()
