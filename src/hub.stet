@@ -5,6 +5,7 @@ import ./policy { Terms }
 import ./reader { Reader }
 import ./ring { Capacity }
 import ./seat { Failure, Seat, Status }
+import ./spill_file { disk_is_faithful }
 
 // Why a run ended early.
 pub type Stop = essential_failed(name: Text) | input_failed(reason: Text) | interrupted
@@ -15,8 +16,14 @@ pub type Hub {
   pub readonly stop: Stop? = none,
   // Why the disk last refused an essential reader's bytes, if it ever has.
   pub readonly disk_trouble: Text? = none,
+  // Whether the disk has ever given back the wrong bytes, which only proofs can know.
+  pub readonly has_misread: ProofOnly<Bool> = proof_only(false),
 }
   claim every seat in @seats { seat.is_sound(@backlog) }
+  claim @has_misread or every seat in @seats { seat.reader.is_intact(@backlog.memory.stream) }
+  claim every method {
+    if disk_is_faithful() { @has_misread == old @has_misread }
+  }
 
 // Whether making room for input has dropped nobody but optional readers that spill.
 spec fn spares_the_rest(before: [Seat], after: [Seat]) -> Bool {
@@ -143,6 +150,7 @@ pub fn Hub.refill(edit self, index: Size) {
   edit seat = @seats[index]
   if seat.status is not :active { return }
   seat.reader.refill(@backlog) catch e { return @fail_reader(index, :disk_failed("{e}")) }
+  @has_misread = proof_only(@has_misread or not seat.reader.is_intact(@backlog.memory.stream))
   @trim()
 }
 
@@ -156,9 +164,11 @@ pub fn Hub.mark_sent(edit self, index: Size, count: Size) { @seats[index].reader
 
 // Whether a reader has been sent all that it's due, so that its input can be closed.
 pub fn Hub.is_drained(self, index: Size) -> Bool {
-  claim if result {
-    @backlog.has_ended and @seats[index].reader.has_had_all(@backlog.memory.stream)
-  }
+  spec seat = @seats[index]
+  claim result
+    == (seat.status is :active
+      and @backlog.has_ended
+      and seat.reader.has_had_all(@backlog.memory.stream))
 
   @seats[index].status is :active and @seats[index].reader.is_drained(@backlog)
 }

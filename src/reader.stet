@@ -3,6 +3,7 @@ import ./backlog { Backlog }
 import ./outbox { Outbox }
 import ./policy { Terms }
 import ./records { Tally, count_delimiters, is_boundary }
+import ./spill_file { disk_is_faithful }
 
 // How much a reader takes from the backlog at a time, which is what a pipe holds.
 pub const batch_bytes = 64 << 10
@@ -25,6 +26,12 @@ pub fn Reader.new(terms: Terms, delimiter: u8) -> Reader {
   Reader { terms, outbox: Outbox.new(delimiter) }
 }
 
+// Whether a lossless reader has been handed the start of this stream, exactly.
+pub spec fn Reader.is_intact(self, stream: [u8]) -> Bool {
+  @terms.policy is :skip(_)
+    or (@position <= stream.size and @outbox.sent + @outbox.pending() == stream[..@position])
+}
+
 // What has to hold between the backlog and a reader that's still being fed.
 pub spec fn Reader.follows(self, backlog: Backlog) -> Bool {
   stream = backlog.memory.stream
@@ -34,8 +41,8 @@ pub spec fn Reader.follows(self, backlog: Backlog) -> Bool {
   backlog.start <= @position <= backlog.end()
     and backlog.memory.start - @position <= @terms.policy.disk_allowance()
     and match @terms.policy {
-      :block => @outbox.sent + @outbox.pending() == stream[..@position]
-      :spill(_) => true
+      :block => @is_intact(stream)
+      :spill(_) => true  // That depends on the disk, so the hub claims it.
       :skip(_) => if @is_mid_record {
         not is_at_boundary
       } else {
@@ -57,6 +64,15 @@ pub spec fn Reader.has_had_all(self, stream: [u8]) -> Bool {
 pub fn Reader.refill(edit self, backlog: Backlog) {
   proved require @follows(backlog)
   claim @follows(backlog) and @terms == old @terms
+  claim if fails { identical(self, old self) }
+  claim if disk_is_faithful() and (old self).is_intact(backlog.memory.stream) {
+    @is_intact(backlog.memory.stream)
+  }
+
+  // A lossless reader is never left idle while there are bytes for it.
+  claim if succeeds and @terms.policy is not :skip(_) {
+    not @outbox.is_empty() or @position == backlog.end()
+  }
 
   if not @outbox.is_empty() or @position == backlog.end() { return }
   if @terms.policy is :skip(_) { return @take_whole_records(backlog) }
