@@ -20,7 +20,10 @@ pub type Hub {
   pub readonly has_misread: ProofOnly<Bool> = proof_only(false),
 }
   claim every seat in @seats { seat.is_sound(@backlog) }
-  claim @has_misread or every seat in @seats { seat.reader.is_intact(@backlog.memory.stream) }
+  claim every seat in @seats {
+    seat.reader.is_intact(@backlog) or (seat.reader.terms.policy is :spill(_) and @has_misread)
+  }
+
   claim every method {
     if disk_is_faithful() { @has_misread == old @has_misread }
   }
@@ -150,7 +153,7 @@ pub fn Hub.refill(edit self, index: Size) {
   edit seat = @seats[index]
   if seat.status is not :active { return }
   seat.reader.refill(@backlog) catch e { return @fail_reader(index, :disk_failed("{e}")) }
-  @has_misread = proof_only(@has_misread or not seat.reader.is_intact(@backlog.memory.stream))
+  @has_misread = proof_only(@has_misread or not seat.reader.is_intact(@backlog))
   @trim()
 }
 

@@ -1,5 +1,6 @@
 // One reader's position in the backlog, and what it has been sent.
 import ./backlog { Backlog }
+import ./excerpt { is_excerpt, is_rising, splits_no_record }
 import ./outbox { Outbox }
 import ./policy { Terms }
 import ./records { Tally, count_delimiters, is_boundary }
@@ -16,20 +17,34 @@ pub type Reader {
   pub readonly is_mid_record: Bool = false,
   pub readonly outbox: Outbox,
   batch_end: Size = 0,  // The offset after the last byte that was put in the outbox.
+  // The offset of every byte that was put in the outbox. Only proofs see it, so it takes no memory.
+  pub readonly offsets: ProofOnly<List<Int>> = proof_only([]),
 }
+  claim @offsets.size == @outbox.sent_bytes + @outbox.pending().size and is_rising(@offsets)
+  claim @batch_end <= @position
+    and @batch_end == if @offsets.size == 0 { 0 } else { @offsets[@offsets.size - 1] + 1 }
   // A lossless reader has no byte left out or sent twice.
   claim if @terms.policy is not :skip(_) {
-    @outbox.sent_bytes + @outbox.pending().size == @position
+    @offsets.size == @position and every i, at in @offsets { at == i }
   }
 
 pub fn Reader.new(terms: Terms, delimiter: u8) -> Reader {
   Reader { terms, outbox: Outbox.new(delimiter) }
 }
 
-// Whether a lossless reader has been handed the start of this stream, exactly.
-pub spec fn Reader.is_intact(self, stream: [u8]) -> Bool {
-  @terms.policy is :skip(_)
-    or (@position <= stream.size and @outbox.sent + @outbox.pending() == stream[..@position])
+// Whether the reader has been handed just what its policy says of this stream so far: for a
+// lossless one its start, and for a skipping one some of its whole records.
+pub spec fn Reader.is_intact(self, backlog: Backlog) -> Bool {
+  stream = backlog.memory.stream
+  handed = @outbox.sent + @outbox.pending()
+  if @terms.policy is not :skip(_) {
+    return @position <= stream.size and handed == stream[..@position]
+  }
+
+  is_excerpt(handed, stream, @offsets)
+    and splits_no_record(@offsets, stream, backlog.delimiter)
+    and (is_boundary(stream, @batch_end, backlog.delimiter)
+      or (backlog.has_ended and @batch_end == stream.size))
 }
 
 // What has to hold between the backlog and a reader that's still being fed.
@@ -41,8 +56,7 @@ pub spec fn Reader.follows(self, backlog: Backlog) -> Bool {
   backlog.start <= @position <= backlog.end()
     and backlog.memory.start - @position <= @terms.policy.disk_allowance()
     and match @terms.policy {
-      :block => @is_intact(stream)
-      :spill(_) => true  // That depends on the disk, so the hub claims it.
+      :block | :spill(_) => true
       :skip(_) => if @is_mid_record {
         not is_at_boundary
       } else {
@@ -65,8 +79,9 @@ pub fn Reader.refill(edit self, backlog: Backlog) {
   proved require @follows(backlog)
   claim @follows(backlog) and @terms == old @terms
   claim if fails { identical(self, old self) }
-  claim if disk_is_faithful() and (old self).is_intact(backlog.memory.stream) {
-    @is_intact(backlog.memory.stream)
+  claim if (old self).is_intact(backlog)
+      and (@terms.policy is not :spill(_) or disk_is_faithful()) {
+    @is_intact(backlog)
   }
 
   // A lossless reader is never left idle while there are bytes for it.
@@ -80,8 +95,9 @@ pub fn Reader.refill(edit self, backlog: Backlog) {
 }
 
 fn Reader.take_batch(edit self, take batch: List<u8>) {
-  proved require @outbox.is_empty()
+  proved require @outbox.is_empty() and batch.size > 0
 
+  @offsets = proof_only(@offsets + range_list(@position, @position + batch.size))
   @position += batch.size
   @batch_end = @position
   @outbox.fill(batch)
@@ -96,6 +112,8 @@ fn Reader.take_whole_records(edit self, backlog: Backlog) {
   proved require @terms.policy is :skip(_) and @follows(backlog) and @outbox.is_empty()
   claim @follows(backlog) and @terms == old @terms
   spec stream = backlog.memory.stream
+
+  claim if (old self).is_intact(backlog) { @is_intact(backlog) }
 
   // It takes whole records, which come after any that it has had.
   claim @batch_start() >= old @position and @outbox.pending() == stream[@batch_start()..@position]
@@ -126,6 +144,7 @@ pub fn Reader.skip_to(edit self, backlog: Backlog, to: Int) {
   proved require @terms.policy is :skip(_) and @follows(backlog) and to <= backlog.end()
   claim @follows(backlog) and @terms == old @terms
   claim @position == max(old @position, to) and identical(@outbox, old @outbox)
+  claim if (old self).is_intact(backlog) { @is_intact(backlog) }
 
   if to <= @position { return }
   @is_mid_record = backlog.memory.piece(to - 1, to)[0] != backlog.delimiter

@@ -62,7 +62,7 @@ pub fn Seat.apply_policy(edit self, backlog: Backlog, memory_start: Int) {
   proved require @is_sound(backlog) and memory_start <= backlog.end()
   proved require memory_start + backlog.memory.capacity() - backlog.end() <= @room(backlog)
   claim @is_sound(backlog) and @allows(memory_start) and @reader.terms == old @reader.terms
-  claim @reader.terms.policy is :skip(_) or identical(@reader, old @reader)
+  claim if (old @reader).is_intact(backlog) { @reader.is_intact(backlog) }
   claim @status == old @status
     or (@reader.terms.policy is :spill(_)
       and not @reader.terms.is_essential
