@@ -1,7 +1,9 @@
 // What each reader was sent and what it missed.
 import unicode
+import ./excerpt { count_the_rest, counts_inside, counts_outside }
 import ./hub { Hub, Stop }
 import ./policy { Terms }
+import ./reader { Reader }
 import ./records { Tally }
 import ./seat { Failure, Seat, Status }
 
@@ -16,6 +18,17 @@ pub data Entry { terms: Terms, status: Status, ending: Ending?, sent: Tally, mis
 
 pub data Account { offered: Tally, has_input_ended: Bool, stop: Stop?, entries: List<Entry> }
 
+// Whether the entry counts as sent just the bytes and the whole records that the reader's command
+// read, and as missed just the rest of the stream. That rests on the disk and the pipe having given
+// back what went into them.
+pub spec fn Entry.has_true_counts(self, hub: Hub, reader: Reader, unread: [u8]) -> Bool {
+  stream = hub.backlog.memory.stream
+  if reader.was_last_sent(unread) and not (hub.has_misread and reader.terms.policy is :spill(_)) {
+    counts_inside(@sent, reader.received(unread), stream, hub.backlog.delimiter)
+      and counts_outside(@missed, reader.received(unread), stream, hub.backlog.delimiter)
+  }
+}
+
 pub fn Account.of(hub: Hub, outcomes: [Outcome]) -> Account {
   require outcomes.size == hub.seats.size
 
@@ -24,8 +37,17 @@ pub fn Account.of(hub: Hub, outcomes: [Outcome]) -> Account {
     result.entries[index].terms == seat.reader.terms and result.entries[index].status == seat.status
   }
 
+  claim every index, entry in result.entries {
+    entry.has_true_counts(hub, hub.seats[index].reader, outcomes[index].unread else [])
+  }
+
+  claim result.offered == hub.backlog.total() and every entry in result.entries {
+    entry.sent.records + entry.missed.records == result.offered.records
+      and entry.sent.bytes + entry.missed.bytes == result.offered.bytes
+  }
+
   var entries = List<Entry>()
-  for index, seat in hub.seats { entries.push(entry_for(hub, seat, outcomes[index])) }
+  for index in 0..hub.seats.size { entries.push(entry_for(hub, index, outcomes[index])) }
   Account {
     offered: hub.backlog.total(),
     has_input_ended: hub.backlog.has_ended,
@@ -34,10 +56,27 @@ pub fn Account.of(hub: Hub, outcomes: [Outcome]) -> Account {
   }
 }
 
-fn entry_for(hub: Hub, seat: Seat, outcome: Outcome) -> Entry {
+fn entry_for(hub: Hub, index: Size, outcome: Outcome) -> Entry {
+  require index < hub.seats.size
+  spec reader = hub.seats[index].reader
+  spec unread = outcome.unread else []
+  claim result.has_true_counts(hub, reader, unread) by {
+    spec stream = hub.backlog.memory.stream
+    if counts_inside(result.sent, reader.received(unread), stream, hub.backlog.delimiter) {
+      count_the_rest(
+        result.sent,
+        result.missed,
+        reader.received(unread),
+        stream,
+        hub.backlog.delimiter,
+      )
+    }
+  }
+
   claim result.sent.records + result.missed.records == hub.backlog.total().records
   claim result.sent.bytes + result.missed.bytes == hub.backlog.total().bytes
 
+  seat = hub.seats[index]
   offered = hub.backlog.total()
   sent = seat.reader.sent(hub.backlog, outcome.unread else [])
   missed = Tally { bytes: offered.bytes - sent.bytes, records: offered.records - sent.records }

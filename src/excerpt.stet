@@ -1,5 +1,7 @@
 // Words for claims about a part of the stream, which is given by the offset of each of its bytes.
-import ./records { is_boundary }
+part proofs/excerpt
+
+import ./records { Tally, delimiters_in, ends_record, is_boundary }
 
 // Whether the offsets come in order, once each.
 pub spec fn is_rising(offsets: [Int]) -> Bool {
@@ -21,4 +23,30 @@ pub spec fn splits_no_record(offsets: [Int], stream: [u8], delimiter: u8) -> Boo
     gap_start == at
       or (is_boundary(stream, gap_start, delimiter) and is_boundary(stream, at, delimiter))
   }
+}
+
+// Whether the offsets have every byte of the record whose last byte is at `last`.
+pub spec fn has_record(offsets: [Int], stream: [u8], last: Int, delimiter: u8) -> Bool {
+  every at in 0..=last {
+    offsets.has(at) or any end in at..last { ends_record(stream, end, delimiter) }
+  }
+}
+
+// Whether this counts the stream's bytes that are at the offsets, and the records that are wholly
+// there.
+pub spec fn counts_inside(tally: Tally, offsets: [Int], stream: [u8], delimiter: u8) -> Bool {
+  all = range_list(0, stream.size)
+  tally.bytes == all.count(at => offsets.has(at))
+    and tally.records == all.count(
+      at => ends_record(stream, at, delimiter) and has_record(offsets, stream, at, delimiter)
+    )
+}
+
+// Whether this counts the stream's bytes that aren't at the offsets, and the records that lack any.
+pub spec fn counts_outside(tally: Tally, offsets: [Int], stream: [u8], delimiter: u8) -> Bool {
+  all = range_list(0, stream.size)
+  tally.bytes == all.count(at => not offsets.has(at))
+    and tally.records == all.count(
+      at => ends_record(stream, at, delimiter) and not has_record(offsets, stream, at, delimiter)
+    )
 }

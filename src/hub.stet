@@ -20,6 +20,7 @@ pub type Hub {
   pub readonly has_misread: ProofOnly<Bool> = proof_only(false),
 }
   claim every seat in @seats { seat.is_sound(@backlog) }
+  claim every seat in @seats { seat.reader.outbox.delimiter == @backlog.delimiter }
   claim every seat in @seats {
     seat.reader.is_intact(@backlog) or (seat.reader.terms.policy is :spill(_) and @has_misread)
   }

@@ -1,9 +1,9 @@
 // One reader's position in the backlog, and what it has been sent.
 import ./backlog { Backlog }
-import ./excerpt { is_excerpt, is_rising, splits_no_record }
+import ./excerpt { count_excerpt, counts_inside, is_excerpt, is_rising, splits_no_record }
 import ./outbox { Outbox }
 import ./policy { Terms }
-import ./records { Tally, count_delimiters, is_boundary }
+import ./records { Tally, count_delimiters, delimiters_in, is_boundary }
 import ./spill_file { disk_is_faithful }
 
 // How much a reader takes from the backlog at a time, which is what a pipe holds.
@@ -163,9 +163,31 @@ pub fn Reader.is_drained(self, backlog: Backlog) -> Bool {
   backlog.has_ended and @position == backlog.end() and @outbox.is_empty()
 }
 
+// Whether these are the last bytes that went to the reader, as any that are still in its pipe are.
+pub spec fn Reader.was_last_sent(self, unread: [u8]) -> Bool {
+  unread.size <= @outbox.sent.size and @outbox.sent[@outbox.sent.size - unread.size..] == unread
+}
+
+// The offsets of the bytes that its command has read, if it left these in its pipe.
+pub spec fn Reader.received(self, unread: [u8]) -> [Int] {
+  @offsets[..max(@outbox.sent_bytes - unread.size, 0)]
+}
+
 // Returns what the reader was sent, less the bytes that it left `unread` in its pipe. A record
 // counts once all of it has gone.
 pub fn Reader.sent(self, backlog: Backlog, unread: [u8]) -> Tally {
+  proved require @outbox.delimiter == backlog.delimiter
+  spec stream = backlog.memory.stream
+  claim if @is_intact(backlog) and @was_last_sent(unread) {
+    counts_inside(result, @received(unread), stream, backlog.delimiter)
+  } by {
+    spec bytes = @outbox.sent[..@outbox.sent.size - unread.size]
+    prove @outbox.sent == bytes + unread
+    prove delimiters_in(@outbox.sent, backlog.delimiter)
+      == delimiters_in(bytes, backlog.delimiter) + delimiters_in(unread, backlog.delimiter)
+    count_excerpt(result, bytes, @received(unread), stream, backlog.delimiter)
+  }
+
   has_open_record = backlog.has_open_record()
     and @batch_end == backlog.end()
     and @outbox.is_empty()

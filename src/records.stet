@@ -12,6 +12,11 @@ pub spec fn is_boundary(stream: [u8], at: Int, delimiter: u8) -> Bool {
   at == 0 or (0 < at <= stream.size and stream[at - 1] == delimiter)
 }
 
+// Whether the byte at this offset is the last of a record.
+pub spec fn ends_record(stream: [u8], at: Int, delimiter: u8) -> Bool {
+  0 <= at < stream.size and (stream[at] == delimiter or at == stream.size - 1)
+}
+
 pub fn count_delimiters(bytes: [u8], delimiter: u8) -> Size {
   claim result == delimiters_in(bytes, delimiter)
 

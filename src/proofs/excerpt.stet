@@ -1,0 +1,98 @@
+// Why counting an excerpt's delimiters is enough to count its records.
+part of excerpt
+
+// An excerpt has a whole record for each of its delimiters, and one more if it has the end of a
+// stream whose last record has none.
+pub proof fn count_excerpt(tally: Tally, bytes: [u8], offsets: [Int], stream: [u8], delimiter: u8) {
+  require is_rising(offsets), is_excerpt(bytes, stream, offsets)
+  require splits_no_record(offsets, stream, delimiter)
+
+  spec has_open_record =
+    offsets.has(stream.size - 1) and not is_boundary(stream, stream.size, delimiter)
+
+  require tally.bytes == bytes.size
+  require tally.records == delimiters_in(bytes, delimiter) + Int(has_open_record)
+
+  claim counts_inside(tally, offsets, stream, delimiter)
+
+  spec all = range_list(0, stream.size)
+  count_by_offset(offsets, stream.size, _ => true)
+  count_by_offset(offsets, stream.size, at => ends_record(stream, at, delimiter))
+  count_record_ends(bytes, offsets, stream, delimiter)
+  prove every i, at in offsets { has_record(offsets, stream, at, delimiter) } by {
+    has_start_of_record(offsets, stream, i, delimiter)
+  }
+
+  count_same(
+    all,
+    at => ends_record(stream, at, delimiter) and offsets.has(at),
+    at => ends_record(stream, at, delimiter) and has_record(offsets, stream, at, delimiter),
+  )
+}
+
+// What isn't inside is outside.
+pub proof fn count_the_rest(
+  inside: Tally,
+  outside: Tally,
+  offsets: [Int],
+  stream: [u8],
+  delimiter: u8,
+) {
+  require counts_inside(inside, offsets, stream, delimiter)
+  require inside.bytes + outside.bytes == stream.size
+  require inside.records + outside.records
+    == delimiters_in(stream, delimiter) + Int(not is_boundary(stream, stream.size, delimiter))
+  claim counts_outside(outside, offsets, stream, delimiter)
+
+  spec all = range_list(0, stream.size)
+  count_record_ends(stream, all, stream, delimiter)
+  count_split(all, _ => true, at => offsets.has(at))
+  count_split(
+    all,
+    at => ends_record(stream, at, delimiter),
+    at => has_record(offsets, stream, at, delimiter),
+  )
+}
+
+proof fn count_split(items: [Int], f: fn(Int) -> Bool, g: fn(Int) -> Bool) {
+  claim items.count(f)
+    == items.count(at => f(at) and g(at)) + items.count(at => f(at) and not g(at))
+}
+
+proof fn count_by_offset(offsets: [Int], size: Int, f: fn(Int) -> Bool) {
+  require size >= 0, is_rising(offsets), every at in offsets { 0 <= at < size }
+  claim offsets.count(f) == range_list(0, size).count(at => f(at) and offsets.has(at))
+  decreases size
+
+  if size == 0 { return }
+  spec earlier = if offsets.last() == size - 1 { offsets[..offsets.size - 1] } else { offsets }
+  count_by_offset(earlier, size - 1, f)
+  count_same(
+    range_list(0, size - 1),
+    at => f(at) and earlier.has(at),
+    at => f(at) and offsets.has(at),
+  )
+}
+
+proof fn count_record_ends(bytes: [u8], offsets: [Int], stream: [u8], delimiter: u8) {
+  require is_rising(offsets), is_excerpt(bytes, stream, offsets)
+  claim offsets.count(at => ends_record(stream, at, delimiter))
+    == delimiters_in(bytes, delimiter)
+      + Int(offsets.has(stream.size - 1) and not is_boundary(stream, stream.size, delimiter))
+  decreases offsets.size
+
+  if offsets.size > 0 {
+    count_record_ends(bytes[..bytes.size - 1], offsets[..offsets.size - 1], stream, delimiter)
+  }
+}
+
+proof fn has_start_of_record(offsets: [Int], stream: [u8], i: Int, delimiter: u8) {
+  require 0 <= i < offsets.size, splits_no_record(offsets, stream, delimiter)
+  claim has_record(offsets, stream, offsets[i], delimiter)
+  decreases i
+
+  if i > 0 { has_start_of_record(offsets, stream, i - 1, delimiter) }
+  prove offsets[i] == 0
+    or ends_record(stream, offsets[i] - 1, delimiter)
+    or (i > 0 and offsets[i - 1] == offsets[i] - 1)
+}
