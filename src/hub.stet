@@ -25,6 +25,28 @@ pub type Hub {
     seat.reader.is_intact(@backlog) or (seat.reader.terms.policy is :spill(_) and @has_misread)
   }
 
+  // An essential reader is only blamed for a stop if it failed by itself.
+  claim if @stop is some(:essential_failed(name)) {
+    any seat in @seats { seat.can_stop_run() and seat.reader.terms.name == name }
+  }
+
+  // A stop leaves nobody active, and without one, a reader only fails for a reason of its own.
+  claim every seat in @seats {
+    if @stop is none {
+      seat.status is not :failed(:run_stopped)
+    } else {
+      seat.status is not :active
+    }
+  }
+
+  // Nobody joins or leaves, and a reader that has finished or failed stays so.
+  claim every method {
+    @seats.size == old @seats.size and every index, seat in old @seats {
+      @seats[index].reader.terms == seat.reader.terms
+        and (seat.status is :active or @seats[index].status == seat.status)
+    }
+  }
+
   claim every method {
     if disk_is_faithful() { @has_misread == old @has_misread }
   }
@@ -37,6 +59,17 @@ spec fn spares_the_rest(before: [Seat], after: [Seat]) -> Bool {
       and (after[index].status == seat.status
         or (terms.policy is :spill(_) and not terms.is_essential))
   }
+}
+
+// Whether work on one reader has left the run and every other reader alone. Only an essential
+// reader's failure may do more.
+pub spec fn Hub.spares_others(self, before: Hub, index: Int) -> Bool {
+  @seats.size == before.seats.size
+    and 0 <= index < @seats.size
+    and @backlog.has_same_stream(before.backlog)
+    and ((@seats[index].can_stop_run() and @stop is some(:essential_failed(_)))
+      or (@stop == before.stop
+        and every other, seat in @seats { other == index or identical(seat, before.seats[other]) }))
 }
 
 pub fn Hub.new(readers: [Terms], take backlog: Backlog) -> Hub {
@@ -151,6 +184,8 @@ fn Hub.trim(edit self) {
 
 // Makes a reader's next bytes pending, if it has none.
 pub fn Hub.refill(edit self, index: Size) {
+  claim @spares_others(old self, index)
+
   edit seat = @seats[index]
   if seat.status is not :active { return }
   seat.reader.refill(@backlog) catch e { return @fail_reader(index, :disk_failed("{e}")) }
@@ -179,6 +214,12 @@ pub fn Hub.is_drained(self, index: Size) -> Bool {
 
 // Records that a reader's command has exited.
 pub fn Hub.finish(edit self, index: Size, has_succeeded: Bool, left_unread: Bool) {
+  claim @spares_others(old self, index) and @seats[index].status is not :active
+  claim if old @seats[index].status is :active {
+    (@seats[index].status is :complete)
+      == ((old self).is_drained(index) and has_succeeded and not left_unread)
+  }
+
   if not @is_drained(index) or left_unread {
     @fail_reader(index, :quit)
   } else if not has_succeeded {
@@ -192,9 +233,13 @@ pub fn Hub.finish(edit self, index: Size, has_succeeded: Bool, left_unread: Bool
 // on, but once the whole stream is in, the others may as well have it.
 pub fn Hub.fail_reader(edit self, index: Size, failure: Failure) {
   require index < @seats.size
+  proved require failure is not :run_stopped
   claim @backlog.has_same_stream(old @backlog) and @seats.size == old @seats.size
   claim @seats[index].status is not :active
     and @seats[index].reader.terms == old @seats[index].reader.terms
+
+  claim if old @seats[index].status is :active { @seats[index].status == :failed(failure) }
+  claim @spares_others(old self, index)
 
   // An optional reader's failure touches no other reader.
   claim if not @seats[index].reader.terms.is_essential {
@@ -214,6 +259,10 @@ pub fn Hub.fail_reader(edit self, index: Size, failure: Failure) {
 
 // Gives up on every reader that's still active.
 pub fn Hub.stop_run(edit self, stop: Stop) {
+  proved require if stop is :essential_failed(name) {
+    any seat in @seats { seat.can_stop_run() and seat.reader.terms.name == name }
+  }
+
   if @stop is none { @stop = stop }
   for edit seat in @seats {
     if seat.status is :active { seat.status = :failed(:run_stopped) }

@@ -33,6 +33,11 @@ pub spec fn Seat.is_sound(self, backlog: Backlog) -> Bool {
   }
 }
 
+// Whether this is an essential reader that has failed, and not just because the run stopped.
+pub spec fn Seat.can_stop_run(self) -> Bool {
+  @reader.terms.is_essential and @status is :failed(failure) and failure is not :run_stopped
+}
+
 // Whether the input is ever meant to wait for this reader, and it's at least a full memory behind.
 pub spec fn Seat.is_in_the_way(self, backlog: Backlog) -> Bool {
   terms = @reader.terms
