@@ -39,17 +39,18 @@ pub type Hub {
     }
   }
 
-  // Nobody joins or leaves, and a reader that has finished or failed stays so.
-  claim every method {
-    @seats.size == old @seats.size and every index, seat in old @seats {
-      @seats[index].reader.terms == seat.reader.terms
-        and (seat.status is :active or @seats[index].status == seat.status)
-    }
-  }
-
+  claim every method { @comes_after(old self) }
   claim every method {
     if disk_is_faithful() { @has_misread == old @has_misread }
   }
+
+// Whether nobody has joined or left, and each reader that had finished or failed has stayed so.
+pub spec fn Hub.comes_after(self, before: Hub) -> Bool {
+  @seats.size == before.seats.size and every index, seat in before.seats {
+    @seats[index].reader.terms == seat.reader.terms
+      and (seat.status is :active or @seats[index].status == seat.status)
+  }
+}
 
 // Whether making room for input has dropped nobody but optional readers that spill.
 spec fn spares_the_rest(before: [Seat], after: [Seat]) -> Bool {
@@ -262,6 +263,8 @@ pub fn Hub.stop_run(edit self, stop: Stop) {
   proved require if stop is :essential_failed(name) {
     any seat in @seats { seat.can_stop_run() and seat.reader.terms.name == name }
   }
+
+  claim @stop == (old @stop else old stop)
 
   if @stop is none { @stop = stop }
   for edit seat in @seats {

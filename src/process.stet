@@ -45,6 +45,9 @@ type Stage =
   | killed
   | reaped
 
+// Whether the command has neither been reaped nor begun to be cut off.
+pub spec fn Process.is_left_alone(self) -> Bool { @stage is :running }
+
 pub data StartFailure { reason: Text }
 
 // Starts a shell line. Writes only notice that the command has closed its input if it

@@ -4,7 +4,7 @@ import net
 import tasks
 import ./account { Account, Outcome }
 import ./backlog { Backlog }
-import ./hub { Hub }
+import ./hub { Hub, Stop }
 import ./notices { Notices }
 import ./policy { Terms }
 import ./process { Process, StartFailure }
@@ -17,7 +17,7 @@ type Job = running(Process) | ended(Outcome)
 
 type Relay {
   hub: Hub,
-  jobs: List<Job> = [],  // There's one for each of the hub's seats.
+  jobs: List<Job>,
   // The bytes that have been read from the input, and how many of them the hub has admitted.
   inbox: List<u8> = [],
   admitted: Size = 0,
@@ -25,18 +25,55 @@ type Relay {
   drain_deadline: MonotonicTime? = none,
   notices: Notices = Notices.new(),
 }
+  // Each reader has a job, and until it finishes or fails, its command runs and isn't cut off.
+  claim @jobs.size == @hub.seats.size and every index, seat in @hub.seats {
+    if seat.status is :active {
+      @jobs[index] is :running(process) and process.is_left_alone()
+    }
+  }
+
+  // The time to drain only runs if the user gave one, and only for optional readers.
+  claim if @drain_deadline is not none { @drain_time is not none and @hub.is_draining() }
+  claim every method { @hub.comes_after(old @hub) }
+
+// Whether a stop that's blamed on the input or a signal really came from there.
+spec fn is_founded(stop: Stop?) -> Bool {
+  (stop is not some(:input_failed(_)) or Stdin.read returned :failed(_) | :malformed)
+    and (stop is not some(:interrupted) or is_interrupted returned true)
+}
 
 // Copies standard input to the readers, until all of their commands have ended. If the task is
 // canceled, it cuts them off, and still gives an account.
 pub fn run(requests: [Request], take backlog: Backlog, drain_time: Duration?) -> Account {
-  var relay = Relay { hub: Hub.new(requests.map(request => request.terms), backlog), drain_time }
-  for request in requests { relay.start(request) }
+  // Every reader is in the account, and has finished or failed.
+  claim result.entries.size == requests.size and every index, entry in result.entries {
+    entry.terms == requests[index].terms and entry.status is not :active
+  }
+
+  // An optional reader never stops the run. That takes a signal, a failed read of the input or an
+  // essential reader's own failure.
+  claim is_founded(result.stop)
+  claim if result.stop is some(:essential_failed(_)) {
+    any entry in result.entries {
+      entry.terms.is_essential and entry.status is :failed(failure) and failure is not :run_stopped
+    }
+  }
+
+  claim if result.stop is none {
+    every entry in result.entries { entry.status is not :failed(:run_stopped) }
+  }
+
+  var relay = Relay.start(requests, backlog, drain_time)
   relay.run()
+  prove is_founded(relay.hub.stop)
   if not relay.is_done() {
+    prove is_interrupted returned true
     relay.hub.stop_run(:interrupted)
+    prove is_founded(relay.hub.stop)
     tasks.uncanceled(forever, () => relay.run())
   }
 
+  prove is_founded(relay.hub.stop)
   outcomes = relay.jobs.map(job => {
     :ended(outcome) = job else panic("the loop runs until every command has ended")
     outcome
@@ -45,21 +82,44 @@ pub fn run(requests: [Request], take backlog: Backlog, drain_time: Duration?) ->
   Account.of(relay.hub, outcomes)
 }
 
-fn Relay.start(edit self, request: Request) {
-  // An optional reader that blocks would hold everyone up if it closed its input unnoticed.
-  notices_close = request.terms.policy is :block and not request.terms.is_essential
-  started = Process.start(request.command, notices_close) catch StartFailure(failure) {
-    @hub.fail_reader(@jobs.size, :not_started(failure.reason))
-    return @jobs.push(:ended(Outcome {}))
+fn Relay.start(requests: [Request], take backlog: Backlog, drain_time: Duration?) -> Relay {
+  claim result.hub.stop is none | some(:essential_failed(_))
+  claim result.hub.seats.size == requests.size
+    and every index, seat in result.hub.seats { seat.reader.terms == requests[index].terms }
+
+  var hub = Hub.new(requests.map(request => request.terms), backlog), jobs = List<Job>()
+  for index, request in requests {
+    invariant jobs.size == index and hub.seats.size == requests.size
+    invariant every earlier, job in jobs {
+      if hub.seats[earlier].status is :active {
+        job is :running(process) and process.is_left_alone()
+      }
+    }
+
+    // An optional reader that blocks would hold everyone up if it closed its input unnoticed.
+    notices_close = request.terms.policy is :block and not request.terms.is_essential
+    started = Process.start(request.command, notices_close) catch StartFailure(failure) {
+      hub.fail_reader(index, :not_started(failure.reason))
+      jobs.push(:ended(Outcome {}))
+      continue
+    }
+
+    jobs.push(:running(started))
   }
 
-  @jobs.push(:running(started))
+  Relay { hub, jobs, drain_time }
 }
 
 fn Relay.is_done(self) -> Bool { @jobs.all(job => job is :ended(_)) }
 
+// A signal cancels this task, but only when it lets the others run.
+fn is_interrupted() -> Bool { not tasks.yield_now() }
+
 fn Relay.run(edit self) {
-  while tasks.yield_now() {
+  claim @is_done() or is_interrupted returned true
+  claim @hub.stop == old @hub.stop or is_founded(@hub.stop)
+
+  while not is_interrupted() {
     for index in 0..@jobs.size { @reap(index) }
     @pump()
     if @is_done() { return }
@@ -70,6 +130,8 @@ fn Relay.run(edit self) {
 }
 
 fn Relay.reap(edit self, index: Size) {
+  claim @hub.spares_others(old @hub, index)
+
   :running(process) = edit @jobs[index] else return
   written = @hub.seats[index].reader.outbox.sent_bytes
   outcome = process.reap(written) else return
@@ -80,6 +142,8 @@ fn Relay.reap(edit self, index: Size) {
 
 // Feeds the readers and admits input, until the inbox is empty or a reader holds it up.
 fn Relay.pump(edit self) {
+  claim @hub.stop == old @hub.stop or @hub.stop is some(:essential_failed(_))
+
   loop {
     for index in 0..@jobs.size { @feed(index) }
     if @admitted == @inbox.size { return }
@@ -91,6 +155,8 @@ fn Relay.pump(edit self) {
 
 // Writes to a reader just once, so that one with a long way to catch up can't starve the rest.
 fn Relay.feed(edit self, index: Size) {
+  claim @hub.spares_others(old @hub, index)
+
   // A reader is only shown the end of its input once it has had all that it's due.
   claim before Process.close_input(_) { last Hub.is_drained(_, index) returned true }
 
@@ -107,6 +173,8 @@ fn Relay.feed(edit self, index: Size) {
 }
 
 fn Relay.cut_off_failed(edit self) {
+  claim @hub.stop == old @hub.stop
+
   now = Clock.monotonic()
   if @drain_deadline is none and @hub.is_draining() and @drain_time is some(time) {
     @drain_deadline = now + time
@@ -123,6 +191,8 @@ fn Relay.cut_off_failed(edit self) {
 
 // Waits until a pipe has room, a command ends, a deadline passes or input arrives.
 fn Relay.wait(edit self) {
+  claim @hub.stop == old @hub.stop or is_founded(@hub.stop)
+
   var awaited = List<exec.Awaited>(), timeout = forever
   now = Clock.monotonic()
   for index, job in @jobs {
