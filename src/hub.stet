@@ -73,6 +73,10 @@ pub spec fn Hub.spares_others(self, before: Hub, index: Int) -> Bool {
         and every other, seat in @seats { other == index or identical(seat, before.seats[other]) }))
 }
 
+pub spec fn Hub.is_held_up(self) -> Bool {
+  any seat in @seats { seat.is_in_the_way(@backlog) }
+}
+
 pub fn Hub.new(readers: [Terms], take backlog: Backlog) -> Hub {
   require backlog.end() == 0
 
@@ -95,9 +99,7 @@ fn Hub.room(self) -> Int {
   spec memory = @backlog.memory.capacity()
   claim 0 <= result <= memory
   claim every seat in @seats { result <= seat.room(@backlog) }
-  claim if result == 0 {
-    any seat in @seats { seat.is_in_the_way(@backlog) }
-  }
+  claim if result == 0 { @is_held_up() }
 
   var room: Int = @backlog.memory.capacity()
   for seat in @seats { room = min(room, seat.room(@backlog)) }
@@ -111,10 +113,14 @@ pub fn Hub.admit(edit self, input: [u8]) -> Size {
     and @backlog.memory.stream == old @backlog.memory.stream + input[..result]
   claim spares_the_rest(old @seats, @seats) and @stop == old @stop
 
-  // Neither a skipping reader nor an optional one that spills ever holds the input up.
-  claim if result == 0 and input.size > 0 {
-    any seat in @seats { seat.is_in_the_way(@backlog) }
+  // A reader is only dropped if this input would take it over its own allowance, or the disk fails.
+  claim Backlog.spill failed _ or every index, seat in old @seats {
+    @seats[index].status == seat.status
+      or not seat.allows(old @backlog.end() + input.size - @backlog.memory.capacity())
   }
+
+  // Neither a skipping reader nor an optional one that spills ever holds the input up.
+  claim if result == 0 and input.size > 0 { @is_held_up() }
 
   // With at most half of the memory replaced at a time, a record that fits in the other half is
   // seen whole by a skipping reader that keeps up.
@@ -139,12 +145,14 @@ fn Hub.free_memory(edit self, count: Size) {
   proved require every seat in @seats { seat.allows(memory_start) }
   claim @backlog.has_same_stream(old @backlog)
   claim spares_the_rest(old @seats, @seats) and @stop == old @stop
-  claim if count > 0 and @backlog.memory.free() == 0 {
-    any seat in @seats { seat.is_in_the_way(@backlog) }
-  }
+  claim Backlog.spill failed _ or identical(@seats, old @seats)
+  claim if count > 0 and @backlog.memory.free() == 0 { @is_held_up() }
 
   while @backlog.memory.free() < count {
     invariant every seat in @seats { seat.is_sound(@backlog) and seat.allows(memory_start) }
+    invariant @comes_after(old self) and spares_the_rest(old @seats, @seats) and @stop == old @stop
+    invariant @backlog.has_same_stream(old @backlog) and @has_misread == old @has_misread
+    invariant Backlog.spill failed _ or identical(@seats, old @seats)
 
     @backlog.spill(count - @backlog.memory.free()) catch e {
       index = @furthest_behind() else panic("the backlog is empty unless a reader is active")

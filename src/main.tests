@@ -176,11 +176,35 @@ test "a report that can't be saved is an error, and the account is still printed
   })
 }
 
+// This is more than a small memory, an outbox and a pipe can hold between them.
+fn long_input() -> Text {
+  List.filled_by(4000, number => number.zero_pad(63)).join("\n")
+}
+
+test "however an optional reader fails, the others get the whole stream at once" with scenarios {
+  (reader, reason) = each(
+    ("block 'exit 0'", "quit"),
+    ("block 'sleep 3 exit 4'", "quit"),
+    ("spill=1M 'sleep 3'", "quit"),
+    ("skip 'exit 4'", "quit"),
+    ("block 'save c exit 4'", "ended with an error"),
+    ("spill=0 'sleep 999'", "used up its disk allowance"),
+    ("spill=8K 'sleep 999'", "used up its disk allowance"),
+  )
+  with_tool(() => {
+    start = Clock.monotonic()
+    readers = "-e backup block 'save a' -o weak {reader} -o index spill=1M 'sleep 5 save b'"
+    result = run_command("-m 32K -d . {readers}", long_input())
+    expect result.exit_code == 0 and Clock.monotonic() - start < 10s
+    expect result.stderr.contains("weak failed: {reason}")
+    expect read_file("a") == long_input() and read_file("b") == long_input()
+  })
+}
+
 test "whatever fails, a lossless reader that sees the end has had every byte" with scenarios {
   set_time_limit(120s)
 
-  // This is more than the memory, an outbox and a pipe can hold between them.
-  input = List.filled_by(4000, number => number.zero_pad(63)).join("\n")
+  input = long_input()
   readers = "-e backup block 'save a' -e index spill=1M 'sleep 5 save b' -o preview skip 'sleep 1'"
   with_tool(() => {
     var exit_code = 0

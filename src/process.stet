@@ -130,6 +130,8 @@ pub fn Process.cut_off(edit self, now: MonotonicTime) {
     @stage == old @stage and Exec.signal never called and ProcessControl.signal_exact never called
   }
 
+  claim not @is_left_alone()
+
   // The command's own input stays open.
   claim (@input is none) == (old @input is none)
   claim never uses Witness.stop_writing

@@ -34,6 +34,7 @@ type Relay {
 
   // The time to drain only runs if the user gave one, and only for optional readers.
   claim if @drain_deadline is not none { @drain_time is not none and @hub.is_draining() }
+  claim @admitted <= @inbox.size and if @hub.backlog.has_ended { @admitted == @inbox.size }
   claim every method { @hub.comes_after(old @hub) }
 
 // Whether a stop that's blamed on the input or a signal really came from there.
@@ -143,6 +144,7 @@ fn Relay.reap(edit self, index: Size) {
 // Feeds the readers and admits input, until the inbox is empty or a reader holds it up.
 fn Relay.pump(edit self) {
   claim @hub.stop == old @hub.stop or @hub.stop is some(:essential_failed(_))
+  claim @admitted == @inbox.size or @hub.is_held_up()
 
   loop {
     for index in 0..@jobs.size { @feed(index) }
@@ -173,25 +175,55 @@ fn Relay.feed(edit self, index: Size) {
 }
 
 fn Relay.cut_off_failed(edit self) {
-  claim @hub.stop == old @hub.stop
-
-  now = Clock.monotonic()
-  if @drain_deadline is none and @hub.is_draining() and @drain_time is some(time) {
-    @drain_deadline = now + time
+  claim @hub.stop == old @hub.stop and @hub.backlog.has_same_stream(old @hub.backlog)
+  claim identical(@hub, old @hub) or (old @hub).is_draining()
+  claim every index, job in @jobs {
+    if @hub.must_cut_off(index) and job is :running(process) { not process.is_left_alone() }
   }
 
-  is_overdue = @drain_deadline is some(deadline) and now >= deadline
+  now = Clock.monotonic()
+  is_overdue = @limit_drain(now)
   for index, edit job in @jobs {
-    if is_overdue { @hub.fail_reader(index, :too_slow) }
+    invariant every earlier in 0..index {
+      if @hub.must_cut_off(earlier) and @jobs[earlier] is :running(process) {
+        not process.is_left_alone()
+      }
+    }
+
     if edit job is :running(process) and (is_overdue or @hub.must_cut_off(index)) {
       process.cut_off(now)
     }
   }
 }
 
+// Returns whether the time to drain has run out, and if so gives up on the readers that are left.
+fn Relay.limit_drain(edit self, now: MonotonicTime) -> Bool {
+  claim @hub.stop == old @hub.stop and @hub.backlog.has_same_stream(old @hub.backlog)
+  claim result == (@drain_deadline is some(deadline) and now >= deadline)
+  claim if result {
+    (old @hub).is_draining() and every seat in @hub.seats { seat.status is not :active }
+  } else {
+    identical(@hub, old @hub)
+  }
+
+  if @drain_deadline is none and @hub.is_draining() and @drain_time is some(time) {
+    @drain_deadline = now + time
+  }
+
+  deadline = @drain_deadline else return false
+  if now < deadline { return false }
+  for index in 0..@jobs.size { @hub.fail_reader(index, :too_slow) }
+  true
+}
+
 // Waits until a pipe has room, a command ends, a deadline passes or input arrives.
 fn Relay.wait(edit self) {
+  proved require @admitted == @inbox.size or @hub.is_held_up()
   claim @hub.stop == old @hub.stop or is_founded(@hub.stop)
+  claim if @hub.stop is none { identical(@hub.seats, old @hub.seats) }
+
+  // While any reader wants more, the input is read, unless one that may hold it up is far behind.
+  claim if (old @hub).wants_input() and not (old @hub).is_held_up() { Stdin.read called }
 
   var awaited = List<exec.Awaited>(), timeout = forever
   now = Clock.monotonic()
