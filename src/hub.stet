@@ -73,6 +73,12 @@ pub spec fn Hub.spares_others(self, before: Hub, index: Int) -> Bool {
         and every other, seat in @seats { other == index or identical(seat, before.seats[other]) }))
 }
 
+pub spec fn Hub.completes_nobody(self, before: Hub) -> Bool {
+  @seats.size == before.seats.size and every index, seat in @seats {
+    if seat.status is :complete { before.seats[index].status is :complete }
+  }
+}
+
 pub spec fn Hub.is_held_up(self) -> Bool {
   any seat in @seats { seat.is_in_the_way(@backlog) }
 }
@@ -193,7 +199,8 @@ fn Hub.trim(edit self) {
 
 // Makes a reader's next bytes pending, if it has none.
 pub fn Hub.refill(edit self, index: Size) {
-  claim @spares_others(old self, index)
+  claim @spares_others(old self, index) and @completes_nobody(old self)
+  claim @seats[index].reader.outbox.sent == old @seats[index].reader.outbox.sent
 
   edit seat = @seats[index]
   if seat.status is not :active { return }
@@ -248,7 +255,8 @@ pub fn Hub.fail_reader(edit self, index: Size, failure: Failure) {
     and @seats[index].reader.terms == old @seats[index].reader.terms
 
   claim if old @seats[index].status is :active { @seats[index].status == :failed(failure) }
-  claim @spares_others(old self, index)
+  claim @spares_others(old self, index) and @completes_nobody(old self)
+  claim identical(@seats[index].reader, old @seats[index].reader)
 
   // An optional reader's failure touches no other reader.
   claim if not @seats[index].reader.terms.is_essential {

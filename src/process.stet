@@ -86,6 +86,9 @@ pub fn Process.start(command: Str, notices_close: Bool) -> Process {
 // Writes as much as the pipe has room for, and returns how much that was. Returns none if the
 // command has closed its input.
 pub fn Process.write(self, bytes: [u8]) -> Size? {
+  claim before Net.write_some(_, data) { data == bytes and Net.write_some never called }
+  claim if result is some(count) { Net.write_some returned :sent(count) }
+
   input = @input else panic("nothing is written after the end of the input")
   match Net.write_some(input, bytes) {
     :sent(count) => count

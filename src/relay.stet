@@ -32,10 +32,22 @@ type Relay {
     }
   }
 
+  // A complete reader's command exited with 0, and its pipe was found empty.
+  claim every index, job in @jobs {
+    if @hub.seats[index].status is :complete {
+      job is :ended(Outcome { ending: some(:exited(0)), unread: some([]) })
+    }
+  }
+
   // The time to drain only runs if the user gave one, and only for optional readers.
   claim if @drain_deadline is not none { @drain_time is not none and @hub.is_draining() }
   claim @admitted <= @inbox.size and if @hub.backlog.has_ended { @admitted == @inbox.size }
   claim every method { @hub.comes_after(old @hub) }
+
+// All that has been read from the input.
+spec fn Relay.input(self) -> [u8] { @hub.backlog.memory.stream + @inbox[@admitted..] }
+
+spec fn Relay.sent_to(self, index: Int) -> [u8] { @hub.seats[index].reader.outbox.sent }
 
 // Whether a stop that's blamed on the input or a signal really came from there.
 spec fn is_founded(stop: Stop?) -> Bool {
@@ -46,6 +58,8 @@ spec fn is_founded(stop: Stop?) -> Bool {
 // Copies standard input to the readers, until all of their commands have ended. If the task is
 // canceled, it cuts them off, and still gives an account.
 pub fn run(requests: [Request], take backlog: Backlog, drain_time: Duration?) -> Account {
+  proved require not backlog.has_ended
+
   // Every reader is in the account, and has finished or failed.
   claim result.entries.size == requests.size and every index, entry in result.entries {
     entry.terms == requests[index].terms and entry.status is not :active
@@ -62,6 +76,17 @@ pub fn run(requests: [Request], take backlog: Backlog, drain_time: Duration?) ->
 
   claim if result.stop is none {
     every entry in result.entries { entry.status is not :failed(:run_stopped) }
+  }
+
+  // A reader is only complete if the input really ended, and a lossless one has then missed
+  // nothing.
+  claim not result.has_input_ended or Stdin.read returned :closed
+  claim every entry in result.entries {
+    if entry.status is :complete {
+      result.has_input_ended
+        and entry.ending == :exited(0)
+        and (entry.terms.policy is :skip(_) or entry.missed.bytes == 0)
+    }
   }
 
   var relay = Relay.start(requests, backlog, drain_time)
@@ -84,6 +109,8 @@ pub fn run(requests: [Request], take backlog: Backlog, drain_time: Duration?) ->
 }
 
 fn Relay.start(requests: [Request], take backlog: Backlog, drain_time: Duration?) -> Relay {
+  proved require not backlog.has_ended
+  claim not result.hub.backlog.has_ended
   claim result.hub.stop is none | some(:essential_failed(_))
   claim result.hub.seats.size == requests.size
     and every index, seat in result.hub.seats { seat.reader.terms == requests[index].terms }
@@ -118,6 +145,7 @@ fn is_interrupted() -> Bool { not tasks.yield_now() }
 
 fn Relay.run(edit self) {
   claim @is_done() or is_interrupted returned true
+  claim @hub.backlog.has_ended == old @hub.backlog.has_ended or Stdin.read returned :closed
   claim @hub.stop == old @hub.stop or is_founded(@hub.stop)
 
   while not is_interrupted() {
@@ -145,6 +173,7 @@ fn Relay.reap(edit self, index: Size) {
 fn Relay.pump(edit self) {
   claim @hub.stop == old @hub.stop or @hub.stop is some(:essential_failed(_))
   claim @admitted == @inbox.size or @hub.is_held_up()
+  claim @input() == (old self).input() and @hub.backlog.has_ended == old @hub.backlog.has_ended
 
   loop {
     for index in 0..@jobs.size { @feed(index) }
@@ -157,7 +186,16 @@ fn Relay.pump(edit self) {
 
 // Writes to a reader just once, so that one with a long way to catch up can't starve the rest.
 fn Relay.feed(edit self, index: Size) {
-  claim @hub.spares_others(old @hub, index)
+  require index < @jobs.size
+  claim @hub.spares_others(old @hub, index) and @hub.completes_nobody(old @hub)
+
+  // What counts as sent is just what the pipe took, and a reader that refuses it has failed.
+  claim Process.write.calls.size <= 1
+  claim Process.write called or @sent_to(index) == (old self).sent_to(index)
+  claim every Process.write(_, bytes) returned taken {
+    @sent_to(index) == (old self).sent_to(index) + bytes[..taken else 0]
+      and (taken is not none or @hub.seats[index].status is not :active)
+  }
 
   // A reader is only shown the end of its input once it has had all that it's due.
   claim before Process.close_input(_) { last Hub.is_drained(_, index) returned true }
@@ -224,6 +262,15 @@ fn Relay.wait(edit self) {
 
   // While any reader wants more, the input is read, unless one that may hold it up is far behind.
   claim if (old @hub).wants_input() and not (old @hub).is_held_up() { Stdin.read called }
+
+  // Every byte that's read joins the stream, and no other does.
+  claim Stdin.read.calls.size <= 1
+  claim every Stdin.read returned answer {
+    if answer is :ok(bytes) { @input() == (old self).input() + bytes }
+  }
+
+  claim Stdin.read returned :ok(_) or @input() == (old self).input()
+  claim @hub.backlog.has_ended == (old @hub.backlog.has_ended or Stdin.read returned :closed)
 
   var awaited = List<exec.Awaited>(), timeout = forever
   now = Clock.monotonic()
