@@ -96,6 +96,8 @@ pub fn Account.exit_code(self) -> u8 {
     any entry in @entries { entry.terms.is_essential and entry.status is not :complete }
   }
 
+  claim result is 0 | 1 | 3 and (result == 3) == (@stop is some(:input_failed(_)))
+
   if @stop is some(:input_failed(_)) { return 3 }
   if @entries.any(entry => entry.terms.is_essential and entry.status is not :complete) {
     1

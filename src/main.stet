@@ -35,7 +35,20 @@ fn save_report(account: Account, path: Path) {
   tasks.uncanceled(forever, () => io.save_or_print(path, add => add(report.encode(account))))
 }
 
+// Whether this is the account's exit code, or 3 if the report wasn't saved.
+spec fn agrees_with_account(exit_code: u8) -> Bool {
+  every relay.run returned account {
+    exit_code == if save_report failed _ { 3 } else { account.exit_code() }
+  }
+}
+
 fn run(options: Options) -> u8 {
+  claim if succeeds {
+    relay.run returned _ and agrees_with_account(result)
+  } else {
+    relay.run never called
+  }
+
   requests = options.requests()
   account = relay.run(requests, new_backlog(options, requests), options.drain)
   io.print_error("fanout: {account.text()}")
@@ -49,6 +62,15 @@ fn run(options: Options) -> u8 {
 }
 
 fn main() -> u8 {
+  claim if succeeds { agrees_with_account(result) } else { relay.run never called }
+
+  // Success means that every essential reader is complete, unless the user only asked for help.
+  claim fails or result != 0 or cli.report returned 0 or any relay.run returned account {
+    every entry in account.entries {
+      if entry.terms.is_essential { entry.status is :complete }
+    }
+  }
+
   options = cli.read<Options>("fanout") catch e { return cli.report(e) }
 
   // A signal cancels the relay, which then needs long enough to end the readers' commands.
