@@ -264,6 +264,7 @@ test "in any order of events, each reader gets what its policy promises" (
   memory: Small,
   choices: [Choice; 3],
   steps: List<Step>,
+  left_in_pipe: Small,
 ) {
   var trial = Trial {
     hub: hub_of(memory, choices.map(choice => choice.terms())),
@@ -293,5 +294,10 @@ test "in any order of events, each reader gets what its policy promises" (
 
     records = whole_records(stream, received[index], may_be_cut: not is_complete)
     expect seat.reader.sent(hub.backlog, []) == Tally { bytes: received[index].size, records }
+
+    unread = received[index].last_items(left_in_pipe)
+    taken = received[index][..received[index].size - unread.size]
+    expect seat.reader.sent(hub.backlog, unread)
+      == Tally { bytes: taken.size, records: whole_records(stream, taken, may_be_cut: true) }
   }
 }
