@@ -29,6 +29,25 @@ pub spec fn Entry.has_true_counts(self, hub: Hub, reader: Reader, unread: [u8]) 
   }
 }
 
+// Whether the command exited with 0 and, if the reader is lossless, missed no byte.
+pub spec fn Entry.has_ended_well(self) -> Bool {
+  @ending == :exited(0) and (@terms.policy is :skip(_) or @missed.bytes == 0)
+}
+
+// Whether a stop that's blamed on a reader came from an essential one's own failure, and nobody was
+// cut off for a stop that didn't happen.
+pub spec fn Account.explains_stop(self) -> Bool {
+  opaque
+
+  match @stop {
+    some(:essential_failed(_)) => any entry in @entries {
+      entry.terms.is_essential and entry.status is :failed(failure) and failure is not :run_stopped
+    }
+    some(:input_failed(_) | :interrupted) => true
+    none => every entry in @entries { entry.status is not :failed(:run_stopped) }
+  }
+}
+
 pub fn Account.of(hub: Hub, outcomes: [Outcome]) -> Account {
   require outcomes.size == hub.seats.size
 
@@ -44,6 +63,14 @@ pub fn Account.of(hub: Hub, outcomes: [Outcome]) -> Account {
   claim result.offered == hub.backlog.total() and every entry in result.entries {
     entry.sent.records + entry.missed.records == result.offered.records
       and entry.sent.bytes + entry.missed.bytes == result.offered.bytes
+  }
+
+  claim result.stop == hub.stop and result.explains_stop()
+  claim result.has_input_ended == hub.backlog.has_ended
+  claim every index, entry in result.entries {
+    entry.ending == outcomes[index].ending
+      and entry.sent.bytes
+        == hub.seats[index].reader.outbox.sent_bytes - (outcomes[index].unread else []).size
   }
 
   var entries = List<Entry>()

@@ -44,8 +44,9 @@ pub type Hub {
     if disk_is_faithful() { @has_misread == old @has_misread }
   }
 
-// Whether nobody has joined or left, and each reader that had finished or failed has stayed so.
+// Whether nobody has joined or left, and neither a stop nor a reader's result has been changed.
 pub spec fn Hub.comes_after(self, before: Hub) -> Bool {
+  if before.stop is not none and @stop != before.stop { return false }
   @seats.size == before.seats.size and every index, seat in before.seats {
     @seats[index].reader.terms == seat.reader.terms
       and (seat.status is :active or @seats[index].status == seat.status)

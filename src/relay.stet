@@ -67,45 +67,18 @@ pub fn run(requests: [Request], take backlog: Backlog, drain_time: Duration?) ->
 
   // An optional reader never stops the run. That takes a signal, a failed read of the input or an
   // essential reader's own failure.
-  claim is_founded(result.stop)
-  claim if result.stop is some(:essential_failed(_)) {
-    any entry in result.entries {
-      entry.terms.is_essential and entry.status is :failed(failure) and failure is not :run_stopped
-    }
-  }
+  claim is_founded(result.stop) and result.explains_stop()
 
-  claim if result.stop is none {
-    every entry in result.entries { entry.status is not :failed(:run_stopped) }
-  }
-
-  // A reader is only complete if the input really ended, and a lossless one has then missed
-  // nothing.
+  // Nobody is complete unless the input really ended.
   claim not result.has_input_ended or Stdin.read returned :closed
   claim every entry in result.entries {
-    if entry.status is :complete {
-      result.has_input_ended
-        and entry.ending == :exited(0)
-        and (entry.terms.policy is :skip(_) or entry.missed.bytes == 0)
-    }
+    if entry.status is :complete { result.has_input_ended and entry.has_ended_well() }
   }
 
   var relay = Relay.start(requests, backlog, drain_time)
   relay.run()
-  prove is_founded(relay.hub.stop)
-  if not relay.is_done() {
-    prove is_interrupted returned true
-    relay.hub.stop_run(:interrupted)
-    prove is_founded(relay.hub.stop)
-    tasks.uncanceled(forever, () => relay.run())
-  }
-
-  prove is_founded(relay.hub.stop)
-  outcomes = relay.jobs.map(job => {
-    :ended(outcome) = job else panic("the loop runs until every command has ended")
-    outcome
-  })
-
-  Account.of(relay.hub, outcomes)
+  if not relay.is_done() { relay.wind_down() }
+  relay.account()
 }
 
 fn Relay.start(requests: [Request], take backlog: Backlog, drain_time: Duration?) -> Relay {
@@ -149,6 +122,10 @@ fn Relay.run(edit self) {
   claim @hub.stop == old @hub.stop or is_founded(@hub.stop)
 
   while not is_interrupted() {
+    invariant @hub.comes_after(old @hub)
+    invariant @hub.backlog.has_ended == old @hub.backlog.has_ended or Stdin.read returned :closed
+    invariant @hub.stop == old @hub.stop or is_founded(@hub.stop)
+
     for index in 0..@jobs.size { @reap(index) }
     @pump()
     if @is_done() { return }
@@ -156,6 +133,34 @@ fn Relay.run(edit self) {
     @notices.print_new(@hub)
     @wait()
   }
+}
+
+// Cuts every reader off after a signal, and waits until their commands have ended.
+fn Relay.wind_down(edit self) {
+  claim @hub.stop == (old @hub.stop else :interrupted)
+  claim @hub.backlog.has_ended == old @hub.backlog.has_ended or Stdin.read returned :closed
+
+  @hub.stop_run(:interrupted)
+  tasks.uncanceled(forever, () => @run())
+}
+
+fn Relay.account(self) -> Account {
+  claim result.stop == @hub.stop and result.explains_stop()
+  claim result.has_input_ended == @hub.backlog.has_ended
+  claim result.entries.size == @hub.seats.size and every index, entry in result.entries {
+    entry.terms == @hub.seats[index].reader.terms and entry.status is not :active
+  }
+
+  claim every entry in result.entries {
+    if entry.status is :complete { result.has_input_ended and entry.has_ended_well() }
+  }
+
+  outcomes = @jobs.map(job => {
+    :ended(outcome) = job else panic("the loop runs until every command has ended")
+    outcome
+  })
+
+  Account.of(@hub, outcomes)
 }
 
 fn Relay.reap(edit self, index: Size) {
@@ -237,6 +242,12 @@ fn Relay.cut_off_failed(edit self) {
 // Returns whether the time to drain has run out, and if so gives up on the readers that are left.
 fn Relay.limit_drain(edit self, now: MonotonicTime) -> Bool {
   claim @hub.stop == old @hub.stop and @hub.backlog.has_same_stream(old @hub.backlog)
+  claim every index, seat in old @hub.seats {
+    if seat.reader.terms.is_essential { @hub.seats[index].status == seat.status }
+  }
+
+  claim @drain_deadline == old @drain_deadline
+    or (old @drain_deadline is none and @drain_time is some(time) and @drain_deadline == now + time)
   claim result == (@drain_deadline is some(deadline) and now >= deadline)
   claim if result {
     (old @hub).is_draining() and every seat in @hub.seats { seat.status is not :active }
@@ -261,7 +272,9 @@ fn Relay.wait(edit self) {
   claim if @hub.stop is none { identical(@hub.seats, old @hub.seats) }
 
   // While any reader wants more, the input is read, unless one that may hold it up is far behind.
-  claim if (old @hub).wants_input() and not (old @hub).is_held_up() { Stdin.read called }
+  claim if not old @hub.backlog.has_ended and not (old @hub).is_held_up() {
+    Stdin.read called or every seat in old @hub.seats { seat.status is not :active }
+  }
 
   // Every byte that's read joins the stream, and no other does.
   claim Stdin.read.calls.size <= 1
