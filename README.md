@@ -62,20 +62,34 @@ Some things are out of fanout's reach. Where one of these applies, use a format 
 - **A producer or a command that dies for some other reason.** To whatever reads from it, it looks like one that has finished.
 
 ## What's proved
-These hold for the backlog and its bookkeeping, whatever the order of events.
-- A `block` reader that's reported complete was handed exactly the bytes that entered the backlog, in order. A `spill` reader was handed exactly as many.
+These hold whatever the order of events. They don't rule out a crash or a wait that never ends.
+
+**What a reader is sent**
+- Every byte that's read joins the stream once, in order, and what counts as written to a reader is just what its pipe took.
+- A `block` or `spill` reader is sent the stream's bytes in order, with none left out, and all of them if it's reported complete. For `spill`, that assumes that a file gives back what was written at that place.
+- A `skip` reader is sent only whole records, in order, and none twice. One that fails may be left with the start of a record.
 - Nothing that an active lossless reader still needs is trimmed, and no active reader is further behind than the memory plus its own allowance.
-- A `skip` reader is handed only whole records, in order, and none twice.
-- The counts of the stream's records, and of the bytes and delimiters that went to each reader, are right. What a reader missed is worked out as the difference, so sent plus missed equals offered.
-- Input is only refused while a `block` reader or an essential `spill` reader is at least a full memory behind. Making room for input drops nobody but optional `spill` readers, and an optional reader's failure changes nothing for any other.
 - The code that feeds a reader only closes its input once the stream has ended and the reader has had all that it's due.
-- A cut-off only sends SIGTERM after its check that the pipes are held has passed. Finding and holding the pipes is only tested.
-- The account gives the exit code 0 only if every essential reader is complete.
+
+**The account**
+- A reader is only reported complete if the input ended, its command exited with 0, and its pipe was found empty.
+- The bytes and records that count as sent are just those that the command took whole from its pipe, and those that count as missed are just the rest, so they add up to what was offered. That covers a last record with no delimiter. It assumes the same of the disk, and that the bytes found in a pipe are the last that went in. Finding those is only tested.
+- After a run, the program's exit code is the account's, or 3 if the report wasn't saved, and it's only 0 if every essential reader is complete. Unless the run was stopped, the account's is 0 whenever they all are. Ending by a signal instead is only tested.
+
+**One reader's effect on the others**
+- The run is only stopped by a signal, a failed read of the input or an essential reader's own failure. Noticing a signal is only tested.
+- No command is cut off until its reader has failed. Feeding an optional reader, or its exit or failure, changes no other reader's status or position.
+- Making room for input only drops an optional `spill` reader, and only if that input would take it over its allowance, or a write to the disk fails. The time to drain only drops optional readers, once it has run out.
+- While any reader is active, the loop keeps asking for input until that ends, unless an active `block` or essential `spill` reader is at least a full memory behind.
+
+**A cut-off**
+- It only sends SIGTERM once at least one process has been found and sent SIGSTOP, and a helper that was given just those processes has said that it holds their pipes. That every process is found and has stopped, and that the helper does hold the pipes, is only tested.
+- It leaves the reader's input open, only resumes the commands after SIGTERM, and then sends no signal until their time to tidy up is over.
 
 ## What's only tested
 - That the disk gives back the bytes that were spilled, and that its space is freed.
-- That a `skip` reader skips no more than it has to, and that an optional `spill` reader isn't dropped early.
-- The account's corrections for a last record with no delimiter, and for bytes left unread in a pipe.
-- All that touches the system: reading the input, pipes, signals, cutting commands off, the command line and the printed account.
+- That a `skip` reader skips no more than it has to, and that a full disk drops the right reader.
+- That the loop wakes when a pipe has room, a command exits or a deadline passes, so that the others do go on to finish.
+- The command line, the account's text and JSON, and how the system's pipes, processes and signals behave.
 
-The tests compare the bookkeeping with a plain record on generated events, run the whole program under simulated faults, and run the built one on real pipes with up to 350 MB. They cut off real pipelines of eleven shapes, for five different reasons. By hand, 10 GB went to four readers in 30 seconds, in 19 MB of memory.
+The tests compare the bookkeeping with a plain record on generated events, run the whole program under simulated faults, and run the built one on real pipes with up to 350 MB. They cut off real pipelines of eleven shapes, for five different reasons, and also commands that can't be paused or whose pipes can't be held. By hand, 10 GB went to four readers in 30 seconds, in 19 MB of memory.

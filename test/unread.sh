@@ -58,12 +58,17 @@ cmp in a
 check 0 '2 299,998 4 1,988,891 failed: ran out of time to drain (signal 15)' --drain 2s \
   -o stuck block "$(takes 4); sleep 50" < in
 
-# If the helper that watches it has been killed, it isn't reported complete.
+# If the helper that watches it has been killed or doesn't answer, it isn't reported complete.
 cat > kills_helper <<'END'
 fanout=$(cut -d ' ' -f 4 "/proc/$1/stat")
 for pid in $(cat /proc/"$fanout"/task/*/children); do
-  if [ "$(cat "/proc/$pid/comm")" = sh ]; then kill -9 "$pid"; fi
+  if [ "$(cat "/proc/$pid/comm")" = sh ]; then kill -s "$2" "$pid"; fi
 done
 END
+for signal in KILL STOP; do
+  echo hello | check 0 "1 0 6 0 failed: couldn't check what it had read (exit code 0)" \
+    -e backup block 'cat > /dev/null' \
+    -o sly block "cat > /dev/null; sh kills_helper \$PPID $signal"
+done
 echo hello | check 0 "1 0 6 0 failed: couldn't check what it had read (exit code 0)" \
-  -o sly block 'sh kills_helper $PPID; cat > /dev/null'
+  -o sly block 'sh kills_helper $PPID KILL; cat > /dev/null'
