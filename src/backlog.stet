@@ -67,6 +67,9 @@ pub fn Backlog.spill(edit self, max_bytes: Size) {
   proved require 0 < max_bytes <= @end() - @memory.start
 
   piece = @memory.piece(@memory.start, @memory.start + max_bytes)
+
+  // The piece goes to disk under the offset that it has in the stream.
+  prove @disk.is_from(@memory.stream) and appears_at(@memory.stream, piece, @memory.start)
   @disk.add(@memory.start, piece)
   @memory.trim(@memory.start + piece.size)
 }

@@ -182,9 +182,6 @@ pub fn Reader.sent(self, backlog: Backlog, unread: [u8]) -> Tally {
     counts_inside(result, @received(unread), stream, backlog.delimiter)
   } by {
     spec bytes = @outbox.sent[..@outbox.sent.size - unread.size]
-    prove @outbox.sent == bytes + unread
-    prove delimiters_in(@outbox.sent, backlog.delimiter)
-      == delimiters_in(bytes, backlog.delimiter) + delimiters_in(unread, backlog.delimiter)
     count_excerpt(result, bytes, @received(unread), stream, backlog.delimiter)
   }
 

@@ -123,7 +123,6 @@ fn Relay.run(edit self) {
 
   while not is_interrupted() {
     invariant @hub.comes_after(old @hub)
-    invariant @hub.backlog.has_ended == old @hub.backlog.has_ended or Stdin.read returned :closed
     invariant @hub.stop == old @hub.stop or is_founded(@hub.stop)
 
     for index in 0..@jobs.size { @reap(index) }
@@ -227,12 +226,6 @@ fn Relay.cut_off_failed(edit self) {
   now = Clock.monotonic()
   is_overdue = @limit_drain(now)
   for index, edit job in @jobs {
-    invariant every earlier in 0..index {
-      if @hub.must_cut_off(earlier) and @jobs[earlier] is :running(process) {
-        not process.is_left_alone()
-      }
-    }
-
     if edit job is :running(process) and (is_overdue or @hub.must_cut_off(index)) {
       process.cut_off(now)
     }

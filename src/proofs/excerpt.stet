@@ -15,19 +15,12 @@ pub proof fn count_excerpt(tally: Tally, bytes: [u8], offsets: [Int], stream: [u
 
   claim counts_inside(tally, offsets, stream, delimiter)
 
-  spec all = range_list(0, stream.size)
   count_by_offset(offsets, stream.size, _ => true)
   count_by_offset(offsets, stream.size, at => ends_record(stream, at, delimiter))
   count_record_ends(bytes, offsets, stream, delimiter)
   prove every i, at in offsets { has_record(offsets, stream, at, delimiter) } by {
     has_start_of_record(offsets, stream, i, delimiter)
   }
-
-  count_same(
-    all,
-    at => ends_record(stream, at, delimiter) and offsets.has(at),
-    at => ends_record(stream, at, delimiter) and has_record(offsets, stream, at, delimiter),
-  )
 }
 
 // What isn't inside is outside.
@@ -67,11 +60,6 @@ proof fn count_by_offset(offsets: [Int], size: Int, f: fn(Int) -> Bool) {
   if size == 0 { return }
   spec earlier = if offsets.last() == size - 1 { offsets[..offsets.size - 1] } else { offsets }
   count_by_offset(earlier, size - 1, f)
-  count_same(
-    range_list(0, size - 1),
-    at => f(at) and earlier.has(at),
-    at => f(at) and offsets.has(at),
-  )
 }
 
 proof fn count_record_ends(bytes: [u8], offsets: [Int], stream: [u8], delimiter: u8) {
@@ -92,6 +80,8 @@ proof fn has_start_of_record(offsets: [Int], stream: [u8], i: Int, delimiter: u8
   decreases i
 
   if i > 0 { has_start_of_record(offsets, stream, i - 1, delimiter) }
+
+  // This byte either starts a record, or follows one that's in the excerpt too.
   prove offsets[i] == 0
     or ends_record(stream, offsets[i] - 1, delimiter)
     or (i > 0 and offsets[i - 1] == offsets[i] - 1)
