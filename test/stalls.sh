@@ -1,0 +1,55 @@
+#!/bin/sh
+# Dealing with an optional reader's failure mustn't make the others wait.
+set -eu
+
+# within SECONDS COMMAND...
+within() {
+  tries=$(($1 * 10))
+  shift
+  until "$@"; do
+    [ $((tries -= 1)) -gt 0 ] || { echo "gave up waiting for: $*" >&2; return 1; }
+    sleep 0.1
+  done
+}
+
+seq 300000 > in
+
+# Standard error is a full pipe, as under a pager that a preview has filled. The backup gets the
+# whole input all the same, and the failure is told as soon as there's room, or else at the end.
+fill_pipe() { yes '' | dd of=/dev/stdout oflag=nonblock bs=4096 2> /dev/null || true; }
+with_full_stderr() {
+  rm -f a err saved
+  fill_pipe
+  timeout 60 "$PROGRAM" -m 64K -d . -e backup block 'cat > a; touch saved' -o weak "$@" 2>&1
+}
+
+for reader in 'block true' 'skip true' 'spill=100K sleep 50'; do
+  rm -f told
+  (cat in; within 30 grep -qs 'weak failed' err; touch told) \
+    | with_full_stderr "${reader%% *}" "${reader#* }" \
+    | (within 20 cmp -s in a; cat > err)
+  [ -e told ]
+  grep -q 'backup .* complete' err
+done
+
+with_full_stderr block true < in | (within 20 test -e saved; sleep 0.5; grep . > err)
+cmp in a
+[ "$(head -n 2 err)" = 'fanout: weak failed: quit before the end of the stream
+fanout: read 300,000 records (1,988,895 bytes)' ]
+
+# Nor does it matter if standard error is closed, or on a full disk.
+with_a_failure() {
+  code=0
+  timeout 60 "$PROGRAM" -m 64K -e backup block 'cat > a' -o weak block "$1" < in || code=$?
+  cmp in a && echo "$code" >> codes
+}
+with_a_failure 'until [ -e closed ]; do sleep 0.1; done' 2>&1 | (exec <&-; touch closed)
+with_a_failure true 2>&-
+with_a_failure true 2> /dev/full
+
+# In a file, a notice follows what the readers have written there.
+with_a_failure 'echo first >&2' 2> err
+[ "$(head -n 3 err | cut -c -12)" = 'first
+fanout: weak
+fanout: read' ]
+[ "$(echo $(cat codes))" = '0 0 0 0' ]
