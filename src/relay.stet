@@ -121,6 +121,10 @@ fn Relay.run(edit self) {
   claim @hub.backlog.has_ended == old @hub.backlog.has_ended or Stdin.read returned :closed
   claim @hub.stop == old @hub.stop or is_founded(@hub.stop)
 
+  // A print would hold every reader up for as long as nobody read it.
+  claim never uses Log
+  claim never uses Stdout
+
   while not is_interrupted() {
     invariant @hub.comes_after(old @hub)
     invariant @hub.stop == old @hub.stop or is_founded(@hub.stop)
