@@ -26,7 +26,8 @@
 - An optional `block` reader would hold everyone up meanwhile, so it's dropped at the first write after it closes its input. A helper shell counts what it left in its pipe, so it takes one more process, and if that helper is killed, the reader fails with its pipe counted as sent. So it does if the helper hasn't answered after 5 seconds, during which the other readers wait.
 - A record counts as sent once all of it has gone. A failed skipping reader may have had the start of one more.
 - When no reader is left, fanout stops reading, and exits with 0 if none was essential. The account covers only what was read.
-- Each failure is told on standard error as it happens. After a signal, fanout ends by that signal.
+- Each failure is told on standard error as it happens, or once there's room for it. The account waits for room, and the report is saved after it.
+- After a signal, fanout ends by that signal, within 20 seconds even if the account is still waiting.
 - A reader runs in a session of its own, so it can't ask for a password on the terminal. What it leaves running after it exits by itself is left alone.
 - A cut-off holds every pipe that the reader's commands have open at that moment, even one that had been sent the whole stream. Pipes that they make afterwards, as to tidy up, end as usual.
 - The commands are paused for a moment before SIGTERM, so they also get SIGCONT. If they can't be paused and their pipes held within 5 seconds, as when the system has no processes to spare or none of them can be found, they get SIGKILL with no SIGTERM.

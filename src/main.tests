@@ -1,8 +1,10 @@
 // These tests run the real main on a simulated machine, where `shell` stands in for /bin/sh.
+import exec
 import io
 import tasks
 import unix { Machine, ProcessControl, ProcessInfo }
 import server/scenarios { CommandResult, read_file, run_command, start_command }
+import ./error_stream { ErrorStream }
 
 // Plays a command line such as "save out", whose words are steps.
 fn shell(_program: Str) -> u8 {
@@ -69,13 +71,25 @@ FakeProc is ProcessControl {
   }
 }
 
-fn main_with_proc() -> u8 {
-  with Machine, ProcessControl = FakeProc {} { main() }
+// Nor can it open standard error as a stream. This one always has room, and test/stalls.sh has one
+// that doesn't.
+data RoomyStderr {}
+
+RoomyStderr is ErrorStream {
+  fn write_some(self, bytes: [u8]) -> Size? {
+    if unix.Stderr.write(bytes) is :done { bytes.size } else { none }
+  }
+
+  fn room(self) -> exec.Awaited? { none }
+}
+
+fn main_with_fakes() -> u8 {
+  with Machine, ProcessControl = FakeProc {}, ErrorStream = RoomyStderr {} { main() }
 }
 
 fn with_tool(scene: fn()) {
   scenarios.run(
-    main_with_proc,
+    main_with_fakes,
     autostart: false,
     files: [("/proc/2/task/1/children", "3")],
     other_programs: shell,

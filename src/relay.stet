@@ -78,6 +78,7 @@ pub fn run(requests: [Request], take backlog: Backlog, drain_time: Duration?) ->
   var relay = Relay.start(requests, backlog, drain_time)
   relay.run()
   if not relay.is_done() { relay.wind_down() }
+  relay.notices.print_rest()
   relay.account()
 }
 
@@ -283,6 +284,7 @@ fn Relay.wait(edit self) {
   claim @hub.backlog.has_ended == (old @hub.backlog.has_ended or Stdin.read returned :closed)
 
   var awaited = List<exec.Awaited>(), timeout = forever
+  if @notices.awaited() is some(room) { awaited.push(room) }
   now = Clock.monotonic()
   for index, job in @jobs {
     :running(process) = job else continue
