@@ -53,3 +53,25 @@ with_a_failure 'echo first >&2' 2> err
 fanout: weak
 fanout: read' ]
 [ "$(echo $(cat codes))" = '0 0 0 0' ]
+
+# An optional reader that blocks has exited, and its helper can't yet say what it left in its pipe.
+# The helper is only freed once the backup is done, so a count shows that the backup didn't wait.
+with_a_late_helper() {
+  rm -f saved
+  timeout 60 "$PROGRAM" -m 64K -e backup block "cat > a; $2" -o weak block "$1" < in 2> err
+  cmp in a
+  grep -qE 'weak +optional +block +0 +300,000 .*quit' err || { cat err; exit 1; }
+}
+
+cat > stops_helper <<'END'
+fanout=$(cut -d ' ' -f 4 "/proc/$1/stat")
+for pid in $(cat /proc/"$fanout"/task/*/children); do
+  if [ "$(cat "/proc/$pid/comm")" = sh ]; then kill -s STOP "$pid"; echo "$pid" > helper; fi
+done
+END
+with_a_late_helper 'sleep 0.3; sh stops_helper $PPID' 'kill -s CONT "$(cat helper)" || true'
+
+# It's also late if the reader has left something running that could write to that pipe.
+with_a_late_helper \
+  'sleep 0.3; exec 3> /dev/stdin; timeout 60 sh -c "until [ -e saved ]; do sleep 0.1; done" &' \
+  'touch saved'
