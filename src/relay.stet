@@ -126,6 +126,10 @@ fn Relay.run(edit self) {
   claim never uses Log
   claim never uses Stdout
 
+  // So would a wait for any one pipe or timer. The loop waits for all of them together.
+  claim never uses Net except [Net.read_some, Net.write_some, Net.close, Relay.wait]
+  claim never uses tasks except [is_interrupted, exec.start, Relay.wait]
+
   while not is_interrupted() {
     invariant @hub.comes_after(old @hub)
     invariant @hub.stop == old @hub.stop or is_founded(@hub.stop)
