@@ -23,7 +23,7 @@
 - Spilling readers share one copy on disk. It can exceed the largest allowance by a 64th of that plus 64K, since space is freed a file at a time.
 - When a write to the disk fails, the reader that's furthest behind is treated as if it had used up its allowance. If a read fails, that reader fails.
 - Bytes that a command leaves in its pipe count as missed, and it has failed even if it exits with 0. To see them, fanout holds the pipe open, so it only notices that a command has quit when that exits.
-- An optional `block` reader would hold everyone up meanwhile, so it's dropped at the first write after it closes its input. A helper shell counts what it left in its pipe, so it takes one more process, and if that helper is killed, the reader fails with its pipe counted as sent. So it does if the helper hasn't answered after 5 seconds, during which the other readers wait.
+- An optional `block` reader would hold everyone up meanwhile, so it's dropped at the first write after it closes its input. A helper shell counts what it left in its pipe, so it takes one more process, and if that helper is killed, the reader fails with its pipe counted as sent. So it does if the helper hasn't answered after 5 seconds. The other readers don't wait for it.
 - A record counts as sent once all of it has gone. A failed skipping reader may have had the start of one more.
 - When no reader is left, fanout stops reading, and exits with 0 if none was essential. The account covers only what was read.
 - Each failure is told on standard error as it happens, or once there's room for it. The account waits for room, and the report is saved after it.

@@ -1,14 +1,12 @@
 // What each reader was sent and what it missed.
 import unicode
+import ./ending { Ending }
 import ./excerpt { count_the_rest, counts_inside, counts_outside }
 import ./hub { Hub, Stop }
 import ./policy { Terms }
 import ./reader { Reader }
 import ./records { Tally }
 import ./seat { Failure, Seat, Status }
-
-// How a command ended: with an exit code, or by a signal.
-pub type Ending = exited(Int) | killed(Int)
 
 // What became of a reader's command, and what it left in its pipe. It has no ending if it never
 // started, and `unread` is none if there's no telling.

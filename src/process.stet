@@ -1,7 +1,7 @@
 // A reader's command, and the pipe to its standard input.
 import exec
 import net
-import ./account { Ending, Outcome }
+import ./ending { Ending, ending_of }
 import ./family { Family }
 import ./keeper { Keeper }
 import ./witness { Witness }
@@ -12,7 +12,7 @@ const grace = 5s
 // How long to try to pause a reader and hold its pipes, which usually takes milliseconds. No event
 // tells of that work, so it's polled.
 const pause_limit = 5s
-const poll_interval = 1ms
+pub const poll_interval = 1ms
 
 pub const max_cut_off_time = pause_limit + grace + pause_limit
 
@@ -31,7 +31,7 @@ pub type Process {
     :holding(_) => not @family.paused_ids().is_empty()
       and (if @keeper is some(keeper) { keeper.pids == @family.paused_ids() })
     :signaling(_) | :terminating(_) | :killing(_) => @keeper is not none
-    :killed | :reaped => true
+    :killed => true
   }
 
 // The steps of a cut-off, each with the time at which it's over at the latest.
@@ -43,9 +43,8 @@ type Stage =
   | terminating(until: MonotonicTime)  // They run again, and may tidy up.
   | killing(until: MonotonicTime)      // They're paused, so that none sees another die.
   | killed
-  | reaped
 
-// Whether the command has neither been reaped nor begun to be cut off.
+// Whether the command hasn't begun to be cut off.
 pub spec fn Process.is_left_alone(self) -> Bool { @stage is :running }
 
 pub data StartFailure { reason: Text }
@@ -156,7 +155,7 @@ pub fn Process.cut_off(edit self, now: MonotonicTime) {
     }
     :terminating(until) => if now >= until { @stage = :killing(now + pause_limit) }
     :killing(until) => if now >= until or (@family.pause() catch _ { false }) { @kill() }
-    :killed | :reaped => {}
+    :killed => {}
   }
 }
 
@@ -180,7 +179,7 @@ pub fn Process.deadline(self, cut_off_at: MonotonicTime?, now: MonotonicTime) ->
     :running => cut_off_at
     :pausing(_) | :holding(_) | :signaling(_) | :killing(_) => now + poll_interval
     :terminating(until) => until
-    :killed | :reaped => none
+    :killed => none
   }
 }
 
@@ -191,22 +190,12 @@ pub fn Process.awaited(self, has_pending: Bool) -> List<exec.Awaited> {
   awaited
 }
 
-// Returns how the command ended, or none if it's still running. `written` is how many bytes went
-// into its pipe.
-pub fn Process.reap(edit self, written: Size) -> Outcome? {
-  if not Exec.has_ended(@child) { return none }
-  ending: Ending = match exec.wait_for_end(@child) {
-    :exited(code) => :exited(code)
-    :killed(signal) => :killed(signal)
-    :timed_out => return none  // This task was canceled, and the status is left for next time.
-    :gone => panic("a command is only reaped once")
-  }
+// Returns how the command ended, or none if it's still running.
+pub fn Process.reap(self) -> Ending? { ending_of(@child) }
 
+// Lets go of a command that has been reaped, which closes its input and the pipes that were held.
+pub fn Process.into_witness(take self) -> Witness {
   // If the shell exited by itself just as it was being paused, it may have left others paused.
   @family.release(:cont)
-
-  @stage = :reaped
-  @keeper = none
-  @input = none
-  Outcome { ending, unread: @witness.take_unread(written) }
+  take @witness
 }

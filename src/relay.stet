@@ -4,16 +4,18 @@ import net
 import tasks
 import ./account { Account, Outcome }
 import ./backlog { Backlog }
+import ./ending { ending_of }
 import ./hub { Hub, Stop }
 import ./notices { Notices }
 import ./policy { Terms }
-import ./process { Process, StartFailure }
+import ./process { Process, StartFailure, poll_interval }
 import ./reader { batch_bytes }
+import ./witness { Check }
 
 // A reader as the user asked for it. Its command is a line for the shell.
 pub data Request { terms: Terms, command: Text }
 
-type Job = running(Process) | ended(Outcome)
+type Job = running(Process) | checking(Check) | ended(Outcome)
 
 type Relay {
   hub: Hub,
@@ -25,10 +27,12 @@ type Relay {
   drain_deadline: MonotonicTime? = none,
   notices: Notices = Notices.new(),
 }
-  // Each reader has a job, and until it finishes or fails, its command runs and isn't cut off.
+  // Each reader has a job, and until it finishes or fails, its command runs and isn't cut off, or
+  // else both that and the input have ended.
   claim @jobs.size == @hub.seats.size and every index, seat in @hub.seats {
     if seat.status is :active {
-      @jobs[index] is :running(process) and process.is_left_alone()
+      (@jobs[index] is :running(process) and process.is_left_alone())
+        or (@jobs[index] is :checking(_) and @hub.backlog.has_ended)
     }
   }
 
@@ -126,15 +130,20 @@ fn Relay.run(edit self) {
   claim never uses Log
   claim never uses Stdout
 
-  // So would a wait for any one pipe or timer. The loop waits for all of them together.
+  // So would a wait for any one pipe, timer or child. The loop waits for all of them together.
   claim never uses Net except [Net.read_some, Net.write_some, Net.close, Relay.wait]
   claim never uses tasks except [is_interrupted, exec.start, Relay.wait]
+  claim never uses Exec.wait except [ending_of, Relay.wait]
 
   while not is_interrupted() {
     invariant @hub.comes_after(old @hub)
     invariant @hub.stop == old @hub.stop or is_founded(@hub.stop)
 
-    for index in 0..@jobs.size { @reap(index) }
+    for index in 0..@jobs.size {
+      @reap(index)
+      @settle(index)
+    }
+
     @pump()
     if @is_done() { return }
     @cut_off_failed()
@@ -171,12 +180,26 @@ fn Relay.account(self) -> Account {
   Account.of(@hub, outcomes)
 }
 
+// If a reader's command has ended, starts to check what it left in its pipe.
 fn Relay.reap(edit self, index: Size) {
   claim @hub.spares_others(old @hub, index)
 
-  :running(process) = edit @jobs[index] else return
+  :running(running) = @jobs[index] else return
+  ending = running.reap() else return
+  :running(process) = replace(edit @jobs[index], :ended(Outcome {})) else panic("it was running")
   written = @hub.seats[index].reader.outbox.sent_bytes
-  outcome = process.reap(written) else return
+  @jobs[index] = :checking(Check.start(ending, process.into_witness(), written, Clock.monotonic()))
+
+  // It mustn't hold the input up while it's checked.
+  if not @hub.is_drained(index) { @hub.fail_reader(index, :quit) }
+}
+
+// If a reader's check is over, gives it its result.
+fn Relay.settle(edit self, index: Size) {
+  claim @hub.spares_others(old @hub, index)
+
+  :checking(check) = edit @jobs[index] else return
+  outcome = check.poll(Clock.monotonic()) else return
   @jobs[index] = :ended(outcome)
   unread = outcome.unread else return @hub.fail_reader(index, :unchecked)
   @hub.finish(index, outcome.ending == :exited(0), left_unread: not unread.is_empty())
@@ -291,6 +314,7 @@ fn Relay.wait(edit self) {
   if @notices.awaited() is some(room) { awaited.push(room) }
   now = Clock.monotonic()
   for index, job in @jobs {
+    if job is :checking(_) { timeout = min(timeout, poll_interval) }
     :running(process) = job else continue
     awaited.append(process.awaited(has_pending: not @hub.pending(index).is_empty()))
     if process.deadline(@drain_deadline, now) is some(deadline) {

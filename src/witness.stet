@@ -1,7 +1,8 @@
 // Tells what a command has left unread in its pipe.
 import exec
 import net
-import tasks
+import ./account { Outcome }
+import ./ending { Ending, ending_of }
 
 // While anyone has a pipe's reading end, a write can't notice that the command has closed its
 // input. So the helper holds the writing end, on descriptor 3, and swaps it for a reading end once
@@ -39,30 +40,50 @@ pub fn Witness.stop_writing(self) {
   }
 }
 
-// Takes what's left of the `written` bytes out of the pipe, or returns none if it can't. Every
-// other writing end has to be closed first.
-pub fn Witness.take_unread(self, written: Size) -> List<u8>? {
-  match self {
-    :reading_end(pipe) => {
-      var unread = List<u8>()
-      while Net.read_some(pipe, edit unread, written - unread.size) is :ok(count) and count > 0 {}
-      unread
-    }
-    :helper(child) => tasks.uncanceled(answer_limit, () => ask(child, written))
-  }
+// A look at what's left of the `written` bytes, in the pipe of a command that has ended.
+pub type Check {
+  pub readonly ending: Ending,
+  witness: Witness,
+  written: Size,
+  until: MonotonicTime,
+  unread: List<u8> = [],
 }
 
-fn ask(helper: exec.Child, written: Size) -> List<u8>? {
-  Net.close(try Exec.stream(helper, :input))
-  output = try Exec.stream(helper, :output)
-  var unread = List<u8>()
-  while unread.size <= written {
-    match Net.read(output, edit unread, written + 1) {
-      :ok(_) => {}
-      :closed => return if exec.wait_for_end(helper) is :exited(0) { unread } else { none }
-      :timed_out | :canceled | :malformed => break
+// This program's writing end has to be closed first.
+pub fn Check.start(
+  ending: Ending,
+  take witness: Witness,
+  written: Size,
+  now: MonotonicTime,
+) -> Check {
+  if witness is :helper(child) and Exec.stream(child, :input) is some(input) { Net.close(input) }
+  Check { ending, witness, written, until: now + answer_limit }
+}
+
+// Never waits. Returns none if the helper has yet to answer, and then has to be called again.
+pub fn Check.poll(edit self, now: MonotonicTime) -> Outcome? {
+  is_known = match @witness {
+    :reading_end(pipe) => read_available(pipe, edit @unread, @written) is not :broken
+    :helper(child) => {
+      if Exec.stream(child, :output) is some(output)
+          and read_available(output, edit @unread, @written + 1) is :closed
+          and ending_of(child) is some(ending) {
+        ending is :exited(0)
+      } else if now < @until {
+        return none
+      } else {
+        false
+      }
     }
   }
 
-  none
+  Outcome { ending: @ending, unread: if is_known { @unread } else { none } }
+}
+
+// Reads until the pipe is empty or `bytes` has `max_bytes`, and returns the last read's answer.
+fn read_available(pipe: net.Conn, edit bytes: List<u8>, max_bytes: Int) -> Net.read_some {
+  loop {
+    answer = Net.read_some(pipe, edit bytes, max_bytes - bytes.size)
+    if answer is :ok(0) | :closed | :broken { return answer }
+  }
 }

@@ -1,0 +1,18 @@
+// How a child process ended.
+import exec
+
+// It had an exit code, or was killed by a signal.
+pub type Ending = exited(Int) | killed(Int)
+
+// Reaps the child if it has ended, and never waits for it to.
+pub fn ending_of(child: exec.Child) -> Ending? {
+  claim before exec.wait_for_end(_) { Exec.has_ended returned true }
+
+  if not Exec.has_ended(child) { return none }
+  match exec.wait_for_end(child) {
+    :exited(code) => :exited(code)
+    :killed(signal) => :killed(signal)
+    :timed_out => none  // This task was canceled, and the status is left for next time.
+    :gone => panic("a child is only reaped once")
+  }
+}
