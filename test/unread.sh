@@ -72,3 +72,15 @@ for signal in KILL STOP; do
 done
 echo hello | check 0 "1 0 6 0 failed: couldn't check what it had read (exit code 0)" \
   -o sly block 'sh kills_helper $PPID KILL; cat > /dev/null'
+
+# The helper doesn't rely on the user's PATH, which may have no cat, or a different one.
+mkdir bin
+printf '#!/bin/sh\n' > bin/cat
+printf '#!/bin/sh\nPATH=$FOLDER exec "$FANOUT" "$@"\n' > with_path
+chmod +x bin/cat with_path
+export FANOUT="$PROGRAM" FOLDER
+PROGRAM=./with_path
+for FOLDER in "$PWD/missing" "$PWD/bin"; do
+  echo hello | check 0 '1 0 6 0 complete' -o keen block 'while read -r line; do :; done'
+  echo hello | check 0 "0 1 0 6 $quit" -o lazy block "$(command -v sleep) 0.2"
+done
