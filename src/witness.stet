@@ -11,6 +11,7 @@ const script = """
   read -r _
   exec 4</proc/self/fd/3 3>&-
   read -r _
+  PATH=/usr/bin:/bin:$PATH
   exec cat <&4
   """
 
