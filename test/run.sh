@@ -116,6 +116,10 @@ wait $! || code=$?
 [ "$code" = 143 ]
 grep -qs '"signal":9' report || { echo "no report: $(cat err)"; exit 1; }
 
+# The time to drain also runs if no reader is left to read the input for.
+yes | expect_exit 0 --drain 100ms -o deaf block 'exec <&-; sleep 10'
+expect_account 'deaf .* failed: quit.*signal 15'
+
 # An optional reader that never reads can't keep the program from ending.
 expect_exit 0 --drain 100ms -e backup block 'cat > a' -o stuck skip 'sleep 100' < in
 cmp in a
