@@ -280,6 +280,13 @@ fn Relay.limit_drain(edit self, now: MonotonicTime) -> Bool {
     identical(@hub, old @hub)
   }
 
+  // The time runs whenever there's no input and no essential reader left to wait for.
+  claim if @drain_time is not none and @drain_deadline is none {
+    any seat in @hub.seats {
+      seat.status is :active and (seat.reader.terms.is_essential or not @hub.backlog.has_ended)
+    }
+  }
+
   if @drain_deadline is none and @hub.is_draining() and @drain_time is some(time) {
     @drain_deadline = now + time
   }
