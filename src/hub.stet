@@ -95,9 +95,9 @@ pub fn Hub.wants_input(self) -> Bool {
   not @backlog.has_ended and @seats.any(seat => seat.status is :active)
 }
 
-// Whether the input has ended and only optional readers, if any, have yet to finish.
+// Whether no more input is wanted, and only optional readers, if any, have yet to finish.
 pub fn Hub.is_draining(self) -> Bool {
-  @backlog.has_ended
+  not @wants_input()
     and not @seats.any(seat => seat.status is :active and seat.reader.terms.is_essential)
 }
 
