@@ -124,3 +124,13 @@ expect_account 'deaf .* failed: quit.*signal 15'
 expect_exit 0 --drain 100ms -e backup block 'cat > a' -o stuck skip 'sleep 100' < in
 cmp in a
 expect_account 'stuck +optional +skip +0 +300,000 .*ran out of time'
+
+# The report never takes the place of the input, by whatever name.
+ln -s a link
+for name in a ./a link; do
+  expect_exit 2 --report "$name" -e backup block 'cat > /dev/null' < a
+  expect_account 'would overwrite the input'
+  cmp in a
+done
+expect_exit 0 --report a -e backup block 'cat > /dev/null' < in
+expect_exit 0 --report /dev/null -e backup block cat < /dev/null
