@@ -34,7 +34,7 @@ Each reader has a name, a policy and a line for /bin/sh. It shares fanout's stan
 | `-m`, `--memory SIZE` | How much of the shared backlog to keep in memory. The default is 16M. |
 | `-d`, `--spill-dir FOLDER` | Where to keep the rest. The default is $TMPDIR, or /var/tmp. The files have no names, so none is left behind. |
 | `--drain DURATION` | How long to wait for optional readers once the input has ended and the essential ones have finished, or once every reader has failed, such as `10s`. By default there's no limit. |
-| `--report FILE` | Also save the account as JSON. |
+| `--report FILE` | Also save the account as JSON. After `< FILE`, that's refused, since it would replace the input. |
 | `-0`, `--null` | Records end with a NUL, and not a newline. |
 
 A reader is complete if it reads all that it's sent, up to the end of the stream, and exits with 0. Ctrl-C, SIGTERM and SIGHUP cut every reader off, and the account is still printed. To finish cleanly, end the input instead.

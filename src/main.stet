@@ -29,6 +29,13 @@ fn new_backlog(options: Options, requests: [Request]) -> Backlog {
   Backlog.new(options.capacity(), options.delimiter(), Spool.new(folder, largest_allowance))
 }
 
+fn is_the_input(path: Path) -> Bool {
+  :ok(input) = Stdin.stat_file() else return false
+
+  // If it can't be looked at, saving it will say why.
+  (io.stat(path) catch _ { none }) is some(file) and file.is_same_file(input)
+}
+
 // This isn't `as_cleanup`, whose time may be over by the end of a cut-off. After a signal,
 // `time_to_stop` limits it.
 fn save_report(account: Account, path: Path) {
@@ -47,6 +54,10 @@ fn run(options: Options) -> u8 {
     relay.run returned _ and agrees_with_account(result)
   } else {
     relay.run never called
+  }
+
+  if options.report is some(file) and is_the_input(file.path()) {
+    fail Invalid { message: "--report would overwrite the input" }
   }
 
   requests = options.requests()
