@@ -79,6 +79,14 @@ pub fn run(requests: [Request], take backlog: Backlog, drain_time: Duration?) ->
     if entry.status is :complete { result.has_input_ended and entry.has_ended_well() }
   }
 
+  // Nothing goes around the claims on reading the input, feeding a reader and closing its input.
+  claim never uses Stdin except [Relay.wait]
+  claim never uses Hub.end_input except [Relay.wait]
+  claim never uses Hub.admit except [Relay.pump]
+  claim never uses Process.write except [Relay.feed]
+  claim never uses Hub.mark_sent except [Relay.feed]
+  claim never uses Process.close_input except [Relay.feed]
+
   var relay = Relay.start(requests, backlog, drain_time)
   relay.run()
   if not relay.is_done() { relay.wind_down() }
@@ -123,6 +131,7 @@ fn is_interrupted() -> Bool { not tasks.yield_now() }
 
 fn Relay.run(edit self) {
   claim @is_done() or is_interrupted returned true
+  claim @input().starts_with((old self).input())
   claim @hub.backlog.has_ended == old @hub.backlog.has_ended or Stdin.read returned :closed
   claim @hub.stop == old @hub.stop or is_founded(@hub.stop)
 
@@ -137,6 +146,7 @@ fn Relay.run(edit self) {
 
   while not is_interrupted() {
     invariant @hub.comes_after(old @hub)
+    invariant @input().starts_with((old self).input())
     invariant @hub.stop == old @hub.stop or is_founded(@hub.stop)
 
     for index in 0..@jobs.size {
