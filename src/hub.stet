@@ -5,7 +5,7 @@ import ./policy { Terms }
 import ./reader { Reader }
 import ./ring { Capacity }
 import ./seat { Failure, Seat, Status }
-import ./spill_file { disk_is_faithful }
+import ./spill_file { SpillFile, disk_is_faithful }
 
 // Why a run ended early.
 pub type Stop = essential_failed(name: Text) | input_failed(reason: Text) | interrupted
@@ -202,6 +202,7 @@ fn Hub.trim(edit self) {
 pub fn Hub.refill(edit self, index: Size) {
   claim @spares_others(old self, index) and @completes_nobody(old self)
   claim @seats[index].reader.outbox.sent == old @seats[index].reader.outbox.sent
+  claim @seats[index].status == old @seats[index].status or SpillFile.read failed _
 
   edit seat = @seats[index]
   if seat.status is not :active { return }

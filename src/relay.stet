@@ -10,6 +10,7 @@ import ./notices { Notices }
 import ./policy { Terms }
 import ./process { Process, StartFailure, poll_interval }
 import ./reader { batch_bytes }
+import ./spill_file { SpillFile }
 import ./witness { Check }
 
 // A reader as the user asked for it. Its command is a line for the shell.
@@ -194,6 +195,14 @@ fn Relay.account(self) -> Account {
 fn Relay.reap(edit self, index: Size) {
   claim @hub.spares_others(old @hub, index)
 
+  // The ending is the one that the system gave, and only a reader that ended early fails here.
+  claim if old @jobs[index] is :running(_) and @jobs[index] is :checking(check) {
+    any ending_of returned ending { ending == check.ending }
+  }
+
+  claim identical(@hub, old @hub)
+    or (ending_of returned some(_) and not (old @hub).is_drained(index))
+
   :running(running) = @jobs[index] else return
   ending = running.reap() else return
   :running(process) = replace(edit @jobs[index], :ended(Outcome {})) else panic("it was running")
@@ -207,6 +216,17 @@ fn Relay.reap(edit self, index: Size) {
 // If a reader's check is over, gives it its result.
 fn Relay.settle(edit self, index: Size) {
   claim @hub.spares_others(old @hub, index)
+
+  // A reader is complete just if it was sent all that it's due, read it all and exited with 0.
+  claim every Check.poll returned answer {
+    if answer is some(outcome) and old @hub.seats[index].status is :active {
+      (@hub.seats[index].status is :complete)
+        == ((old @hub).is_drained(index)
+          and outcome is Outcome { ending: some(:exited(0)), unread: some([]) })
+    }
+  }
+
+  claim Check.poll returned some(_) or identical(@hub, old @hub)
 
   :checking(check) = edit @jobs[index] else return
   outcome = check.poll(Clock.monotonic()) else return
@@ -242,6 +262,11 @@ fn Relay.feed(edit self, index: Size) {
     @sent_to(index) == (old self).sent_to(index) + bytes[..taken else 0]
       and (taken is not none or @hub.seats[index].status is not :active)
   }
+
+  // It only fails here if it has closed its input, or its bytes can't be read back.
+  claim @hub.seats[index].status == old @hub.seats[index].status
+    or Net.write_some returned :closed
+    or SpillFile.read failed _
 
   // A reader is only shown the end of its input once it has had all that it's due.
   claim before Process.close_input(_) { last Hub.is_drained(_, index) returned true }

@@ -63,6 +63,8 @@ pub fn Check.start(
 
 // Never waits. Returns none if the helper has yet to answer, and then has to be called again.
 pub fn Check.poll(edit self, now: MonotonicTime) -> Outcome? {
+  claim if result is some(outcome) { outcome.ending == old @ending } else { now < @until }
+
   is_known = match @witness {
     :reading_end(pipe) => read_available(pipe, edit @unread, @written) is not :broken
     :helper(child) => {
