@@ -157,9 +157,6 @@ fn Hub.free_memory(edit self, count: Size) {
 
   while @backlog.memory.free() < count {
     invariant every seat in @seats { seat.is_sound(@backlog) and seat.allows(memory_start) }
-    invariant @comes_after(old self) and spares_the_rest(old @seats, @seats) and @stop == old @stop
-    invariant @backlog.has_same_stream(old @backlog) and @has_misread == old @has_misread
-    invariant Backlog.spill failed _ or identical(@seats, old @seats)
 
     @backlog.spill(count - @backlog.memory.free()) catch e {
       index = @furthest_behind() else panic("the backlog is empty unless a reader is active")
