@@ -41,3 +41,16 @@ test "a write that fails can be tried again" {
   spool.add(first.size, "12")
   expect spool.read(first.size, 9) == "12"
 }
+
+fn Spool.disk_in_use(self) -> Int { @segments.map(segment => segment.file.size).sum() }
+
+test "a reader that stays a little behind takes little disk, however large its allowance" {
+  piece = List.filled(64 << 10, u8(0))
+  var spool = Spool.new(".", 1 << 40)
+  for at in 0..4 << 20 by 64 << 10 {
+    spool.add(at, piece)
+    spool.trim(at)
+  }
+
+  expect spool.disk_in_use() == piece.size
+}
