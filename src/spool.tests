@@ -54,3 +54,23 @@ test "a reader that stays a little behind takes little disk, however large its a
 
   expect spool.disk_in_use() == piece.size
 }
+
+type Pages = Int where 1 <= it <= 16
+type AllowanceBits = Int where 20 <= it <= 56
+
+test "at any pace, the disk that's wasted is small beside the most that was ever needed" (
+  allowance_bits: AllowanceBits,
+  rounds: List<(Pages, Pages)>,
+) {
+  var spool = Spool.new(".", 1 << allowance_bits), start = 0, end = 0, most_needed = 0
+  for (added, consumed) in rounds {
+    spool.add(end, List.filled(added * 4096, u8(0)))
+    end += added * 4096
+    most_needed = max(most_needed, end - start)
+
+    // The reader never quite catches up, since that would free everything.
+    start = min(start + consumed * 4096, end - 1)
+    spool.trim(start)
+    expect spool.disk_in_use() - (end - start) <= most_needed / 3 + (128 << 10)
+  }
+}
