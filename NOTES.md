@@ -20,7 +20,7 @@
 - Sizes are in powers of 1,024. `--memory` is from 1 byte to 1T, and is reserved at the start, so an amount that the system refuses ends the program with 102 before any reader starts.
 - Each reader also has up to 64K on its way to it, and what its pipe holds. A skipping reader's batch runs on to the end of a record. Those bytes don't count as lag, and are never skipped.
 - A record that's longer than half of `--memory` may be skipped even for a skipping reader that keeps up, and one that's longer than all of it always is. Lossless readers take records of any length.
-- Spilling readers share one copy on disk. It can exceed the largest allowance by a 64th of that plus 64K, since space is freed a file at a time.
+- Spilling readers share one copy on disk. Space is freed a file at a time, so it can exceed what they need by a third of the most that they have needed plus 128K, but never by more than a 64th of the largest allowance plus 64K.
 - When a write to the disk fails, the reader that's furthest behind is treated as if it had used up its allowance. If a read fails, that reader fails.
 - Bytes that a command leaves in its pipe count as missed, and it has failed even if it exits with 0. To see them, fanout holds the pipe open, so it only notices that a command has quit when that exits.
 - An optional `block` reader would hold everyone up meanwhile, so it's dropped at the first write after it closes its input. A helper shell counts what it left in its pipe, so it takes one more process, and if that helper is killed, the reader fails with its pipe counted as sent. So it does if the helper hasn't answered after 5 seconds. The other readers don't wait for it.

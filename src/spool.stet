@@ -1,11 +1,13 @@
 // The older part of the backlog, kept on disk as a queue of files.
 import ./spill_file { SpillFile, disk_is_faithful }
 
-// The oldest file can't be freed until all of it has been read. So this many files make up the
-// largest allowance, which keeps both that waste and the number of open files small.
+// The oldest file can't be freed until all of it has been read. So files start small, and grow with
+// the backlog until this many make up the largest allowance. That keeps both the waste and the
+// number of open files small.
 const files_per_allowance = 64
+const first_file_bytes = 64 << 10
 
-pub type Spool { folder: Path, file_bytes: Size, segments: Deque<Segment> = Deque() }
+pub type Spool { folder: Path, max_file_bytes: Size, segments: Deque<Segment> = Deque() }
   claim every i in 0..@segments.size {
     @segments[i].start < @segments[i].end() <= @segments[@segments.size - 1].end()
   }
@@ -36,10 +38,16 @@ pub spec fn Spool.is_from(self, stream: [u8]) -> Bool {
 pub fn Spool.new(folder: Path, largest_allowance: Size) -> Spool {
   claim result.is_empty()
 
-  Spool { folder, file_bytes: largest_allowance / files_per_allowance }
+  Spool { folder, max_file_bytes: largest_allowance / files_per_allowance }
 }
 
 pub fn Spool.is_empty(self) -> Bool { @segments.is_empty() }
+
+// Returns the size at which the newest file is full.
+fn Spool.file_bytes(self) -> Int {
+  in_older_files = if @segments.last() is some(last) { last.start - @segments[0].start } else { 0 }
+  min(max(first_file_bytes, in_older_files / 4), @max_file_bytes)
+}
 
 // Adds the bytes at offset `at`, which follow any that it has. If it fails, it has none of them.
 pub fn Spool.add(edit self, at: Size, bytes: [u8]) {
@@ -55,7 +63,8 @@ pub fn Spool.add(edit self, at: Size, bytes: [u8]) {
     if (old self).is_from(stream) and appears_at(stream, bytes, at) { @is_from(stream) }
   }
 
-  if edit @segments.last() is some(last) and last.file.size < @file_bytes {
+  file_bytes = @file_bytes()
+  if edit @segments.last() is some(last) and last.file.size < file_bytes {
     return last.file.add(bytes)
   }
 
