@@ -34,7 +34,7 @@ Each reader has a name, a policy and a line for /bin/sh. It shares fanout's stan
 | `-m`, `--memory SIZE` | How much of the shared backlog to keep in memory. The default is 16M. |
 | `-d`, `--spill-dir FOLDER` | Where to keep the rest. The default is $TMPDIR, or /var/tmp. The files have no names, so none is left behind. |
 | `--drain DURATION` | How long to wait for optional readers once the input has ended and the essential ones have finished, or once every reader has failed, such as `10s`. By default there's no limit. |
-| `--report FILE` | Also save the account as JSON. After `< FILE`, that's refused, since it would replace the input. |
+| `--report FILE` | Also save the account as JSON. It can't be the file that standard input is redirected from. |
 | `-0`, `--null` | Records end with a NUL, and not a newline. |
 
 A reader is complete if it reads all that it's sent, up to the end of the stream, and exits with 0. Ctrl-C, SIGTERM and SIGHUP cut every reader off, and the account is still printed. To finish cleanly, end the input instead.
@@ -58,6 +58,7 @@ Some things are out of fanout's reach. Where one of these applies, use a format 
 - **Commands that are joined by a socket or a terminal,** and not by a pipe. ksh93 joins its pipelines that way, and Node its children.
 - **A script that carries on after one of its commands has died,** as `cat > file; publish file` does under a trap that doesn't exit. Write `&&`.
 - **Commands that can't be found and paused,** as when fanout has run out of descriptors, or on a system without /proc/PID/task/TID/children, which the usual kernels have. They get SIGKILL after 5 seconds, and no SIGTERM. One that's in a process group of its own, as under `timeout` or `setsid`, dies a moment after the rest, and may see its input end first.
+- **A command that's left in the background** when the reader's shell exits by itself. It sees its input end then, so `wait` for it.
 - **fanout being killed outright,** by SIGKILL or a second Ctrl-C. Its readers are killed too, but may see their input end first.
 - **A producer or a command that dies for some other reason.** To whatever reads from it, it looks like one that has finished.
 
@@ -69,16 +70,18 @@ These hold whatever the order of events. They don't rule out a crash or a wait t
 - A `block` or `spill` reader is sent the stream's bytes in order, with none left out, and all of them if it's reported complete. For `spill`, that assumes that a file gives back what was written at that place.
 - A `skip` reader is sent only whole records, in order, and none twice. One that fails may be left with the start of a record.
 - Nothing that an active lossless reader still needs is trimmed, and no active reader is further behind than the memory plus its own allowance.
-- The code that feeds a reader only closes its input once the stream has ended and the reader has had all that it's due.
+- The loop only asks to close a running reader's input once the stream has ended and the reader has had all that it's due.
 
 **The account**
-- A reader is only reported complete if the input ended, its command exited with 0, and its pipe was found empty.
+- A reader is only reported complete if the input ended, its command exited with 0, and its pipe was found empty. One that had been sent all that it's due, and hasn't failed by the time that's found, is then always complete.
 - The bytes and records that count as sent are just those that the command took whole from its pipe, and those that count as missed are just the rest, so they add up to what was offered. That covers a last record with no delimiter. It assumes the same of the disk, and that the bytes found in a pipe are the last that went in. Finding those is only tested.
 - After a run, the program's exit code is the account's, or 3 if the report wasn't saved, and it's only 0 if every essential reader is complete. Unless the run was stopped, the account's is 0 whenever they all are. Ending by a signal instead is only tested.
 
 **One reader's effect on the others**
 - The run is only stopped by a signal, a failed read of the input or an essential reader's own failure. Noticing a signal is only tested.
 - No command is cut off until its reader has failed. Feeding an optional reader, or its exit or failure, changes no other reader's status or position.
+- Feeding a reader only fails it if its pipe is closed, or a read of the disk fails.
+- The loop makes no print that can block, and only waits for pipes and timers in its one shared wait. It does wait for the disk, and for a helper to start.
 - Making room for input only drops an optional `spill` reader, and only if that input would take it over its allowance, or a write to the disk fails. The time to drain only drops optional readers, once it has run out.
 - While any reader is active, the loop keeps asking for input until that ends, unless an active `block` or essential `spill` reader is at least a full memory behind.
 
@@ -90,6 +93,7 @@ These hold whatever the order of events. They don't rule out a crash or a wait t
 - That the disk gives back the bytes that were spilled, and that its space is freed.
 - That a `skip` reader skips no more than it has to, and that a full disk drops the right reader.
 - That the loop wakes when a pipe has room, a command exits or a deadline passes, so that the others do go on to finish.
+- That each reader's bytes go to its own command.
 - The command line, the account's text and JSON, and how the system's pipes, processes and signals behave.
 
 The tests compare the bookkeeping with a plain record on generated events, run the whole program under simulated faults, and run the built one on real pipes with up to 350 MB. They cut off real pipelines of eleven shapes, for five different reasons, and also commands that can't be paused or whose pipes can't be held. By hand, 10 GB went to four readers in 30 seconds, in 19 MB of memory.
