@@ -81,7 +81,7 @@ These hold whatever the order of events. They don't rule out a crash or a wait t
 - The run is only stopped by a signal, a failed read of the input or an essential reader's own failure. Noticing a signal is only tested.
 - No command is cut off until its reader has failed. Feeding an optional reader, or its exit or failure, changes no other reader's status or position.
 - Feeding a reader only fails it if its pipe is closed, or a read of the disk fails.
-- The loop makes no print that can block, and only waits for pipes and timers in its one shared wait. It does wait for the disk, and for a helper to start.
+- Outside its one shared wait, the loop makes no print, and no read or write of a pipe, that can block. It does wait for the disk, and for a helper to start.
 - Making room for input only drops an optional `spill` reader, and only if that input would take it over its allowance, or a write to the disk fails. The time to drain only drops optional readers, once it has run out.
 - While any reader is active, the loop keeps asking for input until that ends, unless an active `block` or essential `spill` reader is at least a full memory behind.
 
