@@ -18,13 +18,12 @@ seq 300000 > in
 # whole input all the same, and the failure is told as soon as there's room, or else at the end.
 fill_pipe() { yes '' | dd of=/dev/stdout oflag=nonblock bs=4096 2> /dev/null || true; }
 with_full_stderr() {
-  rm -f a err saved
   fill_pipe
   timeout 60 "$PROGRAM" -m 64K -d . -e backup block 'cat > a; touch saved' -o weak "$@" 2>&1
 }
 
 for reader in 'block true' 'skip true' 'spill=100K sleep 50'; do
-  rm -f told
+  rm -f a err told
   (cat in; within 30 grep -qs 'weak failed' err; touch told) \
     | with_full_stderr "${reader%% *}" "${reader#* }" \
     | (within 20 cmp -s in a; cat > err)
@@ -32,6 +31,7 @@ for reader in 'block true' 'skip true' 'spill=100K sleep 50'; do
   grep -q 'backup .* complete' err
 done
 
+rm a saved
 with_full_stderr block true < in | (within 20 test -e saved; sleep 0.5; grep . > err)
 cmp in a
 [ "$(head -n 2 err)" = 'fanout: weak failed: quit before the end of the stream
