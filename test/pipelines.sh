@@ -3,6 +3,9 @@
 # survive SIGTERM. No command may see its input end, each has to get SIGTERM, and none may outlive
 # the run. If nothing cuts them off, all of them have to see the end.
 #
+# One reason is that the reader's shell quits and leaves the pipeline running, either in the middle
+# of the stream or with the last of it still in its pipe.
+#
 # In two runs, the program is short of descriptors when the signal comes. With none, it can't pause
 # the commands, and with a few it can't hold their pipes. They then get SIGKILL and no SIGTERM.
 set -eu
@@ -82,6 +85,7 @@ expect() {
 # Writes the stream, and brings the cut-off about once every command is ready for it.
 produce() {
   echo first
+  case $reason in quit_at_end*) echo second; exec > /dev/null ;; esac
   until [ "$(count '\.ready$')" = "$total" ] && [ "$(count '\.started$')" = "$total" ]; do
     [ ! -e ended ] || return 0
     sleep 0.1
@@ -89,7 +93,7 @@ produce() {
 
   case $reason in
     none) touch go ;;
-    essential) touch quit; wait_for ended ;;
+    essential | quit*) touch quit; wait_for ended ;;
     signal) kill "$(cat pid)"; wait_for ended ;;
     unpaused) leave_descriptors 0; signal_and_watch ;;
     unheld) leave_descriptors 4; signal_and_watch ;;
@@ -111,10 +115,17 @@ run() {
 
     # Unless they're paused, only the commands in the shell's own group die at once. See README.md.
     case $reason-$shape in unpaused-last_group | unpaused-session | unpaused-job_control) continue ;; esac
+
+    # Its first cat takes the whole stream, so that reader hasn't quit.
+    case $reason-$shape in quit_at_end*-script) continue ;; esac
     for last in ignores catches; do
       name=$shape-$last
       echo "$line" | sed "s/FRONT/sh front NAME/; s/LAST/sh $last NAME/; s/NAME/$name/g" > "$name"
-      set -- "$@" -o "$name" "$policy" "bash $name"
+      case $reason in
+        quit*) command="exec 3<&0; bash $name <&3 & until [ -e quit ]; do sleep 0.5; done" ;;
+        *) command="bash $name" ;;
+      esac
+      set -- "$@" -o "$name" "$policy" "$command"
       total=$((total + 1))
     done
   done <<END
@@ -141,8 +152,9 @@ END
   [ "$reason" = none ] || expect 'commands left' 0 "$(survivors | wc -l)"
 }
 
-runs=
+runs= status=0
 start() { "$@" & runs="$runs $!"; }
+finish() { for pid in $runs; do wait "$pid" || status=1; done; runs=; }
 
 # A limit on the size of files stands in for a full disk.
 with_full_disk() { ulimit -f 200; "$@"; }
@@ -155,7 +167,12 @@ start run unheld 143 '(signal 9)' skip
 start run drain 0 'ran out of time' block --drain 1ms
 start run allowance 0 'used up' spill=100K
 start with_full_disk run disk 0 'the disk failed' spill=1G
+finish
 
-status=0
-for pid in $runs; do wait "$pid" || status=1; done
+for policy in block spill=1M skip; do
+  start run "quit_midway_${policy%=*}" 0 'quit .*(exit code 0)' "$policy"
+  start run "quit_at_end_${policy%=*}" 0 'quit .*(exit code 0)' "$policy"
+done
+finish
+
 exit "$status"
