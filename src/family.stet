@@ -1,9 +1,7 @@
 // All the processes of one reader, which are found through /proc.
 import io
-import system
 import unix
-
-type Pid = Int where it > 1
+import ./proc { Pid, children_of, status_of }
 
 // The start time tells a process from a later one that has been given the same ID.
 data Member { pid: Pid, start_time: Int }
@@ -102,25 +100,6 @@ fn info_of(pid: Pid) -> unix.ProcessInfo? {
 // Returns false if the process has gone, or belongs to another user.
 fn Member.signal(self, kind: unix.SignalKind) -> Bool {
   ProcessControl.signal_exact(@pid, @start_time, kind) is :done
-}
-
-fn children_of(pid: Pid) -> List<Pid> {
-  threads = io.list_names("/proc/{pid}/task") catch io.Error { reason: :missing | :denied, .. } {
-    []
-  }
-
-  threads.flat_map(thread => {
-    read_if_there("/proc/{pid}/task/{thread}/children")
-      .words()
-      .filter_map(word => Pid.of(try word.to_int()))
-  })
-}
-
-fn status_of(pid: Pid) -> Text { read_if_there("/proc/{pid}/status") }
-
-// The text is empty if the file's process has gone or is hidden.
-fn read_if_there(path: Path) -> Text {
-  io.read(path).utf8_lossy() catch io.Error { reason: :missing | :denied, .. } { "" }
 }
 
 fn field(status: Str, name: Str) -> Str? {

@@ -1,0 +1,24 @@
+// What /proc says about a process.
+import io
+import system
+
+pub type Pid = Int where it > 1
+
+pub fn children_of(pid: Pid) -> List<Pid> {
+  threads = io.list_names("/proc/{pid}/task") catch io.Error { reason: :missing | :denied, .. } {
+    []
+  }
+
+  threads.flat_map(thread => {
+    read_if_there("/proc/{pid}/task/{thread}/children")
+      .words()
+      .filter_map(word => Pid.of(try word.to_int()))
+  })
+}
+
+pub fn status_of(pid: Pid) -> Text { read_if_there("/proc/{pid}/status") }
+
+// The text is empty if the file's process has gone or is hidden.
+fn read_if_there(path: Path) -> Text {
+  io.read(path).utf8_lossy() catch io.Error { reason: :missing | :denied, .. } { "" }
+}
