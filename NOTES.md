@@ -1,24 +1,25 @@
 # Notes
 
 ## Open questions about the spec
-- **What if a script's trap is waiting for an end of input?** Rules 5 and 7 clash there. A shell only runs a trap on TERM once the `$(…)` or the foreground pipeline that it's in has ended, and ending those could show it part of the stream as the whole. I keep rule 5, since a lost backup is worse than a missed tidy-up, so that shell is killed after 5 seconds with its trap not run. README.md says how to write the script so that it does run.
-- **Has a reader quit if it stops reading but keeps running?** In `head | less`, the shell keeps the input open after `head` exits, so it looks just like a slow reader. With `block`, it holds everyone up until it exits, even if it's optional. The alternatives are to refuse `block` for an optional reader, or to drop one that makes no progress for some time.
 - **Should fanout keep descriptors and processes back from optional readers?** Readers start in the order given, and about 200 use up a hard limit of 1,024 descriptors. An essential one after them then can't start, and a cut-off can't pause anyone, which README.md gives as a limit of rule 5. The alternative is to start the essential ones first, and refuse the optional ones that would leave too few.
-- **Should a reader that quits take what it left running with it?** That's left alone, since it may be a server. But if it was reading the input, it sees that end early. The alternative is to cut it off too.
+- **Has a reader taken the whole stream if its shell exits first, but a background command has already emptied the pipe?** I say yes, as the account always has, so that command is kept. It has had every byte. Which of the two comes first can vary from run to run, so a script should `wait`.
+- **What if there's no telling whether a reader took the whole stream,** because its helper was killed or didn't answer? I cut off what it left running, since a published fragment is worse than a lost server.
 
 ## Rules that must always hold
 1. A lossless reader is sent every byte in order, or is reported as failed.
 2. A skipping reader is sent only whole records, in order and once each, and its records sent plus its records skipped equal the records offered.
 3. An optional reader that quits or uses up its disk allowance never stops the others, and a skipping reader never holds anyone up.
 4. The backlog keeps every byte that a lossless reader still needs, and stays within the memory and the disk that I allowed.
-5. Cutting a reader off never lets any of its commands take part of the stream for the whole, within the limits that README.md gives.
+5. A reader that's cut off, or that quits early, never has any of its commands take part of the stream for the whole, within the limits that README.md gives.
 6. The exit code is 0 only if every essential reader finished.
-7. A reader that's cut off can still tidy up on SIGTERM, and none of its commands outlives the run.
+7. A reader that's cut off can still tidy up on SIGTERM, and none of its commands outlives the run. The same goes for what a reader leaves running when it quits early.
 
 ## Other rules
 - An essential reader that uses up its disk allowance holds the input up until it has caught up a little.
 - When an essential reader fails with input still to read, the run stops and the others are cut off. If the input has ended, they finish.
-- An optional reader with the policy `block` may hold everyone up, but only until it exits, or all of its commands and its shell have closed their input.
+- An optional reader with the policy `block` may hold everyone up, but only until it exits, or all of its commands and its shell have closed their input. One that keeps its input open is slow, and hasn't quit.
+- A reader that only closes its input may finish its work. What it leaves running is cut off when its shell exits.
+- A shell whose trap waits for an end of input is killed with its trap not run, so rule 5 outranks rule 7.
 - A record is a line, or with `--null` the bytes up to and including a NUL. Bytes after the last delimiter are one more record.
 - Sizes are in powers of 1,024. `--memory` is from 1 byte to 1T, and is reserved at the start, so an amount that the system refuses ends the program with 102 before any reader starts.
 - Each reader also has up to 64K on its way to it, and what its pipe holds. A skipping reader's batch runs on to the end of a record. Those bytes don't count as lag, and are never skipped. Nor does the latest read of the input, of up to 64K, count towards `skip=SIZE`.
@@ -32,6 +33,8 @@
 - Each failure is told on standard error as it happens, or once there's room for it. The account waits for room, and the report is saved after it.
 - After a signal, fanout ends by that signal, within 20 seconds even if the account is still waiting.
 - A reader gets no descriptors but the three standard ones, so `>&3` doesn't reach one that fanout was given.
-- A reader runs in a session of its own, so it can't ask for a password on the terminal. What it leaves running after it exits by itself is left alone.
+- A reader runs in a session of its own, so it can't ask for a password on the terminal.
+- When a reader's shell exits after it has been sent the whole stream, what it left running is paused while its pipe is checked. So a server that's kept gets SIGSTOP and SIGCONT. If it can't be paused within 5 seconds, the check goes ahead.
+- What a reader leaves running becomes fanout's child until the run ends. A leftover that SIGKILL can't reach is given up on after 2 seconds.
 - A cut-off holds every pipe that the reader's commands have open at that moment, even one that had been sent the whole stream. Pipes that they make afterwards, as to tidy up, end as usual.
 - The commands are paused for a moment before SIGTERM, so they also get SIGCONT. If they can't be paused and their pipes held within 5 seconds, as when the system has no processes to spare or none of them can be found, they get SIGKILL with no SIGTERM.

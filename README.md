@@ -27,6 +27,8 @@ Each reader has a name, a policy and a line for /bin/sh. It shares fanout's stan
 | `skip` | It skips its oldest whole records. |
 | `skip=SIZE` | The same, but as soon as it's SIZE behind, which keeps a preview fresh. |
 
+A `block` reader that stops reading but keeps its input open, as `head | less` does, holds everyone up until it exits, even if it's optional. Give such a reader `skip` or `spill`.
+
 | Option | |
 |-|-|
 | `-e`, `--essential NAME POLICY COMMAND` | A reader whose failure fails the run. |
@@ -44,7 +46,9 @@ The exit code is 0 if every essential reader is complete, 1 if one failed, 2 for
 ## When a reader is cut off
 Each of its commands gets SIGTERM, and SIGKILL 5 seconds later if it's still there. Meanwhile fanout keeps the reader's input open, and every pipe between its commands, including those inside scripts. So in `gzip | upload`, the uploader sees no end of input when gzip dies, and can't take part of the stream for the whole. The other readers carry on.
 
-A shell puts off a trap until the foreground pipeline or the `$(…)` that it's in has ended, which may now be never. To be sure that a script tidies up, have it run its work in the background and `wait`:
+When a reader quits before the end of the stream, whatever its shell left running is cut off in the same way, and the account gives the shell's own exit code. A reader whose shell exits after it has taken the whole stream keeps what it left running, whatever its exit code, since that may be a server.
+
+A shell puts off a trap until the foreground pipeline or the `$(…)` that it's in has ended. If that's waiting for an end of input, the shell is killed with its trap not run. To be sure that a script tidies up, have it run its work in the background and `wait`:
 ```sh
 trap 'rm -f "$scratch"; exit 1' TERM
 exec 3<&0
@@ -57,10 +61,11 @@ Some things are out of fanout's reach. Where one of these applies, use a format 
 - **A command that's run as another user,** as by `sudo`. It may not get the signals, may outlive the run, and may then see its input end. A pipe is only held if fanout may look into a process at one of its ends, and may open it.
 - **Commands that are joined by a socket or a terminal,** and not by a pipe. ksh93 joins its pipelines that way, and Node its children.
 - **A script that carries on after one of its commands has died,** as `cat > file; publish file` does under a trap that doesn't exit. Write `&&`.
-- **Commands that can't be found and paused,** as when fanout has run out of descriptors, or on a system without /proc/PID/task/TID/children, which the usual kernels have. They get SIGKILL after 5 seconds, and no SIGTERM. One that's in a process group of its own, as under `timeout` or `setsid`, dies a moment after the rest, and may see its input end first.
-- **A command that's left in the background** when the reader's shell exits by itself. It sees its input end then, so `wait` for it.
-- **fanout being killed outright,** by SIGKILL or a second Ctrl-C. Its readers are killed too, but may see their input end first.
-- **A producer or a command that dies for some other reason.** To whatever reads from it, it looks like one that has finished.
+- **Commands that can't be found and paused,** as when fanout has run out of descriptors, or on a system without /proc/PID/task/TID/children, which the usual kernels have. They get SIGKILL after 5 seconds, and no SIGTERM. One that's in a process group of its own, as under `timeout` or `setsid`, dies a moment after the rest, and may see its input end first. If the shell had already quit, such a command may not be killed at all, and if the input had ended too, any of them may see it end early.
+- **A command that has left the reader's session,** as by `setsid`, when the reader quits. It may be missed, and then runs on and sees its input end.
+- **A reader whose shell itself dies of a signal.** Its commands may be killed with no time to tidy up. One that's in a process group of its own dies a moment after the rest, and may see its input end first.
+- **fanout being killed outright,** by SIGKILL or a second Ctrl-C. Its readers are killed too, but may see their input end first. What a shell had already left behind isn't killed, and may stay paused.
+- **A producer or a command that dies for some other reason.** To whatever reads from it, it looks like one that has finished. That includes a shell that quits while it's the one writing to a command, as after `exec > >(upload)`.
 
 ## What's proved
 These hold whatever the order of events. They don't rule out a crash or a wait that never ends.
@@ -87,7 +92,11 @@ These hold whatever the order of events. They don't rule out a crash or a wait t
 
 **A cut-off**
 - It only sends SIGTERM once at least one process has been found and sent SIGSTOP, and a helper that was given just those processes has said that it holds their pipes. That every process is found and has stopped, and that the helper does hold the pipes, is only tested.
-- It leaves the reader's input open, only resumes the commands after SIGTERM, and then sends no signal until their time to tidy up is over.
+- It doesn't close the reader's input, only resumes the commands after SIGTERM, and then sends no signal until their time to tidy up is over.
+
+**What a shell leaves running**
+- It's kept just if the reader had been sent all that it's due, hadn't failed, and its pipe was found empty. Otherwise it's cut off.
+- Once a shell has exited, its pipe is only emptied after what it left has gone or been given up on. If the reader may have taken the whole stream, it's enough that those commands have been paused, or that the time for that has run out. Finding them is only tested.
 
 ## What's only tested
 - That the disk gives back the bytes that were spilled, and that its space is freed.
@@ -96,4 +105,4 @@ These hold whatever the order of events. They don't rule out a crash or a wait t
 - That each reader's bytes go to its own command.
 - The command line, the account's text and JSON, and how the system's pipes, processes and signals behave.
 
-The tests compare the bookkeeping with a plain record on generated events, run the whole program under simulated faults, and run the built one on real pipes with up to 350 MB. They cut off real pipelines of eleven shapes, for five different reasons, and also commands that can't be paused or whose pipes can't be held. By hand, 10 GB went to four readers in 30 seconds, in 19 MB of memory.
+The tests compare the bookkeeping with a plain record on generated events, run the whole program under simulated faults, and run the built one on real pipes with up to 350 MB. They cut off real pipelines of eleven shapes, for five different reasons and after their shell has quit, and also commands that can't be paused or whose pipes can't be held. By hand, 10 GB went to four readers in 30 seconds, in 19 MB of memory.

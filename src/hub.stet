@@ -74,9 +74,10 @@ pub spec fn Hub.spares_others(self, before: Hub, index: Int) -> Bool {
         and every other, seat in @seats { other == index or identical(seat, before.seats[other]) }))
 }
 
+// Whether nobody has newly been found to have taken the whole stream.
 pub spec fn Hub.completes_nobody(self, before: Hub) -> Bool {
   @seats.size == before.seats.size and every index, seat in @seats {
-    if seat.status is :complete { before.seats[index].status is :complete }
+    if seat.status.took_whole_stream() { before.seats[index].status == seat.status }
   }
 }
 
@@ -254,7 +255,13 @@ pub fn Hub.fail_reader(edit self, index: Size, failure: Failure) {
     and @seats[index].reader.terms == old @seats[index].reader.terms
 
   claim if old @seats[index].status is :active { @seats[index].status == :failed(failure) }
-  claim @spares_others(old self, index) and @completes_nobody(old self)
+  claim @spares_others(old self, index)
+  claim every other, seat in @seats {
+    if seat.status.took_whole_stream() and other != index {
+      old @seats[other].status == seat.status
+    }
+  }
+
   claim identical(@seats[index].reader, old @seats[index].reader)
 
   // An optional reader's failure touches no other reader.

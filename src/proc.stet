@@ -16,6 +16,13 @@ pub fn children_of(pid: Pid) -> List<Pid> {
   })
 }
 
+// The process's name is followed by its state, parent, group and session.
+pub fn session_of(pid: Pid) -> Int? {
+  stat = read_if_there("/proc/{pid}/stat")
+  (_, after_name) = stat.cut_last(')')
+  (try (try after_name).words().get(3)).to_int()
+}
+
 pub fn status_of(pid: Pid) -> Text { read_if_there("/proc/{pid}/status") }
 
 // The text is empty if the file's process has gone or is hidden.

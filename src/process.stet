@@ -4,22 +4,26 @@ import net
 import ./ending { Ending, ending_of }
 import ./family { Family }
 import ./keeper { Keeper }
-import ./witness { Witness }
+import ./orphans { Orphans, look_interval }
+import ./witness { Check, Witness }
 
 // How long a command has to exit, between SIGTERM and SIGKILL.
 const grace = 5s
 
 // How long to try to pause a reader and hold its pipes, which usually takes milliseconds. No event
 // tells of that work, so it's polled.
-const pause_limit = 5s
-pub const poll_interval = 1ms
+pub const pause_limit = 5s
+const poll_interval = 1ms
+
+// How long to wait after SIGKILL for what a shell left behind, since some may be out of reach.
+const kill_limit = 2s
 
 pub const max_cut_off_time = pause_limit + grace + pause_limit
 
 pub type Process {
   child: exec.Child,
   input: net.Conn?,
-  witness: Witness,
+  pub readonly witness: Witness,
   family: Family,
   keeper: Keeper? = none,
   stage: Stage = :running,
@@ -31,7 +35,8 @@ pub type Process {
     :holding(_) => not @family.paused_ids().is_empty()
       and (if @keeper is some(keeper) { keeper.pids == @family.paused_ids() })
     :signaling(_) | :terminating(_) | :killing(_) => @keeper is not none
-    :killed => true
+    :killed(_) => true
+    :gone => @keeper is none and @family.is_orphaned
   }
 
 // The steps of a cut-off, each with the time at which it's over at the latest.
@@ -42,16 +47,23 @@ type Stage =
   | signaling(until: MonotonicTime)    // SIGTERM is on its way to them.
   | terminating(until: MonotonicTime)  // They run again, and may tidy up.
   | killing(until: MonotonicTime)      // They're paused, so that none sees another die.
-  | killed
+  | killed(until: MonotonicTime)
+  | gone  // The shell has ended, and nothing within reach is left.
 
 // Whether the command hasn't begun to be cut off.
 pub spec fn Process.is_left_alone(self) -> Bool { @stage is :running }
+
+pub spec fn Process.has_exited(self) -> Bool { @family.is_orphaned }
+
+pub spec fn Process.is_gone(self) -> Bool { @stage is :gone }
 
 pub data StartFailure { reason: Text }
 
 // Starts a shell line. Writes only notice that the command has closed its input if it
 // `notices_close`, which takes one more process.
 pub fn Process.start(command: Str, notices_close: Bool) -> Process {
+  claim if succeeds { result.is_left_alone() }
+
   (reading_end, writing_end) = match Exec.pipe() {
     :ok(reading, writing) => (reading, writing)
     :failed(reason) => fail StartFailure { reason: "{reason}" }
@@ -101,18 +113,20 @@ pub fn Process.close_input(edit self) {
   if @input.take() is not none { @witness.stop_writing() }
 }
 
+// SIGTERM is only sent once some processes are paused, and the keeper of just those has answered.
+spec fn Process.may_terminate(self) -> Bool {
+  paused = @family.paused_ids()
+  @stage is :holding(_)
+    and not paused.is_empty()
+    and any Keeper.has_just_answered(keeper) returned true { keeper.pids == paused }
+}
+
 // Takes the next step towards ending the command, and never waits. Its input and the pipes inside
 // it stay open, so that no part of it can mistake this for the end of the stream.
-pub fn Process.cut_off(edit self, now: MonotonicTime) {
-  spec paused = (old @family).paused_ids()
-
-  // SIGTERM is only sent once some processes are paused, and the keeper of just those has answered.
+pub fn Process.cut_off(edit self, orphans: Orphans, now: MonotonicTime) {
+  claim before Family.terminate(_) { (old self).may_terminate() }
   claim before Exec.signal(_, kind, _) {
-    kind == :kill
-      or (kind == :term
-        and old @stage is :holding(_)
-        and not paused.is_empty()
-        and any Keeper.has_just_answered(keeper) returned true { keeper.pids == paused })
+    kind == :kill or (kind == :term and (old self).may_terminate())
   }
 
   claim if @stage is :holding(_) { old @stage is :holding(_) or Family.pause returned true }
@@ -120,7 +134,7 @@ pub fn Process.cut_off(edit self, now: MonotonicTime) {
   // Paused processes only run again after SIGTERM.
   claim before Family.release(_, kind) { kind == :kill or old @stage is :signaling(_) }
   claim if @stage is :signaling(_) {
-    old @stage is :signaling(_) or Exec.signal(kind: :term) called
+    old @stage is :signaling(_) or Exec.signal(kind: :term) called or Family.terminate called
   }
 
   // They then have the whole grace to tidy up.
@@ -129,10 +143,13 @@ pub fn Process.cut_off(edit self, now: MonotonicTime) {
   }
 
   claim if old @stage is :terminating(until) and now < until {
-    @stage == old @stage and Exec.signal never called and ProcessControl.signal_exact never called
+    @stage == old @stage
+      and Exec.signal never called
+      and ProcessControl.signal_exact never called
+      and ProcessControl.signal_group never called
   }
 
-  claim not @is_left_alone()
+  claim not @is_left_alone() and @has_exited() == (old self).has_exited()
 
   // The command's own input stays open.
   claim (@input is none) == (old @input is none)
@@ -143,10 +160,10 @@ pub fn Process.cut_off(edit self, now: MonotonicTime) {
   match @stage {
     :running => @stage = :pausing(now + pause_limit)
     // With its pipes not held, it's safer for the command not to run again.
-    :pausing(until) | :holding(until) if now >= until => @kill()
-    :pausing(until) => if (@family.pause() catch _ { false }) { @stage = :holding(until) }
+    :pausing(until) | :holding(until) if now >= until => @kill(now)
+    :pausing(until) => if (@family.pause(orphans) catch _ { false }) { @stage = :holding(until) }
     :holding(until) => if @holds_pipes() {
-      _ = Exec.signal(@child, :term, true)
+      if @family.is_orphaned { @family.terminate() } else { _ = Exec.signal(@child, :term, true) }
       @stage = :signaling(until)
     }
     :signaling(until) => if now >= until or (@family.has_been_told() catch _ { false }) {
@@ -154,8 +171,8 @@ pub fn Process.cut_off(edit self, now: MonotonicTime) {
       @stage = :terminating(now + grace)
     }
     :terminating(until) => if now >= until { @stage = :killing(now + pause_limit) }
-    :killing(until) => if now >= until or (@family.pause() catch _ { false }) { @kill() }
-    :killed => {}
+    :killing(until) => if now >= until or (@family.pause(orphans) catch _ { false }) { @kill(now) }
+    :killed(_) | :gone => {}
   }
 }
 
@@ -167,19 +184,20 @@ fn Process.holds_pipes(edit self) -> Bool {
   @keeper is some(keeper) and keeper.has_just_answered()
 }
 
-fn Process.kill(edit self) {
+fn Process.kill(edit self, now: MonotonicTime) {
   @family.release(:kill)
-  _ = Exec.signal(@child, :kill, true)
-  @stage = :killed
+  if not @family.is_orphaned { _ = Exec.signal(@child, :kill, true) }
+  @stage = :killed(now + kill_limit)
 }
 
-// Returns when `cut_off` next has something to do, if the first call is due at `cut_off_at`.
+// Returns when there's next something to do, if a cut-off is due to start at `cut_off_at`.
 pub fn Process.deadline(self, cut_off_at: MonotonicTime?, now: MonotonicTime) -> MonotonicTime? {
   match @stage {
-    :running => cut_off_at
-    :pausing(_) | :holding(_) | :signaling(_) | :killing(_) => now + poll_interval
+    :running => if @family.is_orphaned { now + poll_interval } else { cut_off_at }
+    :pausing(_) | :holding(_) | :signaling(_) | :killing(_) | :gone => now + poll_interval
+    :terminating(_) | :killed(_) if @family.is_orphaned => now + look_interval
     :terminating(until) => until
-    :killed => none
+    :killed(_) => none
   }
 }
 
@@ -190,12 +208,58 @@ pub fn Process.awaited(self, has_pending: Bool) -> List<exec.Awaited> {
   awaited
 }
 
-// Returns how the command ended, or none if it's still running.
-pub fn Process.reap(self) -> Ending? { ending_of(@child) }
+// Returns how the shell ended, or none if it's still running.
+pub fn Process.reap(edit self, now: MonotonicTime) -> Ending? {
+  claim ending_of returned _ and every ending_of returned ending { ending == result }
+  claim @is_left_alone() == (old self).is_left_alone() and (result is none or @has_exited())
 
-// Lets go of a command that has been reaped, which closes its input and the pipes that were held.
-pub fn Process.into_witness(take self) -> Witness {
-  // If the shell exited by itself just as it was being paused, it may have left others paused.
+  ending = try ending_of(@child)
+  @family.mark_orphaned()
+
+  // If it exited by itself just as it was being paused, the others may have been missed.
+  if @stage is :holding(_) | :signaling(_) {
+    @keeper = none
+    @stage = :pausing(now + pause_limit)
+  }
+
+  ending
+}
+
+// Pauses whatever the shell left running, and returns whether all of that has come to rest.
+pub fn Process.pause_leftovers(edit self, orphans: Orphans) -> Bool {
+  proved require @is_left_alone()
+
+  @family.bring_to_rest(orphans) catch _ { false }
+}
+
+// Lets what the shell left running carry on, for good.
+pub fn Process.keep_leftovers(edit self) {
+  proved require @is_left_alone()
+
   @family.release(:cont)
-  take @witness
+}
+
+// Returns whether all that the shell left running has gone, or has been given up on after SIGKILL.
+// If so, it lets go of the pipes that were held.
+pub fn Process.has_gone(edit self, orphans: Orphans, now: MonotonicTime) -> Bool {
+  proved require @has_exited()
+  claim @has_exited() and result == @is_gone()
+  claim if result {
+    (old self).is_gone()
+      or Family.has_gone returned true
+      or (old @stage is :killed(until) and now >= until)
+  }
+
+  if @family.has_gone(orphans) or (@stage is :killed(until) and now >= until) {
+    @keeper = none
+    @stage = :gone
+  }
+
+  @stage is :gone
+}
+
+// Closes the pipe and starts to empty it, so a command that read from it now would see it end.
+pub fn Process.start_check(edit self, ending: Ending, written: Size, now: MonotonicTime) -> Check {
+  @input = none
+  Check.start(ending, @witness, written, now)
 }

@@ -4,11 +4,12 @@ import net
 import tasks
 import ./account { Account, Outcome }
 import ./backlog { Backlog }
-import ./ending { ending_of }
+import ./ending { Ending, ending_of }
 import ./hub { Hub, Stop }
 import ./notices { Notices }
+import ./orphans { Orphans, look_interval, reap_interval }
 import ./policy { Terms }
-import ./process { Process, StartFailure, poll_interval }
+import ./process { Process, StartFailure, pause_limit }
 import ./reader { batch_bytes }
 import ./spill_file { SpillFile }
 import ./witness { Check }
@@ -16,7 +17,15 @@ import ./witness { Check }
 // A reader as the user asked for it. Its command is a line for the shell.
 pub data Request { terms: Terms, command: Text }
 
-type Job = running(Process) | checking(Check) | ended(Outcome)
+type Job = started(Process, Phase) | ended(Outcome)
+
+type Phase =
+  | running
+  // The shell has ended. What it left running is paused, or cut off if the reader has failed.
+  | exited(ending: Ending, pause_until: MonotonicTime)
+  | checking(Check)
+  // What it left running is cut off, since it may not have had the whole stream.
+  | clearing(Outcome)
 
 type Relay {
   hub: Hub,
@@ -26,15 +35,26 @@ type Relay {
   admitted: Size = 0,
   drain_time: Duration?,
   drain_deadline: MonotonicTime? = none,
+  orphans: Orphans,
   notices: Notices = Notices.new(),
 }
-  // Each reader has a job, and until it finishes or fails, its command runs and isn't cut off, or
-  // else both that and the input have ended.
+  // Each reader has a job. Until it finishes or fails, none of its commands is cut off, and its
+  // shell runs unless the input has ended.
   claim @jobs.size == @hub.seats.size and every index, seat in @hub.seats {
     if seat.status is :active {
-      (@jobs[index] is :running(process) and process.is_left_alone())
-        or (@jobs[index] is :checking(_) and @hub.backlog.has_ended)
+      @jobs[index] is :started(process, phase)
+        and process.is_left_alone()
+        and (phase is :running or (phase is not :clearing(_) and @hub.backlog.has_ended))
     }
+  }
+
+  claim every job in @jobs {
+    if job is :started(process, phase) { phase is :running or process.has_exited() }
+  }
+
+  // Nothing is cut off for a reader that took the whole stream.
+  claim every index, job in @jobs {
+    if @hub.seats[index].status.took_whole_stream() { job is :ended(_) }
   }
 
   // A complete reader's command exited with 0, and its pipe was found empty.
@@ -87,6 +107,8 @@ pub fn run(requests: [Request], take backlog: Backlog, drain_time: Duration?) ->
   claim never uses Process.write except [Relay.feed]
   claim never uses Hub.mark_sent except [Relay.feed]
   claim never uses Process.close_input except [Relay.feed]
+  claim never uses Check.start except [Relay.start_check]
+  claim never uses Process.keep_leftovers except [Relay.settle]
 
   var relay = Relay.start(requests, backlog, drain_time)
   relay.run()
@@ -102,14 +124,17 @@ fn Relay.start(requests: [Request], take backlog: Backlog, drain_time: Duration?
   claim result.hub.seats.size == requests.size
     and every index, seat in result.hub.seats { seat.reader.terms == requests[index].terms }
 
+  orphans = Orphans.adopt(Clock.monotonic())
   var hub = Hub.new(requests.map(request => request.terms), backlog), jobs = List<Job>()
   for index, request in requests {
     invariant jobs.size == index and hub.seats.size == requests.size
     invariant every earlier, job in jobs {
       if hub.seats[earlier].status is :active {
-        job is :running(process) and process.is_left_alone()
+        job is :started(process, :running) and process.is_left_alone()
       }
     }
+
+    invariant every seat in hub.seats { not seat.status.took_whole_stream() }
 
     // An optional reader that blocks would hold everyone up if it closed its input unnoticed.
     notices_close = request.terms.policy is :block and not request.terms.is_essential
@@ -119,10 +144,10 @@ fn Relay.start(requests: [Request], take backlog: Backlog, drain_time: Duration?
       continue
     }
 
-    jobs.push(:running(started))
+    jobs.push(:started(started, :running))
   }
 
-  Relay { hub, jobs, drain_time }
+  Relay { hub, jobs, drain_time, orphans }
 }
 
 fn Relay.is_done(self) -> Bool { @jobs.all(job => job is :ended(_)) }
@@ -150,9 +175,16 @@ fn Relay.run(edit self) {
     invariant @input().starts_with((old self).input())
     invariant @hub.stop == old @hub.stop or is_founded(@hub.stop)
 
+    var has_new_exit = false
     for index in 0..@jobs.size {
-      @reap(index)
+      if @reap(index) { has_new_exit = true }
+    }
+
+    @look_at_orphans(has_new_exit)
+    for index in 0..@jobs.size {
+      @start_check(index)
       @settle(index)
+      @clear(index)
     }
 
     @pump()
@@ -191,26 +223,65 @@ fn Relay.account(self) -> Account {
   Account.of(@hub, outcomes)
 }
 
-// If a reader's command has ended, starts to check what it left in its pipe.
-fn Relay.reap(edit self, index: Size) {
+// Returns whether a reader's shell has just ended.
+fn Relay.reap(edit self, index: Size) -> Bool {
   claim @hub.spares_others(old @hub, index)
 
   // The ending is the one that the system gave, and only a reader that ended early fails here.
-  claim if old @jobs[index] is :running(_) and @jobs[index] is :checking(check) {
-    any ending_of returned ending { ending == check.ending }
+  claim if old @jobs[index] is :started(_, :running)
+      and @jobs[index] is :started(_, :exited(noted, _)) {
+    any ending_of returned ending { ending == noted }
   }
 
   claim identical(@hub, old @hub)
     or (ending_of returned some(_) and not (old @hub).is_drained(index))
 
-  :running(running) = @jobs[index] else return
-  ending = running.reap() else return
-  :running(process) = replace(edit @jobs[index], :ended(Outcome {})) else panic("it was running")
-  written = @hub.seats[index].reader.outbox.sent_bytes
-  @jobs[index] = :checking(Check.start(ending, process.into_witness(), written, Clock.monotonic()))
+  :started(process, phase) = edit @jobs[index] else return false
+  if phase is not :running { return false }
+  now = Clock.monotonic()
+  ending = process.reap(now) else return false
+  phase = :exited(ending, now + pause_limit)
 
-  // It mustn't hold the input up while it's checked.
+  // It mustn't hold the input up while it's cut off and checked.
   if not @hub.is_drained(index) { @hub.fail_reader(index, :quit) }
+  true
+}
+
+// An older look would miss what a shell has only just left behind.
+fn Relay.look_at_orphans(edit self, has_new_exit: Bool) {
+  is_awaited = @jobs.any(job => job is :started(_, phase) and phase is not :running)
+  interval = if is_awaited { look_interval } else { reap_interval }
+  now = Clock.monotonic()
+  if has_new_exit or now >= @orphans.looked_at + interval { @orphans.look(now) }
+}
+
+// Starts to check what a reader left in its pipe, once none of its commands can read from that.
+fn Relay.start_check(edit self, index: Size) {
+  claim identical(@hub, old @hub)
+
+  // A failed reader's input stays open until its commands have gone. Only the check can tell
+  // whether any other has quit, so its commands are paused first, or the time for that has run out.
+  claim before Process.start_check(process, ending, _, now) {
+    old @jobs[index] is :started(_, :exited(noted, pause_until))
+      and ending == noted
+      and if old @hub.seats[index].status is :active {
+        Process.pause_leftovers returned true or now >= pause_until
+      } else {
+        process.is_gone()
+      }
+  }
+
+  :started(process, phase) = edit @jobs[index] else return
+  :exited(ending, pause_until) = phase else return
+  now = Clock.monotonic()
+  is_ready = if @hub.seats[index].status is :active {
+    process.pause_leftovers(@orphans) or now >= pause_until
+  } else {
+    process.has_gone(@orphans, now)
+  }
+
+  written = @hub.seats[index].reader.outbox.sent_bytes
+  if is_ready { phase = :checking(process.start_check(ending, written, now)) }
 }
 
 // If a reader's check is over, gives it its result.
@@ -228,11 +299,46 @@ fn Relay.settle(edit self, index: Size) {
 
   claim Check.poll returned some(_) or identical(@hub, old @hub)
 
-  :checking(check) = edit @jobs[index] else return
-  outcome = check.poll(Clock.monotonic()) else return
-  @jobs[index] = :ended(outcome)
-  unread = outcome.unread else return @hub.fail_reader(index, :unchecked)
-  @hub.finish(index, outcome.ending == :exited(0), left_unread: not unread.is_empty())
+  // Only a reader that took the whole stream keeps what it left running, and it always does.
+  claim if old @jobs[index] is not :ended(_) {
+    (@jobs[index] is :ended(_)) == @hub.seats[index].status.took_whole_stream()
+      and (@jobs[index] is :ended(_)) == (Process.keep_leftovers called)
+  }
+
+  claim every Check.poll returned answer {
+    if answer is some(outcome) {
+      @hub.seats[index].status.took_whole_stream()
+        == ((old @hub).is_drained(index) and outcome.unread is some([]))
+    }
+  }
+
+  :started(process, phase) = edit @jobs[index] else return
+  :checking(check) = edit phase else return
+  outcome = check.poll(process.witness, Clock.monotonic()) else return
+  if outcome.unread is some(unread) {
+    @hub.finish(index, outcome.ending == :exited(0), left_unread: not unread.is_empty())
+  } else {
+    @hub.fail_reader(index, :unchecked)
+  }
+
+  if @hub.seats[index].status.took_whole_stream() {
+    process.keep_leftovers()
+    @jobs[index] = :ended(outcome)
+  } else {
+    phase = :clearing(outcome)
+  }
+}
+
+// Ends a failed reader's job, once all that it left running has gone.
+fn Relay.clear(edit self, index: Size) {
+  claim identical(@hub, old @hub)
+  claim if @jobs[index] is :ended(_) {
+    old @jobs[index] is :ended(_) or Process.has_gone returned true
+  }
+
+  :started(process, phase) = edit @jobs[index] else return
+  :clearing(outcome) = phase else return
+  if process.has_gone(@orphans, Clock.monotonic()) { @jobs[index] = :ended(copy outcome) }
 }
 
 // Feeds the readers and admits input, until the inbox is empty or a reader holds it up.
@@ -271,7 +377,7 @@ fn Relay.feed(edit self, index: Size) {
   // A reader is only shown the end of its input once it has had all that it's due.
   claim before Process.close_input(_) { last Hub.is_drained(_, index) returned true }
 
-  if edit @jobs[index] is :running(process) {
+  if edit @jobs[index] is :started(process, :running) {
     @hub.refill(index)
     if not @hub.pending(index).is_empty() {
       count = process.write(@hub.pending(index)) else return @hub.fail_reader(index, :quit)
@@ -287,15 +393,30 @@ fn Relay.cut_off_failed(edit self) {
   claim @hub.stop == old @hub.stop and @hub.backlog.has_same_stream(old @hub.backlog)
   claim identical(@hub, old @hub) or (old @hub).is_draining()
   claim every index, job in @jobs {
-    if @hub.must_cut_off(index) and job is :running(process) { not process.is_left_alone() }
+    if @hub.must_cut_off(index) and job is :started(process, :running) {
+      not process.is_left_alone()
+    }
+  }
+
+  // What a failed reader's shell has left running is cut off, though not in the middle of a check.
+  claim every index, job in @jobs {
+    if @hub.seats[index].status is not :active
+        and job is :started(process, :exited(_, _) | :clearing(_)) {
+      not process.is_left_alone()
+    }
   }
 
   now = Clock.monotonic()
   is_overdue = @limit_drain(now)
   for index, edit job in @jobs {
-    if edit job is :running(process) and (is_overdue or @hub.must_cut_off(index)) {
-      process.cut_off(now)
+    :started(process, phase) = edit job else continue
+    is_due = match phase {
+      :running => is_overdue or @hub.must_cut_off(index)
+      :exited(_, _) | :clearing(_) => @hub.seats[index].status is not :active
+      :checking(_) => false  // A keeper would hold the pipe that the check is reading to its end.
     }
+
+    if is_due { process.cut_off(@orphans, now) }
   }
 }
 
@@ -352,13 +473,15 @@ fn Relay.wait(edit self) {
   claim Stdin.read returned :ok(_) or @input() == (old self).input()
   claim @hub.backlog.has_ended == (old @hub.backlog.has_ended or Stdin.read returned :closed)
 
-  var awaited = List<exec.Awaited>(), timeout = forever
-  if @notices.awaited() is some(room) { awaited.push(room) }
   now = Clock.monotonic()
+  var awaited = List<exec.Awaited>(), timeout = @orphans.looked_at + reap_interval - now
+  if @notices.awaited() is some(room) { awaited.push(room) }
   for index, job in @jobs {
-    if job is :checking(_) { timeout = min(timeout, poll_interval) }
-    :running(process) = job else continue
-    awaited.append(process.awaited(has_pending: not @hub.pending(index).is_empty()))
+    :started(process, phase) = job else continue
+    if phase is :running {
+      awaited.append(process.awaited(has_pending: not @hub.pending(index).is_empty()))
+    }
+
     if process.deadline(@drain_deadline, now) is some(deadline) {
       timeout = min(timeout, deadline - now)
     }

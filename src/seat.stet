@@ -12,6 +12,9 @@ pub fn Status.name(self) -> Str {
   }
 }
 
+// Whether the reader is known to have read all that it was due, whatever its exit code.
+pub fn Status.took_whole_stream(self) -> Bool { self is :complete | :failed(:bad_exit) }
+
 pub type Failure =
   | not_started(reason: Text)
   | quit       // It exited, or closed its input, before it had read all that it was due.

@@ -44,28 +44,22 @@ pub fn Witness.stop_writing(self) {
 // A look at what's left of the `written` bytes, in the pipe of a command that has ended.
 pub type Check {
   pub readonly ending: Ending,
-  witness: Witness,
   written: Size,
   until: MonotonicTime,
   unread: List<u8> = [],
 }
 
 // This program's writing end has to be closed first.
-pub fn Check.start(
-  ending: Ending,
-  take witness: Witness,
-  written: Size,
-  now: MonotonicTime,
-) -> Check {
+pub fn Check.start(ending: Ending, witness: Witness, written: Size, now: MonotonicTime) -> Check {
   if witness is :helper(child) and Exec.stream(child, :input) is some(input) { Net.close(input) }
-  Check { ending, witness, written, until: now + answer_limit }
+  Check { ending, written, until: now + answer_limit }
 }
 
 // Never waits. Returns none if the helper has yet to answer, and then has to be called again.
-pub fn Check.poll(edit self, now: MonotonicTime) -> Outcome? {
+pub fn Check.poll(edit self, witness: Witness, now: MonotonicTime) -> Outcome? {
   claim if result is some(outcome) { outcome.ending == old @ending } else { now < @until }
 
-  is_known = match @witness {
+  is_known = match witness {
     :reading_end(pipe) => read_available(pipe, edit @unread, @written) is not :broken
     :helper(child) => {
       if Exec.stream(child, :output) is some(output)

@@ -32,6 +32,7 @@ END
 
 printf 'one\ntwo\n' > short
 yes "$(printf '%099d' 0 | tr 0 x)" | head -n 720 > long
+seq 1000000 > numbers
 
 # check NAME INPUT EXIT_CODE OUTPUT WORDS_IN_THE_ACCOUNT ARGUMENTS...
 # The output goes through a pipe, so it includes what's printed after the program has exited.
@@ -68,6 +69,34 @@ check server short 0 'alive\none\ntwo\n' 'server .* complete' -e backup block 's
 check failed_server short 0 'alive\none\ntwo\n' 'error (exit code 3)' \
   -e backup block 'sleep 3; cat' -o server skip '(sleep 1; echo alive) & cat > /dev/null; exit 3'
 
+# The others don't wait for a leftover that takes all of its 5 seconds.
+check others_go_on numbers 0 '1000000\nstill there\n' quit -m 64K -e backup block 'wc -l' \
+  -o stubborn block 'trap "" TERM; exec 3<&0; (sleep 3; echo still there; sleep 30; echo late) &'
+
+# This reader fails when it closes its input, and leaves a command behind later.
+check closed_first numbers 0 'finished\n' 'quit.*(exit code 7)' \
+  -o deaf block 'exec <&-; sleep 0.5; echo finished; (sleep 2; echo late) & exit 7'
+
+# A command is found even if it keeps handing over to a child, or its parent has left the session.
+echo 'if [ -e hops.code ]; then echo outlived; else sh hop.sh & fi' > hop.sh
+check hops short 1 '' quit -e b block 'sh hop.sh'
+check under_a_session short 1 '' quit -e b block \
+  'exec 3<&0; ((sleep 2; sh up.sh <&3) & exec setsid sleep 3) & sleep 0.5'
+
+check shell_killed short 1 '' 'quit.*(signal 9)' \
+  -e b block 'exec 3<&0; sh slow.sh <&3 | sh up.sh & sleep 0.5; kill -9 $$'
+
+# A server that exits doesn't linger as a zombie.
+check reaped short 0 '' complete -o server block 'sleep 1 & echo $! > pid; cat > /dev/null' \
+  -e backup block 'cat > /dev/null; until [ -s pid ] && [ ! -e "/proc/$(cat pid)" ]; do sleep 0.1; done'
+
 status=0
 for pid in $cases; do wait "$pid" || status=1; done
+
+# Nobody waits 5 seconds for a reader that left nothing, a command that dies of SIGTERM or a server.
+for command in 'exit 1' 'sleep 30 &' 'sleep 5 & cat'; do
+  timeout 4 "$PROGRAM" -o brief block "$command" < short > out 2> err \
+    || { echo "$command was waited for: $(cat err)"; status=1; }
+done
+
 exit "$status"
