@@ -1,7 +1,6 @@
 # Notes
 
 ## Open questions about the spec
-- **Should fanout keep descriptors and processes back from optional readers?** Readers start in the order given, and about 200 use up a hard limit of 1,024 descriptors. An essential one after them then can't start, and a cut-off can't pause anyone, which README.md gives as a limit of rule 5. The alternative is to start the essential ones first, and refuse the optional ones that would leave too few.
 - **Has a reader taken the whole stream if its shell exits first, but a background command has already emptied the pipe?** I say yes, as the account always has, so that command is kept. It has had every byte. Which of the two comes first can vary from run to run, so a script should `wait`.
 - **What if there's no telling whether a reader took the whole stream,** because its helper was killed or didn't answer? I cut off what it left running, since a published fragment is worse than a lost server.
 
@@ -13,6 +12,7 @@
 5. A reader that's cut off, or that quits early, never has any of its commands take part of the stream for the whole, within the limits that README.md gives.
 6. The exit code is 0 only if every essential reader finished.
 7. A reader that's cut off can still tidy up on SIGTERM, and none of its commands outlives the run. The same goes for what a reader leaves running when it quits early.
+8. A run that fanout accepts never fails a reader, or skips a step of a cut-off, because fanout used up its own descriptors.
 
 ## Other rules
 - An essential reader that uses up its disk allowance holds the input up until it has caught up a little.

@@ -41,7 +41,16 @@ A `block` reader that stops reading but keeps its input open, as `head | less` d
 
 A reader is complete if it reads all that it's sent, up to the end of the stream, and exits with 0. Ctrl-C, SIGTERM and SIGHUP cut every reader off, and the account is still printed. To finish cleanly, end the input instead.
 
-The exit code is 0 if every essential reader is complete, 1 if one failed, 2 for a mistake in the command line, and 3 if the input couldn't be read or the report couldn't be saved.
+The exit code is 0 if every essential reader is complete, 1 if one failed, 2 for a mistake in the command line or too low a limit on open files, and 3 if the input couldn't be read or the report couldn't be saved.
+
+## How many readers fit
+fanout needs 32 open files, 12 more for each reader, and up to 171 for the largest `spill` allowance. It needs more if it inherits over half a dozen. That lets all the readers run, spill and be cut off at once. It raises its own limit to the hard one, `ulimit -Hn`. If that's too low, it starts nothing and reads nothing, and says what limit would do.
+
+| Limit | With no `spill` | With `spill=1G` | With any allowance |
+|-|-:|-:|-:|
+| 256 | 18 | 11 | 4 |
+| 1,024 | 82 | 75 | 68 |
+| 4,096 | 338 | 331 | 324 |
 
 ## When a reader is cut off
 Each of its commands gets SIGTERM, and SIGKILL 5 seconds later if it's still there. Meanwhile fanout keeps the reader's input open, and every pipe between its commands, including those inside scripts. So in `gzip | upload`, the uploader sees no end of input when gzip dies, and can't take part of the stream for the whole. The other readers carry on.
@@ -61,7 +70,7 @@ Some things are out of fanout's reach. Where one of these applies, use a format 
 - **A command that's run as another user,** as by `sudo`. It may not get the signals, may outlive the run, and may then see its input end. A pipe is only held if fanout may look into a process at one of its ends, and may open it.
 - **Commands that are joined by a socket or a terminal,** and not by a pipe. ksh93 joins its pipelines that way, and Node its children.
 - **A script that carries on after one of its commands has died,** as `cat > file; publish file` does under a trap that doesn't exit. Write `&&`.
-- **Commands that can't be found and paused,** as when fanout has run out of descriptors, or on a system without /proc/PID/task/TID/children, which the usual kernels have. They get SIGKILL after 5 seconds, and no SIGTERM. One that's in a process group of its own, as under `timeout` or `setsid`, dies a moment after the rest, and may see its input end first. If the shell had already quit, such a command may not be killed at all, and if the input had ended too, any of them may see it end early.
+- **Commands that can't be found and paused,** as when fanout's limit on open files is lowered while it runs, or on a system without /proc/PID/task/TID/children, which the usual kernels have. They get SIGKILL after 5 seconds, and no SIGTERM. One that's in a process group of its own, as under `timeout` or `setsid`, dies a moment after the rest, and may see its input end first. If the shell had already quit, such a command may not be killed at all, and if the input had ended too, any of them may see it end early.
 - **A command that has left the reader's session,** as by `setsid`, when the reader quits. It may be missed, and then runs on and sees its input end.
 - **A reader whose shell itself dies of a signal.** Its commands may be killed with no time to tidy up. One that's in a process group of its own dies a moment after the rest, and may see its input end first.
 - **fanout being killed outright,** by SIGKILL or a second Ctrl-C. Its readers are killed too, but may see their input end first. What a shell had already left behind isn't killed, and may stay paused.
@@ -102,6 +111,7 @@ These hold whatever the order of events. They don't rule out a crash or a wait t
 - That the disk gives back the bytes that were spilled, and that its space is freed.
 - That a `skip` reader skips no more than it has to, and that a full disk drops the right reader.
 - That the loop wakes when a pipe has room, a command exits or a deadline passes, so that the others do go on to finish.
+- That the open files which a run asks for are enough.
 - That each reader's bytes go to its own command.
 - The command line, the account's text and JSON, and how the system's pipes, processes and signals behave.
 

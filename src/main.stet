@@ -9,15 +9,26 @@ import system
 import tasks
 import ./account { Account }
 import ./backlog { Backlog }
+import ./descriptors
 import ./options { Invalid, Options }
 import ./process
 import ./relay { Request }
 import ./report
 import ./spool { Spool }
 
-fn new_backlog(options: Options, requests: [Request]) -> Backlog {
+// Running out later could fail an essential reader, or spoil a cut-off.
+fn check_open_files(readers: Size, largest_allowance: Size) {
+  limit = descriptors.limit() else fail Invalid { message: "can't read the limit on open files" }
+  needed = descriptors.needed(readers, largest_allowance)
+  if limit < needed {
+    fail Invalid {
+      message: "the limit on open files is {limit}, but this run needs ulimit -n {needed}",
+    }
+  }
+}
+
+fn new_backlog(options: Options, largest_allowance: Size) -> Backlog {
   folder = options.spill_folder()
-  largest_allowance = requests.map(request => request.terms.policy.disk_allowance()).max() else 0
 
   // A folder that's wrong is better found now than hours into the stream.
   if largest_allowance > 0 {
@@ -56,12 +67,22 @@ fn run(options: Options) -> u8 {
     relay.run never called
   }
 
+  // No reader starts, and no input is read, until the limit has been checked for all of them.
+  claim before relay.run(readers, _, _) {
+    any check_open_files(count, allowance) returned _ {
+      count == readers.size
+        and every reader in readers { reader.terms.policy.disk_allowance() <= allowance }
+    }
+  }
+
   if options.report is some(file) and is_the_input(file.path()) {
     fail Invalid { message: "--report would overwrite the input" }
   }
 
   requests = options.requests()
-  account = relay.run(requests, new_backlog(options, requests), options.drain)
+  largest_allowance = requests.map(request => request.terms.policy.disk_allowance()).max() else 0
+  check_open_files(requests.size, largest_allowance)
+  account = relay.run(requests, new_backlog(options, largest_allowance), options.drain)
   io.print_error("fanout: {account.text()}")
   if options.report is some(file) {
     save_report(account, file.path()) catch e {

@@ -46,7 +46,24 @@ pub fn Spool.is_empty(self) -> Bool { @segments.is_empty() }
 // Returns the size at which the newest file is full.
 fn Spool.file_bytes(self) -> Int {
   in_older_files = if @segments.last() is some(last) { last.start - @segments[0].start } else { 0 }
-  min(max(first_file_bytes, in_older_files / 4), @max_file_bytes)
+  file_bytes_after(in_older_files, @max_file_bytes)
+}
+
+fn file_bytes_after(in_older_files: Int, max_file_bytes: Size) -> Int {
+  min(max(first_file_bytes, in_older_files / 4), max_file_bytes)
+}
+
+// Returns the most files that a spool has open, while it's within this allowance.
+pub fn max_files(largest_allowance: Size) -> Int {
+  var files = 0, bytes = 0
+  while bytes < largest_allowance {
+    // No file is empty, but just one byte of the oldest may still be needed.
+    full = file_bytes_after(bytes, largest_allowance / files_per_allowance)
+    bytes += if files == 0 { 1 } else { max(full, 1) }
+    files += 1
+  }
+
+  files
 }
 
 // Adds the bytes at offset `at`, which follow any that it has. If it fails, it has none of them.

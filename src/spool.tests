@@ -74,3 +74,30 @@ test "at any pace, the disk that's wasted is small beside the most that was ever
     expect spool.disk_in_use() - (end - start) <= most_needed / 3 + (128 << 10)
   }
 }
+
+// Adds pieces of these sizes for a reader that only moves on when its allowance makes it, and
+// returns the most files that were open.
+fn most_files(allowance: Size, pieces: [Int]) -> Int {
+  var spool = Spool.new(".", allowance), end = 0, most = 0
+  for size in pieces {
+    spool.trim(max(end + size - allowance, 0))
+    spool.add(end, List.filled(size, u8(0)))
+    end += size
+    most = max(most, spool.segments.size)
+  }
+
+  most
+}
+
+test "a small allowance that's filled a byte at a time takes just the files that are set aside" {
+  allowance = each(1, 2, 63, 64, 127, 128, 191, 1000)
+  expect most_files(allowance, List.filled(2 * allowance, 1)) == max_files(allowance)
+}
+
+type Mebibytes = Int where 1 <= it <= 12
+
+test "at any pace, a spool has no more files than are set aside" (size: Mebibytes, pages: Pages) {
+  allowance = size << 20
+  pieces = List.filled((allowance + (1 << 20)) / (pages * 4096), pages * 4096)
+  expect most_files(allowance, pieces) <= max_files(allowance)
+}
