@@ -86,6 +86,10 @@ check under_a_session short 1 '' quit -e b block \
 check shell_killed short 1 '' 'quit.*(signal 9)' \
   -e b block 'exec 3<&0; sh slow.sh <&3 | sh up.sh & sleep 0.5; kill -9 $$'
 
+# Reaping a daemon's first process leaves the rest of its group alone.
+check daemon short 0 'alive\none\ntwo\n' 'server .* complete' -e backup block 'sleep 5; cat' \
+  -o server block 'setsid sh -c "(sleep 3; echo alive) & sleep 0.5" & cat > /dev/null'
+
 # A server that exits doesn't linger as a zombie.
 check reaped short 0 '' complete -o server block 'sleep 1 & echo $! > pid; cat > /dev/null' \
   -e backup block 'cat > /dev/null; until [ -s pid ] && [ ! -e "/proc/$(cat pid)" ]; do sleep 0.1; done'
