@@ -59,7 +59,9 @@ spec fn spares_the_rest(before: [Seat], after: [Seat]) -> Bool {
     terms = seat.reader.terms
     after[index].reader.terms == terms
       and (after[index].status == seat.status
-        or (terms.policy is :spill(_) and not terms.is_essential))
+        or (terms.policy is :spill(_)
+          and not terms.is_essential
+          and not after[index].status.took_whole_stream()))
   }
 }
 

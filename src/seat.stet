@@ -72,7 +72,8 @@ pub fn Seat.apply_policy(edit self, backlog: Backlog, memory_start: Int) {
   claim @is_sound(backlog) and @allows(memory_start) and @reader.terms == old @reader.terms
   claim if (old @reader).is_intact(backlog) { @reader.is_intact(backlog) }
   claim @status == old @status
-    or (@reader.terms.policy is :spill(_)
+    or (@status is :failed(:over_allowance)
+      and @reader.terms.policy is :spill(_)
       and not @reader.terms.is_essential
       and not (old self).allows(memory_start))
 
