@@ -1,24 +1,30 @@
 # Notes
 
 ## Open questions about the spec
-- **Has a reader taken the whole stream if its shell exits first, but a background command has already emptied the pipe?** I say yes, as the account always has, so that command is kept. It has had every byte. Which of the two comes first can vary from run to run, so a script should `wait`.
-- **What if there's no telling whether a reader took the whole stream,** because its helper was killed or didn't answer? I cut off what it left running, since a published fragment is worse than a lost server.
+- **Has a start taken a last record whole if that has no delimiter, and it crashed before the input ended?** I say no, since it couldn't know that the record was over. So the next start is sent that record again.
+- **From where is "further back than that" counted?** I count 1M plus SIZE back from the furthest point that any start has read to, so that it doesn't depend on how full the pipe was. For that, fanout also keeps a copy of the 64K that a pipe holds.
 
 ## Rules that must always hold
 1. A lossless reader is sent every byte in order, or is reported as failed.
-2. A skipping reader is sent only whole records, in order and once each, and its records sent plus its records skipped equal the records offered.
+2. A skipping reader is sent only whole records, in order and once each unless a restart sends one again, and its records sent plus its records skipped equal the records offered.
 3. An optional reader that quits or uses up its disk allowance never stops the others, and a skipping reader never holds anyone up.
 4. The backlog keeps every byte that a lossless reader still needs, and stays within the memory and the disk that I allowed.
 5. A reader that's cut off, or that quits early, never has any of its commands take part of the stream for the whole, within the limits that README.md gives.
 6. The exit code is 0 only if every essential reader finished.
 7. A reader that's cut off can still tidy up on SIGTERM, and none of its commands outlives the run. The same goes for what a reader leaves running when it quits early.
-8. A run that fanout accepts never fails a reader, or skips a step of a cut-off, because fanout used up its own descriptors.
+8. A run that fanout accepts never fails a reader, or skips a step of a cut-off, because fanout used up its own descriptors, however often its readers restart.
+9. Every start of a reader begins at the beginning of a record. A lossless reader's starts leave no gap, so if it's complete, together they were sent every byte.
+10. No two starts of one reader run at once, and none is shown an early end of input, within the limits that README.md gives.
+11. Sent plus missed equals offered, and what's sent again counts once.
+12. An optional reader that keeps crashing never holds the others up.
 
 ## Other rules
 - An essential reader that uses up its disk allowance holds the input up until it has caught up a little.
 - When an essential reader fails with input still to read, the run stops and the others are cut off. If the input has ended, they finish.
 - An optional reader with the policy `block` may hold everyone up, but only until it exits, or all of its commands and its shell have closed their input. One that keeps its input open is slow, and hasn't quit.
 - A reader that only closes its input may finish its work. What it leaves running is cut off when its shell exits.
+- A reader has taken the whole stream even if its shell exits first, so long as a background command has already emptied the pipe. That command is kept. Which comes first can vary from run to run, so a script should `wait`.
+- If there's no telling whether a reader took the whole stream, because its helper was killed or didn't answer, what it left running is cut off.
 - A shell whose trap waits for an end of input is killed with its trap not run, so rule 5 outranks rule 7.
 - A record is a line, or with `--null` the bytes up to and including a NUL. Bytes after the last delimiter are one more record.
 - Sizes are in powers of 1,024. `--memory` is from 1 byte to 1T, and is reserved at the start, so an amount that the system refuses ends the program with 102 before any reader starts.
@@ -38,3 +44,9 @@
 - What a reader leaves running becomes fanout's child until the run ends. A leftover that SIGKILL can't reach is given up on after 2 seconds.
 - A cut-off holds every pipe that the reader's commands have open at that moment, even one that had been sent the whole stream. Pipes that they make afterwards, as to tidy up, end as usual.
 - The commands are paused for a moment before SIGTERM, so they also get SIGCONT. If they can't be paused and their pipes held within 5 seconds, as when the system has no processes to spare or none of them can be found, they get SIGKILL with no SIGTERM.
+- A reader that's to be restarted has what it left running cut off, even if it took the whole stream and only `--replay` gives it more.
+- A reader that crashes before the input ends is restarted, even if the input then ends with nothing more for it.
+- What a skipping reader left in its pipe, and what was on its way to it, goes to its next start and is never skipped.
+- A restart counts once it's tried, so one that's called off during the wait doesn't. If the command can't be started, the reader fails and isn't tried again.
+- What's kept for `--restart` and `--replay` is reserved at the start, as `--memory` is. `--replay NAME 0` is the same as none.
+- A `skip` reader with `--restart` has no FANOUT_FIRST_RECORD, even if fanout was given one.
