@@ -9,6 +9,8 @@ pub type Policy =
   // With a `max_lag`, it also skips the records that are more than that many bytes old.
   | skip(max_lag: Size?)
 
+pub type Replay = Int where 0 <= it <= 64 << 20
+
 pub data Terms { name: Text, policy: Policy, is_essential: Bool }
 
 // Reads "block", "spill=SIZE", "skip" or "skip=SIZE".

@@ -1,5 +1,6 @@
 // The newest part of the stream, kept in a fixed amount of memory. Bytes are named by their offset
 // in the whole stream.
+import ./records { count_delimiters, delimiters_in }
 
 pub type Capacity = Int where 1 <= it <= 1 << 40
 
@@ -80,4 +81,51 @@ pub fn Ring.read(self, at: Size, to: Size) -> List<u8> {
   var bytes = copy @piece(at, to)
   if at + bytes.size < to { bytes.extend(@piece(at + bytes.size, to)) }
   bytes
+}
+
+// Returns the bytes from `from` up to `to`, split where the ring wraps around.
+fn Ring.pieces(self, from: Size, to: Size) -> ([u8], [u8]) {
+  proved require @start <= from <= to <= @end
+  claim result.0.size + result.1.size == to - from
+  claim result.0 == @stream[from..from + result.0.size]
+  claim result.1 == @stream[from + result.0.size..to]
+
+  first = @cell(from)
+  before_wrap = min(to - from, @cells.size - first)
+  (@cells[first..first + before_wrap], @cells[..to - from - before_wrap])
+}
+
+// Returns the offset of the first such byte from `from` up to `to`.
+pub fn Ring.find(self, byte: u8, from: Size, to: Size) -> Size? {
+  proved require @start <= from <= to <= @end
+  claim if result is some(found) { from <= found < to and @stream[found] == byte }
+  claim every at in from..(result else to) { @stream[at] != byte }
+
+  (older, newer) = @pieces(from, to)
+  if older.find(byte) is some(index) { return from + index }
+  from + older.size + try newer.find(byte)
+}
+
+// Returns the offset of the last such byte from `from` up to `to`.
+pub fn Ring.find_last(self, byte: u8, from: Size, to: Size) -> Size? {
+  proved require @start <= from <= to <= @end
+  claim match result {
+    some(found) => from <= found < to
+      and @stream[found] == byte
+      and every at in found + 1..to { @stream[at] != byte }
+    none => every at in from..to { @stream[at] != byte }
+  }
+
+  (older, newer) = @pieces(from, to)
+  if newer.find_last(byte) is some(index) { return from + older.size + index }
+  from + try older.find_last(byte)
+}
+
+// Returns how many such bytes there are from `from` on.
+pub fn Ring.count_from(self, byte: u8, from: Size) -> Int {
+  proved require @start <= from <= @end
+  claim result == delimiters_in(@stream[from..], byte)
+
+  (older, newer) = @pieces(from, @end)
+  count_delimiters(older, byte) + count_delimiters(newer, byte)
 }

@@ -35,3 +35,14 @@ test "a ring holds what a plain list would" (capacity: SmallCapacity, steps: Lis
     expect ring.free() == capacity - plain.size
   }
 }
+
+test "bytes are found and counted on both sides of the wrap" {
+  var ring = Ring.new(6)
+  ring.append("xxxa,")
+  ring.trim(3)
+  ring.append("bc,d")
+  expect ring.find(',', 3, 9) == 4 and ring.find(',', 5, 9) == 7 and ring.find(',', 5, 7) is none
+  expect ring.find_last(',', 3, 9) == 7 and ring.find_last(',', 3, 7) == 4
+  expect ring.find_last(',', 5, 7) is none
+  expect ring.count_from(',', 4) == 2 and ring.count_from(',', 9) == 0
+}
