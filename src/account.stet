@@ -67,8 +67,7 @@ pub fn Account.of(hub: Hub, outcomes: [Outcome]) -> Account {
   claim result.has_input_ended == hub.backlog.has_ended
   claim every index, entry in result.entries {
     entry.ending == outcomes[index].ending
-      and entry.sent.bytes
-        == hub.seats[index].reader.outbox.sent_bytes - (outcomes[index].unread else []).size
+      and entry.sent.bytes == hub.seats[index].reader.read_to(outcomes[index].unread else [])
   }
 
   var entries = List<Entry>()
@@ -190,6 +189,7 @@ pub fn describe_failure(failure: Failure) -> Text {
     :quit => "quit before the end of the stream"
     :bad_exit => "ended with an error"
     :unchecked => "couldn't check what it had read"
+    :too_long => "its unfinished record was too long to send again"
     :over_allowance => "used up its disk allowance"
     :disk_failed(reason) => "the disk failed: {reason}"
     :too_slow => "ran out of time to drain"

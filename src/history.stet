@@ -74,6 +74,20 @@ pub fn History.add(edit self, bytes: [u8]) {
 // Returns the furthest that any start has read to, if the latest left so many bytes in its pipe.
 pub fn History.read_to(self, unread: Size) -> Size { max(@furthest, @next - unread) }
 
+// Returns the bytes that no start has read, if the latest left these in its pipe.
+pub fn History.never_read(self, unread: [u8]) -> List<u8> {
+  claim result.size == @kept.end - @read_to(unread.size)
+  claim if @kept.stream[..@next].ends_with(unread) {
+    result == @kept.stream[@read_to(unread.size)..]
+  }
+
+  read_to = @read_to(unread.size)
+  from = max(read_to, @next)
+  var bytes = copy unread.last_items(from - read_to)
+  if from < @kept.end { bytes.extend(@kept.read(from, @kept.end)) }
+  bytes
+}
+
 // Whether a new start should begin here, once the earlier ones have read up to `read_to`: at the
 // first record that begins within the replay, or at the unfinished one if that's further back.
 pub spec fn History.resumes_at(self, at: Int, read_to: Int) -> Bool {

@@ -25,6 +25,11 @@ pub type Hub {
     seat.reader.is_intact(@backlog) or (seat.reader.terms.policy is :spill(_) and @has_misread)
   }
 
+  // No reader is restarted more often than the user allowed.
+  claim every seat in @seats {
+    seat.restarts + Int(seat.is_down) <= (seat.reader.terms.restart?.times else 0)
+  }
+
   // An essential reader is only blamed for a stop if it failed by itself.
   claim if @stop is some(:essential_failed(name)) {
     any seat in @seats { seat.can_stop_run() and seat.reader.terms.name == name }
@@ -202,6 +207,7 @@ fn Hub.trim(edit self) {
 pub fn Hub.refill(edit self, index: Size) {
   claim @spares_others(old self, index) and @completes_nobody(old self)
   claim @seats[index].reader.outbox.sent == old @seats[index].reader.outbox.sent
+  claim @seats[index].reader.written() == (old @seats[index].reader).written()
   claim @seats[index].status == old @seats[index].status or SpillFile.read failed _
 
   edit seat = @seats[index]
@@ -214,7 +220,7 @@ pub fn Hub.refill(edit self, index: Size) {
 // Returns the bytes to write to a reader next.
 pub fn Hub.pending(self, index: Size) -> [u8] {
   seat = @seats[index]
-  if seat.status is :active { seat.reader.outbox.pending() } else { [] }
+  if seat.status is :active { seat.reader.pending() } else { [] }
 }
 
 pub fn Hub.mark_sent(edit self, index: Size, count: Size) { @seats[index].reader.mark_sent(count) }
@@ -223,28 +229,66 @@ pub fn Hub.mark_sent(edit self, index: Size, count: Size) { @seats[index].reader
 pub fn Hub.is_drained(self, index: Size) -> Bool {
   spec seat = @seats[index]
   claim result
-    == (seat.status is :active
-      and @backlog.has_ended
-      and seat.reader.has_had_all(@backlog.memory.stream))
+    == (seat.is_up() and @backlog.has_ended and seat.reader.has_had_all(@backlog.memory.stream))
 
-  @seats[index].status is :active and @seats[index].reader.is_drained(@backlog)
+  @seats[index].is_up() and @seats[index].reader.is_drained(@backlog)
+}
+
+// Whether a new start of a reader's command would be sent anything, or may be once there's more
+// input.
+pub fn Hub.has_more_for(self, index: Size, left_unread: Bool) -> Bool {
+  not @is_drained(index)
+    or left_unread
+    or (@seats[index].reader.history is some(history) and history.has_replay())
 }
 
 // Records that a reader's command has exited.
 pub fn Hub.finish(edit self, index: Size, has_succeeded: Bool, left_unread: Bool) {
-  claim @spares_others(old self, index) and @seats[index].status is not :active
+  claim @spares_others(old self, index) and not @seats[index].is_up()
   claim if old @seats[index].status is :active {
     (@seats[index].status is :complete)
       == ((old self).is_drained(index) and has_succeeded and not left_unread)
   }
 
-  if not @is_drained(index) or left_unread {
+  // A reader is restarted just if it crashed with a restart to spare, and more to be sent.
+  claim @seats[index].awaits_restart()
+    == (old @seats[index].status is :active
+      and not has_succeeded
+      and (old @seats[index]).has_restarts_left()
+      and (old self).has_more_for(index, left_unread))
+
+  if @seats[index].status is not :active { return }
+  if not has_succeeded and @seats[index].has_restarts_left() and @has_more_for(index, left_unread) {
+    @seats[index].is_down = true
+  } else if not @is_drained(index) or left_unread {
     @fail_reader(index, :quit)
   } else if not has_succeeded {
     @fail_reader(index, :bad_exit)
   } else {
     @seats[index].status = :complete
   }
+}
+
+// Takes a crashed reader back to where its next start begins, given how many bytes it left in its
+// pipe. It fails if that's too far back.
+pub fn Hub.rewind(edit self, index: Size, unread: Size) {
+  proved require index < @seats.size and @seats[index].awaits_restart()
+  claim @spares_others(old self, index)
+  claim if @seats[index].status is :active {
+    @seats[index].is_down and @seats[index].reader.written().is_empty()
+  } else {
+    @seats[index].status is :failed(:too_long)
+  }
+
+  if not @seats[index].reader.rewind(unread) { @fail_reader(index, :too_long) }
+}
+
+// Records that a crashed reader's command is being started again.
+pub fn Hub.mark_restarted(edit self, index: Size) {
+  proved require index < @seats.size and @seats[index].awaits_restart()
+
+  @seats[index].is_down = false
+  @seats[index].restarts += 1
 }
 
 // Gives up on a reader, if it's still active. Without an essential one there's no use in reading

@@ -1,6 +1,6 @@
 import clock { FakeRandom }
 import system { FakeDisk }
-import ./policy { Policy }
+import ./policy { Policy, Replay, Restart, Times }
 import ./records { Tally }
 import ./spool { Spool }
 import ./seat { Failure, Seat, Status }
@@ -178,6 +178,71 @@ test "a reader fails if its bytes can't be read back" {
   expect hub.statuses() is [:failed(:disk_failed(_))]
 }
 
+fn Terms.restarting(self, times: Times, replay: Replay = 0) -> Terms {
+  Terms { ..self, restart: Restart { times, replay } }
+}
+
+// Has a reader's command crash with so many bytes in its pipe, and returns whether it's restarted.
+fn Hub.crash(edit self, index: Size, unread: Size) -> Bool {
+  @finish(index, has_succeeded: false, left_unread: unread > 0)
+  if @seats[index].awaits_restart() { @rewind(index, unread) }
+  if @seats[index].awaits_restart() { @mark_restarted(index) }
+  @seats[index].is_up()
+}
+
+test "an essential reader that crashes only stops the run once it has no restart left" {
+  var hub = hub_of(16, [essential(:block).restarting(1), optional(:block)])
+  expect hub.offer("one\ntwo\n") == 8 and hub.send(0) == "one\ntwo\n"
+  expect hub.crash(0, unread: 2) and hub.stop is none
+  expect hub.offer("six\n") == 4 and hub.send(0) == "two\nsix\n"
+  expect not hub.crash(0, unread: 0) and hub.statuses() == [:failed(:quit), :failed(:run_stopped)]
+}
+
+test "a reader isn't restarted if it exits with 0, or has been cut off" {
+  var hub = hub_of(4, [optional(:skip(none)).restarting(9), optional(:spill(0)).restarting(9)])
+  expect hub.offer("abcde") == 5
+  hub.finish(0, has_succeeded: true, left_unread: false)
+  expect not hub.crash(1, unread: 0)
+  expect hub.statuses() == [:failed(:quit), :failed(:over_allowance)]
+}
+
+test "once the input has ended, a reader is only restarted if there's something to send it" {
+  (replay, unread, again) = each((0, 0, ""), (2, 0, ""), (3, 0, "two"), (0, 1, "two"))
+  var hub = hub_of(16, [essential(:block).restarting(9, replay)])
+  expect hub.offer("one\ntwo") == 7 and hub.send(0) == "one\ntwo"
+  hub.end_input()
+  expect hub.crash(0, unread) == (again != "") and not hub.is_drained(0)
+  expect hub.send(0) == again
+  expect if again == "" { hub.statuses() == [:failed(:bad_exit)] } else { hub.is_drained(0) }
+}
+
+test "a reader that's down is merely slow" {
+  readers = [essential(:block), optional(:spill(2)), optional(:skip(none))]
+  var hub = hub_of(4, readers.map(terms => terms.restarting(1)))
+  for index in 0..3 { hub.finish(index, has_succeeded: false, left_unread: false) }
+  expect hub.offer("a\nb\nc\nd\n") == 4 and hub.statuses() == [:active, :active, :active]
+  hub.mark_restarted(0)
+  expect hub.send(0) == "a\nb\n" and hub.offer("c\nd\n") == 4
+  hub.mark_restarted(2)
+  expect hub.send(2) == "c\nd\n" and hub.statuses() == [:active, :failed(:over_allowance), :active]
+}
+
+test "what a skipping reader left unread is sent again, and what it skipped stays skipped" {
+  var hub = hub_of(4, [optional(:skip(none)).restarting(1)])
+  expect hub.offer("a\nb\n") == 4 and hub.send(0) == "a\nb\n"
+  expect hub.offer("c\nd\ne\n") == 6 and hub.send(0, max_bytes: 3) == "d\ne"
+  expect hub.crash(0, unread: 4) and hub.send(0) == "b\nd\ne\n"
+  expect hub.seats[0].reader.sent(hub.backlog, []) == Tally { bytes: 8, records: 4 }
+}
+
+test "a reader fails if it crashes over 1M into a record" {
+  record = "x".repeat((1 << 20) + 1)
+  var hub = hub_of(2 << 20, [essential(:block).restarting(1)])
+  expect hub.offer(record) == record.size and hub.send(0, record.size) == record
+  expect not hub.crash(0, unread: 0)
+  expect hub.statuses() == [:failed(:too_long)] and hub.stop == :essential_failed("essential")
+}
+
 type Small = Int where 1 <= it <= 12
 type Kind = block | spill | skip | skip_soon
 data Choice { kind: Kind, size: Small, is_essential: Bool }
@@ -300,4 +365,73 @@ test "in any order of events, each reader gets what its policy promises" (
     expect seat.reader.sent(hub.backlog, unread)
       == Tally { bytes: taken.size, records: whole_records(stream, taken, may_be_cut: true) }
   }
+}
+
+// A reader's starts, with a plain record of them. Offsets are in `once`, which has each byte that
+// was sent the first time that it was.
+type Starts { once: List<u8> = [], first: Int = 0, latest: List<u8> = [], furthest: Int = 0 }
+
+fn Starts.receive(edit self, bytes: [u8]) {
+  for byte in bytes {
+    at = @first + @latest.size
+    if at < @once.size { expect byte == @once[at] } else { @once.push(byte) }
+    @latest.push(byte)
+  }
+}
+
+// Ends the latest start with up to so many bytes in its pipe, and returns those.
+fn Starts.leave(edit self, max_unread: Size) -> List<u8> {
+  unread = copy @latest.last_items(max_unread)
+  @furthest = max(@furthest, @first + @latest.size - unread.size)
+  unread
+}
+
+fn Starts.begin_again(edit self, replay: Replay) {
+  var beginnings: List<Int> = [0]
+  for at, byte in @once {
+    if byte == '\n' { beginnings.push(at + 1) }
+  }
+
+  unfinished = beginnings.last_where(at => at <= @furthest) else panic("0 is one")
+  @first = min(unfinished, beginnings.first_where(at => at >= @furthest - replay) else unfinished)
+  @latest = []
+}
+
+type Event = step(Step) | crash(max_unread: SmallOrNone)
+type SmallOrNone = Int where 0 <= it <= 20
+
+test "in any order of events, each start resumes at the right record, and nothing counts twice" (
+  memory: Small,
+  choice: Choice,
+  replay: SmallOrNone,
+  events: List<Event>,
+  left_in_pipe: SmallOrNone,
+) {
+  terms = Terms { ..choice.terms(), is_essential: true }.restarting(1_000_000, replay)
+  var trial = Trial { hub: hub_of(memory, [terms]), received: [[]] }, starts = Starts {}
+  for event in events {
+    match event {
+      :step(step) => trial.play(step)
+      :crash(max_unread) => {
+        unread = starts.leave(max_unread)
+        expect trial.hub.seats[0].reader.sent(trial.hub.backlog, unread).bytes == starts.furthest
+        expect trial.hub.crash(0, unread.size)
+        starts.begin_again(replay)
+      }
+    }
+
+    starts.receive(replace(edit trial.received[0], []))
+  }
+
+  trial.hub.end_input()
+  starts.receive(trial.hub.send(0, 1 << 20))
+  expect trial.hub.is_drained(0) and starts.first + starts.latest.size == starts.once.size
+  if choice.kind is :block | :spill { expect starts.once == trial.stream }
+  _ = whole_records(trial.stream, starts.once, may_be_cut: false)
+
+  unread = starts.leave(left_in_pipe)
+  taken = starts.once[..starts.furthest]
+  records = whole_records(trial.stream, taken, may_be_cut: taken != starts.once)
+  expect trial.hub.seats[0].reader.sent(trial.hub.backlog, unread)
+    == Tally { bytes: taken.size, records }
 }

@@ -9,9 +9,13 @@ pub type Policy =
   // With a `max_lag`, it also skips the records that are more than that many bytes old.
   | skip(max_lag: Size?)
 
+pub type Times = Int where 1 <= it <= 1_000_000
 pub type Replay = Int where 0 <= it <= 64 << 20
 
-pub data Terms { name: Text, policy: Policy, is_essential: Bool }
+// How often a command that crashes is started again, and how many bytes it may have read ahead.
+pub data Restart { times: Times, replay: Replay = 0 }
+
+pub data Terms { name: Text, policy: Policy, is_essential: Bool, restart: Restart? = none }
 
 // Reads "block", "spill=SIZE", "skip" or "skip=SIZE".
 pub fn Policy.parse(text: Str) -> Policy? {

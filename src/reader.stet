@@ -1,6 +1,7 @@
 // One reader's position in the backlog, and what it has been sent.
 import ./backlog { Backlog }
 import ./excerpt { count_excerpt, counts_inside, is_excerpt, is_rising, splits_no_record }
+import ./history { History }
 import ./outbox { Outbox }
 import ./policy { Terms }
 import ./records { Tally, count_delimiters, delimiters_in, is_boundary }
@@ -16,6 +17,7 @@ pub type Reader {
   // Whether it has skipped the start of the record at its position, and so has to skip the rest.
   pub readonly is_mid_record: Bool = false,
   pub readonly outbox: Outbox,
+  pub readonly history: History? = none,  // Only a reader that can be restarted has one.
   batch_end: Size = 0,  // The offset after the last byte that was put in the outbox.
   // The offset of every byte that was put in the outbox. Only proofs see it, so it takes no memory.
   pub readonly offsets: ProofOnly<List<Int>> = proof_only([]),
@@ -28,9 +30,30 @@ pub type Reader {
     @offsets.size == @position and every i, at in @offsets { at == i }
   }
 
+  claim match @history {
+    some(history) => @terms.restart?.replay == history.replay
+      and history.delimiter == @outbox.delimiter
+      and history.kept.stream == @outbox.sent
+    none => @terms.restart is none
+  }
+
 pub fn Reader.new(terms: Terms, delimiter: u8) -> Reader {
-  Reader { terms, outbox: Outbox.new(delimiter) }
+  history = terms.restart.map(restart => History.new(restart.replay, delimiter))
+  Reader { terms, outbox: Outbox.new(delimiter), history }
 }
+
+// All that has been written to the latest start of its command.
+pub spec fn Reader.written(self) -> [u8] {
+  if @history is some(history) { @outbox.sent[history.first..history.next] } else { @outbox.sent }
+}
+
+pub fn Reader.written_bytes(self) -> Size {
+  claim result == @written().size
+
+  if @history is some(history) { history.next - history.first } else { @outbox.sent_bytes }
+}
+
+fn Reader.is_resending(self) -> Bool { @history is some(history) and history.is_resending() }
 
 // Whether the reader has been handed just what its policy says of this stream so far: for a
 // lossless one its start, and for a skipping one some of its whole records.
@@ -67,7 +90,7 @@ pub spec fn Reader.follows(self, backlog: Backlog) -> Bool {
 
 // Whether the reader has been sent all that its policy promises of this stream.
 pub spec fn Reader.has_had_all(self, stream: [u8]) -> Bool {
-  @outbox.is_empty() and match @terms.policy {
+  @outbox.is_empty() and not @is_resending() and match @terms.policy {
     :block => @outbox.sent == stream
     :spill(_) => @outbox.sent_bytes == stream.size
     :skip(_) => @position == stream.size
@@ -151,47 +174,76 @@ pub fn Reader.skip_to(edit self, backlog: Backlog, to: Int) {
   @position = to
 }
 
+// Returns the bytes to write next. Any that are to be sent again come before the outbox.
+pub fn Reader.pending(self) -> [u8] {
+  if @history is some(history) and history.is_resending() {
+    history.pending()
+  } else {
+    @outbox.pending()
+  }
+}
+
 pub fn Reader.mark_sent(edit self, count: Size) {
-  require count <= @outbox.pending().size
+  require count <= @pending().size
   claim @outbox.sent + @outbox.pending() == old @outbox.sent + (old @outbox).pending()
+  claim @written() == (old self).written() + (old self).pending()[..count]
+
+  if edit @history is some(history) {
+    if history.is_resending() { return history.mark_resent(count) }
+    history.add(@outbox.pending()[..count])
+  }
 
   @outbox.mark_sent(count)
 }
 
+// Goes back to where a new start begins, if the latest left so many bytes in its pipe. Returns
+// false if that's too far back.
+pub fn Reader.rewind(edit self, unread: Size) -> Bool {
+  proved require @terms.restart is not none
+
+  edit history = @history else panic("a reader that can be restarted has a history")
+  history.rewind(unread)
+}
+
 // Whether the stream has ended, and nothing is left to send to this reader.
 pub fn Reader.is_drained(self, backlog: Backlog) -> Bool {
-  backlog.has_ended and @position == backlog.end() and @outbox.is_empty()
+  backlog.has_ended and @position == backlog.end() and @outbox.is_empty() and not @is_resending()
 }
 
 // Whether these are the last bytes that went to the reader, as any that are still in its pipe are.
-pub spec fn Reader.was_last_sent(self, unread: [u8]) -> Bool {
-  unread.size <= @outbox.sent.size and @outbox.sent[@outbox.sent.size - unread.size..] == unread
+pub spec fn Reader.was_last_sent(self, unread: [u8]) -> Bool { @written().ends_with(unread) }
+
+// How many different bytes its command's starts have read, if the latest left these in its pipe.
+pub spec fn Reader.read_to(self, unread: [u8]) -> Int {
+  match @history {
+    some(history) => max(history.furthest, history.next - unread.size)
+    none => @outbox.sent_bytes - unread.size
+  }
 }
 
-// The offsets of the bytes that its command has read, if it left these in its pipe.
-pub spec fn Reader.received(self, unread: [u8]) -> [Int] {
-  @offsets[..max(@outbox.sent_bytes - unread.size, 0)]
-}
+// The offsets of those bytes.
+pub spec fn Reader.received(self, unread: [u8]) -> [Int] { @offsets[..max(@read_to(unread), 0)] }
 
 // Returns what the reader was sent, less the bytes that it left `unread` in its pipe. A record
-// counts once all of it has gone.
+// counts once all of it has gone, and what's sent again counts once.
 pub fn Reader.sent(self, backlog: Backlog, unread: [u8]) -> Tally {
   proved require @outbox.delimiter == backlog.delimiter
   spec stream = backlog.memory.stream
   claim if @is_intact(backlog) and @was_last_sent(unread) {
     counts_inside(result, @received(unread), stream, backlog.delimiter)
   } by {
-    spec bytes = @outbox.sent[..@outbox.sent.size - unread.size]
+    spec bytes = @outbox.sent[..@read_to(unread)]
     count_excerpt(result, bytes, @received(unread), stream, backlog.delimiter)
   }
 
+  never_read = if @history is some(history) { history.never_read(unread) } else { copy unread }
   has_open_record = backlog.has_open_record()
     and @batch_end == backlog.end()
     and @outbox.is_empty()
-    and unread.is_empty()
-  delimiters = @outbox.sent_delimiters - count_delimiters(unread, backlog.delimiter)
+    and never_read.is_empty()
+  delimiters = @outbox.sent_delimiters - count_delimiters(never_read, backlog.delimiter)
   Tally {
-    bytes: @outbox.sent_bytes - unread.size,
+    bytes: @outbox.sent_bytes - never_read.size,
     records: delimiters + if has_open_record { 1 } else { 0 },
   }
 }

@@ -20,12 +20,27 @@ pub type Failure =
   | quit       // It exited, or closed its input, before it had read all that it was due.
   | bad_exit   // It read all that it was due, but didn't exit with 0.
   | unchecked  // There's no telling what it left in its pipe.
+  | too_long   // It crashed in a record whose beginning is no longer kept.
   | over_allowance
   | disk_failed(reason: Text)
   | too_slow  // It was still going when the time to drain ran out.
   | run_stopped
 
-pub data Seat { reader: Reader, status: Status = :active }
+pub data Seat {
+  reader: Reader,
+  status: Status = :active,
+  // Whether its command has crashed, and hasn't been started again. That doesn't make it fail.
+  is_down: Bool = false,
+  restarts: Size = 0,
+}
+
+pub fn Seat.is_up(self) -> Bool { @status is :active and not @is_down }
+
+pub fn Seat.awaits_restart(self) -> Bool { @status is :active and @is_down }
+
+pub fn Seat.has_restarts_left(self) -> Bool {
+  @reader.terms.restart is some(restart) and @restarts < restart.times
+}
 
 // An active reader can go on from where it is, and a complete one was sent all that it was due.
 pub spec fn Seat.is_sound(self, backlog: Backlog) -> Bool {
