@@ -166,13 +166,8 @@ fn Account.headline(self) -> Text {
 
 fn Entry.result(self) -> Text {
   :failed(failure) = @status else return @status.name()
-  ending = match @ending {
-    some(:exited(code)) => " (exit code {code})"
-    some(:killed(signal)) => " (signal {signal})"
-    none => ""
-  }
-
-  "failed: {describe_failure(failure)}{ending}"
+  ending = @ending else return "failed: {describe_failure(failure)}"
+  "failed: {describe_failure(failure)} ({ending.describe()})"
 }
 
 pub fn describe_stop(stop: Stop) -> Text {

@@ -4,6 +4,13 @@ import exec
 // It had an exit code, or was killed by a signal.
 pub type Ending = exited(Int) | killed(Int)
 
+pub fn Ending.describe(self) -> Text {
+  match self {
+    :exited(code) => "exit code {code}"
+    :killed(signal) => "signal {signal}"
+  }
+}
+
 // Reaps the child if it has ended, and never waits for it to.
 pub fn ending_of(child: exec.Child) -> Ending? {
   claim before exec.wait_for_end(_) { Exec.has_ended returned true }

@@ -20,9 +20,16 @@ fn shell(_program: Str) -> u8 {
     argument = words.pop_front() else panic("{step} needs an argument")
     match step {
       "sleep" => _ = tasks.sleep(Duration.from_seconds(argument.to_int() else panic("no number")))
+      "nap" => _ = tasks.sleep(Duration.from_ms(argument.to_int() else panic("no number")))
       "exit" => return u8(argument.to_int() else panic("no number"))
       // The file is only saved if the command sees the end of its input.
       "save" => io.save("./{argument}", io.read_stdin()) catch _ { return 99 }
+      // It exits with 1 just the first time, which leaves this file.
+      "crash_once" => {
+        is_first = not (io.exists("./{argument}") catch _ { return 99 })
+        io.save("./{argument}", "") catch _ { return 99 }
+        if is_first { return 1 }
+      }
       else => panic("unknown step {step}")
     }
   }
@@ -190,6 +197,63 @@ test "a report that can't be saved is an error, and the account is still printed
   })
 }
 
+test "an essential reader that crashes is started again a second later" with scenarios {
+  with_tool(() => {
+    readers = "-e backup block 'save a' -e index block 'crash_once flag save b'"
+    tool = start_command("--restart index 1 {readers}")
+    _ = tasks.sleep(900ms)
+    tool.type_text("one\n")
+    expect tool.stderr() == ""
+    _ = tasks.sleep(200ms)
+    expect tool.stderr()
+      == "fanout: index crashed (exit code 1), and is starting again: restart 1\n"
+    tool.close_input()
+    expect tool.wait_for_exit(1m) == 0
+    expect read_file("a") == "one\n" and read_file("b") == "one\n"
+  })
+}
+
+test "a reader that keeps crashing fails when it has no restart left" with scenarios {
+  with_tool(() => {
+    tool = start_command("-e backup block 'save a' -e index skip 'exit 4' --restart index 3")
+    expect tool.wait_for_exit(1m) == 1 and read_file("a") is none
+    expect tool.stderr().count("starting again") == 3
+    expect tool.stderr().contains("because index failed")
+  })
+}
+
+type CallOff = signal | essential_fails | drain | allowance
+
+test "a restart is called off at once if the reader is cut off while it waits" with scenarios {
+  call_off = each(CallOff.all)
+  with_tool(() => {
+    backup = if call_off is :essential_fails { "nap 500 exit 0" } else { "save a" }
+    readers = "-e backup block '{backup}' -o index spill=0 'crash_once flag save b'"
+    tool = start_command("-m 4 --drain 10ms --restart index 9 {readers}")
+    _ = tasks.sleep(500ms)
+    match call_off {
+      :signal => tool.signal(:term)
+      :essential_fails => {}
+      :drain => tool.close_input()
+      :allowance => {
+        tool.type_text("one\ntwo\n")
+        tool.close_input()
+      }
+    }
+
+    (exit_code, reason) = match call_off {
+      :signal => (143, "cut off when the run stopped")
+      :essential_fails => (1, "cut off when the run stopped")
+      :drain => (0, "ran out of time to drain")
+      :allowance => (0, "used up its disk allowance")
+    }
+
+    expect tool.wait_for_exit(200ms) == exit_code
+    expect tool.stderr().ends_with("failed: {reason} (exit code 1)\n")
+    expect not tool.stderr().contains("starting again") and read_file("b") is none
+  })
+}
+
 // This is more than a small memory, an outbox and a pipe can hold between them.
 fn long_input() -> Text {
   List.filled_by(4000, number => number.zero_pad(63)).join("\n")
@@ -240,6 +304,24 @@ table Mistake | arguments: Str              | message: Str {
   bad_policy  | "-e a wait x"               | "the policy of a has to be block, spill=SIZE, skip or skip=SIZE"
   no_folder   | "-d gone -e a spill=1M x"   | "can't spill to \"gone\": no such file or folder"
   no_memory   | "-m 0 -e a block x"         | "--memory has to be a size from 1 to 1T, such as 64M"
+}
+
+table RestartMistake | options: Str                  | message: Str {
+  unknown_name       | "--restart x 1"               | "no reader is named x"
+  repeated           | "--restart a 1 --restart a 1" | "--restart was given twice for a"
+  optional_block     | "--restart b 1"               | "b can't have --restart, since an optional block reader would hold everyone up"
+  zero               | "--restart a 0"               | "--restart for a has to be a number from 1 to 1000000"
+  negative           | "--restart a -1"              | "--restart for a has to be a number from 1 to 1000000"
+  too_many           | "--restart a 1000001"         | "--restart for a has to be a number from 1 to 1000000"
+  no_number          | "--restart a 1K"              | "--restart for a has to be a number from 1 to 1000000"
+}
+
+test "a mistake about restarting names the reader" with scenarios {
+  mistake = each(RestartMistake.all)
+  with_tool(() => {
+    expect run_command("-e a block x {mistake.options} -o b block x -o c skip x")
+      == CommandResult { exit_code: 2, stderr: "fanout: {mistake.message}\n" }
+  })
 }
 
 test "a wrong command line starts nothing" with scenarios {

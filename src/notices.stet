@@ -4,8 +4,10 @@ import exec
 import io
 import printf
 import ./account { describe_failure }
+import ./ending { Ending }
 import ./error_stream { ErrorStream }
 import ./hub { Hub }
+import ./seat { Seat }
 
 pub type Notices {
   unsent: List<u8> = [],
@@ -34,6 +36,11 @@ pub fn Notices.print_new(edit self, hub: Hub) {
   written = ErrorStream.write_some(@unsent)
   if written is some(count) { @unsent.remove_range(0, count) }
   @needs_room = written is not none and not @unsent.is_empty()
+}
+
+pub fn Notices.add_restart(edit self, seat: Seat, crash: Ending) {
+  name = seat.reader.terms.name
+  @add("{name} crashed ({crash.describe()}), and is starting again: restart {seat.restarts}")
 }
 
 fn Notices.add(edit self, notice: Str) {

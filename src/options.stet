@@ -1,7 +1,7 @@
 // The command line.
 import cli
 import settings
-import ./policy { Policy, Terms, parse_size }
+import ./policy { Policy, Restart, Terms, Times, parse_size }
 import ./relay { Request }
 import ./ring { Capacity }
 
@@ -14,14 +14,16 @@ import ./ring { Capacity }
 // skip=SIZE   the same, as soon as it's SIZE behind
 pub data Options {
   readers: List<ReaderOption>,
+  restart: List<(Text, Text)>,  // start that reader again if it crashes, at most so many times
   memory: Text = "16M",  // how much of the backlog to keep in memory
   spill_dir: cli.File?,  // where to keep the rest ($TMPDIR or /var/tmp by default)
-  drain: Duration?,      // how long to wait for optional readers, once the rest have finished
-  report: cli.File?,     // also save the account there, as JSON
-  null: Bool,            // records end with a NUL, and not a newline
+  drain: Duration?,  // how long to wait for optional readers, once the rest have finished
+  report: cli.File?,  // also save the account there, as JSON
+  null: Bool,  // records end with a NUL, and not a newline
 }
 
 pub Options is cli.Cli {
+  restart as "--restart NAME TIMES"
   memory as "-m --memory SIZE"
   spill_dir as "-d --spill-dir FOLDER"
   drain as "--drain DURATION"
@@ -69,8 +71,36 @@ pub fn Options.requests(self) -> List<Request> {
     fail Invalid { message: "name a reader with --essential or --optional" }
   }
 
+  for (name, times) in @restart {
+    add_restart(edit requests[find(requests, name)].terms, times)
+  }
+
   requests
 }
+
+fn find(requests: [Request], name: Str) -> Size {
+  requests.find_where(request => request.terms.name == name)
+    else fail Invalid { message: "no reader is named {name}" }
+}
+
+fn add_restart(edit terms: Terms, text: Str) {
+  if terms.restart is not none {
+    fail Invalid { message: "--restart was given twice for {terms.name}" }
+  }
+
+  if terms.policy is :block and not terms.is_essential {
+    fail Invalid {
+      message: "{terms.name} can't have --restart, since an optional block reader would hold everyone up",
+    }
+  }
+
+  times = parse_times(text)
+    else fail Invalid { message: "--restart for {terms.name} has to be a number from 1 to 1000000" }
+
+  terms.restart = Restart { times }
+}
+
+fn parse_times(text: Str) -> Times? { Times.of(try text.parse_digits(10)) }
 
 fn ReaderOption.request(self) -> Request {
   match self {

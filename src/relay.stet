@@ -17,18 +17,27 @@ import ./witness { Check }
 // A reader as the user asked for it. Its command is a line for the shell.
 pub data Request { terms: Terms, command: Text }
 
-type Job = started(Process, Phase) | ended(Outcome)
+// How long a crashed reader waits for its new start, once all that it left running has gone.
+const restart_delay = 1s
+
+type Job =
+  | started(Process, Phase)
+  | waiting(crash: Ending, until: MonotonicTime)  // It's to be started again.
+  | ended(Outcome)
 
 type Phase =
   | running
-  // The shell has ended. What it left running is paused, or cut off if the reader has failed.
+  // The shell has ended. What it left running is paused, or cut off if the reader has failed or is
+  // to be restarted.
   | exited(ending: Ending, pause_until: MonotonicTime)
   | checking(Check)
-  // What it left running is cut off, since it may not have had the whole stream.
+  // What it left running is cut off, since it may not have had the whole stream, or is to be
+  // restarted.
   | clearing(Outcome)
 
 type Relay {
   hub: Hub,
+  commands: List<Text>,
   jobs: List<Job>,
   // The bytes that have been read from the input, and how many of them the hub has admitted.
   inbox: List<u8> = [],
@@ -38,13 +47,21 @@ type Relay {
   orphans: Orphans,
   notices: Notices = Notices.new(),
 }
-  // Each reader has a job. Until it finishes or fails, none of its commands is cut off, and its
-  // shell runs unless the input has ended.
+  // Each reader has a job. Until it finishes, fails or crashes, none of its commands is cut off,
+  // and its shell runs unless the input has ended.
   claim @jobs.size == @hub.seats.size and every index, seat in @hub.seats {
-    if seat.status is :active {
+    if seat.is_up() {
       @jobs[index] is :started(process, phase)
         and process.is_left_alone()
         and (phase is :running or (phase is not :clearing(_) and @hub.backlog.has_ended))
+    }
+  }
+
+  // One that has crashed is sent nothing until its new start, which has been sent nothing yet.
+  claim every index, job in @jobs {
+    if @hub.seats[index].awaits_restart() {
+      job is :started(_, :exited(_, _) | :checking(_) | :clearing(_))
+        or (job is :waiting(_, _) and @hub.seats[index].reader.written().is_empty())
     }
   }
 
@@ -72,7 +89,7 @@ type Relay {
 // All that has been read from the input.
 spec fn Relay.input(self) -> [u8] { @hub.backlog.memory.stream + @inbox[@admitted..] }
 
-spec fn Relay.sent_to(self, index: Int) -> [u8] { @hub.seats[index].reader.outbox.sent }
+spec fn Relay.sent_to(self, index: Int) -> [u8] { @hub.seats[index].reader.written() }
 
 // Whether a stop that's blamed on the input or a signal really came from there.
 spec fn is_founded(stop: Stop?) -> Bool {
@@ -109,6 +126,8 @@ pub fn run(requests: [Request], take backlog: Backlog, drain_time: Duration?) ->
   claim never uses Process.close_input except [Relay.feed]
   claim never uses Check.start except [Relay.start_check]
   claim never uses Process.keep_leftovers except [Relay.settle]
+  claim never uses Process.start except [Relay.start, Relay.restart]
+  claim never uses Hub.rewind except [Relay.clear]
 
   var relay = Relay.start(requests, backlog, drain_time)
   relay.run()
@@ -134,20 +153,25 @@ fn Relay.start(requests: [Request], take backlog: Backlog, drain_time: Duration?
       }
     }
 
-    invariant every seat in hub.seats { not seat.status.took_whole_stream() }
+    invariant every seat in hub.seats { not seat.status.took_whole_stream() and not seat.is_down }
 
-    // An optional reader that blocks would hold everyone up if it closed its input unnoticed.
-    notices_close = request.terms.policy is :block and not request.terms.is_essential
-    started = Process.start(request.command, notices_close) catch StartFailure(failure) {
-      hub.fail_reader(index, :not_started(failure.reason))
-      jobs.push(:ended(Outcome {}))
-      continue
-    }
-
-    jobs.push(:started(started, :running))
+    jobs.push(start_job(edit hub, index, request.command))
   }
 
-  Relay { hub, jobs, drain_time, orphans }
+  Relay { hub, commands: requests.map(request => request.command), jobs, drain_time, orphans }
+}
+
+fn start_job(edit hub: Hub, index: Size, command: Str) -> Job {
+  terms = hub.seats[index].reader.terms
+
+  // An optional reader that blocks would hold everyone up if it closed its input unnoticed.
+  notices_close = terms.policy is :block and not terms.is_essential
+  process = Process.start(command, notices_close) catch StartFailure(failure) {
+    hub.fail_reader(index, :not_started(failure.reason))
+    return :ended(Outcome {})
+  }
+
+  :started(process, :running)
 }
 
 fn Relay.is_done(self) -> Bool { @jobs.all(job => job is :ended(_)) }
@@ -187,6 +211,7 @@ fn Relay.run(edit self) {
       @clear(index)
     }
 
+    for index in 0..@jobs.size { @restart(index) }
     @pump()
     if @is_done() { return }
     @cut_off_failed()
@@ -242,8 +267,8 @@ fn Relay.reap(edit self, index: Size) -> Bool {
   ending = process.reap(now) else return false
   phase = :exited(ending, now + pause_limit)
 
-  // It mustn't hold the input up while it's cut off and checked.
-  if not @hub.is_drained(index) { @hub.fail_reader(index, :quit) }
+  // If it has quit, it mustn't hold the input up while it's cut off and checked.
+  if not @hub.is_drained(index) { @hub.finish(index, ending == :exited(0), left_unread: false) }
   true
 }
 
@@ -259,12 +284,13 @@ fn Relay.look_at_orphans(edit self, has_new_exit: Bool) {
 fn Relay.start_check(edit self, index: Size) {
   claim identical(@hub, old @hub)
 
-  // A failed reader's input stays open until its commands have gone. Only the check can tell
-  // whether any other has quit, so its commands are paused first, or the time for that has run out.
+  // A failed or crashed reader's input stays open until its commands have gone. Only the check can
+  // tell whether any other has quit, so its commands are paused first, or the time for that has run
+  // out.
   claim before Process.start_check(process, ending, _, now) {
     old @jobs[index] is :started(_, :exited(noted, pause_until))
       and ending == noted
-      and if old @hub.seats[index].status is :active {
+      and if (old @hub.seats[index]).is_up() {
         Process.pause_leftovers returned true or now >= pause_until
       } else {
         process.is_gone()
@@ -274,13 +300,13 @@ fn Relay.start_check(edit self, index: Size) {
   :started(process, phase) = edit @jobs[index] else return
   :exited(ending, pause_until) = phase else return
   now = Clock.monotonic()
-  is_ready = if @hub.seats[index].status is :active {
+  is_ready = if @hub.seats[index].is_up() {
     process.pause_leftovers(@orphans) or now >= pause_until
   } else {
     process.has_gone(@orphans, now)
   }
 
-  written = @hub.seats[index].reader.outbox.sent_bytes
+  written = @hub.seats[index].reader.written_bytes()
   if is_ready { phase = :checking(process.start_check(ending, written, now)) }
 }
 
@@ -299,7 +325,8 @@ fn Relay.settle(edit self, index: Size) {
 
   claim Check.poll returned some(_) or identical(@hub, old @hub)
 
-  // Only a reader that took the whole stream keeps what it left running, and it always does.
+  // Only a reader that took the whole stream keeps what it left running, and it always does, unless
+  // a replay has it restarted.
   claim if old @jobs[index] is not :ended(_) {
     (@jobs[index] is :ended(_)) == @hub.seats[index].status.took_whole_stream()
       and (@jobs[index] is :ended(_)) == (Process.keep_leftovers called)
@@ -308,7 +335,9 @@ fn Relay.settle(edit self, index: Size) {
   claim every Check.poll returned answer {
     if answer is some(outcome) {
       @hub.seats[index].status.took_whole_stream()
-        == ((old @hub).is_drained(index) and outcome.unread is some([]))
+        == ((old @hub).is_drained(index)
+          and outcome.unread is some([])
+          and not @hub.seats[index].awaits_restart())
     }
   }
 
@@ -329,16 +358,54 @@ fn Relay.settle(edit self, index: Size) {
   }
 }
 
-// Ends a failed reader's job, once all that it left running has gone.
+// Once all that a reader left running has gone, ends its job or has it wait for a new start.
 fn Relay.clear(edit self, index: Size) {
-  claim identical(@hub, old @hub)
+  claim @hub.spares_others(old @hub, index)
+  claim identical(@hub, old @hub) or (old @hub.seats[index]).awaits_restart()
   claim if @jobs[index] is :ended(_) {
     old @jobs[index] is :ended(_) or Process.has_gone returned true
   }
 
+  // The wait only begins then, so that no two starts run at once.
+  claim if @jobs[index] is :waiting(_, until) and old @jobs[index] is not :waiting(_, _) {
+    any Process.has_gone(_, _, now) returned true { until == now + 1s }
+  }
+
   :started(process, phase) = edit @jobs[index] else return
   :clearing(outcome) = phase else return
-  if process.has_gone(@orphans, Clock.monotonic()) { @jobs[index] = :ended(copy outcome) }
+  now = Clock.monotonic()
+  if not process.has_gone(@orphans, now) { return }
+  if @hub.seats[index].awaits_restart() and outcome.unread is some(unread) {
+    @hub.rewind(index, unread.size)
+  }
+
+  @jobs[index] = if @hub.seats[index].awaits_restart() and outcome.ending is some(crash) {
+    :waiting(crash, now + restart_delay)
+  } else {
+    :ended(copy outcome)
+  }
+}
+
+// Starts a crashed reader's command again once its wait is over, unless it has failed meanwhile.
+fn Relay.restart(edit self, index: Size) {
+  claim @hub.spares_others(old @hub, index)
+  claim before Process.start(_, _) {
+    (old @hub.seats[index]).awaits_restart()
+      and old @jobs[index] is :waiting(_, until)
+      and any Clock.monotonic returned now { now >= until }
+  }
+
+  // Every start is counted.
+  claim Process.start.calls.size == @hub.seats[index].restarts - old @hub.seats[index].restarts
+
+  :waiting(crash, until) = @jobs[index] else return
+  if not @hub.seats[index].awaits_restart() {
+    @jobs[index] = :ended(Outcome { ending: crash })
+  } else if Clock.monotonic() >= until {
+    @hub.mark_restarted(index)
+    @notices.add_restart(@hub.seats[index], crash)
+    @jobs[index] = start_job(edit @hub, index, @commands[index])
+  }
 }
 
 // Feeds the readers and admits input, until the inbox is empty or a reader holds it up.
@@ -398,10 +465,10 @@ fn Relay.cut_off_failed(edit self) {
     }
   }
 
-  // What a failed reader's shell has left running is cut off, though not in the middle of a check.
+  // What a failed or crashed reader's shell has left running is cut off, though not in the middle
+  // of a check.
   claim every index, job in @jobs {
-    if @hub.seats[index].status is not :active
-        and job is :started(process, :exited(_, _) | :clearing(_)) {
+    if not @hub.seats[index].is_up() and job is :started(process, :exited(_, _) | :clearing(_)) {
       not process.is_left_alone()
     }
   }
@@ -412,7 +479,7 @@ fn Relay.cut_off_failed(edit self) {
     :started(process, phase) = edit job else continue
     is_due = match phase {
       :running => is_overdue or @hub.must_cut_off(index)
-      :exited(_, _) | :clearing(_) => @hub.seats[index].status is not :active
+      :exited(_, _) | :clearing(_) => not @hub.seats[index].is_up()
       :checking(_) => false  // A keeper would hold the pipe that the check is reading to its end.
     }
 
@@ -477,6 +544,11 @@ fn Relay.wait(edit self) {
   var awaited = List<exec.Awaited>(), timeout = @orphans.looked_at + reap_interval - now
   if @notices.awaited() is some(room) { awaited.push(room) }
   for index, job in @jobs {
+    if job is :waiting(_, until) {
+      due = if @hub.seats[index].status is :active { until } else { now }
+      timeout = min(timeout, min(due, @drain_deadline else due) - now)
+    }
+
     :started(process, phase) = job else continue
     if phase is :running {
       awaited.append(process.awaited(has_pending: not @hub.pending(index).is_empty()))
