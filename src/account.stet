@@ -12,7 +12,14 @@ import ./seat { Failure, Seat, Status }
 // started, and `unread` is none if there's no telling.
 pub data Outcome { ending: Ending? = none, unread: List<u8>? = [] }
 
-pub data Entry { terms: Terms, status: Status, ending: Ending?, sent: Tally, missed: Tally }
+pub data Entry {
+  terms: Terms,
+  status: Status,
+  ending: Ending?,  // That of its last start.
+  restarts: Size,
+  sent: Tally,
+  missed: Tally,
+}
 
 pub data Account { offered: Tally, has_input_ended: Bool, stop: Stop?, entries: List<Entry> }
 
@@ -67,6 +74,7 @@ pub fn Account.of(hub: Hub, outcomes: [Outcome]) -> Account {
   claim result.has_input_ended == hub.backlog.has_ended
   claim every index, entry in result.entries {
     entry.ending == outcomes[index].ending
+      and entry.restarts == hub.seats[index].restarts
       and entry.sent.bytes == hub.seats[index].reader.read_to(outcomes[index].unread else [])
   }
 
@@ -104,7 +112,14 @@ fn entry_for(hub: Hub, index: Size, outcome: Outcome) -> Entry {
   offered = hub.backlog.total()
   sent = seat.reader.sent(hub.backlog, outcome.unread else [])
   missed = Tally { bytes: offered.bytes - sent.bytes, records: offered.records - sent.records }
-  Entry { terms: seat.reader.terms, status: seat.status, ending: outcome.ending, sent, missed }
+  Entry {
+    terms: seat.reader.terms,
+    status: seat.status,
+    ending: outcome.ending,
+    restarts: seat.restarts,
+    sent,
+    missed,
+  }
 }
 
 pub fn Account.exit_code(self) -> u8 {
@@ -165,6 +180,10 @@ fn Account.headline(self) -> Text {
 }
 
 fn Entry.result(self) -> Text {
+  if @restarts == 0 { @last_result() } else { "{@last_result()}, restarts: {@restarts}" }
+}
+
+fn Entry.last_result(self) -> Text {
   :failed(failure) = @status else return @status.name()
   ending = @ending else return "failed: {describe_failure(failure)}"
   "failed: {describe_failure(failure)} ({ending.describe()})"

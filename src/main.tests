@@ -219,6 +219,32 @@ test "a reader that keeps crashing fails when it has no restart left" with scena
     expect tool.wait_for_exit(1m) == 1 and read_file("a") is none
     expect tool.stderr().count("starting again") == 3
     expect tool.stderr().contains("because index failed")
+    expect tool.stderr().ends_with("quit before the end of the stream (exit code 4), restarts: 3\n")
+  })
+}
+
+test "the account tells of any restarts, and the report has a count for each --restart"
+    with scenarios {
+  with_tool(() => {
+    readers = "-e once block 'crash_once flag save a' -o never skip 'save b' -o plain skip 'save c'"
+    tool = start_command("--report r --restart once 1000000 --restart never 1 {readers}")
+    _ = tasks.sleep(500ms)
+    tool.type_text("one\n")
+    tool.close_input()
+    expect tool.wait_for_exit(1m) == 0
+    expect tool.stderr() == """
+      fanout: once crashed (exit code 1), and is starting again: restart 1
+      fanout: read 1 record (4 bytes)
+      reader  role       policy  records sent  missed  bytes sent  missed  result
+      once    essential  block              1       0           4       0  complete, restarts: 1
+      never   optional   skip               1       0           4       0  complete
+      plain   optional   skip               1       0           4       0  complete
+
+      """
+    report = read_file("r") else ""
+    expect report.contains(`"policy":"block","status":"complete","exit_code":0,"restarts":1,`)
+    expect report.contains(`"policy":"skip","status":"complete","exit_code":0,"restarts":0,`)
+    expect report.count("restarts") == 2
   })
 }
 

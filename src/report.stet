@@ -13,6 +13,7 @@ data Row {
   reason: Text?,
   exit_code: Int?,
   signal: Int?,
+  restarts: Int?,
   sent: Tally,
   missed: Tally,
 }
@@ -39,6 +40,7 @@ fn row_of(entry: Entry) -> Row {
     reason: if entry.status is :failed(failure) { describe_failure(failure) } else { none },
     exit_code: if entry.ending is some(:exited(code)) { code } else { none },
     signal: if entry.ending is some(:killed(signal)) { signal } else { none },
+    restarts: if entry.terms.restart is none { none } else { entry.restarts },
     sent: entry.sent,
     missed: entry.missed,
   }
