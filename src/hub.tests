@@ -417,6 +417,8 @@ test "in any order of events, each start resumes at the right record, and nothin
         expect trial.hub.seats[0].reader.sent(trial.hub.backlog, unread).bytes == starts.furthest
         expect trial.hub.crash(0, unread.size)
         starts.begin_again(replay)
+        expect trial.hub.seats[0].reader.records_before_start()
+          == records_of(starts.once[..starts.first]).size
       }
     }
 

@@ -61,7 +61,7 @@ pub data StartFailure { reason: Text }
 
 // Starts a shell line. Writes only notice that the command has closed its input if it
 // `notices_close`, which takes one more process.
-pub fn Process.start(command: Str, notices_close: Bool) -> Process {
+pub fn Process.start(command: Str, notices_close: Bool, settings: [exec.EnvVar] = []) -> Process {
   claim if succeeds { result.is_left_alone() }
 
   (reading_end, writing_end) = match Exec.pipe() {
@@ -75,6 +75,7 @@ pub fn Process.start(command: Str, notices_close: Bool) -> Process {
     error: :inherit,
     // Cutting a reader off has to end its whole pipeline, and not just the shell.
     group: :tree_until_exit,
+    settings,
     input_permit: exec.any_input(),
   }
 

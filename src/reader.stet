@@ -205,6 +205,15 @@ pub fn Reader.rewind(edit self, unread: Size) -> Bool {
   history.rewind(unread)
 }
 
+// Returns how many records come before the one that a new start begins with, of those it's sent.
+pub fn Reader.records_before_start(self) -> Int {
+  proved require @written().is_empty()
+  claim result == delimiters_in(@outbox.sent[..@history?.first else 0], @outbox.delimiter)
+
+  history = @history else return 0
+  @outbox.sent_delimiters - history.kept.count_from(@outbox.delimiter, history.next)
+}
+
 // Whether the stream has ended, and nothing is left to send to this reader.
 pub fn Reader.is_drained(self, backlog: Backlog) -> Bool {
   backlog.has_ended and @position == backlog.end() and @outbox.is_empty() and not @is_resending()

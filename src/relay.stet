@@ -11,6 +11,7 @@ import ./orphans { Orphans, look_interval, reap_interval }
 import ./policy { Terms }
 import ./process { Process, StartFailure, pause_limit }
 import ./reader { batch_bytes }
+import ./seat { Seat }
 import ./spill_file { SpillFile }
 import ./witness { Check }
 
@@ -162,16 +163,36 @@ fn Relay.start(requests: [Request], take backlog: Backlog, drain_time: Duration?
 }
 
 fn start_job(edit hub: Hub, index: Size, command: Str) -> Job {
+  proved require index < hub.seats.size and hub.seats[index].reader.written().is_empty()
+
   terms = hub.seats[index].reader.terms
 
   // An optional reader that blocks would hold everyone up if it closed its input unnoticed.
   notices_close = terms.policy is :block and not terms.is_essential
-  process = Process.start(command, notices_close) catch StartFailure(failure) {
+  process = Process.start(
+    command,
+    notices_close,
+    variables_for(hub.seats[index]),
+  ) catch StartFailure(failure) {
     hub.fail_reader(index, :not_started(failure.reason))
     return :ended(Outcome {})
   }
 
   :started(process, :running)
+}
+
+// Returns what a new start is told in its environment.
+fn variables_for(seat: Seat) -> List<exec.EnvVar> {
+  proved require seat.reader.written().is_empty()
+
+  if seat.reader.terms.restart is none { return [] }
+  first_record = if seat.reader.terms.policy is :skip(_) {
+    exec.unset("FANOUT_FIRST_RECORD")
+  } else {
+    exec.any_env("FANOUT_FIRST_RECORD", "{seat.reader.records_before_start() + 1}")
+  }
+
+  [exec.any_env("FANOUT_RESTARTS", "{seat.restarts}"), first_record]
 }
 
 fn Relay.is_done(self) -> Bool { @jobs.all(job => job is :ended(_)) }
@@ -389,7 +410,7 @@ fn Relay.clear(edit self, index: Size) {
 // Starts a crashed reader's command again once its wait is over, unless it has failed meanwhile.
 fn Relay.restart(edit self, index: Size) {
   claim @hub.spares_others(old @hub, index)
-  claim before Process.start(_, _) {
+  claim before Process.start(_, _, _) {
     (old @hub.seats[index]).awaits_restart()
       and old @jobs[index] is :waiting(_, until)
       and any Clock.monotonic returned now { now >= until }

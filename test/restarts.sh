@@ -1,0 +1,62 @@
+#!/bin/sh
+# A reader that crashes is started again from where it stopped. A simulated pipe doesn't keep unread
+# bytes, so this is where they're seen to reach the new start.
+set -eu
+
+# check NAME INPUT EXIT_CODE OUTPUT PATTERN_IN_THE_ACCOUNT ARGUMENTS...
+# The cases run side by side, since each restart takes a second.
+cases=
+check() {
+  (
+    name=$1 input=$2 expected_code=$3 output=$4 pattern=$5
+    shift 5
+    {
+      code=0
+      timeout 60 "$PROGRAM" "$@" < "$input" 2> "$name.err" || code=$?
+      echo "$code" > "$name.code"
+    } | cat > "$name.out"
+    [ "$(cat "$name.code")" = "$expected_code" ] && printf "$output" | cmp -s - "$name.out" \
+      && tr -s ' ' < "$name.err" | grep -q "$pattern" && exit
+    echo "$name: got exit code $(cat "$name.code" "$name.out" "$name.err")"
+    exit 1
+  ) &
+  cases="$cases $!"
+}
+
+printf 'one\ntwo\n' > two
+printf 'one\ntwo\nthree\nfour\nfive\n' > five
+printf 'one\0two\0three' > nulls
+
+hello='echo "start $FANOUT_RESTARTS at ${FANOUT_FIRST_RECORD-none}"'
+in_pairs="$hello"'; for i in 1 2; do read -r line || exit 0; echo "$line"; done; exit 1'
+first='[ "$FANOUT_RESTARTS" = 0 ]'
+takes() { echo "dd bs=1 count=$1 > /dev/null 2>&1"; }
+
+check resumes five 0 'start 0 at 1\none\ntwo\nstart 1 at 3\nthree\nfour\nstart 2 at 5\nfive\n' \
+  ' 5 0 24 0 complete, restarts: 2$' --restart index 2 -e index spill=1M "$in_pairs"
+check none_left five 1 'start 0 at 1\none\ntwo\nstart 1 at 3\nthree\nfour\n' \
+  ' 4 1 19 5 failed: quit.*(exit code 1), restarts: 1$' \
+  -m 4 -e index block "$in_pairs" --restart index 1
+check killed_mid_record nulls 0 'start 0 at 1\nstart 1 at 2\ntwo,three' ' 3 0 13 0 complete' \
+  -0 --restart index 1 -e index block "$hello; $first && $(takes 6) && kill -9 \$\$; tr '\\0' ,"
+check not_restarted two 1 'saw one\none\ntwo\n' 'index .* error (exit code 3)$' \
+  --restart index 3 --restart preview 3 -e index block 'sleep 2; cat; exit 3' \
+  -o preview skip 'read -r line; echo "saw $line"'
+check drained two 0 'one\ntwo\n' 'drain (exit code 1)$' --drain 200ms --restart index 100 \
+  -e backup block cat -o index spill=1M "$first && exit 1; echo again; cat"
+check optional_block two 2 '' preview --restart preview 1 -e backup block cat -o preview block cat
+
+# The account goes by the start that read furthest, and the result by the last.
+check reads_less five 1 '' ' 1 4 6 18 failed: quit.*(exit code 0), restarts: 1$' \
+  --restart index 5 -e index block "$first && $(takes 6) && exit 1; $(takes 1)"
+
+# A reader without --restart keeps whatever fanout was given, and a skipping one has no number.
+export FANOUT_RESTARTS=outer FANOUT_FIRST_RECORD=7
+check plain two 0 'start outer at 7\n' complete -e index block "$hello; cat > /dev/null"
+check skipping two 0 'start 0 at none\none\nstart 1 at none\ntwo\n' ' 2 0 8 0 complete' \
+  --restart preview 1 -e preview skip "$hello"'; read -r line; echo "$line"; ! '"$first"
+unset FANOUT_RESTARTS FANOUT_FIRST_RECORD
+
+status=0
+for pid in $cases; do wait "$pid" || status=1; done
+exit "$status"
