@@ -332,14 +332,20 @@ table Mistake | arguments: Str              | message: Str {
   no_memory   | "-m 0 -e a block x"         | "--memory has to be a size from 1 to 1T, such as 64M"
 }
 
-table RestartMistake | options: Str                  | message: Str {
-  unknown_name       | "--restart x 1"               | "no reader is named x"
-  repeated           | "--restart a 1 --restart a 1" | "--restart was given twice for a"
-  optional_block     | "--restart b 1"               | "b can't have --restart, since an optional block reader would hold everyone up"
-  zero               | "--restart a 0"               | "--restart for a has to be a number from 1 to 1000000"
-  negative           | "--restart a -1"              | "--restart for a has to be a number from 1 to 1000000"
-  too_many           | "--restart a 1000001"         | "--restart for a has to be a number from 1 to 1000000"
-  no_number          | "--restart a 1K"              | "--restart for a has to be a number from 1 to 1000000"
+table RestartMistake | options: Str                              | message: Str {
+  unknown_name       | "--restart x 1"                           | "no reader is named x"
+  repeated           | "--restart a 1 --restart a 1"             | "--restart was given twice for a"
+  optional_block     | "--restart b 1"                           | "b can't have --restart, since an optional block reader would hold everyone up"
+  zero               | "--restart a 0"                           | "--restart for a has to be a number from 1 to 1000000"
+  negative           | "--restart a -1"                          | "--restart for a has to be a number from 1 to 1000000"
+  too_many           | "--restart a 1000001"                     | "--restart for a has to be a number from 1 to 1000000"
+  no_number          | "--restart a 1K"                          | "--restart for a has to be a number from 1 to 1000000"
+  unknown_replay     | "--replay x 1"                            | "no reader is named x"
+  no_restart         | "--replay a 0"                            | "--replay for a needs --restart"
+  two_replays        | "--replay a 0 --restart a 1 --replay a 0" | "--replay was given twice for a"
+  skip_replay        | "--restart c 1 --replay c 1"              | "c can't have --replay, since it's a skip reader"
+  too_large          | "--restart a 1 --replay a 67108865"       | "--replay for a has to be a size of up to 64M, such as 64K"
+  no_size            | "--restart a 1 --replay a -1"             | "--replay for a has to be a size of up to 64M, such as 64K"
 }
 
 test "a mistake about restarting names the reader" with scenarios {

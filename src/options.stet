@@ -1,7 +1,7 @@
 // The command line.
 import cli
 import settings
-import ./policy { Policy, Restart, Terms, Times, parse_size }
+import ./policy { Policy, Replay, Restart, Terms, Times, parse_size }
 import ./relay { Request }
 import ./ring { Capacity }
 
@@ -15,6 +15,7 @@ import ./ring { Capacity }
 pub data Options {
   readers: List<ReaderOption>,
   restart: List<(Text, Text)>,  // start that reader again if it crashes, at most so many times
+  replay: List<(Text, Text)>,  // then send it up to so much again, since it may have read ahead
   memory: Text = "16M",  // how much of the backlog to keep in memory
   spill_dir: cli.File?,  // where to keep the rest ($TMPDIR or /var/tmp by default)
   drain: Duration?,  // how long to wait for optional readers, once the rest have finished
@@ -24,6 +25,7 @@ pub data Options {
 
 pub Options is cli.Cli {
   restart as "--restart NAME TIMES"
+  replay as "--replay NAME SIZE"
   memory as "-m --memory SIZE"
   spill_dir as "-d --spill-dir FOLDER"
   drain as "--drain DURATION"
@@ -75,6 +77,15 @@ pub fn Options.requests(self) -> List<Request> {
     add_restart(edit requests[find(requests, name)].terms, times)
   }
 
+  var replayed = Set<Text>()
+  for (name, size) in @replay {
+    if not replayed.add(name) {
+      fail Invalid { message: "--replay was given twice for {name}" }
+    }
+
+    add_replay(edit requests[find(requests, name)].terms, size)
+  }
+
   requests
 }
 
@@ -100,7 +111,22 @@ fn add_restart(edit terms: Terms, text: Str) {
   terms.restart = Restart { times }
 }
 
+fn add_replay(edit terms: Terms, text: Str) {
+  restart = terms.restart else fail Invalid { message: "--replay for {terms.name} needs --restart" }
+  if terms.policy is :skip(_) {
+    fail Invalid { message: "{terms.name} can't have --replay, since it's a skip reader" }
+  }
+
+  replay = parse_replay(text) else fail Invalid {
+    message: "--replay for {terms.name} has to be a size of up to 64M, such as 64K",
+  }
+
+  terms.restart = Restart { ..restart, replay }
+}
+
 fn parse_times(text: Str) -> Times? { Times.of(try text.parse_digits(10)) }
+
+fn parse_replay(text: Str) -> Replay? { Replay.of(try parse_size(text)) }
 
 fn ReaderOption.request(self) -> Request {
   match self {

@@ -50,6 +50,22 @@ check optional_block two 2 '' preview --restart preview 1 -e backup block cat -o
 check reads_less five 1 '' ' 1 4 6 18 failed: quit.*(exit code 0), restarts: 1$' \
   --restart index 5 -e index block "$first && $(takes 6) && exit 1; $(takes 1)"
 
+# A replay counts from the furthest point, and restarts even a reader that has read everything.
+cat > reads_ahead <<'END'
+case $FANOUT_RESTARTS in
+  0) read -r a; read -r a; read -r a; read -r a; exit 1 ;;
+  1) exit 1 ;;
+  2) cat; exit 1 ;;
+esac
+cat
+END
+check replay five 0 \
+  'start 0 at 1\nstart 1 at 3\nstart 2 at 3\nthree\nfour\nfive\nstart 3 at 4\nfour\nfive\n' \
+  ' 5 0 24 0 complete, restarts: 3$' \
+  --restart index 5 --replay index 11 -e index spill=1M "$hello; sh reads_ahead"
+check short_replay two 1 'one\ntwo\n' 'error (exit code 1)$' \
+  --replay index 3 --restart index 5 -e index block 'cat; exit 1'
+
 # A reader without --restart keeps whatever fanout was given, and a skipping one has no number.
 export FANOUT_RESTARTS=outer FANOUT_FIRST_RECORD=7
 check plain two 0 'start outer at 7\n' complete -e index block "$hello; cat > /dev/null"
