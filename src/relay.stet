@@ -43,6 +43,7 @@ type Relay {
   // The bytes that have been read from the input, and how many of them the hub has admitted.
   inbox: List<u8> = [],
   admitted: Size = 0,
+  has_waited: Bool = false,
   drain_time: Duration?,
   drain_deadline: MonotonicTime? = none,
   orphans: Orphans,
@@ -284,6 +285,9 @@ fn Relay.reap(edit self, index: Size) -> Bool {
 
   :started(process, phase) = edit @jobs[index] else return false
   if phase is not :running { return false }
+
+  // A restart depends on whether the input has ended, which only the first wait can tell.
+  if not @has_waited and @hub.seats[index].has_restarts_left() { return false }
   now = Clock.monotonic()
   ending = process.reap(now) else return false
   phase = :exited(ending, now + pause_limit)
@@ -561,6 +565,7 @@ fn Relay.wait(edit self) {
   claim Stdin.read returned :ok(_) or @input() == (old self).input()
   claim @hub.backlog.has_ended == (old @hub.backlog.has_ended or Stdin.read returned :closed)
 
+  @has_waited = true
   now = Clock.monotonic()
   var awaited = List<exec.Awaited>(), timeout = @orphans.looked_at + reap_interval - now
   if @notices.awaited() is some(room) { awaited.push(room) }

@@ -46,6 +46,10 @@ check drained two 0 'one\ntwo\n' 'drain (exit code 1)$' --drain 200ms --restart 
   -e backup block cat -o index spill=1M "$first && exit 1; echo again; cat"
 check optional_block two 2 '' preview --restart preview 1 -e backup block cat -o preview block cat
 
+# This crash comes while the other readers are still being started, before the first read.
+check empty /dev/null 1 '' 'index .* error (exit code 1)$' --restart index 1 \
+  -e index block 'exit 1' -o a block cat -o b block cat -o c block cat
+
 # The account goes by the start that read furthest, and the result by the last.
 check reads_less five 1 '' ' 1 4 6 18 failed: quit.*(exit code 0), restarts: 1$' \
   --restart index 5 -e index block "$first && $(takes 6) && exit 1; $(takes 1)"
