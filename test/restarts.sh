@@ -42,7 +42,7 @@ check killed_mid_record nulls 0 'start 0 at 1\nstart 1 at 2\ntwo,three' ' 3 0 13
 check not_restarted two 1 'saw one\none\ntwo\n' 'index .* error (exit code 3)$' \
   --restart index 3 --restart preview 3 -e index block 'sleep 2; cat; exit 3' \
   -o preview skip 'read -r line; echo "saw $line"'
-check drained two 0 'one\ntwo\n' 'drain (exit code 1)$' --drain 200ms --restart index 100 \
+check drained two 0 'one\ntwo\n' 'index .* drain ([^)]*)$' --drain 200ms --restart index 100 \
   -e backup block cat -o index spill=1M "$first && exit 1; echo again; cat"
 check optional_block two 2 '' preview --restart preview 1 -e backup block cat -o preview block cat
 
@@ -76,6 +76,78 @@ check plain two 0 'start outer at 7\n' complete -e index block "$hello; cat > /d
 check skipping two 0 'start 0 at none\none\nstart 1 at none\ntwo\n' ' 2 0 8 0 complete' \
   --restart preview 1 -e preview skip "$hello"'; read -r line; echo "$line"; ! '"$first"
 unset FANOUT_RESTARTS FANOUT_FIRST_RECORD
+
+# What a start leaves running is cut off first, and sees no end of input. That's so whether the
+# input has ended, as the file has, or is held open.
+cat > slow <<'END'
+read -r line
+echo "$line"
+sleep 30
+cat
+END
+
+cat > tidy <<'END'
+trap 'sleep 2; echo tidied; exit 1' TERM
+cat > /dev/null
+echo whole
+END
+
+cat > stubborn <<'END'
+trap '' TERM
+echo $$ > "$1.pid"
+cat > /dev/null
+echo whole
+END
+
+# open_until NAME FILE
+# Makes a named pipe that has two records, and only ends once the file is there.
+open_until() {
+  mkfifo "$1"
+  timeout 60 sh -c 'exec > "$1"; cat two; until [ -e "$2" ]; do sleep 0.1; done' sh "$1" "$2" &
+}
+
+leaving() { echo "if $first; then exec 3<&0; sh slow <&3 | sh $1 & sleep 0.5; $2; fi"; }
+again='sed "s/^/again /"'
+check tidies two 0 'one\ntwo\ntidied\nagain two\n' 'complete, restarts: 1$' --restart preview 1 \
+  -e backup block cat -o preview skip "$(leaving tidy 'exit 1'); $again"
+open_until midway midway.began
+check midway midway 0 'tidied\nagain two\n' 'complete, restarts: 1$' --restart index 1 \
+  -e index block "$(leaving tidy 'exit 1'); touch midway.began; $again"
+for name in exits killed; do
+  crash='exit 1'
+  [ "$name" = exits ] || crash='kill -9 $$'
+  open_until "$name" "$name.began"
+  check "$name" "$name" 0 'again two\n' 'complete, restarts: 1$' --restart index 1 \
+    -e index spill=1M "$(leaving "stubborn $name" "$crash")
+      [ ! /proc/\$(cat $name.pid)/cwd -ef . ] || echo overlap; touch $name.began; $again"
+done
+
+# With nothing to send again, a server is kept, as it is without --restart.
+check server two 1 'alive\n' 'error (exit code 3)$' --restart server 1 \
+  -e server block '(sleep 1; echo alive) & cat > /dev/null; exit 3'
+check replayed_server two 0 'again two\n' 'complete, restarts: 1$' \
+  --restart server 1 --replay server 4 \
+  -e server block "$first || exec $again; (sleep 5; echo alive) & cat > /dev/null; exit 3"
+
+# A reader that crashes before the input ends is restarted, even if nothing more comes.
+open_until idle idle.crashed
+check idle idle 0 'start 0 at 1\nstart 1 at 3\n' ' 2 0 8 0 complete, restarts: 1$' \
+  --restart index 1 -e index block "$hello; $first || exec cat; read -r a; read -r a
+    (trap 'touch idle.crashed; exit' TERM; sleep 30 & wait) & sleep 0.5; exit 1"
+
+# An unfinished record may begin 1M before the replay, and no more.
+{ echo one; head -c 3M /dev/zero | tr '\0' x; echo; } > long
+for replay in 0 500000; do
+  for over in 0 1; do
+    set -- --restart index 1 --replay index "$replay" -e index block \
+      "$first || exec wc -c; head -c $((4 + 1048576 + replay + over)) > /dev/null; exit 1"
+    if [ "$over" = 0 ]; then
+      check "fits_$replay" long 0 '3145729\n' 'complete, restarts: 1$' -m 1K "$@"
+    else
+      check "too_long_$replay" long 1 '' 'failed: .*too long.*(exit code 1)$' -m 1K "$@"
+    fi
+  done
+done
 
 status=0
 for pid in $cases; do wait "$pid" || status=1; done
