@@ -107,7 +107,7 @@ fn History.resume_point(self, unread: Size) -> Size? {
     @resumes_at(at, @read_to(unread)) and at >= max(@kept.start, reach)
   }
 
-  claim if result is none and unread <= pipe_bytes {
+  claim if result is none and @kept.end - @read_to(unread) <= pipe_bytes {
     every at in reach..=@read_to(unread) { not @begins_record(at) }
   }
 
@@ -153,7 +153,7 @@ pub fn History.rewind(edit self, unread: Size) -> Bool {
   }
 
   // With an ordinary pipe, it only gives up on a record that began over 1M before the replay.
-  claim if not result and unread <= 64 << 10 {
+  claim if not result and @kept.end - read_to <= 64 << 10 {
     every at in read_to - @replay - (1 << 20)..=read_to { not @begins_record(at) }
   }
 

@@ -1,6 +1,7 @@
 // The backlog with all of its readers: how much input may come in, what each reader is sent next,
 // and who has failed. It knows nothing of processes or pipes.
 import ./backlog { Backlog }
+import ./history { History }
 import ./policy { Terms }
 import ./reader { Reader }
 import ./ring { Capacity }
@@ -79,6 +80,13 @@ pub spec fn Hub.spares_others(self, before: Hub, index: Int) -> Bool {
     and ((@seats[index].can_stop_run() and @stop is some(:essential_failed(_)))
       or (@stop == before.stop
         and every other, seat in @seats { other == index or identical(seat, before.seats[other]) }))
+}
+
+// Whether no other reader has moved or been sent anything, even if the run has stopped.
+pub spec fn Hub.keeps_other_readers(self, before: Hub, index: Int) -> Bool {
+  @seats.size == before.seats.size and every other, seat in @seats {
+    other == index or identical(seat.reader, before.seats[other].reader)
+  }
 }
 
 // Whether nobody has newly been found to have taken the whole stream.
@@ -207,6 +215,7 @@ fn Hub.trim(edit self) {
 pub fn Hub.refill(edit self, index: Size) {
   claim @spares_others(old self, index) and @completes_nobody(old self)
   claim @seats[index].reader.outbox.sent == old @seats[index].reader.outbox.sent
+  claim @keeps_other_readers(old self, index)
   claim @seats[index].reader.written() == (old @seats[index].reader).written()
   claim @seats[index].status == old @seats[index].status or SpillFile.read failed _
 
@@ -223,7 +232,11 @@ pub fn Hub.pending(self, index: Size) -> [u8] {
   if seat.status is :active { seat.reader.pending() } else { [] }
 }
 
-pub fn Hub.mark_sent(edit self, index: Size, count: Size) { @seats[index].reader.mark_sent(count) }
+pub fn Hub.mark_sent(edit self, index: Size, count: Size) {
+  claim @keeps_other_readers(old self, index)
+
+  @seats[index].reader.mark_sent(count)
+}
 
 // Whether a reader has been sent all that it's due, so that its input can be closed.
 pub fn Hub.is_drained(self, index: Size) -> Bool {
@@ -275,9 +288,14 @@ pub fn Hub.rewind(edit self, index: Size, unread: Size) {
   proved require index < @seats.size and @seats[index].awaits_restart()
   claim @spares_others(old self, index)
   claim if @seats[index].status is :active {
-    @seats[index].is_down and @seats[index].reader.written().is_empty()
+    @seats[index].is_down
+      and @seats[index].reader.written_bytes() == 0
+      and @seats[index].reader.history is some(history)
+      and old @seats[index].reader.history is some(before)
+      and history.furthest == max(before.furthest, before.next - unread)
+      and history.resumes_at(history.first, history.furthest)
   } else {
-    @seats[index].status is :failed(:too_long)
+    @seats[index].status is :failed(:too_long) and History.rewind returned false
   }
 
   if not @seats[index].reader.rewind(unread) { @fail_reader(index, :too_long) }
@@ -309,6 +327,7 @@ pub fn Hub.fail_reader(edit self, index: Size, failure: Failure) {
   }
 
   claim identical(@seats[index].reader, old @seats[index].reader)
+    and @keeps_other_readers(old self, index)
 
   // An optional reader's failure touches no other reader.
   claim if not @seats[index].reader.terms.is_essential {

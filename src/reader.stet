@@ -70,6 +70,23 @@ pub spec fn Reader.is_intact(self, backlog: Backlog) -> Bool {
       or (backlog.has_ended and @batch_end == stream.size))
 }
 
+// Each start begins where a record of the stream does. A lossless reader's is sent the stream from
+// there on, and earlier starts have read up to there.
+pub proof fn starts_leave_no_gap(reader: Reader, backlog: Backlog) {
+  require reader.is_intact(backlog) and reader.outbox.delimiter == backlog.delimiter
+
+  spec stream = backlog.memory.stream
+  claim if reader.history is some(history) and history.first < reader.offsets.size {
+    is_boundary(stream, reader.offsets[history.first], backlog.delimiter)
+  }
+
+  claim if reader.history is some(history) and reader.terms.policy is not :skip(_) {
+    is_boundary(stream, history.first, backlog.delimiter)
+      and history.first <= history.furthest
+      and reader.written() == stream[history.first..history.next]
+  }
+}
+
 // What has to hold between the backlog and a reader that's still being fed.
 pub spec fn Reader.follows(self, backlog: Backlog) -> Bool {
   stream = backlog.memory.stream
@@ -207,7 +224,7 @@ pub fn Reader.rewind(edit self, unread: Size) -> Bool {
 
 // Returns how many records come before the one that a new start begins with, of those it's sent.
 pub fn Reader.records_before_start(self) -> Int {
-  proved require @written().is_empty()
+  proved require @written_bytes() == 0
   claim result == delimiters_in(@outbox.sent[..@history?.first else 0], @outbox.delimiter)
 
   history = @history else return 0

@@ -59,11 +59,20 @@ type Relay {
     }
   }
 
-  // One that has crashed is sent nothing until its new start, which has been sent nothing yet.
+  // One that has crashed is on its way to a new start.
   claim every index, job in @jobs {
     if @hub.seats[index].awaits_restart() {
-      job is :started(_, :exited(_, _) | :checking(_) | :clearing(_))
-        or (job is :waiting(_, _) and @hub.seats[index].reader.written().is_empty())
+      job is :started(_, :exited(_, _) | :checking(_))
+        or (job is :started(_, :clearing(Outcome { ending: some(crash), unread: some(_) }))
+          and crash != :exited(0))
+        or job is :waiting(_, _)
+    }
+  }
+
+  // Only a crash leads to a new start, and that hasn't been sent anything yet.
+  claim every index, job in @jobs {
+    if job is :waiting(crash, _) {
+      crash != :exited(0) and @hub.seats[index].reader.written_bytes() == 0
     }
   }
 
@@ -164,7 +173,7 @@ fn Relay.start(requests: [Request], take backlog: Backlog, drain_time: Duration?
 }
 
 fn start_job(edit hub: Hub, index: Size, command: Str) -> Job {
-  proved require index < hub.seats.size and hub.seats[index].reader.written().is_empty()
+  proved require index < hub.seats.size and hub.seats[index].reader.written_bytes() == 0
 
   terms = hub.seats[index].reader.terms
 
@@ -184,7 +193,7 @@ fn start_job(edit hub: Hub, index: Size, command: Str) -> Job {
 
 // Returns what a new start is told in its environment.
 fn variables_for(seat: Seat) -> List<exec.EnvVar> {
-  proved require seat.reader.written().is_empty()
+  proved require seat.reader.written_bytes() == 0
 
   if seat.reader.terms.restart is none { return [] }
   first_record = if seat.reader.terms.policy is :skip(_) {
@@ -391,7 +400,21 @@ fn Relay.clear(edit self, index: Size) {
     old @jobs[index] is :ended(_) or Process.has_gone returned true
   }
 
-  // The wait only begins then, so that no two starts run at once.
+  // A crashed reader goes back by just what was found in its pipe, and only fails if it can't.
+  claim before Hub.rewind(_, reader, count) {
+    reader == index
+      and old @jobs[index] is :started(_, :clearing(outcome))
+      and outcome.unread?.size == count
+      and Process.has_gone returned true
+  }
+
+  claim Hub.rewind called
+    or @jobs[index] is not :waiting(_, _)
+    or old @jobs[index] is :waiting(_, _)
+  claim @hub.seats[index].status == old @hub.seats[index].status
+    or @hub.seats[index].status is :failed(:too_long)
+
+  // The wait only begins once all has gone, so that no two starts run at once.
   claim if @jobs[index] is :waiting(_, until) and old @jobs[index] is not :waiting(_, _) {
     any Process.has_gone(_, _, now) returned true { until == now + 1s }
   }
@@ -420,7 +443,8 @@ fn Relay.restart(edit self, index: Size) {
       and any Clock.monotonic returned now { now >= until }
   }
 
-  // Every start is counted.
+  // Every start is counted, and a reader only fails here if its command can't be started.
+  claim @hub.seats[index].status == old @hub.seats[index].status or Process.start failed _
   claim Process.start.calls.size == @hub.seats[index].restarts - old @hub.seats[index].restarts
 
   :waiting(crash, until) = @jobs[index] else return
