@@ -47,6 +47,7 @@
 - A reader that's to be restarted has what it left running cut off, even if it took the whole stream and only `--replay` gives it more.
 - A reader that crashes before the input ends is restarted, even if the input then ends with nothing more for it.
 - What a skipping reader left in its pipe, and what was on its way to it, goes to its next start and is never skipped.
+- A command that enlarges its pipe, and leaves over 64K in it, has the excess taken off the 1M that's kept for its unfinished record.
 - A restart counts once it's tried, so one that's called off during the wait doesn't. If the command can't be started, the reader fails and isn't tried again.
 - What's kept for `--restart` and `--replay` is reserved at the start, as `--memory` is. `--replay NAME 0` is the same as none.
 - A `skip` reader with `--restart` has no FANOUT_FIRST_RECORD, even if fanout was given one.

@@ -33,6 +33,8 @@ A `block` reader that stops reading but keeps its input open, as `head | less` d
 |-|-|
 | `-e`, `--essential NAME POLICY COMMAND` | A reader whose failure fails the run. |
 | `-o`, `--optional NAME POLICY COMMAND` | A reader whose failure is only reported. |
+| `--restart NAME TIMES` | Start that reader again if it crashes, from 1 to 1,000,000 times. It can't be an optional `block` reader. |
+| `--replay NAME SIZE` | After a restart, also send it the last SIZE that it read, up to 64M. It can't be a `skip` reader. |
 | `-m`, `--memory SIZE` | How much of the shared backlog to keep in memory. The default is 16M. |
 | `-d`, `--spill-dir FOLDER` | Where to keep the rest. The default is $TMPDIR, or /var/tmp. The files have no names, so none is left behind. |
 | `--drain DURATION` | How long to wait for optional readers once the input has ended and the essential ones have finished, or once every reader has failed, such as `10s`. By default there's no limit. |
@@ -43,8 +45,30 @@ A reader is complete if it reads all that it's sent, up to the end of the stream
 
 The exit code is 0 if every essential reader is complete, 1 if one failed, 2 for a mistake in the command line or too low a limit on open files, and 3 if the input couldn't be read or the report couldn't be saved.
 
+## Restarting a reader that crashes
+With `--restart`, a reader's command is started again when its shell exits with a code other than 0, or dies of a signal. What it left running is cut off first, and the new start comes a second after that has gone. Meanwhile the reader is merely slow, so its policy and `--drain` apply. There's no restart once it has been cut off or the run has stopped, or if the input had ended and there would be nothing to send it.
+
+The new start begins with the first record that no earlier start took whole. Most commands read ahead of what they have handled, and that dies with them. So give `--replay` a SIZE that's more than the command ever reads ahead. The new start then goes back to the first record that begins within SIZE of the furthest point that any start read to. If the unfinished record began over 1M before that, the reader fails. For this, fanout keeps 1M, SIZE and 64K of the stream for each such reader, on top of `--memory`.
+
+Each start has FANOUT_RESTARTS in its environment: 0, then 1, and so on. For `block` and `spill`, it also has FANOUT_FIRST_RECORD, the number of the first record that it's sent, counting from 1. This indexer writes a line for each record, and drops the records that already have one, so it handles each once across crashes:
+```sh
+# index.sh
+[ "$FANOUT_RESTARTS" != 0 ] || : > index
+awk -v first="$FANOUT_FIRST_RECORD" -v handled="$(wc -l < index)" '
+  BEGIN { if (first > handled + 1) { print "--replay is too small"; exit 1 } }
+  first + NR - 1 > handled { print $1 >> "index"; fflush("index") }'
+```
+```sh
+seq 1000000 | fanout --restart indexer 10 --replay indexer 1M \
+  --essential backup  block    'gzip > events.gz' \
+  --essential indexer spill=1G 'sh index.sh'
+```
+**A restarted `gzip > file` overwrites the earlier part,** and is still reported complete. Only give `--restart` to a command that can carry on from the middle of the stream.
+
+In the account, what's sent again counts once, and the result is that of the last start, as in `complete, restarts: 2`. In the report, each reader with `--restart` has `restarts`.
+
 ## How many readers fit
-fanout needs 32 open files, 12 more for each reader, and up to 171 for the largest `spill` allowance. It needs more if it inherits over half a dozen. That lets all the readers run, spill and be cut off at once. It raises its own limit to the hard one, `ulimit -Hn`. If that's too low, it starts nothing and reads nothing, and says what limit would do.
+fanout needs 32 open files, 12 more for each reader, and up to 171 for the largest `spill` allowance. It needs more if it inherits over half a dozen. That lets all the readers run, spill and be cut off at once, however often they restart. It raises its own limit to the hard one, `ulimit -Hn`. If that's too low, it starts nothing and reads nothing, and says what limit would do.
 
 | Limit | With no `spill` | With `spill=1G` | With any allowance |
 |-|-:|-:|-:|
@@ -55,7 +79,7 @@ fanout needs 32 open files, 12 more for each reader, and up to 171 for the large
 ## When a reader is cut off
 Each of its commands gets SIGTERM, and SIGKILL 5 seconds later if it's still there. Meanwhile fanout keeps the reader's input open, and every pipe between its commands, including those inside scripts. So in `gzip | upload`, the uploader sees no end of input when gzip dies, and can't take part of the stream for the whole. The other readers carry on.
 
-When a reader quits before the end of the stream, whatever its shell left running is cut off in the same way, and the account gives the shell's own exit code. A reader whose shell exits after it has taken the whole stream keeps what it left running, whatever its exit code, since that may be a server.
+When a reader quits before the end of the stream, whatever its shell left running is cut off in the same way, and the account gives the shell's own exit code. A reader whose shell exits after it has taken the whole stream keeps what it left running, whatever its exit code, since that may be a server. But before a restart, it's always cut off.
 
 A shell puts off a trap until the foreground pipeline or the `$(…)` that it's in has ended. If that's waiting for an end of input, the shell is killed with its trap not run. To be sure that a script tidies up, have it run its work in the background and `wait`:
 ```sh
@@ -65,7 +89,7 @@ gzip <&3 | upload &
 wait $!
 ```
 
-Some things are out of fanout's reach. Where one of these applies, use a format that marks its own end, and check for that before you publish.
+Some things are out of fanout's reach. Where one of these applies, use a format that marks its own end, and check for that before you publish. A command that's out of reach may also still be running when its reader is restarted.
 - **A command on another machine,** as behind `ssh`, or one that a service starts for the reader, as in a container. It may see its input end when the local command dies.
 - **A command that's run as another user,** as by `sudo`. It may not get the signals, may outlive the run, and may then see its input end. A pipe is only held if fanout may look into a process at one of its ends, and may open it.
 - **Commands that are joined by a socket or a terminal,** and not by a pipe. ksh93 joins its pipelines that way, and Node its children.
@@ -81,21 +105,28 @@ These hold whatever the order of events. They don't rule out a crash or a wait t
 
 **What a reader is sent**
 - Every byte that's read joins the stream once, in order, and what counts as written to a reader is just what its pipe took.
-- A `block` or `spill` reader is sent the stream's bytes in order, with none left out, and all of them if it's reported complete. For `spill`, that assumes that a file gives back what was written at that place.
-- A `skip` reader is sent only whole records, in order, and none twice. One that fails may be left with the start of a record.
+- A `block` or `spill` reader is sent the stream's bytes in order, with none left out, and all of them if it's reported complete. A restart may send some again. For `spill`, that assumes that a file gives back what was written at that place.
+- A `skip` reader is sent only whole records, in order, and none twice unless it's restarted. One that fails may be left with the start of a record.
 - Nothing that an active lossless reader still needs is trimmed, and no active reader is further behind than the memory plus its own allowance.
 - The loop only asks to close a running reader's input once the stream has ended and the reader has had all that it's due.
 
+**A restart**
+- Every start begins at the beginning of a record, and no later than the earlier ones read to. A lossless reader's is sent the stream from there on, which assumes the same of the disk.
+- It begins with the first record inside the replay, or with the unfinished one if that's further back. That goes by the bytes found in the pipe. Finding those is only tested.
+- The reader only fails instead if that's over 1M before the replay, or more than 64K that it was sent is still unread.
+- A reader is only restarted after a crash, while it hasn't failed, and at most TIMES times. Every start is counted.
+- The new start comes at least a second after all that the last left running has gone or been given up on.
+
 **The account**
 - A reader is only reported complete if the input ended, its command exited with 0, and its pipe was found empty. One that had been sent all that it's due, and hasn't failed by the time that's found, is then always complete.
-- The bytes and records that count as sent are just those that the command took whole from its pipe, and those that count as missed are just the rest, so they add up to what was offered. That covers a last record with no delimiter. It assumes the same of the disk, and that the bytes found in a pipe are the last that went in. Finding those is only tested.
+- The bytes and records that count as sent are just those that the command took whole from its pipe, once each over all of its starts, and those that count as missed are just the rest, so they add up to what was offered. That covers a last record with no delimiter. It assumes the same of the disk, and that the bytes found in a pipe are the last that went in. Finding those is only tested.
 - After a run, the program's exit code is the account's, or 3 if the report wasn't saved, and it's only 0 if every essential reader is complete. Unless the run was stopped, the account's is 0 whenever they all are. Ending by a signal instead is only tested.
 
 **One reader's effect on the others**
 - The run is only stopped by a signal, a failed read of the input or an essential reader's own failure. Noticing a signal is only tested.
-- No command is cut off until its reader has failed. Feeding an optional reader, or its exit or failure, changes no other reader's status or position.
+- No command is cut off until its reader has failed, or has crashed and is to be restarted. Feeding an optional reader, or its exit, restart or failure, changes no other reader's status or position.
 - Feeding a reader only fails it if its pipe is closed, or a read of the disk fails.
-- Outside its one shared wait, the loop makes no print, and no read or write of a pipe, that can block. It does wait for the disk, and for a helper to start.
+- Outside its one shared wait, the loop makes no print, and no read or write of a pipe, that can block. It does wait for the disk, and for a helper or a restarted command to start.
 - Making room for input only drops an optional `spill` reader, and only if that input would take it over its allowance, or a write to the disk fails. The time to drain only drops optional readers, once it has run out.
 - While any reader is active, the loop keeps asking for input until that ends, unless an active `block` or essential `spill` reader is at least a full memory behind.
 
@@ -104,7 +135,7 @@ These hold whatever the order of events. They don't rule out a crash or a wait t
 - It doesn't close the reader's input, only resumes the commands after SIGTERM, and then sends no signal until their time to tidy up is over.
 
 **What a shell leaves running**
-- It's kept just if the reader had been sent all that it's due, hadn't failed, and its pipe was found empty. Otherwise it's cut off.
+- It's kept just if the reader had been sent all that it's due, hadn't failed, isn't to be restarted, and its pipe was found empty. Otherwise it's cut off.
 - Once a shell has exited, its pipe is only emptied after what it left has gone or been given up on. If the reader may have taken the whole stream, it's enough that those commands have been paused, or that the time for that has run out. Finding them is only tested.
 
 ## What's only tested
@@ -113,6 +144,7 @@ These hold whatever the order of events. They don't rule out a crash or a wait t
 - That the loop wakes when a pipe has room, a command exits or a deadline passes, so that the others do go on to finish.
 - That the open files which a run asks for are enough.
 - That each reader's bytes go to its own command.
+- That a reader which is due a restart gets it, and what a start is told in its environment.
 - The command line, the account's text and JSON, and how the system's pipes, processes and signals behave.
 
-The tests compare the bookkeeping with a plain record on generated events, run the whole program under simulated faults, and run the built one on real pipes with up to 350 MB. They cut off real pipelines of eleven shapes, for five different reasons and after their shell has quit, and also commands that can't be paused or whose pipes can't be held. By hand, 10 GB went to four readers in 30 seconds, in 19 MB of memory.
+The tests compare the bookkeeping with a plain record on generated events, run the whole program under simulated faults, and run the built one on real pipes with up to 350 MB. They cut off real pipelines of eleven shapes, for five different reasons and after their shell has quit, and also commands that can't be paused or whose pipes can't be held. They restart real readers with the largest replay, and 50 at once at their limit on open files. By hand, 10 GB went to four readers in 30 seconds, in 19 MB of memory.
