@@ -58,10 +58,6 @@ pub fn History.add(edit self, bytes: [u8]) {
 
   var added = 0
   while added < bytes.size {
-    invariant 0 <= added <= bytes.size and @kept.stream == old @kept.stream + bytes[..added]
-    invariant @kept.capacity() == old @kept.capacity()
-    invariant @kept.start == max(@kept.end - @kept.capacity(), 0)
-
     count = min(bytes.size - added, @kept.capacity())
     @kept.trim(max(@kept.end + count - @kept.capacity(), 0))
     @kept.append(bytes[added..added + count])

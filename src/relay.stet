@@ -226,7 +226,10 @@ fn Relay.run(edit self) {
   claim never uses Exec.wait except [ending_of, Relay.wait]
 
   while not is_interrupted() {
+    // No result is ever taken back.
     invariant @hub.comes_after(old @hub)
+
+    // Nor is any input.
     invariant @input().starts_with((old self).input())
     invariant @hub.stop == old @hub.stop or is_founded(@hub.stop)
 
