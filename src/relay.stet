@@ -233,6 +233,7 @@ fn Relay.run(edit self) {
     invariant @input().starts_with((old self).input())
     invariant @hub.stop == old @hub.stop or is_founded(@hub.stop)
 
+    spec input = @input()
     var has_new_exit = false
     for index in 0..@jobs.size {
       if @reap(index) { has_new_exit = true }
@@ -250,7 +251,13 @@ fn Relay.run(edit self) {
     if @is_done() { return }
     @cut_off_failed()
     @notices.print_new(@hub)
+
+    // Only the wait touches the input.
+    prove @input() == input
     @wait()
+
+    // It only adds to it.
+    prove @input().starts_with(input)
   }
 }
 
@@ -590,6 +597,7 @@ fn Relay.wait(edit self) {
   }
 
   claim Stdin.read returned :ok(_) or @input() == (old self).input()
+  claim @input().starts_with((old self).input())
   claim @hub.backlog.has_ended == (old @hub.backlog.has_ended or Stdin.read returned :closed)
 
   @has_waited = true
