@@ -1,8 +1,7 @@
 # Notes
 
 ## Open questions about the spec
-- **Has a start taken a last record whole if that has no delimiter, and it crashed before the input ended?** I say no, since it couldn't know that the record was over. So the next start is sent that record again.
-- **From where is "further back than that" counted?** I count 1M plus SIZE back from the furthest point that any start has read to, so that it doesn't depend on how full the pipe was. For that, fanout also keeps a copy of the 64K that a pipe holds.
+- **What if a start that stalled is still there a second later?** The new start is meant to come then, but rule 10 forbids an overlap, and rule 7 gives the old one its time to tidy up. I keep both, so the new start comes a second after the stall or as soon as the old one has gone, whichever is later. For a command that ignores SIGTERM, that's about 5 seconds.
 
 ## Rules that must always hold
 1. A lossless reader is sent every byte in order, or is reported as failed.
@@ -17,6 +16,8 @@
 10. No two starts of one reader run at once, and none is shown an early end of input, within the limits that README.md gives.
 11. Sent plus missed equals offered, and what's sent again counts once.
 12. An optional reader that keeps crashing never holds the others up.
+13. A reader never stalls while there's nothing to write to it, or if its pipe has taken bytes within the last DURATION.
+14. A reader that stalls and fails holds nobody up from then on.
 
 ## Other rules
 - An essential reader that uses up its disk allowance holds the input up until it has caught up a little.
@@ -45,9 +46,15 @@
 - A cut-off holds every pipe that the reader's commands have open at that moment, even one that had been sent the whole stream. Pipes that they make afterwards, as to tidy up, end as usual.
 - The commands are paused for a moment before SIGTERM, so they also get SIGCONT. If they can't be paused and their pipes held within 5 seconds, as when the system has no processes to spare or none of them can be found, they get SIGKILL with no SIGTERM.
 - A reader that's to be restarted has what it left running cut off, even if it took the whole stream and only `--replay` gives it more.
+- A start that crashes before the input ends hasn't taken a last record that has no delimiter, since it couldn't know that the record was over. The next start is sent it again.
+- The 1M for an unfinished record, and the SIZE of `--replay`, count back from the furthest point that any start has read to, however full the pipe was.
 - A reader that crashes before the input ends is restarted, even if the input then ends with nothing more for it.
 - What a skipping reader left in its pipe, and what was on its way to it, goes to its next start and is never skipped.
 - A command that enlarges its pipe, and leaves over 64K in it, has the excess taken off the 1M that's kept for its unfinished record.
 - A restart counts once it's tried, so one that's called off during the wait doesn't. If the command can't be started, the reader fails and isn't tried again.
 - What's kept for `--restart` and `--replay` is reserved at the start, as `--memory` is. `--replay NAME 0` is the same as none.
 - A `skip` reader with `--restart` has no FANOUT_FIRST_RECORD, even if fanout was given one.
+- A reader only stalls at a write that its pipe refuses after DURATION is up. So one that read on while fanout was paused, or was waiting for the disk, hasn't stalled.
+- A reader that closes its input early and goes on working can stall, since fanout holds its pipe open. An optional `block` reader has quit instead.
+- A stall that leads to a restart is told as it happens, and nothing more is told at the new start. What the old start reads while it tidies up counts as taken.
+- A reader that stalls with a restart to spare still fails if its unfinished record is too long to send again, as rule 9 requires.
