@@ -204,6 +204,7 @@ pub fn describe_failure(failure: Failure) -> Text {
     :bad_exit => "ended with an error"
     :unchecked => "couldn't check what it had read"
     :too_long => "its unfinished record was too long to send again"
+    :stalled => "stalled"
     :over_allowance => "used up its disk allowance"
     :disk_failed(reason) => "the disk failed: {reason}"
     :too_slow => "ran out of time to drain"

@@ -24,6 +24,9 @@ fn shell(_program: Str) -> u8 {
       "exit" => return u8(argument.to_int() else panic("no number"))
       // The file is only saved if the command sees the end of its input.
       "save" => io.save("./{argument}", io.read_stdin()) catch _ { return 99 }
+      "read" => for _ in 0..(argument.to_int() else panic("no number")) {
+        _ = io.read_stdin_chunk() catch _ { return 99 }
+      }
       // It exits with 1 just the first time, which leaves this file.
       "crash_once" => {
         is_first = not (io.exists("./{argument}") catch _ { return 99 })
@@ -322,6 +325,84 @@ test "whatever fails, a lossless reader that sees the end has had every byte" wi
   })
 }
 
+const every_policy: List<Text> = ["block", "spill=1M", "skip", "skip=1K"]
+
+test "an optional reader that hangs fails when its time is up, and holds nobody up from then on"
+    with scenarios {
+  policy = every_policy[each(0..every_policy.size)]
+  with_tool(() => {
+    readers = "-e backup block 'save a' -o index {policy} 'sleep 999 save b'"
+    tool = start_command("-m 32K -d . --report r {readers} --stall index 2500ms")
+    tool.type_text(long_input())
+    tool.close_input()
+    _ = tasks.sleep(2450ms)
+    expect tool.stderr() == "" and (read_file("a") is none) == (policy == "block")
+    expect tool.wait_for_exit(150ms) == 0
+    expect tool.stderr().starts_with("fanout: index failed: stalled\n")
+    expect tool.stderr().ends_with("failed: stalled (signal 15)\n")
+    expect (read_file("r") else "").contains(`"status":"failed","reason":"stalled","signal":15`)
+    expect read_file("a") == long_input() and read_file("b") is none
+  })
+}
+
+test "an essential reader that stalls fails the run, and stops it unless the input has ended"
+    with scenarios {
+  policy = every_policy[each(0..every_policy.size)]
+  has_input_ended = each(false, true)
+  with_tool(() => {
+    readers = "-e backup block 'sleep 5 save a' -e index {policy} 'sleep 999 save b'"
+    tool = start_command("-d . --stall index 2s {readers}")
+    tool.type_text(long_input())
+    if has_input_ended { tool.close_input() }
+    expect tool.wait_for_exit(6s) == 1 and tool.stderr().contains("index failed: stalled")
+    expect read_file("a") == if has_input_ended { long_input() } else { none }
+    expect read_file("b") is none
+  })
+}
+
+test "a quiet stream, and a command that's finishing its work, are left alone" with scenarios {
+  policy = every_policy[each(0..every_policy.size)]
+  with_tool(() => {
+    tool = start_command("-d . --stall index 1s -e index {policy} 'sleep 30 save a sleep 30'")
+    for text in ["one\ntw", "o\n"] {
+      _ = tasks.sleep(20s)
+      tool.type_text(text)
+    }
+
+    tool.close_input()
+    expect tool.wait_for_exit(1m) == 0 and read_file("a") == "one\ntwo\n"
+  })
+}
+
+test "the time to stall only begins when there's something to write" with scenarios {
+  with_tool(() => {
+    tool = start_command("--stall index 1s -e index block 'nap 20900 save a sleep 30'")
+    tool.type_text("one\n")
+    _ = tasks.sleep(20s)
+    tool.type_text(long_input())
+    tool.close_input()
+    expect tool.wait_for_exit(1m) == 0 and read_file("a") == "one\n{long_input()}"
+  })
+}
+
+test "the time to stall starts afresh whenever the pipe takes any" with scenarios {
+  (last_nap, exit_code) = each((900, 0), (1100, 1))
+  with_tool(() => {
+    command = "nap 900 read 1 nap 900 read 1 nap {last_nap} save a"
+    result = run_command("--stall index 1s -e index block '{command}'", long_input().repeat(2))
+    expect result.exit_code == exit_code and result.stderr.contains("stalled") == (exit_code == 1)
+  })
+}
+
+test "a reader that waits for another doesn't stall, and nor does one without --stall"
+    with scenarios {
+  with_tool(() => {
+    readers = "-e backup block 'save a' -e index block 'sleep 100 save b'"
+    expect run_command("-m 32K --stall backup 1s {readers}", long_input()).exit_code == 0
+    expect read_file("a") == long_input() and read_file("b") == long_input()
+  })
+}
+
 table Mistake | arguments: Str              | message: Str {
   no_readers  | ""                          | "name a reader with --essential or --optional"
   same_name   | "-e a block x -o a block y" | "two readers are named a"
@@ -353,6 +434,27 @@ test "a mistake about restarting names the reader" with scenarios {
   with_tool(() => {
     expect run_command("-e a block x {mistake.options} -o b block x -o c skip x")
       == CommandResult { exit_code: 2, stderr: "fanout: {mistake.message}\n" }
+  })
+}
+
+test "a mistake about stalling names the reader" with scenarios {
+  bad_time = "--stall for a has to be a length of time above zero, such as 30s"
+  (options, message) = each(
+    ("--stall x 1s", "no reader is named x"),
+    ("--stall a 1s --stall a 1s", "--stall was given twice for a"),
+    ("--stall a {each("0", "0s", "-1s", "5", "soon", "''", "1.5us", "40000y")}", bad_time),
+  )
+  with_tool(() => {
+    expect run_command("-e a block x {options}")
+      == CommandResult { exit_code: 2, stderr: "fanout: {message}\n" }
+  })
+}
+
+test "the time to stall is written as for --drain" with scenarios {
+  time = each("1us", "1.5s", "1h30m", "PT5M", "2 days", "36000y")
+  with_tool(() => {
+    expect run_command("--drain '{time}' --stall a '{time}' -e a block 'save a'", "a").exit_code
+      == 0
   })
 }
 

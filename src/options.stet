@@ -1,7 +1,7 @@
 // The command line.
 import cli
 import settings
-import ./policy { Policy, Replay, Restart, Terms, Times, parse_size }
+import ./policy { Policy, Replay, Restart, StallTime, Terms, Times, parse_size }
 import ./relay { Request }
 import ./ring { Capacity }
 
@@ -16,6 +16,7 @@ pub data Options {
   readers: List<ReaderOption>,
   restart: List<(Text, Text)>,  // start that reader again if it crashes, at most so many times
   replay: List<(Text, Text)>,  // then send it up to so much again, since it may have read ahead
+  stall: List<(Text, Text)>,  // give up on that reader if its pipe takes nothing for so long
   memory: Text = "16M",  // how much of the backlog to keep in memory
   spill_dir: cli.File?,  // where to keep the rest ($TMPDIR or /var/tmp by default)
   drain: Duration?,  // how long to wait for optional readers, once the rest have finished
@@ -26,6 +27,7 @@ pub data Options {
 pub Options is cli.Cli {
   restart as "--restart NAME TIMES"
   replay as "--replay NAME SIZE"
+  stall as "--stall NAME DURATION"
   memory as "-m --memory SIZE"
   spill_dir as "-d --spill-dir FOLDER"
   drain as "--drain DURATION"
@@ -86,6 +88,8 @@ pub fn Options.requests(self) -> List<Request> {
     add_replay(edit requests[find(requests, name)].terms, size)
   }
 
+  for (name, time) in @stall { add_stall(edit requests[find(requests, name)].terms, time) }
+
   requests
 }
 
@@ -124,9 +128,31 @@ fn add_replay(edit terms: Terms, text: Str) {
   terms.restart = Restart { ..restart, replay }
 }
 
+fn add_stall(edit terms: Terms, text: Str) {
+  if terms.stall_time is not none {
+    fail Invalid { message: "--stall was given twice for {terms.name}" }
+  }
+
+  time = parse_stall_time(text) else fail Invalid {
+    message: "--stall for {terms.name} has to be a length of time above zero, such as 30s",
+  }
+
+  terms.stall_time = time
+}
+
 fn parse_times(text: Str) -> Times? { Times.of(try text.parse_digits(10)) }
 
 fn parse_replay(text: Str) -> Replay? { Replay.of(try parse_size(text)) }
+
+data TimeOption { time: Duration }
+
+TimeOption is cli.Cli
+
+// This goes through std/cli as --drain does, since `time.parse_duration` accepts a little more.
+fn parse_stall_time(text: Str) -> StallTime? {
+  option = cli.parse<TimeOption>("fanout", ["--time={text}"]) catch _ { return none }
+  StallTime.of(option.time)
+}
 
 fn ReaderOption.request(self) -> Request {
   match self {

@@ -11,11 +11,18 @@ pub type Policy =
 
 pub type Times = Int where 1 <= it <= 1_000_000
 pub type Replay = Int where 0 <= it <= 64 << 20
+pub type StallTime = Duration where it > 0s
 
 // How often a command that crashes is started again, and how many bytes it may have read ahead.
 pub data Restart { times: Times, replay: Replay = 0 }
 
-pub data Terms { name: Text, policy: Policy, is_essential: Bool, restart: Restart? = none }
+pub data Terms {
+  name: Text,
+  policy: Policy,
+  is_essential: Bool,
+  restart: Restart? = none,
+  stall_time: StallTime? = none,  // How long its pipe may refuse what there is to write.
+}
 
 // Reads "block", "spill=SIZE", "skip" or "skip=SIZE".
 pub fn Policy.parse(text: Str) -> Policy? {

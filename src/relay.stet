@@ -27,7 +27,9 @@ type Job =
   | ended(Outcome)
 
 type Phase =
-  | running
+  // For a reader that can stall, it has the time since which its pipe has taken none of the bytes
+  // that there are to write.
+  | running(stuck_since: MonotonicTime?)
   // The shell has ended. What it left running is paused, or cut off if the reader has failed or is
   // to be restarted.
   | exited(ending: Ending, pause_until: MonotonicTime)
@@ -55,7 +57,7 @@ type Relay {
     if seat.is_up() {
       @jobs[index] is :started(process, phase)
         and process.is_left_alone()
-        and (phase is :running or (phase is not :clearing(_) and @hub.backlog.has_ended))
+        and (phase is :running(_) or (phase is not :clearing(_) and @hub.backlog.has_ended))
     }
   }
 
@@ -77,7 +79,7 @@ type Relay {
   }
 
   claim every job in @jobs {
-    if job is :started(process, phase) { phase is :running or process.has_exited() }
+    if job is :started(process, phase) { phase is :running(_) or process.has_exited() }
   }
 
   // Nothing is cut off for a reader that took the whole stream.
@@ -160,7 +162,7 @@ fn Relay.start(requests: [Request], take backlog: Backlog, drain_time: Duration?
     invariant jobs.size == index and hub.seats.size == requests.size
     invariant every earlier, job in jobs {
       if hub.seats[earlier].status is :active {
-        job is :started(process, :running) and process.is_left_alone()
+        job is :started(process, :running(_)) and process.is_left_alone()
       }
     }
 
@@ -188,7 +190,7 @@ fn start_job(edit hub: Hub, index: Size, command: Str) -> Job {
     return :ended(Outcome {})
   }
 
-  :started(process, :running)
+  :started(process, :running(none))
 }
 
 // Returns what a new start is told in its environment.
@@ -294,7 +296,7 @@ fn Relay.reap(edit self, index: Size) -> Bool {
   claim @hub.spares_others(old @hub, index)
 
   // The ending is the one that the system gave, and only a reader that ended early fails here.
-  claim if old @jobs[index] is :started(_, :running)
+  claim if old @jobs[index] is :started(_, :running(_))
       and @jobs[index] is :started(_, :exited(noted, _)) {
     any ending_of returned ending { ending == noted }
   }
@@ -303,7 +305,7 @@ fn Relay.reap(edit self, index: Size) -> Bool {
     or (ending_of returned some(_) and not (old @hub).is_drained(index))
 
   :started(process, phase) = edit @jobs[index] else return false
-  if phase is not :running { return false }
+  if phase is not :running(_) { return false }
 
   // A restart depends on whether the input has ended, which only the first wait can tell.
   if not @has_waited and @hub.seats[index].has_restarts_left() { return false }
@@ -318,7 +320,7 @@ fn Relay.reap(edit self, index: Size) -> Bool {
 
 // An older look would miss what a shell has only just left behind.
 fn Relay.look_at_orphans(edit self, has_new_exit: Bool) {
-  is_awaited = @jobs.any(job => job is :started(_, phase) and phase is not :running)
+  is_awaited = @jobs.any(job => job is :started(_, phase) and phase is not :running(_))
   interval = if is_awaited { look_interval } else { reap_interval }
   now = Clock.monotonic()
   if has_new_exit or now >= @orphans.looked_at + interval { @orphans.look(now) }
@@ -474,11 +476,29 @@ fn Relay.pump(edit self) {
   claim @input() == (old self).input() and @hub.backlog.has_ended == old @hub.backlog.has_ended
 
   loop {
-    for index in 0..@jobs.size { @feed(index) }
+    for index in 0..@jobs.size { @feed_and_watch(index) }
     if @admitted == @inbox.size { return }
     count = @hub.admit(@inbox[@admitted..])
     if count == 0 { return }
     @admitted += count
+  }
+}
+
+// Feeds a reader, and gives up on it if it has stalled. Only a write that's refused after the time
+// is up shows that, since this program may itself have been kept from writing.
+fn Relay.feed_and_watch(edit self, index: Size) {
+  stall_time = @hub.seats[index].reader.terms.stall_time else return @feed(index)
+  written = @hub.seats[index].reader.written_bytes()
+  tried_at = Clock.monotonic()
+  @feed(index)
+
+  :started(_, :running(stuck_since)) = edit @jobs[index] else return
+  if @hub.pending(index).is_empty() {
+    stuck_since = none
+  } else if stuck_since is some(since) and @hub.seats[index].reader.written_bytes() == written {
+    if tried_at - since >= stall_time { @hub.fail_reader(index, :stalled) }
+  } else {
+    stuck_since = Clock.monotonic()
   }
 }
 
@@ -503,7 +523,7 @@ fn Relay.feed(edit self, index: Size) {
   // A reader is only shown the end of its input once it has had all that it's due.
   claim before Process.close_input(_) { last Hub.is_drained(_, index) returned true }
 
-  if edit @jobs[index] is :started(process, :running) {
+  if edit @jobs[index] is :started(process, :running(_)) {
     @hub.refill(index)
     if not @hub.pending(index).is_empty() {
       count = process.write(@hub.pending(index)) else return @hub.fail_reader(index, :quit)
@@ -519,7 +539,7 @@ fn Relay.cut_off_failed(edit self) {
   claim @hub.stop == old @hub.stop and @hub.backlog.has_same_stream(old @hub.backlog)
   claim identical(@hub, old @hub) or (old @hub).is_draining()
   claim every index, job in @jobs {
-    if @hub.must_cut_off(index) and job is :started(process, :running) {
+    if @hub.must_cut_off(index) and job is :started(process, :running(_)) {
       not process.is_left_alone()
     }
   }
@@ -537,7 +557,7 @@ fn Relay.cut_off_failed(edit self) {
   for index, edit job in @jobs {
     :started(process, phase) = edit job else continue
     is_due = match phase {
-      :running => is_overdue or @hub.must_cut_off(index)
+      :running(_) => is_overdue or @hub.must_cut_off(index)
       :exited(_, _) | :clearing(_) => not @hub.seats[index].is_up()
       :checking(_) => false  // A keeper would hold the pipe that the check is reading to its end.
     }
@@ -611,8 +631,11 @@ fn Relay.wait(edit self) {
     }
 
     :started(process, phase) = job else continue
-    if phase is :running {
+    if phase is :running(stuck_since) {
       awaited.append(process.awaited(has_pending: not @hub.pending(index).is_empty()))
+      if stuck_since is some(since) and @hub.seats[index].reader.terms.stall_time is some(time) {
+        timeout = min(timeout, since + time - now)
+      }
     }
 
     if process.deadline(@drain_deadline, now) is some(deadline) {

@@ -21,6 +21,7 @@ pub type Failure =
   | bad_exit   // It read all that it was due, but didn't exit with 0.
   | unchecked  // There's no telling what it left in its pipe.
   | too_long   // It crashed in a record whose beginning is no longer kept.
+  | stalled    // Its pipe took nothing for too long.
   | over_allowance
   | disk_failed(reason: Text)
   | too_slow  // It was still going when the time to drain ran out.

@@ -1,0 +1,78 @@
+#!/bin/sh
+# --stall gives up on a reader that hangs. This is where real pipes fill up, a page at a time.
+set -eu
+
+# check NAME INPUT EXIT_CODE OUTPUT PATTERN_ON_STANDARD_ERROR ARGUMENTS...
+# The cases run side by side, and each is over long before a command that hangs would be.
+cases=
+check() {
+  (
+    name=$1 input=$2 expected_code=$3 output=$4 pattern=$5
+    shift 5
+    {
+      code=0
+      timeout 40 "$PROGRAM" "$@" < "$input" 2> "$name.err" || code=$?
+      echo "$code" > "$name.code"
+    } | cat > "$name.out"
+    [ "$(cat "$name.code")" = "$expected_code" ] && printf "$output" | cmp -s - "$name.out" \
+      && tr -s ' ' < "$name.err" | grep -q "$pattern" && exit
+    echo "$name: got exit code $(cat "$name.code" "$name.out" "$name.err")"
+    exit 1
+  ) &
+  cases="$cases $!"
+}
+
+# Each record is 100 bytes, and begins with its number.
+records() { seq -f "%04g $(printf '%094d' 0 | tr 0 x)" "$1"; }
+records 1000 > thousand
+records 1500 > more
+printf 'one\ntwo\n' > two
+
+hangs='read -r number rest; echo $number; sleep 60'
+check optional thousand 0 '0001\n1000\n' ' 1 999 100 99,900 failed: stalled (signal 15)$' \
+  -m 4K --stall preview 1s -e backup block 'wc -l' -o preview block "$hangs"
+check essential thousand 1 '0001\n' 'index failed: stalled$' \
+  -m 4K -e index spill=4K "$hangs" --stall index 1s
+check skipping thousand 0 '1000\n' 'preview failed: stalled$' \
+  --stall preview 500ms -e backup block 'wc -l' -o preview skip 'sleep 60'
+check finishing two 0 'one\ntwo\ndone\n' complete \
+  --stall upload 300ms -e upload block 'sleep 1; cat; sleep 1; echo done'
+check zero two 2 '' index --stall index 0s -e index block cat
+
+# sips BYTES TIMES
+sips() {
+  echo "for i in \$(seq $2); do sleep 0.3; dd bs=$1 count=1 iflag=fullblock > /dev/null 2>&1; done"
+}
+
+check slow more 0 '600\n' complete --stall index 1500ms -e index block "$(sips 10000 9); wc -l"
+
+# A page at a time is enough, and less goes unseen, as README.md says.
+page=$(getconf PAGESIZE)
+head -c $((40 * page)) /dev/zero > pages
+check by_the_page pages 0 "$((28 * page))\n" complete \
+  --stall index 2s -e index block "$(sips "$page" 12); wc -c"
+check by_the_byte pages 1 '' 'index failed: stalled$' \
+  --stall index 2s -e index block "$(sips 1 100); wc -c"
+
+# It's cut off as any other is: it may tidy up, and none of its commands sees an end of input.
+cat > tidy <<'END'
+trap 'sleep 2; echo tidied; exit 0' TERM
+cat > /dev/null
+echo whole
+END
+check tidies thousand 1 'tidied\n' 'index failed: stalled$' \
+  --stall index 1s -e index block '(sleep 60; cat) | sh tidy'
+
+# The backup doesn't wait for the 5 seconds that this one takes to go.
+check stubborn thousand 0 '1000\nstill there\n' 'failed: stalled (signal 9)$' \
+  -m 4K --stall preview 1s -e backup block 'wc -l' \
+  -o preview block 'trap "" TERM; sleep 4; echo still there; sleep 60'
+
+# This one reads on while fanout itself is paused for longer than the time to stall.
+check paused more 0 '900\n' complete --stall index 2s -e index block '
+  fanout=$(cut -d " " -f 4 /proc/$PPID/stat)
+  sleep 0.3; kill -s STOP $fanout; head -c 60000 > /dev/null; sleep 3; kill -s CONT $fanout; wc -l'
+
+status=0
+for pid in $cases; do wait "$pid" || status=1; done
+exit "$status"
