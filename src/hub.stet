@@ -28,7 +28,7 @@ pub type Hub {
 
   // No reader is restarted more often than the user allowed.
   claim every seat in @seats {
-    seat.restarts + Int(seat.is_down) <= (seat.reader.terms.restart?.times else 0)
+    seat.restarts + Int(seat.setback is not none) <= (seat.reader.terms.restart?.times else 0)
   }
 
   // An essential reader is only blamed for a stop if it failed by itself.
@@ -229,7 +229,7 @@ pub fn Hub.refill(edit self, index: Size) {
 // Returns the bytes to write to a reader next.
 pub fn Hub.pending(self, index: Size) -> [u8] {
   seat = @seats[index]
-  if seat.status is :active { seat.reader.pending() } else { [] }
+  if seat.is_up() { seat.reader.pending() } else { [] }
 }
 
 pub fn Hub.mark_sent(edit self, index: Size, count: Size) {
@@ -255,7 +255,7 @@ pub fn Hub.has_more_for(self, index: Size, left_unread: Bool) -> Bool {
     or (@seats[index].reader.history is some(history) and history.has_replay())
 }
 
-// Records that a reader's command has exited.
+// Records that a reader's command has exited. How it did no longer matters if it's already down.
 pub fn Hub.finish(edit self, index: Size, has_succeeded: Bool, left_unread: Bool) {
   claim @spares_others(old self, index) and not @seats[index].is_up()
   claim if old @seats[index].status is :active {
@@ -264,15 +264,18 @@ pub fn Hub.finish(edit self, index: Size, has_succeeded: Bool, left_unread: Bool
   }
 
   // A reader is restarted just if it crashed with a restart to spare, and more to be sent.
-  claim @seats[index].awaits_restart()
-    == (old @seats[index].status is :active
-      and not has_succeeded
-      and (old @seats[index]).has_restarts_left()
-      and (old self).has_more_for(index, left_unread))
+  claim if (old @seats[index]).is_up() {
+    @seats[index].awaits_restart()
+      == (not has_succeeded
+        and (old @seats[index]).has_restarts_left()
+        and (old self).has_more_for(index, left_unread))
+  } else {
+    identical(self, old self)
+  }
 
-  if @seats[index].status is not :active { return }
+  if not @seats[index].is_up() { return }
   if not has_succeeded and @seats[index].has_restarts_left() and @has_more_for(index, left_unread) {
-    @seats[index].is_down = true
+    @seats[index].setback = :crash
   } else if not @is_drained(index) or left_unread {
     @fail_reader(index, :quit)
   } else if not has_succeeded {
@@ -282,13 +285,22 @@ pub fn Hub.finish(edit self, index: Size, has_succeeded: Bool, left_unread: Bool
   }
 }
 
-// Takes a crashed reader back to where its next start begins, given how many bytes it left in its
-// pipe. It fails if that's too far back.
+// Records that a reader has stalled.
+pub fn Hub.stall(edit self, index: Size, now: MonotonicTime) {
+  if @seats[index].has_restarts_left() {
+    @seats[index].setback = :stall(now)
+  } else {
+    @fail_reader(index, :stalled)
+  }
+}
+
+// Takes a reader that's down back to where its next start begins, given how many bytes it left in
+// its pipe. It fails if that's too far back.
 pub fn Hub.rewind(edit self, index: Size, unread: Size) {
   proved require index < @seats.size and @seats[index].awaits_restart()
   claim @spares_others(old self, index)
   claim if @seats[index].status is :active {
-    @seats[index].is_down
+    @seats[index].awaits_restart()
       and @seats[index].reader.written_bytes() == 0
       and @seats[index].reader.history is some(history)
       and old @seats[index].reader.history is some(before)
@@ -301,11 +313,11 @@ pub fn Hub.rewind(edit self, index: Size, unread: Size) {
   if not @seats[index].reader.rewind(unread) { @fail_reader(index, :too_long) }
 }
 
-// Records that a crashed reader's command is being started again.
+// Records that a reader's command is being started again.
 pub fn Hub.mark_restarted(edit self, index: Size) {
   proved require index < @seats.size and @seats[index].awaits_restart()
 
-  @seats[index].is_down = false
+  @seats[index].setback = none
   @seats[index].restarts += 1
 }
 
@@ -363,5 +375,7 @@ pub fn Hub.stop_run(edit self, stop: Stop) {
 
 // Whether a reader's command should be ended. One that only closed its input may finish its work.
 pub fn Hub.must_cut_off(self, index: Size) -> Bool {
-  @stop is not none or (@seats[index].status is :failed(failure) and failure is not :quit)
+  @stop is not none
+    or @seats[index].awaits_restart()
+    or (@seats[index].status is :failed(failure) and failure is not :quit)
 }

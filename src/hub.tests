@@ -216,6 +216,19 @@ test "once the input has ended, a reader is only restarted if there's something 
   expect if again == "" { hub.statuses() == [:failed(:bad_exit)] } else { hub.is_drained(0) }
 }
 
+test "a reader that stalls is restarted whatever it exits with, until it has no restart left" {
+  var hub = hub_of(16, [essential(:block).restarting(1), optional(:block)])
+  expect hub.offer("one\ntwo\n") == 8 and hub.send(0, max_bytes: 6) == "one\ntw"
+  hub.stall(0, Clock.monotonic())
+  expect hub.must_cut_off(0) and not hub.must_cut_off(1) and hub.send(0) == ""
+  hub.finish(0, has_succeeded: each(false, true), left_unread: true)
+  hub.rewind(0, unread: 1)
+  hub.mark_restarted(0)
+  expect not hub.must_cut_off(0) and hub.send(0, max_bytes: 3) == "two"
+  hub.stall(0, Clock.monotonic())
+  expect hub.statuses() == [:failed(:stalled), :failed(:run_stopped)]
+}
+
 test "a reader that's down is merely slow" {
   readers = [essential(:block), optional(:spill(2)), optional(:skip(none))]
   var hub = hub_of(4, readers.map(terms => terms.restarting(1)))
@@ -397,7 +410,7 @@ fn Starts.begin_again(edit self, replay: Replay) {
   @latest = []
 }
 
-type Event = step(Step) | crash(max_unread: SmallOrNone)
+type Event = step(Step) | crash(max_unread: SmallOrNone, has_stalled: Bool)
 type SmallOrNone = Int where 0 <= it <= 20
 
 test "in any order of events, each start resumes at the right record, and nothing counts twice" (
@@ -412,7 +425,8 @@ test "in any order of events, each start resumes at the right record, and nothin
   for event in events {
     match event {
       :step(step) => trial.play(step)
-      :crash(max_unread) => {
+      :crash(max_unread, has_stalled) => {
+        if has_stalled { trial.hub.stall(0, Clock.monotonic()) }
         unread = starts.leave(max_unread)
         expect trial.hub.seats[0].reader.sent(trial.hub.backlog, unread).bytes == starts.furthest
         expect trial.hub.crash(0, unread.size)

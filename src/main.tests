@@ -1,6 +1,8 @@
 // These tests run the real main on a simulated machine, where `shell` stands in for /bin/sh.
 import exec
 import io
+import sim
+import sockets
 import tasks
 import unix { Machine, ProcessControl, ProcessInfo }
 import server/scenarios { CommandResult, read_file, run_command, start_command }
@@ -27,11 +29,18 @@ fn shell(_program: Str) -> u8 {
       "read" => for _ in 0..(argument.to_int() else panic("no number")) {
         _ = io.read_stdin_chunk() catch _ { return 99 }
       }
-      // It exits with 1 just the first time, which leaves this file.
-      "crash_once" => {
+      // It exits with 1 or hangs just the first time, which leaves this file.
+      "crash_once" | "hang_once" => {
         is_first = not (io.exists("./{argument}") catch _ { return 99 })
         io.save("./{argument}", "") catch _ { return 99 }
-        if is_first { return 1 }
+        if is_first and step == "crash_once" { return 1 }
+        if is_first { _ = tasks.sleep(1h) }
+      }
+      // The first start hangs, and takes so many milliseconds to exit with 0 after SIGTERM.
+      "tidy_once" => if Env.get("FANOUT_RESTARTS") is some(restarts) and restarts == "0" {
+        _ = sockets.until_signal([:term], 1s, () => tasks.sleep(1h))
+        _ = tasks.sleep(Duration.from_ms(argument.to_int() else panic("no number")))
+        return 0
       }
       else => panic("unknown step {step}")
     }
@@ -47,7 +56,7 @@ fn keeper() -> u8 {
 }
 
 // The simulated machine has no /proc. In this one, every reader's tracker is process 2, which has
-// one child. src/process.tests has the cut-offs that go wrong.
+// one child, and that has always had SIGTERM. src/process.tests has the cut-offs that go wrong.
 const tracker = 2
 
 data FakeProc {}
@@ -101,7 +110,7 @@ fn with_tool(scene: fn()) {
   scenarios.run(
     main_with_fakes,
     autostart: false,
-    files: [("/proc/2/task/1/children", "3")],
+    files: [("/proc/2/task/1/children", "3"), ("/proc/3/status", "\nShdPnd:\t4000\n")],
     other_programs: shell,
     scene,
   )
@@ -400,6 +409,68 @@ test "a reader that waits for another doesn't stall, and nor does one without --
     readers = "-e backup block 'save a' -e index block 'sleep 100 save b'"
     expect run_command("-m 32K --stall backup 1s {readers}", long_input()).exit_code == 0
     expect read_file("a") == long_input() and read_file("b") == long_input()
+  })
+}
+
+test "a reader that stalls is started again a second later, and the time starts afresh"
+    with scenarios {
+  sim.set_max_delay(0ms)
+
+  (role, policy) = each(("-e", "block"), ("-e", "skip"), ("-o", "spill=1M"), ("-o", "skip=1K"))
+  with_tool(() => {
+    readers = "-e backup block 'save a' {role} index {policy} 'hang_once flag nap 1900 save b'"
+    tool = start_command("-d . --stall index 2s --restart index 1 {readers}")
+    tool.type_text(long_input())
+    tool.close_input()
+    _ = tasks.sleep(1990ms)
+    expect tool.stderr() == ""
+    _ = tasks.sleep(20ms)
+    notice = "fanout: index stalled, and is being cut off for restart 1\n"
+    expect tool.stderr() == notice
+    _ = tasks.sleep(2880ms)
+    expect read_file("b") is none
+    expect tool.wait_for_exit(50ms) == 0 and read_file("a") == long_input()
+    expect tool.stderr().starts_with("{notice}fanout: read 4,000 records")
+    expect tool.stderr().ends_with("complete, restarts: 1\n")
+  })
+}
+
+test "the second counts from the stall, but the new start waits for the old to go" with scenarios {
+  sim.set_max_delay(0ms)
+
+  (tidy_ms, delay) = each((0, 1s), (800, 1s), (3000, 3s), (999000, 5s))
+  with_tool(() => {
+    start = Clock.monotonic()
+    reader = "-e index block 'tidy_once {tidy_ms} save a'"
+    expect run_command("--stall index 2s --restart index 1 {reader}", long_input()).exit_code == 0
+    expect 2s + delay <= Clock.monotonic() - start < 2s + delay + 50ms
+  })
+}
+
+test "stalls and crashes share the restarts, and a stall with none left fails" with scenarios {
+  with_tool(() => {
+    reader = "-e index block 'hang_once a crash_once b sleep 999'"
+    result = run_command("--stall index 5s --restart index 3 {reader}", long_input().repeat(2))
+    expect result.exit_code == 1
+    expect result.stderr.starts_with("""
+      fanout: index stalled, and is being cut off for restart 1
+      fanout: index crashed (exit code 1), and is starting again: restart 2
+      fanout: index stalled, and is being cut off for restart 3
+      fanout: index failed: stalled
+
+      """)
+    expect result.stderr.ends_with("failed: stalled (signal 15), restarts: 3\n")
+  })
+}
+
+test "a restart after a stall is called off if the time to drain runs out" with scenarios {
+  with_tool(() => {
+    readers = "-e backup block 'save a' -o index skip 'hang_once flag save b'"
+    result =
+      run_command("--drain 1500ms --stall index 1s --restart index 1 {readers}", long_input())
+    expect result.exit_code == 0 and result.stderr.contains("index stalled")
+    expect result.stderr.ends_with("failed: ran out of time to drain (signal 15)\n")
+    expect read_file("b") is none
   })
 }
 

@@ -38,9 +38,13 @@ pub fn Notices.print_new(edit self, hub: Hub) {
   @needs_room = written is not none and not @unsent.is_empty()
 }
 
-pub fn Notices.add_restart(edit self, seat: Seat, crash: Ending) {
+pub fn Notices.add_crash(edit self, seat: Seat, crash: Ending) {
   name = seat.reader.terms.name
-  @add("{name} crashed ({crash.describe()}), and is starting again: restart {seat.restarts}")
+  @add("{name} crashed ({crash.describe()}), and is starting again: restart {seat.restarts + 1}")
+}
+
+pub fn Notices.add_stall(edit self, seat: Seat) {
+  @add("{seat.reader.terms.name} stalled, and is being cut off for restart {seat.restarts + 1}")
 }
 
 fn Notices.add(edit self, notice: Str) {

@@ -18,12 +18,13 @@ import ./witness { Check }
 // A reader as the user asked for it. Its command is a line for the shell.
 pub data Request { terms: Terms, command: Text }
 
-// How long a crashed reader waits for its new start, once all that it left running has gone.
+// How long a reader waits for its new start: from a stall, or once all that a crash left running
+// has gone.
 const restart_delay = 1s
 
 type Job =
   | started(Process, Phase)
-  | waiting(crash: Ending, until: MonotonicTime)  // It's to be started again.
+  | waiting(ending: Ending, until: MonotonicTime)  // It's to be started again.
   | ended(Outcome)
 
 type Phase =
@@ -166,7 +167,9 @@ fn Relay.start(requests: [Request], take backlog: Backlog, drain_time: Duration?
       }
     }
 
-    invariant every seat in hub.seats { not seat.status.took_whole_stream() and not seat.is_down }
+    invariant every seat in hub.seats {
+      not seat.status.took_whole_stream() and seat.setback is none
+    }
 
     jobs.push(start_job(edit hub, index, request.command))
   }
@@ -439,14 +442,15 @@ fn Relay.clear(edit self, index: Size) {
     @hub.rewind(index, unread.size)
   }
 
-  @jobs[index] = if @hub.seats[index].awaits_restart() and outcome.ending is some(crash) {
-    :waiting(crash, now + restart_delay)
+  @jobs[index] = if @hub.seats[index].awaits_restart() and outcome.ending is some(ending) {
+    wait_from = if @hub.seats[index].setback is some(:stall(at)) { at } else { now }
+    :waiting(ending, wait_from + restart_delay)
   } else {
     :ended(copy outcome)
   }
 }
 
-// Starts a crashed reader's command again once its wait is over, unless it has failed meanwhile.
+// Starts a reader's command again once its wait is over, unless it has failed meanwhile.
 fn Relay.restart(edit self, index: Size) {
   claim @hub.spares_others(old @hub, index)
   claim before Process.start(_, _, _) {
@@ -459,12 +463,12 @@ fn Relay.restart(edit self, index: Size) {
   claim @hub.seats[index].status == old @hub.seats[index].status or Process.start failed _
   claim Process.start.calls.size == @hub.seats[index].restarts - old @hub.seats[index].restarts
 
-  :waiting(crash, until) = @jobs[index] else return
+  :waiting(ending, until) = @jobs[index] else return
   if not @hub.seats[index].awaits_restart() {
-    @jobs[index] = :ended(Outcome { ending: crash })
+    @jobs[index] = :ended(Outcome { ending })
   } else if Clock.monotonic() >= until {
+    if @hub.seats[index].setback is some(:crash) { @notices.add_crash(@hub.seats[index], ending) }
     @hub.mark_restarted(index)
-    @notices.add_restart(@hub.seats[index], crash)
     @jobs[index] = start_job(edit @hub, index, @commands[index])
   }
 }
@@ -496,7 +500,9 @@ fn Relay.feed_and_watch(edit self, index: Size) {
   if @hub.pending(index).is_empty() {
     stuck_since = none
   } else if stuck_since is some(since) and @hub.seats[index].reader.written_bytes() == written {
-    if tried_at - since >= stall_time { @hub.fail_reader(index, :stalled) }
+    if tried_at - since < stall_time { return }
+    @hub.stall(index, tried_at)
+    if @hub.seats[index].awaits_restart() { @notices.add_stall(@hub.seats[index]) }
   } else {
     stuck_since = Clock.monotonic()
   }

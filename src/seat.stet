@@ -27,17 +27,19 @@ pub type Failure =
   | too_slow  // It was still going when the time to drain ran out.
   | run_stopped
 
+// Why a reader's command is to be started again. Neither makes the reader fail.
+pub type Setback = crash | stall(at: MonotonicTime)
+
 pub data Seat {
   reader: Reader,
   status: Status = :active,
-  // Whether its command has crashed, and hasn't been started again. That doesn't make it fail.
-  is_down: Bool = false,
+  setback: Setback? = none,  // It has one until its command has been started again.
   restarts: Size = 0,
 }
 
-pub fn Seat.is_up(self) -> Bool { @status is :active and not @is_down }
+pub fn Seat.is_up(self) -> Bool { @status is :active and @setback is none }
 
-pub fn Seat.awaits_restart(self) -> Bool { @status is :active and @is_down }
+pub fn Seat.awaits_restart(self) -> Bool { @status is :active and @setback is not none }
 
 pub fn Seat.has_restarts_left(self) -> Bool {
   @reader.terms.restart is some(restart) and @restarts < restart.times

@@ -73,6 +73,48 @@ check paused more 0 '900\n' complete --stall index 2s -e index block '
   fanout=$(cut -d " " -f 4 /proc/$PPID/stat)
   sleep 0.3; kill -s STOP $fanout; head -c 60000 > /dev/null; sleep 3; kill -s CONT $fanout; wc -l'
 
+# With a restart to spare, it resumes where a crashed reader would, whatever it exits with.
+hello='echo "start $FANOUT_RESTARTS at $FANOUT_FIRST_RECORD"'
+first='[ "$FANOUT_RESTARTS" = 0 ]'
+check resumes thousand 0 'start 0 at 1\nstart 1 at 3\n998\n' ' 1,000 0 100,000 0 complete, restarts: 1$' \
+  --stall index 1s --restart index 1 -e index block \
+  "$hello; $first || exec wc -l; read -r one; read -r two; sleep 60"
+
+cat > polite <<END
+trap 'exit 0' TERM
+$hello
+read -r one; read -r two; read -r three
+sleep 60 &
+wait
+END
+check replays thousand 1 'start 0 at 1\nstart 1 at 3\n' 'failed: stalled (exit code 0), restarts: 1$' \
+  --stall index 1s --restart index 1 --replay index 100 -e index spill=1M 'exec sh polite'
+
+# What it reads as it tidies up counts as taken. It's sent no more, and sees no end of input.
+cat > drains <<'END'
+trap 'cat > part; echo whole' TERM
+sleep 60 &
+wait
+END
+check drains thousand 0 '1000\n' 'complete, restarts: 1$' --stall index 1s --restart index 1 \
+  -e index block "$first && exec sh drains; [ \$(wc -c < part) -le $((16 * page)) ] || exit
+    echo \$((\$(wc -l < part) + \$(wc -l)))"
+
+{ head -c 3M /dev/zero | tr '\0' x; echo; } > long
+check too_long long 1 '' 'failed: .*too long.*(signal 15)$' --stall index 1s --restart index 1 \
+  -e index block 'head -c 2M > /dev/null; sleep 60'
+
+# A start that takes over a second to go has its time to tidy up, and the new one waits for it.
+# outlasts NAME OLD_START OUTPUT
+outlasts() {
+  check "$1" thousand 0 "$3" 'complete, restarts: 1$' --stall index 1s --restart index 1 \
+    -e index block "if $first; then echo \$\$ > $1.pid; $2; fi
+      [ ! /proc/\$(cat $1.pid)/cwd -ef . ] || echo overlap; wc -l"
+}
+
+outlasts slow_to_go '(sleep 60; cat) | sh tidy' 'tidied\n1000\n'
+outlasts deaf "trap '' TERM; sleep 60" '1000\n'
+
 status=0
 for pid in $cases; do wait "$pid" || status=1; done
 exit "$status"
