@@ -115,6 +115,26 @@ outlasts() {
 outlasts slow_to_go '(sleep 60; cat) | sh tidy' 'tidied\n1000\n'
 outlasts deaf "trap '' TERM; sleep 60" '1000\n'
 
+# With the largest replay, the new start has just the records from 64M before the stall.
+mkfifo stream
+timeout 40 seq 100000000 120000000 > stream &
+again=$(((150000005 - 67108864 + 9) / 10 + 1))
+check largest stream 0 "start 0 at 1\nstart 1 at $again\n$((20000001 - again + 1))\n" \
+  ' 20,000,001 0 200,000,010 0 complete, restarts: 1$' \
+  -m 1M --stall index 3s --restart index 1 --replay index 64M -e index block \
+  "$hello; $first || exec wc -l; head -c 150000005 > /dev/null; sleep 60"
+
+# Fifty readers stall together twice, at the very limit on open files that's asked for.
+set -- -d .
+for copy in $(seq 50); do
+  set -- "$@" --stall "r$copy" 3s --restart "r$copy" 2 -e "r$copy" spill=1G \
+    '[ "$FANOUT_RESTARTS" = 2 ] && exec cat > /dev/null; sleep 60 | sh -c "cat; echo whole"'
+done
+
+limit=$( (ulimit -n 20; "$PROGRAM" "$@" < /dev/null 2>&1) | sed -n 's/.*ulimit -n //p')
+ulimit -n "$limit"
+check crowd thousand 0 '' '^r50 .* 1,000 0 100,000 0 complete, restarts: 2$' "$@"
+
 status=0
 for pid in $cases; do wait "$pid" || status=1; done
 exit "$status"

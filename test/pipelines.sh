@@ -6,6 +6,8 @@
 # One reason is that the reader's shell quits and leaves the pipeline running, either in the middle
 # of the stream or with the last of it still in its pipe.
 #
+# Another is that the reader stalls. If it's then restarted, the new start must find them all gone.
+#
 # In two runs, the program is short of descriptors when the signal comes. With none, it can't pause
 # the commands, and with a few it can't hold their pipes. They then get SIGKILL and no SIGTERM.
 set -eu
@@ -14,7 +16,7 @@ set -eu
 write_commands() {
   # Passes on the first line, and the rest only when it's told to.
   cat > front <<'END'
-echo $$ >> pids
+echo $$ >> "$1.pids"
 read -r line
 echo "$line"
 touch "$1.started"
@@ -24,7 +26,7 @@ END
 
   cat > ignores <<'END'
 trap '' TERM
-echo $$ >> pids
+echo $$ >> "$1.pids"
 touch "$1.ready"
 cat > /dev/null
 touch "$1.whole"
@@ -32,10 +34,15 @@ END
 
   cat > catches <<'END'
 trap 'touch "$1.term"' TERM
-echo $$ >> pids
+echo $$ >> "$1.pids"
 touch "$1.ready"
 until cat > /dev/null; do :; done
 touch "$1.whole"
+END
+
+  cat > again <<'END'
+for pid in $(cat "$1.pids"); do [ ! "/proc/$pid/cwd" -ef . ] || exit 1; done
+cat > /dev/null
 END
 }
 
@@ -58,9 +65,9 @@ count() { ls | grep -c "$1" || true; }
 wait_for() { until [ -e "$1" ]; do sleep 0.1; done; }
 
 # A process in another folder has only been given the same ID.
-survivors() { for pid in $(cat pids); do [ ! "/proc/$pid/cwd" -ef . ] || echo "$pid"; done; }
+survivors() { for pid in $(cat ./*.pids); do [ ! "/proc/$pid/cwd" -ef . ] || echo "$pid"; done; }
 
-paused() { for pid in $(cat pids); do grep -s '^State:.T' "/proc/$pid/status" || true; done | wc -l; }
+paused() { for pid in $(cat ./*.pids); do grep -s '^State:.T' "/proc/$pid/status" || true; done | wc -l; }
 
 # Lets the program open just so many more files.
 leave_descriptors() {
@@ -97,7 +104,7 @@ produce() {
     signal) kill "$(cat pid)"; wait_for ended ;;
     unpaused) leave_descriptors 0; signal_and_watch ;;
     unheld) leave_descriptors 4; signal_and_watch ;;
-    allowance | disk) seq 300000 ;;
+    allowance | disk | stall*) seq 300000 ;;
     drain) echo second ;;
   esac
 }
@@ -123,8 +130,12 @@ run() {
       echo "$line" | sed "s/FRONT/sh front NAME/; s/LAST/sh $last NAME/; s/NAME/$name/g" > "$name"
       case $reason in
         quit*) command="exec 3<&0; bash $name <&3 & until [ -e quit ]; do sleep 0.5; done" ;;
+        stall_restart)
+          command="[ \$FANOUT_RESTARTS = 0 ] || exec sh again $name; bash $name"
+          set -- "$@" --restart "$name" 1 ;;
         *) command="bash $name" ;;
       esac
+      case $reason in stall*) set -- "$@" --stall "$name" 3s ;; esac
       set -- "$@" -o "$name" "$policy" "$command"
       total=$((total + 1))
     done
@@ -173,6 +184,10 @@ for policy in block spill=1M skip; do
   start run "quit_midway_${policy%=*}" 0 'quit .*(exit code 0)' "$policy"
   start run "quit_at_end_${policy%=*}" 0 'quit .*(exit code 0)' "$policy"
 done
+finish
+
+start run stall 0 'failed: stalled' block
+start run stall_restart 0 'complete, restarts: 1' spill=1G
 finish
 
 exit "$status"
