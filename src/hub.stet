@@ -31,6 +31,13 @@ pub type Hub {
     seat.restarts + Int(seat.setback is not none) <= (seat.reader.terms.restart?.times else 0)
   }
 
+  // Only a reader that was given a time to stall ever does.
+  claim every seat in @seats {
+    if seat.status is :failed(:stalled) or seat.setback is some(:stall(_)) {
+      seat.reader.terms.stall_time is not none
+    }
+  }
+
   // An essential reader is only blamed for a stop if it failed by itself.
   claim if @stop is some(:essential_failed(name)) {
     any seat in @seats { seat.can_stop_run() and seat.reader.terms.name == name }
@@ -218,6 +225,8 @@ pub fn Hub.refill(edit self, index: Size) {
   claim @keeps_other_readers(old self, index)
   claim @seats[index].reader.written() == (old @seats[index].reader).written()
   claim @seats[index].status == old @seats[index].status or SpillFile.read failed _
+  claim (old @seats[index].reader).pending().is_empty()
+    or not @seats[index].reader.pending().is_empty()
 
   edit seat = @seats[index]
   if seat.status is not :active { return }
@@ -234,6 +243,7 @@ pub fn Hub.pending(self, index: Size) -> [u8] {
 
 pub fn Hub.mark_sent(edit self, index: Size, count: Size) {
   claim @keeps_other_readers(old self, index)
+  claim if count == 0 { @pending(index).size == (old self).pending(index).size }
 
   @seats[index].reader.mark_sent(count)
 }
@@ -287,6 +297,19 @@ pub fn Hub.finish(edit self, index: Size, has_succeeded: Bool, left_unread: Bool
 
 // Records that a reader has stalled.
 pub fn Hub.stall(edit self, index: Size, now: MonotonicTime) {
+  proved require index < @seats.size and @seats[index].is_up()
+  proved require @seats[index].reader.terms.stall_time is not none
+  claim @spares_others(old self, index) and @completes_nobody(old self) and @must_cut_off(index)
+  claim @keeps_other_readers(old self, index)
+  claim every other, seat in @seats { other == index or seat.setback == old @seats[other].setback }
+
+  // It fails just if it has no restart to spare, and then the input never waits for it again.
+  claim if (old @seats[index]).has_restarts_left() {
+    @seats[index].awaits_restart() and @seats[index].setback == :stall(now)
+  } else {
+    @seats[index].status is :failed(:stalled) and not @seats[index].is_in_the_way(@backlog)
+  }
+
   if @seats[index].has_restarts_left() {
     @seats[index].setback = :stall(now)
   } else {
@@ -326,6 +349,7 @@ pub fn Hub.mark_restarted(edit self, index: Size) {
 pub fn Hub.fail_reader(edit self, index: Size, failure: Failure) {
   require index < @seats.size
   proved require failure is not :run_stopped
+  proved require if failure is :stalled { @seats[index].reader.terms.stall_time is not none }
   claim @backlog.has_same_stream(old @backlog) and @seats.size == old @seats.size
   claim @seats[index].status is not :active
     and @seats[index].reader.terms == old @seats[index].reader.terms

@@ -39,6 +39,10 @@ type Phase =
   // restarted.
   | clearing(Outcome)
 
+spec fn Job.stuck_since(self) -> MonotonicTime? {
+  if self is :started(_, :running(since)) { since } else { none }
+}
+
 type Relay {
   hub: Hub,
   commands: List<Text>,
@@ -52,8 +56,8 @@ type Relay {
   orphans: Orphans,
   notices: Notices = Notices.new(),
 }
-  // Each reader has a job. Until it finishes, fails or crashes, none of its commands is cut off,
-  // and its shell runs unless the input has ended.
+  // Each reader has a job. Until it finishes, fails, crashes or stalls, none of its commands is cut
+  // off, and its shell runs unless the input has ended.
   claim @jobs.size == @hub.seats.size and every index, seat in @hub.seats {
     if seat.is_up() {
       @jobs[index] is :started(process, phase)
@@ -62,20 +66,26 @@ type Relay {
     }
   }
 
-  // One that has crashed is on its way to a new start.
+  // One that has crashed or stalled is on its way to a new start.
   claim every index, job in @jobs {
     if @hub.seats[index].awaits_restart() {
-      job is :started(_, :exited(_, _) | :checking(_))
-        or (job is :started(_, :clearing(Outcome { ending: some(crash), unread: some(_) }))
-          and crash != :exited(0))
-        or job is :waiting(_, _)
+      match job {
+        :started(_, :running(_)) => @hub.seats[index].setback is some(:stall(_))
+        :started(_, :exited(ending, _)) | :waiting(ending, _) =>
+          may_restart(@hub.seats[index], ending)
+        :started(_, :checking(check)) => may_restart(@hub.seats[index], check.ending)
+        :started(_, :clearing(outcome)) => outcome
+            is Outcome { ending: some(ending), unread: some(_) }
+          and may_restart(@hub.seats[index], ending)
+        :ended(_) => false
+      }
     }
   }
 
-  // Only a crash leads to a new start, and that hasn't been sent anything yet.
+  // Only a crash or a stall leads to a new start, and that hasn't been sent anything yet.
   claim every index, job in @jobs {
-    if job is :waiting(crash, _) {
-      crash != :exited(0) and @hub.seats[index].reader.written_bytes() == 0
+    if job is :waiting(ending, _) {
+      may_restart(@hub.seats[index], ending) and @hub.seats[index].reader.written_bytes() == 0
     }
   }
 
@@ -104,6 +114,18 @@ type Relay {
 spec fn Relay.input(self) -> [u8] { @hub.backlog.memory.stream + @inbox[@admitted..] }
 
 spec fn Relay.sent_to(self, index: Int) -> [u8] { @hub.seats[index].reader.written() }
+
+// Whether a reader's pipe has been stuck for all of its time to stall.
+spec fn Relay.is_out_of_time(self, index: Int, now: MonotonicTime) -> Bool {
+  @jobs[index].stuck_since() is some(since)
+    and @hub.seats[index].reader.terms.stall_time is some(time)
+    and now - since >= time
+}
+
+// Whether a start that ended like this crashed, or had stalled.
+spec fn may_restart(seat: Seat, ending: Ending) -> Bool {
+  ending != :exited(0) or seat.setback is some(:stall(_))
+}
 
 // Whether a stop that's blamed on the input or a signal really came from there.
 spec fn is_founded(stop: Stop?) -> Bool {
@@ -135,6 +157,8 @@ pub fn run(requests: [Request], take backlog: Backlog, drain_time: Duration?) ->
   claim never uses Stdin except [Relay.wait]
   claim never uses Hub.end_input except [Relay.wait]
   claim never uses Hub.admit except [Relay.pump]
+  claim never uses Relay.feed except [Relay.feed_and_watch]
+  claim never uses Hub.stall except [Relay.feed_and_watch]
   claim never uses Process.write except [Relay.feed]
   claim never uses Hub.mark_sent except [Relay.feed]
   claim never uses Process.close_input except [Relay.feed]
@@ -179,6 +203,9 @@ fn Relay.start(requests: [Request], take backlog: Backlog, drain_time: Duration?
 
 fn start_job(edit hub: Hub, index: Size, command: Str) -> Job {
   proved require index < hub.seats.size and hub.seats[index].reader.written_bytes() == 0
+
+  // Each start has the whole time to stall.
+  claim result is :started(_, :running(none)) | :ended(_)
 
   terms = hub.seats[index].reader.terms
 
@@ -333,9 +360,9 @@ fn Relay.look_at_orphans(edit self, has_new_exit: Bool) {
 fn Relay.start_check(edit self, index: Size) {
   claim identical(@hub, old @hub)
 
-  // A failed or crashed reader's input stays open until its commands have gone. Only the check can
-  // tell whether any other has quit, so its commands are paused first, or the time for that has run
-  // out.
+  // The input of a reader that has failed or is down stays open until its commands have gone. Only
+  // the check can tell whether any other has quit, so its commands are paused first, or the time
+  // for that has run out.
   claim before Process.start_check(process, ending, _, now) {
     old @jobs[index] is :started(_, :exited(noted, pause_until))
       and ending == noted
@@ -415,7 +442,7 @@ fn Relay.clear(edit self, index: Size) {
     old @jobs[index] is :ended(_) or Process.has_gone returned true
   }
 
-  // A crashed reader goes back by just what was found in its pipe, and only fails if it can't.
+  // A reader goes back by just what was found in its pipe, and only fails if it can't.
   claim before Hub.rewind(_, reader, count) {
     reader == index
       and old @jobs[index] is :started(_, :clearing(outcome))
@@ -429,9 +456,12 @@ fn Relay.clear(edit self, index: Size) {
   claim @hub.seats[index].status == old @hub.seats[index].status
     or @hub.seats[index].status is :failed(:too_long)
 
-  // The wait only begins once all has gone, so that no two starts run at once.
+  // It only waits once all has gone, so that no two starts run at once. The second counts from
+  // then, or from the stall.
   claim if @jobs[index] is :waiting(_, until) and old @jobs[index] is not :waiting(_, _) {
-    any Process.has_gone(_, _, now) returned true { until == now + 1s }
+    any Process.has_gone(_, _, now) returned true {
+      until == if old @hub.seats[index].setback is some(:stall(at)) { at + 1s } else { now + 1s }
+    }
   }
 
   :started(process, phase) = edit @jobs[index] else return
@@ -491,6 +521,47 @@ fn Relay.pump(edit self) {
 // Feeds a reader, and gives up on it if it has stalled. Only a write that's refused after the time
 // is up shows that, since this program may itself have been kept from writing.
 fn Relay.feed_and_watch(edit self, index: Size) {
+  require index < @jobs.size
+  spec allowed = old @hub.seats[index].reader.terms.stall_time
+  claim @hub.spares_others(old @hub, index) and @hub.completes_nobody(old @hub)
+  claim @hub.seats[index].status == old @hub.seats[index].status
+    or Net.write_some returned :closed
+    or SpillFile.read failed _
+    or Hub.stall called
+
+  // The clock is read once before the write, and at most once after it.
+  claim before Process.write(_, _) { allowed is none or Clock.monotonic.calls.size == 1 }
+  claim Clock.monotonic.calls.size <= 2
+
+  // A reader only stalls if its time was up before a write, and its pipe took none of that.
+  claim before Hub.stall(_, reader, at) {
+    reader == index
+      and Process.write returned some(0)
+      and Clock.monotonic.calls.size == 1
+      and Clock.monotonic returned at
+      and (old self).is_out_of_time(index, at)
+  }
+
+  // It then always does.
+  claim if Process.write returned some(0) and @hub.seats[index].is_up() {
+    every Clock.monotonic returned now { not (old self).is_out_of_time(index, now) }
+  }
+
+  // The time runs just while there's something to write, and starts afresh if the pipe takes any.
+  claim if allowed is not none
+      and @hub.seats[index].is_up()
+      and @jobs[index] is :started(_, :running(noted)) {
+    (noted is none) == @hub.pending(index).is_empty()
+      and if noted is some(since) {
+        if (old @jobs[index]).stuck_since() is some(earlier)
+            and @sent_to(index) == (old self).sent_to(index) {
+          since == earlier
+        } else {
+          Clock.monotonic.calls.size == 2 and last Clock.monotonic returned since
+        }
+      }
+  }
+
   stall_time = @hub.seats[index].reader.terms.stall_time else return @feed(index)
   written = @hub.seats[index].reader.written_bytes()
   tried_at = Clock.monotonic()
@@ -521,6 +592,13 @@ fn Relay.feed(edit self, index: Size) {
       and (taken is not none or @hub.seats[index].status is not :active)
   }
 
+  // What the pipe refuses is still there to write, and the time to stall is left as it was.
+  claim if Process.write returned some(0) and @hub.seats[index].is_up() {
+    @jobs[index] is :started(_, :running(_)) and not @hub.pending(index).is_empty()
+  }
+
+  claim @jobs[index].stuck_since() == (old @jobs[index]).stuck_since()
+
   // It only fails here if it has closed its input, or its bytes can't be read back.
   claim @hub.seats[index].status == old @hub.seats[index].status
     or Net.write_some returned :closed
@@ -550,8 +628,8 @@ fn Relay.cut_off_failed(edit self) {
     }
   }
 
-  // What a failed or crashed reader's shell has left running is cut off, though not in the middle
-  // of a check.
+  // If a reader has failed or is down, what its shell has left running is cut off, though not in
+  // the middle of a check.
   claim every index, job in @jobs {
     if not @hub.seats[index].is_up() and job is :started(process, :exited(_, _) | :clearing(_)) {
       not process.is_left_alone()
