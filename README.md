@@ -27,14 +27,15 @@ Each reader has a name, a policy and a line for /bin/sh. It shares fanout's stan
 | `skip` | It skips its oldest whole records. |
 | `skip=SIZE` | The same, but as soon as it's SIZE behind, which keeps a preview fresh. |
 
-A `block` reader that stops reading but keeps its input open, as `head | less` does, holds everyone up until it exits, even if it's optional. Give such a reader `skip` or `spill`.
+A `block` reader that stops reading but keeps its input open, as `head | less` does, holds everyone up until it exits, even if it's optional. Give such a reader `skip`, `spill` or `--stall`.
 
 | Option | |
 |-|-|
 | `-e`, `--essential NAME POLICY COMMAND` | A reader whose failure fails the run. |
 | `-o`, `--optional NAME POLICY COMMAND` | A reader whose failure is only reported. |
-| `--restart NAME TIMES` | Start that reader again if it crashes, from 1 to 1,000,000 times. It can't be an optional `block` reader. |
+| `--restart NAME TIMES` | Start that reader again if it crashes or stalls, from 1 to 1,000,000 times. It can't be an optional `block` reader. |
 | `--replay NAME SIZE` | After a restart, also send it the last SIZE that it read, up to 64M. It can't be a `skip` reader. |
+| `--stall NAME DURATION` | Give up on that reader if there are bytes to write to it, and its pipe takes none for so long, such as `30s`. |
 | `-m`, `--memory SIZE` | How much of the shared backlog to keep in memory. The default is 16M. |
 | `-d`, `--spill-dir FOLDER` | Where to keep the rest. The default is $TMPDIR, or /var/tmp. The files have no names, so none is left behind. |
 | `--drain DURATION` | How long to wait for optional readers once the input has ended and the essential ones have finished, or once every reader has failed, such as `10s`. By default there's no limit. |
@@ -66,6 +67,19 @@ seq 1000000 | fanout --restart indexer 10 --replay indexer 1M \
 **A restarted `gzip > file` overwrites the earlier part,** and is still reported complete. Only give `--restart` to a command that can carry on from the middle of the stream.
 
 In the account, what's sent again counts once, and the result is that of the last start, as in `complete, restarts: 2`. In the report, each reader with `--restart` has `restarts`.
+
+## Giving up on a reader that hangs
+With `--stall`, a reader has stalled when fanout has had bytes to write to it, and its pipe has taken none, for DURATION on end. The time starts afresh whenever the pipe takes any, and with each start. It doesn't run while there's nothing to write, so a quiet stream, or a command that's finishing its work, is left alone.
+
+A reader that stalls is cut off, and its result is `failed: stalled`. If it has a restart to spare, it's cut off and uses that instead, whatever it exits with, and resumes where a crashed reader would. The new start comes a second after the stall. It never overlaps the old one, so if that takes longer to go, it comes as soon as that has gone: about 5 seconds after the stall if SIGTERM is ignored.
+```sh
+seq 1000000 | fanout --stall indexer 30s --restart indexer 10 --replay indexer 1M \
+  --essential backup  block    'gzip > events.gz' \
+  --essential indexer spill=1G 'sh index.sh'
+```
+fanout only sees the pipe, so choose DURATION with these in mind:
+- **A reader that reads less than 4K in DURATION can look stalled.** A full pipe only takes more once a whole page of it has been read, and a page is 4K on most systems (`getconf PAGESIZE`). A command that reads a large block, and then works on it for longer than DURATION, looks stalled too. So does one that's waiting for room for its own output.
+- **A hang goes unnoticed while all that the reader is due fits in its pipe,** which usually holds 64K. On a slow stream that can be a long time. If the input ends first, the reader never stalls, and fanout waits for it, unless it's optional and `--drain` runs out.
 
 ## How many readers fit
 fanout needs 32 open files, 12 more for each reader, and up to 171 for the largest `spill` allowance. It needs more if it inherits over half a dozen. That lets all the readers run, spill and be cut off at once, however often they restart. It raises its own limit to the hard one, `ulimit -Hn`. If that's too low, it starts nothing and reads nothing, and says what limit would do.
@@ -114,8 +128,13 @@ These hold whatever the order of events. They don't rule out a crash or a wait t
 - Every start begins at the beginning of a record, and no later than the earlier ones read to. A lossless reader's is sent the stream from there on, which assumes the same of the disk.
 - It begins with the first record inside the replay, or with the unfinished one if that's further back. That goes by the bytes found in the pipe. Finding those is only tested.
 - The reader only fails instead if that's over 1M before the replay, or more than 64K that it was sent is still unread.
-- A reader is only restarted after a crash, while it hasn't failed, and at most TIMES times. Every start is counted.
-- The new start comes at least a second after all that the last left running has gone or been given up on.
+- A reader is only restarted after a crash or a stall, while it hasn't failed, and at most TIMES times. Every start is counted.
+- The new start only comes once all that the last left running has gone or been given up on, and at least a second after that, or after the stall if there was one.
+
+**A stall**
+- Only a reader with `--stall` ever stalls. It does so just when its pipe takes none of a write that was tried after its time was up.
+- After each turn at feeding a reader, its time runs just if there's something left to write, and has started afresh if the pipe took any. Each start begins with it not running.
+- A reader that stalls is cut off, and fails just if it has no restart to spare. The input then never waits for it again.
 
 **The account**
 - A reader is only reported complete if the input ended, its command exited with 0, and its pipe was found empty. One that had been sent all that it's due, and hasn't failed by the time that's found, is then always complete.
@@ -124,8 +143,8 @@ These hold whatever the order of events. They don't rule out a crash or a wait t
 
 **One reader's effect on the others**
 - The run is only stopped by a signal, a failed read of the input or an essential reader's own failure. Noticing a signal is only tested.
-- No command is cut off until its reader has failed, or has crashed and is to be restarted. Feeding an optional reader, or its exit, restart or failure, changes no other reader's status or position.
-- Feeding a reader only fails it if its pipe is closed, or a read of the disk fails.
+- No command is cut off until its reader has failed, or has crashed or stalled and is to be restarted. Feeding an optional reader, or its exit, restart or failure, changes no other reader's status or position.
+- Feeding a reader only fails it if its pipe is closed, it stalls, or a read of the disk fails.
 - Outside its one shared wait, the loop makes no print, and no read or write of a pipe, that can block. It does wait for the disk, and for a helper or a restarted command to start.
 - Making room for input only drops an optional `spill` reader, and only if that input would take it over its allowance, or a write to the disk fails. The time to drain only drops optional readers, once it has run out.
 - While any reader is active, the loop keeps asking for input until that ends, unless an active `block` or essential `spill` reader is at least a full memory behind.
@@ -141,10 +160,10 @@ These hold whatever the order of events. They don't rule out a crash or a wait t
 ## What's only tested
 - That the disk gives back the bytes that were spilled, and that its space is freed.
 - That a `skip` reader skips no more than it has to, and that a full disk drops the right reader.
-- That the loop wakes when a pipe has room, a command exits or a deadline passes, so that the others do go on to finish.
+- That the loop wakes when a pipe has room, a command exits or a deadline passes, so that a stall is noticed on time and the others do go on to finish.
 - That the open files which a run asks for are enough.
 - That each reader's bytes go to its own command.
-- That a reader which is due a restart gets it, and what a start is told in its environment.
+- That a reader which is due a restart gets it on time, and what a start is told in its environment.
 - The command line, the account's text and JSON, and how the system's pipes, processes and signals behave.
 
-The tests compare the bookkeeping with a plain record on generated events, run the whole program under simulated faults, and run the built one on real pipes with up to 350 MB. They cut off real pipelines of eleven shapes, for five different reasons and after their shell has quit, and also commands that can't be paused or whose pipes can't be held. They restart real readers with the largest replay, and 50 at once at their limit on open files. By hand, 10 GB went to four readers in 30 seconds, in 19 MB of memory.
+The tests compare the bookkeeping with a plain record on generated events, run the whole program under simulated faults, and run the built one on real pipes with up to 350 MB. They cut off real pipelines of eleven shapes, for six different reasons and after their shell has quit, and also commands that can't be paused or whose pipes can't be held. They restart real readers after crashes and after stalls, with the largest replay, and 50 at once at their limit on open files. By hand, 10 GB went to four readers in 30 seconds, in 19 MB of memory.
