@@ -47,7 +47,7 @@ A reader is complete if it reads all that it's sent, up to the end of the stream
 The exit code is 0 if every essential reader is complete, 1 if one failed, 2 for a mistake in the command line or too low a limit on open files, and 3 if the input couldn't be read or the report couldn't be saved.
 
 ## Restarting a reader that crashes
-With `--restart`, a reader's command is started again when its shell exits with a code other than 0, or dies of a signal. What it left running is cut off first, and the new start comes a second after that has gone. Meanwhile the reader is merely slow, so its policy and `--drain` apply. There's no restart once it has been cut off or the run has stopped, or if the input had ended and there would be nothing to send it.
+With `--restart`, a reader's command is started again when its shell exits with a code other than 0, or dies of a signal. What it left running is cut off first, and the new start comes a second after that has gone. Meanwhile the reader is merely slow, so its policy and `--drain` apply. There's no restart once it has failed or the run has stopped, or if the input had ended and there would be nothing to send it.
 
 The new start begins with the first record that no earlier start took whole. Most commands read ahead of what they have handled, and that dies with them. So give `--replay` a SIZE that's more than the command ever reads ahead. The new start then goes back to the first record that begins within SIZE of the furthest point that any start read to. If the unfinished record began over 1M before that, the reader fails. For this, fanout keeps 1M, SIZE and 64K of the stream for each such reader, on top of `--memory`.
 
@@ -134,7 +134,7 @@ These hold whatever the order of events. They don't rule out a crash or a wait t
 **A stall**
 - Only a reader with `--stall` ever stalls. It does so just when its pipe takes none of a write that was tried after its time was up.
 - After each turn at feeding a reader, its time runs just if there's something left to write, and has started afresh if the pipe took any. Each start begins with it not running.
-- A reader that stalls is cut off, and fails just if it has no restart to spare. The input then never waits for it again.
+- A reader that stalls is cut off, and the stall fails it just if it has no restart to spare. If so, the input never waits for it again.
 
 **The account**
 - A reader is only reported complete if the input ended, its command exited with 0, and its pipe was found empty. One that had been sent all that it's due, and hasn't failed by the time that's found, is then always complete.
