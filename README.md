@@ -115,52 +115,59 @@ Some things are out of fanout's reach. Where one of these applies, use a format 
 - **A producer or a command that dies for some other reason.** To whatever reads from it, it looks like one that has finished. That includes a shell that quits while it's the one writing to a command, as after `exec > >(upload)`.
 
 ## What's proved
-These hold whatever the order of events. They don't rule out a crash or a wait that never ends.
+These hold whatever the order of events. They don't rule out a crash or a wait that never ends, and they rest on three things that are only tested:
+- **The disk** gives back the bytes that were spilled to it.
+- **What a command left unread** in its pipe is found, and handed on to the account or the restart. All else that went into the pipe counts as read.
+- **A reader's commands** are found, and signals pause, resume and end them. Below, "gone" means that fanout finds none, or has given up on them after SIGKILL. One that's out of its reach may still be running.
 
 **What a reader is sent**
-- Every byte that's read joins the stream once, in order, and what counts as written to a reader is just what its pipe took.
-- A `block` or `spill` reader is sent the stream's bytes in order, with none left out, and all of them if it's reported complete. A restart may send some again. For `spill`, that assumes that a file gives back what was written at that place.
+- Every byte that's read joins the stream once, in order. A byte only counts as written to a reader once its pipe has taken it.
+- A `block` or `spill` reader is sent the stream's bytes in order, with none left out, and all of them if it's reported complete. A restart may send some again.
 - A `skip` reader is sent only whole records, in order, and none twice unless it's restarted. One that fails may be left with the start of a record.
-- Nothing that an active lossless reader still needs is trimmed, and no active reader is further behind than the memory plus its own allowance.
-- The loop only asks to close a running reader's input once the stream has ended and the reader has had all that it's due.
+- The backlog keeps all that a `block` or `spill` reader still needs, until that reader fails. No reader has more waiting in it than the memory plus its own allowance.
+- fanout only asks to close a running reader's input once the stream has ended and the reader has been sent all that it's due.
 
 **A restart**
-- Every start begins at the beginning of a record, and no later than the earlier ones read to. A lossless reader's is sent the stream from there on, which assumes the same of the disk.
-- It begins with the first record inside the replay, or with the unfinished one if that's further back. That goes by the bytes found in the pipe. Finding those is only tested.
-- The reader only fails instead if that's over 1M before the replay, or more than 64K that it was sent is still unread.
 - A reader is only restarted after a crash or a stall, while it hasn't failed, and at most TIMES times. Every start is counted.
-- The new start only comes once all that the last left running has gone or been given up on, and at least a second after that, or after the stall if there was one.
+- Every start begins at the beginning of a record, and no later than the earlier ones read to. A `block` or `spill` reader is sent the stream from there on.
+- That record is the first that begins inside the replay, or the unfinished one if that's further back.
+- fanout only gives up on going back if that record began over 1M before the replay, or the reader left more than 64K unread.
+- The new start only comes once the old one's commands have gone. After a crash it comes at least a second later than that, and after a stall at least a second after the stall.
 
 **A stall**
-- Only a reader with `--stall` ever stalls. It does so just when its pipe takes none of a write that was tried after its time was up.
-- After each turn at feeding a reader, its time runs just if there's something left to write, and has started afresh if the pipe took any. Each start begins with it not running.
-- A reader that stalls is cut off, and the stall fails it just if it has no restart to spare. If so, the input never waits for it again.
+- Only a reader with `--stall` ever stalls. It stalls exactly when fanout tries a write after its time is up, and its pipe takes none of it.
+- Whenever fanout feeds a reader, that time starts afresh if the pipe took anything, and stops if there's nothing left to write. Each start begins with the time stopped.
+- A stall fails a reader if it has no restart to spare, and the input then never waits for it again. Otherwise it's marked for a restart. That the cut-off follows is only tested.
 
 **The account**
-- A reader is only reported complete if the input ended, its command exited with 0, and its pipe was found empty. One that had been sent all that it's due, and hasn't failed by the time that's found, is then always complete.
-- The bytes and records that count as sent are just those that the command took whole from its pipe, once each over all of its starts, and those that count as missed are just the rest, so they add up to what was offered. That covers a last record with no delimiter. It assumes the same of the disk, and that the bytes found in a pipe are the last that went in. Finding those is only tested.
-- After a run, the program's exit code is the account's, or 3 if the report wasn't saved, and it's only 0 if every essential reader is complete. Unless the run was stopped, the account's is 0 whenever they all are. Ending by a signal instead is only tested.
+- A reader is only reported complete if the input ended, it was sent all that it's due, it left nothing unread, and it exited with 0. That's also enough, unless it had already failed, as it does by exiting before fanout has seen the input end.
+- Sent counts the bytes and the whole records that the command read, once each over all of its starts. Missed counts the rest, so they add up to what was offered. That covers a last record with no delimiter.
+- The exit code of a run is only 0 if every essential reader is complete. If they all are, it's 0 unless the run was stopped or the report wasn't saved. Ending by a signal is only tested.
 
 **One reader's effect on the others**
 - The run is only stopped by a signal, a failed read of the input or an essential reader's own failure. Noticing a signal is only tested.
-- No command is cut off until its reader has failed, or has crashed or stalled and is to be restarted. Feeding an optional reader, or its exit, restart or failure, changes no other reader's status or position.
+- No command is cut off until its reader has failed, or is to be restarted.
+- Feeding an optional reader, or its exit, restart or failure, never fails another reader or moves its place in the stream.
 - Feeding a reader only fails it if its pipe is closed, it stalls, or a read of the disk fails.
-- Outside its one shared wait, the loop makes no print, and no read or write of a pipe, that can block. It does wait for the disk, and for a helper or a restarted command to start.
-- Making room for input only drops an optional `spill` reader, and only if that input would take it over its allowance, or a write to the disk fails. The time to drain only drops optional readers, once it has run out.
-- While any reader is active, the loop keeps asking for input until that ends, unless an active `block` or essential `spill` reader is at least a full memory behind.
+- While it feeds the readers, fanout never blocks on any one pipe, or on a print. It does wait for the disk, and for a helper or a restarted command to start.
+- To make room for input, fanout only drops an optional `spill` reader, and only if that input would take it over its allowance, or a write to the disk fails. `--drain` only drops optional readers, once its time has run out.
+- The input only waits while a `block` or essential `spill` reader is at least a full memory behind. That the `spill` reader gets to use its allowance first is only tested.
 
 **A cut-off**
-- It only sends SIGTERM once at least one process has been found and sent SIGSTOP, and a helper that was given just those processes has said that it holds their pipes. That every process is found and has stopped, and that the helper does hold the pipes, is only tested.
-- It doesn't close the reader's input, only resumes the commands after SIGTERM, and then sends no signal until their time to tidy up is over.
+- It doesn't close the reader's input.
+- It only sends SIGTERM once it has sent SIGSTOP to the commands that it found, and a helper has said that it holds their pipes open. That they have stopped, and that the helper does hold the pipes, is only tested.
+- It only resumes them after SIGTERM, and then sends no signal until their time to tidy up is over. That they really get 5 seconds is only tested.
 
 **What a shell leaves running**
-- It's kept just if the reader had been sent all that it's due, hadn't failed, isn't to be restarted, and its pipe was found empty. Otherwise it's cut off.
-- Once a shell has exited, its pipe is only emptied after what it left has gone or been given up on. If the reader may have taken the whole stream, it's enough that those commands have been paused, or that the time for that has run out. Finding them is only tested.
+- fanout chooses to keep it exactly when the reader was sent all that it's due, left nothing unread, hadn't failed and isn't to be restarted. Otherwise the run doesn't end until it has gone.
+- After a shell exits, fanout doesn't empty its pipe until those commands have gone, since they'd see their input end. If the reader may have taken the whole stream, it only waits until they're paused, or the time for that has run out.
 
 ## What's only tested
-- That the disk gives back the bytes that were spilled, and that its space is freed.
+Besides what's named above:
+- That the disk's space is freed.
 - That a `skip` reader skips no more than it has to, and that a full disk drops the right reader.
-- That the loop wakes when a pipe has room, a command exits or a deadline passes, so that a stall is noticed on time and the others do go on to finish.
+- That fanout wakes when a pipe has room, a command exits or a deadline passes, so that a stall is noticed on time and the others do go on to finish.
+- That a cut-off which is due is carried out, through to SIGKILL, and that what's kept goes on running.
 - That the open files which a run asks for are enough.
 - That each reader's bytes go to its own command.
 - That a reader which is due a restart gets it on time, and what a start is told in its environment.
