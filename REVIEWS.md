@@ -55,3 +55,49 @@ Each of these follows README.md or NOTES.md, and I saw each happen.
 - A trap behind a foreground pipeline whose last command ignores SIGTERM never runs, so that script leaves its scratch files.
 - Ctrl-\ kills fanout outright, with no account, report or time to tidy up. README.md only names SIGKILL and a second Ctrl-C.
 - A `skip` reader that keeps up still misses a 20M record under the default memory, and is complete. The account counts it, but only NOTES.md gives the rule.
+
+## 2027-01-07, a second look
+The code is the same, so the bugs and gaps above still stand.
+
+**Tried,** on the built program:
+- 4,000 random runs under load, in which a shell's exit, a signal, a stall, `--drain` and the end of the input came within milliseconds of each other. No command took part of the stream for the whole, or outlived its run.
+- Cutting off commands under `strace`, `flock`, `script`, `xargs -P` and `bash -i`, and ones that were stopped, had zombies or had names that aren't UTF-8.
+- What's kept after a complete reader, with 132,000 runs in which a server was starting just as its shell exited.
+- Input from a terminal, a named pipe, /proc, /dev/zero, the middle of a file, and a socket that's also the output. Standard error as a full pipe, socket or terminal.
+- Starting with signals blocked or ignored, with children of its own, and under `ulimit -f`. Signals during the start, and to the processes that `pidof` finds.
+- Removing the program, its working folder and its spill folder during a run.
+- A spilling reader catching up on 3.5 GB at full speed, memory over 1,500,000 small writes, and CPU use while waiting.
+
+### Bugs
+None of these loses any of the stream while fanout runs.
+
+**1. What a complete reader leaves running can be left paused for good.**
+```sh
+seq 3 | fanout -e a block 'cat > got
+  script -qc "sleep 1; seq 100000; touch done" log < /dev/null > /dev/null &
+  sleep 0.3'
+```
+- Right: `done` appears about a second later, as it does under plain `sh -c`. README.md says that such a reader "keeps what it left running", and NOTES.md that the pause ends with SIGCONT.
+- Seen, in 9 runs of 9: `a` is complete and the exit code is 0, but `script` is left in state T, and its job hangs. It was still so after 30 seconds. A SIGCONT by hand let it finish. Nothing warns of it.
+- It also happens, rarely, to a server that's turning itself into a daemon as the shell exits. With `fanout -e a block 'cat; setsid -f sleep 0.3 &' < /dev/null`, 4 or 16 at a time, 8 runs of 30,000 left `setsid` in state T, with its command never run. With `(setsid sleep 0.3 &) &`, 3 of 30,000 left a shell in that state. With plain `setsid -f sleep 0.3` or `setsid sleep 0.3 &`, none did.
+
+**2. When a run is stopped in the middle of a record, the account counts the fragment as a record sent.**
+```sh
+(printf 'one\ntw'; sleep 2; echo o) | timeout 1 fanout --report r.json -e b block 'cat > got'
+```
+- Right: 1 record sent. NOTES.md says "A record counts as sent once all of it has gone", and README.md that sent counts "whole records". NOTES.md does make a record of the bytes after the last delimiter, but this input hadn't ended, and the report itself says `"input_ended":false`. A restart already treats such a fragment as not taken.
+- Seen, every time: 2 records sent and 0 missed, in the account and the report, while `got` ends in `tw`. Someone who resumes after the records sent loses the rest of `two`. A producer that writes in blocks, as most do to a pipe, is nearly always in the middle of a record.
+
+**3. A signal that comes while the readers are being started is blamed on a reader.**
+```sh
+sleep 1 | timeout 0.03 fanout --report r.json $(seq -f '-e r%g block cat' 50)
+```
+- Right: `because a signal arrived`, with every reader `cut off when the run stopped`, as when the signal comes a moment later. No reader did anything wrong.
+- Seen, in 20 runs of 20: a line such as `r27 failed: couldn't be started: it was stopped`, and `because r27 failed` in the account and the report. Neither names the signal, though fanout does end by it. The window is about a millisecond for each reader.
+
+### Gaps for the owner to decide
+I saw each of these happen.
+- **SIGTERM to every process at once defeats the cut-off.** That's how systemd stops a service by default, though I sent the signals by hand. In `gzip | upload`, an uploader that catches SIGTERM published its part in 4 runs of 5, and a script's trap never finished. README.md's exceptions cover it, but don't name the case. Should it advise `KillMode=mixed`?
+- **Cutting off an optional reader kills a daemon that it happened to start, even if an essential reader shares it.** Two readers used one tmux server. When the optional one stalled, the essential one lost its session and the run exited with 1. Here rule 7 outranks rule 3. I'd expect the same of ssh's ControlPersist.
+- **`--drain` runs on while fanout is paused,** unlike `--stall`. After a 4-second pause under `--drain 3s`, a reader that needed 1 second was cut off with 976,304 of 1,000,000 lines missed.
+- **`--report` isn't checked until the end,** unlike `--spill-dir`, so a mistyped folder only shows after the whole run. And `--report log … >> log` replaces the log and the readers' output in it, with no warning.
