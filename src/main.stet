@@ -2,6 +2,7 @@
 //
 // Copies standard input to the commands, and ends with an account of what each was sent.
 import cli
+import exec
 import file_changes
 import io
 import sockets
@@ -15,6 +16,14 @@ import ./process
 import ./relay { Request }
 import ./report
 import ./spool { Spool }
+
+// A child is either a reader's command, which shares this program's output, or a helper. What's
+// exported could change what a helper's script does, so no helper inherits it.
+claim before exec.start(_, options) {
+  options.output is :inherit or options.settings.has(exec.unset("*"))
+}
+
+claim never uses Exec.spawn except [exec.start]
 
 // Running out later could fail an essential reader, or spoil a cut-off.
 fn check_open_files(readers: Size, largest_allowance: Size) {
