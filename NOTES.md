@@ -39,6 +39,7 @@
 - When no reader is left, fanout stops reading, and exits with 0 if none was essential. The account covers only what was read.
 - Each failure is told on standard error as it happens, or once there's room for it. The account waits for room, and the report is saved after it.
 - After a signal, fanout ends by that signal, within 20 seconds even if the account is still waiting.
+- Only readers' commands get fanout's environment. Its helper shells get just PATH, where they look for `cat` if /usr/bin and /bin have none.
 - A reader gets no descriptors but the three standard ones, so `>&3` doesn't reach one that fanout was given.
 - A reader runs in a session of its own, so it can't ask for a password on the terminal.
 - When a reader's shell exits after it has been sent the whole stream, what it left running is paused while its pipe is checked. So a server that's kept gets SIGSTOP and SIGCONT. If it can't be paused within 5 seconds, the check goes ahead.

@@ -37,7 +37,7 @@ pub fn Keeper.start(pids: [Int]) -> Keeper? {
     input: :pipe,
     output: :pipe,
     group: :tree(0s),
-    settings: [exec.any_env("pids", pids.map(pid => "{pid}").join(" "))],
+    settings: [exec.unset("*"), exec.any_env("pids", pids.map(pid => "{pid}").join(" "))],
     input_permit: exec.any_input(),
   }
 

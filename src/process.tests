@@ -60,7 +60,7 @@ test "SIGTERM waits for the keeper, and SIGKILL for the grace" {
   expect 7s <= process.cut_off_fully() < 7100ms
   expect Exec.signals == [:term, :kill]
   expect signals_to(each(20, 30)) == [:stop, :cont, :stop, :kill]
-  expect Exec.start_settings[1].settings == [exec.any_env("pids", "20 30")]
+  expect Exec.start_settings[1].settings == [exec.unset("*"), exec.any_env("pids", "20 30")]
 }
 
 type PauseTrouble = hidden | no_children_file | not_ours | never_stops

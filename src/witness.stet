@@ -27,6 +27,7 @@ pub fn Witness.start_helper(writing_end: net.Conn) -> Witness? {
     output: :pipe,
     extra_fds: [writing_end.id()],
     group: :new_session,  // It has to outlast a Ctrl-C.
+    settings: [exec.unset("*")],
     input_permit: exec.any_input(),
   }
 
