@@ -38,6 +38,7 @@
 - A record counts as sent once all of it has gone. A failed skipping reader may have had the start of one more.
 - When no reader is left, fanout stops reading, and exits with 0 if none was essential. The account covers only what was read.
 - Each failure is told on standard error as it happens, or once there's room for it. The account waits for room, and the report is saved after it.
+- A report whose name is a symbolic link to the file of standard output or error is added to that stream, as for `/dev/stdout`. A hard link to it is refused.
 - After a signal, fanout ends by that signal, within 20 seconds even if the account is still waiting.
 - Only readers' commands get fanout's environment. Its helper shells get just PATH, where they look for `cat` if /usr/bin and /bin have none.
 - A reader gets no descriptors but the three standard ones, so `>&3` doesn't reach one that fanout was given.

@@ -39,7 +39,7 @@ A `block` reader that stops reading but keeps its input open, as `head | less` d
 | `-m`, `--memory SIZE` | How much of the shared backlog to keep in memory. The default is 16M. |
 | `-d`, `--spill-dir FOLDER` | Where to keep the rest. The default is $TMPDIR, or /var/tmp. The files have no names, so none is left behind. |
 | `--drain DURATION` | How long to wait for optional readers once the input has ended and the essential ones have finished, or once every reader has failed, such as `10s`. By default there's no limit. |
-| `--report FILE` | Also save the account as JSON. It can't be the file that standard input is redirected from. |
+| `--report FILE` | Also save the account as JSON. Its folder has to exist, and it can't be a file that standard input, output or error is redirected to or from. To add it to the output, name `/dev/stdout` or `/dev/stderr`. |
 | `-0`, `--null` | Records end with a NUL, and not a newline. |
 
 A reader is complete if it reads all that it's sent, up to the end of the stream, and exits with 0. Ctrl-C, SIGTERM and SIGHUP cut every reader off, and the account is still printed. To finish cleanly, end the input instead.

@@ -15,6 +15,7 @@ import ./options { Invalid, Options }
 import ./process
 import ./relay { Request }
 import ./report
+import ./report_file
 import ./spool { Spool }
 
 // A child is either a reader's command, which shares this program's output, or a helper. What's
@@ -49,13 +50,6 @@ fn new_backlog(options: Options, largest_allowance: Size) -> Backlog {
   Backlog.new(options.capacity(), options.delimiter(), Spool.new(folder, largest_allowance))
 }
 
-fn is_the_input(path: Path) -> Bool {
-  :ok(input) = Stdin.stat_file() else return false
-
-  // If it can't be looked at, saving it will say why.
-  (io.stat(path) catch _ { none }) is some(file) and file.is_same_file(input)
-}
-
 // This isn't `as_cleanup`, whose time may be over by the end of a cut-off. After a signal,
 // `time_to_stop` limits it.
 fn save_report(account: Account, path: Path) {
@@ -84,10 +78,7 @@ fn run(options: Options) -> u8 {
     }
   }
 
-  if options.report is some(file) and is_the_input(file.path()) {
-    fail Invalid { message: "--report would overwrite the input" }
-  }
-
+  if options.report is some(file) { report_file.check(file.path()) }
   requests = options.requests()
   largest_allowance = requests.map(request => request.terms.policy.disk_allowance()).max() else 0
   check_open_files(requests.size, largest_allowance)

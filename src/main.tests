@@ -5,7 +5,7 @@ import sim
 import sockets
 import tasks
 import unix { Machine, ProcessControl, ProcessInfo }
-import server/scenarios { CommandResult, read_file, run_command, start_command }
+import server/scenarios { CommandResult, read_file, run_command, start_command, write_file }
 import ./error_stream { ErrorStream }
 
 // Plays a command line such as "save out", whose words are steps.
@@ -203,7 +203,8 @@ test "the account can be saved as JSON" with scenarios {
 
 test "a report that can't be saved is an error, and the account is still printed" with scenarios {
   with_tool(() => {
-    result = run_command("--report gone/r -e backup block 'save a'", "a\n")
+    write_file("folder/file", "")
+    result = run_command("--report folder -e backup block 'save a'", "a\n")
     expect result.exit_code == 3 and result.stderr.contains("complete")
     expect result.stderr.contains("the report wasn't saved")
   })
@@ -474,14 +475,15 @@ test "a restart after a stall is called off if the time to drain runs out" with 
   })
 }
 
-table Mistake | arguments: Str              | message: Str {
-  no_readers  | ""                          | "name a reader with --essential or --optional"
-  same_name   | "-e a block x -o a block y" | "two readers are named a"
-  no_name     | "-e '' block x"             | "a reader needs a name"
-  no_command  | "-e a block ' '"            | "a needs a command"
-  bad_policy  | "-e a wait x"               | "the policy of a has to be block, spill=SIZE, skip or skip=SIZE"
-  no_folder   | "-d gone -e a spill=1M x"   | "can't spill to \"gone\": no such file or folder"
-  no_memory   | "-m 0 -e a block x"         | "--memory has to be a size from 1 to 1T, such as 64M"
+table Mistake | arguments: Str                 | message: Str {
+  no_readers  | ""                             | "name a reader with --essential or --optional"
+  same_name   | "-e a block x -o a block y"    | "two readers are named a"
+  no_name     | "-e '' block x"                | "a reader needs a name"
+  no_command  | "-e a block ' '"               | "a needs a command"
+  bad_policy  | "-e a wait x"                  | "the policy of a has to be block, spill=SIZE, skip or skip=SIZE"
+  no_folder   | "-d gone -e a spill=1M x"      | "can't spill to \"gone\": no such file or folder"
+  no_place    | "--report gone/r -e a block x" | "--report gone/r has no folder to go in"
+  no_memory   | "-m 0 -e a block x"            | "--memory has to be a size from 1 to 1T, such as 64M"
 }
 
 table RestartMistake | options: Str                              | message: Str {
