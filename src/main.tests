@@ -173,16 +173,18 @@ test "a signal cuts the readers off, and there's still an account" with scenario
     tool.signal(:term)
     expect tool.wait_for_exit(1m) == 143
     expect tool.stderr() == """
-      fanout: stopped after 2 records (6 bytes), because a signal arrived
+      fanout: stopped after 1 record (6 bytes), because a signal arrived
       reader   role       policy  records sent  missed  bytes sent  missed  result
-      backup   essential  block              2       0           6       0  failed: cut off when the run stopped (signal 15)
-      preview  optional   skip               1       1           4       2  failed: cut off when the run stopped (signal 15)
+      backup   essential  block              1       0           6       0  failed: cut off when the run stopped (signal 15)
+      preview  optional   skip               1       0           4       2  failed: cut off when the run stopped (signal 15)
 
       """
     expect read_file("a") is none and read_file("b") is none
-    expect (read_file("r") else "").contains(
-      `"input_ended":false,"stopped_because":"a signal arrived"`
-    )
+    report = read_file("r") else ""
+    expect report.contains(`"input_ended":false,"stopped_because":"a signal arrived"`)
+    expect report.contains(`"offered":{"bytes":6,"records":1}`)
+    expect report.contains(`"sent":{"bytes":6,"records":1},"missed":{"bytes":0,"records":0}`)
+    expect report.contains(`"sent":{"bytes":4,"records":1},"missed":{"bytes":2,"records":0}`)
   })
 }
 

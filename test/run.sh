@@ -74,6 +74,14 @@ sort -cnu b
 printf 'a\nb\0c' | expect_exit 0 --null -e preview skip 'cat > b'
 expect_account 'preview +essential +skip +2 +0 +5 +0 +complete'
 
+# What follows the last delimiter is only a record if the input has ended.
+printf 'one\ntw' | expect_exit 0 -e a block 'cat > a'
+expect_account 'read 2 records'
+printf 'one\n%0200000d\n' 0 > cut
+expect_exit 1 -m 1K -e a block 'read -r line; sleep 0.5; exit 1' < cut
+expect_account 'after 1 record '
+expect_account 'a +essential +block +1 +0 +4 '
+
 # A spilling reader that's stuck until the backup is done still gets every byte. One with too small
 # an allowance is cut off, and doesn't see an end of input. Nothing is left on disk.
 rm saved
