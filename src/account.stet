@@ -5,7 +5,7 @@ import ./excerpt { count_the_rest, counts_inside, counts_outside }
 import ./hub { Hub, Stop }
 import ./policy { Terms }
 import ./reader { Reader }
-import ./records { Tally }
+import ./records { Tally, delimiters_in }
 import ./seat { Failure, Seat, Status }
 
 // What became of a reader's command, and what it left in its pipe. It has no ending if it never
@@ -29,8 +29,20 @@ pub data Account { offered: Tally, has_input_ended: Bool, stop: Stop?, entries: 
 pub spec fn Entry.has_true_counts(self, hub: Hub, reader: Reader, unread: [u8]) -> Bool {
   stream = hub.backlog.memory.stream
   if reader.was_last_sent(unread) and not (hub.has_misread and reader.terms.policy is :spill(_)) {
-    counts_inside(@sent, reader.received(unread), stream, hub.backlog.delimiter)
-      and counts_outside(@missed, reader.received(unread), stream, hub.backlog.delimiter)
+    counts_inside(
+      @sent,
+      reader.received(unread),
+      stream,
+      hub.backlog.delimiter,
+      hub.backlog.has_ended,
+    )
+      and counts_outside(
+        @missed,
+        reader.received(unread),
+        stream,
+        hub.backlog.delimiter,
+        hub.backlog.has_ended,
+      )
   }
 }
 
@@ -70,6 +82,10 @@ pub fn Account.of(hub: Hub, outcomes: [Outcome]) -> Account {
       and entry.sent.bytes + entry.missed.bytes == result.offered.bytes
   }
 
+  // A record whose end hasn't arrived is never counted.
+  claim result.has_input_ended
+    or result.offered.records == delimiters_in(hub.backlog.memory.stream, hub.backlog.delimiter)
+
   claim result.stop == hub.stop and result.explains_stop()
   claim result.has_input_ended == hub.backlog.has_ended
   claim every index, entry in result.entries {
@@ -94,13 +110,20 @@ fn entry_for(hub: Hub, index: Size, outcome: Outcome) -> Entry {
   spec unread = outcome.unread else []
   claim result.has_true_counts(hub, reader, unread) by {
     spec stream = hub.backlog.memory.stream
-    if counts_inside(result.sent, reader.received(unread), stream, hub.backlog.delimiter) {
+    if counts_inside(
+      result.sent,
+      reader.received(unread),
+      stream,
+      hub.backlog.delimiter,
+      hub.backlog.has_ended,
+    ) {
       count_the_rest(
         result.sent,
         result.missed,
         reader.received(unread),
         stream,
         hub.backlog.delimiter,
+        hub.backlog.has_ended,
       )
     }
   }

@@ -115,7 +115,7 @@ pub fn Backlog.total(self) -> Tally {
   claim result.bytes == @memory.stream.size
   claim result.records
     == delimiters_in(@memory.stream, @delimiter)
-      + if is_boundary(@memory.stream, result.bytes, @delimiter) { 0 } else { 1 }
+      + Int(@has_ended and not is_boundary(@memory.stream, result.bytes, @delimiter))
 
   Tally { bytes: @end(), records: @delimiter_count + if @has_open_record() { 1 } else { 0 } }
 }

@@ -28,25 +28,39 @@ pub spec fn splits_no_record(offsets: [Int], stream: [u8], delimiter: u8) -> Boo
 // Whether the offsets have every byte of the record whose last byte is at `last`.
 pub spec fn has_record(offsets: [Int], stream: [u8], last: Int, delimiter: u8) -> Bool {
   every at in 0..=last {
-    offsets.has(at) or any end in at..last { ends_record(stream, end, delimiter) }
+    offsets.has(at) or any end in at..last { is_boundary(stream, end + 1, delimiter) }
   }
 }
 
 // Whether this counts the stream's bytes that are at the offsets, and the records that are wholly
 // there.
-pub spec fn counts_inside(tally: Tally, offsets: [Int], stream: [u8], delimiter: u8) -> Bool {
+pub spec fn counts_inside(
+  tally: Tally,
+  offsets: [Int],
+  stream: [u8],
+  delimiter: u8,
+  has_ended: Bool,
+) -> Bool {
   all = range_list(0, stream.size)
   tally.bytes == all.count(at => offsets.has(at))
     and tally.records == all.count(
-      at => ends_record(stream, at, delimiter) and has_record(offsets, stream, at, delimiter)
+      at => ends_record(stream, at, delimiter, has_ended)
+        and has_record(offsets, stream, at, delimiter)
     )
 }
 
 // Whether this counts the stream's bytes that aren't at the offsets, and the records that lack any.
-pub spec fn counts_outside(tally: Tally, offsets: [Int], stream: [u8], delimiter: u8) -> Bool {
+pub spec fn counts_outside(
+  tally: Tally,
+  offsets: [Int],
+  stream: [u8],
+  delimiter: u8,
+  has_ended: Bool,
+) -> Bool {
   all = range_list(0, stream.size)
   tally.bytes == all.count(at => not offsets.has(at))
     and tally.records == all.count(
-      at => ends_record(stream, at, delimiter) and not has_record(offsets, stream, at, delimiter)
+      at => ends_record(stream, at, delimiter, has_ended)
+        and not has_record(offsets, stream, at, delimiter)
     )
 }

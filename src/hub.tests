@@ -350,6 +350,14 @@ test "in any order of events, each reader gets what its policy promises" (
   }
 
   for step in steps { trial.play(step) }
+
+  // Until the input ends, only a delimiter ends a record.
+  expect trial.hub.backlog.total().records == trial.stream.count(byte => byte == '\n')
+  for index, received in trial.received {
+    expect trial.hub.seats[index].reader.sent(trial.hub.backlog, [])
+      == Tally { bytes: received.size, records: received.count(byte => byte == '\n') }
+  }
+
   trial.hub.end_input()
   for index in 0..3 {
     trial.send(index, 1 << 20)

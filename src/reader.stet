@@ -256,10 +256,10 @@ pub fn Reader.sent(self, backlog: Backlog, unread: [u8]) -> Tally {
   proved require @outbox.delimiter == backlog.delimiter
   spec stream = backlog.memory.stream
   claim if @is_intact(backlog) and @was_last_sent(unread) {
-    counts_inside(result, @received(unread), stream, backlog.delimiter)
+    counts_inside(result, @received(unread), stream, backlog.delimiter, backlog.has_ended)
   } by {
     spec bytes = @outbox.sent[..@read_to(unread)]
-    count_excerpt(result, bytes, @received(unread), stream, backlog.delimiter)
+    count_excerpt(result, bytes, @received(unread), stream, backlog.delimiter, backlog.has_ended)
   }
 
   never_read = if @history is some(history) { history.never_read(unread) } else { copy unread }

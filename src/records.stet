@@ -1,4 +1,5 @@
-// Records are runs of bytes that end with a delimiter. A stream's last record may lack one.
+// Records are runs of bytes that end with a delimiter. Once the input has ended, its last record
+// may lack one.
 
 // An amount of the stream.
 pub data Tally { bytes: Int = 0, records: Int = 0 }
@@ -13,8 +14,8 @@ pub spec fn is_boundary(stream: [u8], at: Int, delimiter: u8) -> Bool {
 }
 
 // Whether the byte at this offset is the last of a record.
-pub spec fn ends_record(stream: [u8], at: Int, delimiter: u8) -> Bool {
-  0 <= at < stream.size and (stream[at] == delimiter or at == stream.size - 1)
+pub spec fn ends_record(stream: [u8], at: Int, delimiter: u8, has_ended: Bool) -> Bool {
+  0 <= at < stream.size and (stream[at] == delimiter or (has_ended and at == stream.size - 1))
 }
 
 pub fn count_delimiters(bytes: [u8], delimiter: u8) -> Size {

@@ -1,23 +1,30 @@
 // Why counting an excerpt's delimiters is enough to count its records.
 part of excerpt
 
-// An excerpt has a whole record for each of its delimiters, and one more if it has the end of a
-// stream whose last record has none.
-pub proof fn count_excerpt(tally: Tally, bytes: [u8], offsets: [Int], stream: [u8], delimiter: u8) {
+// An excerpt has a whole record for each of its delimiters, and one more if it has the end of an
+// input that has ended, and whose last record has none.
+pub proof fn count_excerpt(
+  tally: Tally,
+  bytes: [u8],
+  offsets: [Int],
+  stream: [u8],
+  delimiter: u8,
+  has_ended: Bool,
+) {
   require is_rising(offsets), is_excerpt(bytes, stream, offsets)
   require splits_no_record(offsets, stream, delimiter)
 
   spec has_open_record =
-    offsets.has(stream.size - 1) and not is_boundary(stream, stream.size, delimiter)
+    has_ended and offsets.has(stream.size - 1) and not is_boundary(stream, stream.size, delimiter)
 
   require tally.bytes == bytes.size
   require tally.records == delimiters_in(bytes, delimiter) + Int(has_open_record)
 
-  claim counts_inside(tally, offsets, stream, delimiter)
+  claim counts_inside(tally, offsets, stream, delimiter, has_ended)
 
   count_by_offset(offsets, stream.size, _ => true)
-  count_by_offset(offsets, stream.size, at => ends_record(stream, at, delimiter))
-  count_record_ends(bytes, offsets, stream, delimiter)
+  count_by_offset(offsets, stream.size, at => ends_record(stream, at, delimiter, has_ended))
+  count_record_ends(bytes, offsets, stream, delimiter, has_ended)
   prove every i, at in offsets { has_record(offsets, stream, at, delimiter) } by {
     has_start_of_record(offsets, stream, i, delimiter)
   }
@@ -30,19 +37,21 @@ pub proof fn count_the_rest(
   offsets: [Int],
   stream: [u8],
   delimiter: u8,
+  has_ended: Bool,
 ) {
-  require counts_inside(inside, offsets, stream, delimiter)
+  require counts_inside(inside, offsets, stream, delimiter, has_ended)
   require inside.bytes + outside.bytes == stream.size
   require inside.records + outside.records
-    == delimiters_in(stream, delimiter) + Int(not is_boundary(stream, stream.size, delimiter))
-  claim counts_outside(outside, offsets, stream, delimiter)
+    == delimiters_in(stream, delimiter)
+      + Int(has_ended and not is_boundary(stream, stream.size, delimiter))
+  claim counts_outside(outside, offsets, stream, delimiter, has_ended)
 
   spec all = range_list(0, stream.size)
-  count_record_ends(stream, all, stream, delimiter)
+  count_record_ends(stream, all, stream, delimiter, has_ended)
   count_split(all, _ => true, at => offsets.has(at))
   count_split(
     all,
-    at => ends_record(stream, at, delimiter),
+    at => ends_record(stream, at, delimiter, has_ended),
     at => has_record(offsets, stream, at, delimiter),
   )
 }
@@ -62,15 +71,28 @@ proof fn count_by_offset(offsets: [Int], size: Int, f: fn(Int) -> Bool) {
   count_by_offset(earlier, size - 1, f)
 }
 
-proof fn count_record_ends(bytes: [u8], offsets: [Int], stream: [u8], delimiter: u8) {
+proof fn count_record_ends(
+  bytes: [u8],
+  offsets: [Int],
+  stream: [u8],
+  delimiter: u8,
+  has_ended: Bool,
+) {
   require is_rising(offsets), is_excerpt(bytes, stream, offsets)
-  claim offsets.count(at => ends_record(stream, at, delimiter))
-    == delimiters_in(bytes, delimiter)
-      + Int(offsets.has(stream.size - 1) and not is_boundary(stream, stream.size, delimiter))
+  claim offsets.count(at => ends_record(stream, at, delimiter, has_ended))
+    == delimiters_in(bytes, delimiter) + Int(
+      has_ended and offsets.has(stream.size - 1) and not is_boundary(stream, stream.size, delimiter)
+    )
   decreases offsets.size
 
   if offsets.size > 0 {
-    count_record_ends(bytes[..bytes.size - 1], offsets[..offsets.size - 1], stream, delimiter)
+    count_record_ends(
+      bytes[..bytes.size - 1],
+      offsets[..offsets.size - 1],
+      stream,
+      delimiter,
+      has_ended,
+    )
   }
 }
 
@@ -82,7 +104,5 @@ proof fn has_start_of_record(offsets: [Int], stream: [u8], i: Int, delimiter: u8
   if i > 0 { has_start_of_record(offsets, stream, i - 1, delimiter) }
 
   // This byte either starts a record, or follows one that's in the excerpt too.
-  prove offsets[i] == 0
-    or ends_record(stream, offsets[i] - 1, delimiter)
-    or (i > 0 and offsets[i - 1] == offsets[i] - 1)
+  prove is_boundary(stream, offsets[i], delimiter) or (i > 0 and offsets[i - 1] == offsets[i] - 1)
 }
