@@ -18,6 +18,7 @@
 12. An optional reader that keeps crashing never holds the others up.
 13. A reader never stalls while there's nothing to write to it, or if its pipe has taken bytes within the last DURATION.
 14. A reader that stalls and fails holds nobody up from then on.
+15. A record whose end hasn't arrived is never counted.
 
 ## Other rules
 - An essential reader that uses up its disk allowance holds the input up until it has caught up a little.
@@ -27,7 +28,7 @@
 - A reader has taken the whole stream even if its shell exits first, so long as a background command has already emptied the pipe. That command is kept. Which comes first can vary from run to run, so a script should `wait`.
 - If there's no telling whether a reader took the whole stream, because its helper was killed or didn't answer, what it left running is cut off.
 - A shell whose trap waits for an end of input is killed with its trap not run, so rule 5 outranks rule 7.
-- A record is a line, or with `--null` the bytes up to and including a NUL. Bytes after the last delimiter are one more record.
+- A record is a line, or with `--null` the bytes up to and including a NUL. Once the input has ended, bytes after the last delimiter are one more record.
 - Sizes are in powers of 1,024. `--memory` is from 1 byte to 1T, and is reserved at the start, so an amount that the system refuses ends the program with 102 before any reader starts.
 - Each reader also has up to 64K on its way to it, and what its pipe holds. A skipping reader's batch runs on to the end of a record. Those bytes don't count as lag, and are never skipped. Nor does the latest read of the input, of up to 64K, count towards `skip=SIZE`.
 - A record that's longer than half of `--memory` may be skipped even for a skipping reader that keeps up, and one that's longer than all of it always is. Lossless readers take records of any length.

@@ -141,7 +141,7 @@ These hold whatever the order of events. They don't rule out a crash or a wait t
 
 **The account**
 - A reader is only reported complete if the input ended, it was sent all that it's due, it left nothing unread, and it exited with 0. That's also enough, unless it had already failed, as it does by exiting before fanout has seen the input end.
-- Sent counts the bytes and the whole records that the command read, once each over all of its starts. Missed counts the rest, so they add up to what was offered. That covers a last record with no delimiter.
+- Sent counts the bytes and the whole records that the command read, once each over all of its starts. Missed counts the rest, so they add up to what was offered. Bytes after the last delimiter only count as a record if the input has ended.
 - The exit code of a run is only 0 if every essential reader is complete. If they all are, it's 0 unless the run was stopped or the report wasn't saved. Ending by a signal is only tested.
 
 **One reader's effect on the others**

@@ -107,8 +107,8 @@ pub fn Backlog.record_end(self, from: Size) -> Size? {
   none
 }
 
-// Whether the stream so far stops in the middle of a record.
-pub fn Backlog.has_open_record(self) -> Bool { @whole_end < @end() }
+// Whether the input has ended with a record that has no delimiter.
+pub fn Backlog.has_bare_record(self) -> Bool { @has_ended and @whole_end < @end() }
 
 // Returns the size of the whole stream so far.
 pub fn Backlog.total(self) -> Tally {
@@ -117,5 +117,5 @@ pub fn Backlog.total(self) -> Tally {
     == delimiters_in(@memory.stream, @delimiter)
       + Int(@has_ended and not is_boundary(@memory.stream, result.bytes, @delimiter))
 
-  Tally { bytes: @end(), records: @delimiter_count + if @has_open_record() { 1 } else { 0 } }
+  Tally { bytes: @end(), records: @delimiter_count + if @has_bare_record() { 1 } else { 0 } }
 }

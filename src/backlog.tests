@@ -6,6 +6,7 @@ with Fs, Disk, FileInfo, FileControl = FakeDisk.new(), Random = FakeRandom.new()
 fn total_of(pieces: [Str]) -> Tally {
   var backlog = Backlog.new(64, '\n', Spool.new(".", 0))
   for piece in pieces { backlog.append(piece) }
+  backlog.mark_ended()
   backlog.total()
 }
 
@@ -21,7 +22,7 @@ test "trimming frees memory, and leaves the total and the later bytes alone" {
   backlog.append("cde")
   expect backlog.read(3, 3) == "\ncd"
   expect backlog.read(6, 3) == "e"
-  expect backlog.total() == Tally { bytes: 7, records: 2 }
+  expect backlog.total() == Tally { bytes: 7, records: 1 }
 }
 
 test "spilled bytes are read back from disk" {

@@ -263,13 +263,13 @@ pub fn Reader.sent(self, backlog: Backlog, unread: [u8]) -> Tally {
   }
 
   never_read = if @history is some(history) { history.never_read(unread) } else { copy unread }
-  has_open_record = backlog.has_open_record()
+  has_bare_record = backlog.has_bare_record()
     and @batch_end == backlog.end()
     and @outbox.is_empty()
     and never_read.is_empty()
   delimiters = @outbox.sent_delimiters - count_delimiters(never_read, backlog.delimiter)
   Tally {
     bytes: @outbox.sent_bytes - never_read.size,
-    records: delimiters + if has_open_record { 1 } else { 0 },
+    records: delimiters + if has_bare_record { 1 } else { 0 },
   }
 }

@@ -14,11 +14,11 @@ pub proof fn count_excerpt(
   require is_rising(offsets), is_excerpt(bytes, stream, offsets)
   require splits_no_record(offsets, stream, delimiter)
 
-  spec has_open_record =
+  spec has_bare_record =
     has_ended and offsets.has(stream.size - 1) and not is_boundary(stream, stream.size, delimiter)
 
   require tally.bytes == bytes.size
-  require tally.records == delimiters_in(bytes, delimiter) + Int(has_open_record)
+  require tally.records == delimiters_in(bytes, delimiter) + Int(has_bare_record)
 
   claim counts_inside(tally, offsets, stream, delimiter, has_ended)
 
