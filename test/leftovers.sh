@@ -69,6 +69,18 @@ check server short 0 'alive\none\ntwo\n' 'server .* complete' -e backup block 's
 check failed_server short 0 'alive\none\ntwo\n' 'error (exit code 3)' \
   -e backup block 'sleep 3; cat' -o server skip '(sleep 1; echo alive) & cat > /dev/null; exit 3'
 
+# A script that sees its child paused pauses itself, and nothing would resume it.
+cat > records.sh <<'END'
+cat > /dev/null
+script -qc "sleep 1; seq 100000; touch $1.done" "$1.log" < /dev/null > /dev/null 2>&1 &
+sleep 0.3
+END
+for role in -e -o; do
+  check "records$role" short 0 'done\n' 'job .* complete' "$role" job block "sh records.sh job$role" \
+    -e watcher block "cat > /dev/null
+      timeout 20 sh -c 'until [ -e job$role.done ]; do sleep 0.1; done' && echo done"
+done
+
 # The others don't wait for a leftover that takes all of its 5 seconds.
 check others_go_on numbers 0 '1000000\nstill there\n' quit -m 64K -e backup block 'wc -l' \
   -o stubborn block 'trap "" TERM; exec 3<&0; (sleep 3; echo still there; sleep 30; echo late) &'
