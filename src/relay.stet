@@ -2,6 +2,7 @@
 import exec
 import net
 import tasks
+import unix { ProcessControl }
 import ./account { Account, Outcome }
 import ./backlog { Backlog }
 import ./ending { Ending, ending_of }
@@ -166,6 +167,11 @@ pub fn run(requests: [Request], take backlog: Backlog, drain_time: Duration?) ->
   claim never uses Process.keep_leftovers except [Relay.settle]
   claim never uses Process.start except [Relay.start, Relay.restart]
   claim never uses Hub.rewind except [Relay.clear]
+
+  // A command may answer a pause by stopping itself, so what's kept gets no signal at all. Only a
+  // cut-off sends any.
+  claim never uses ProcessControl except [Process.cut_off]
+  claim never uses Exec.signal except [Process.cut_off]
 
   var relay = Relay.start(requests, backlog, drain_time)
   relay.run()
@@ -406,6 +412,11 @@ fn Relay.settle(edit self, index: Size) {
   claim if old @jobs[index] is not :ended(_) {
     (@jobs[index] is :ended(_)) == @hub.seats[index].status.took_whole_stream()
       and (@jobs[index] is :ended(_)) == (Process.keep_leftovers called)
+  }
+
+  // What's kept has never been through any step of a cut-off.
+  claim if @jobs[index] is :ended(_) and old @jobs[index] is :started(process, _) {
+    process.is_left_alone()
   }
 
   claim every Check.poll returned answer {

@@ -81,6 +81,28 @@ for role in -e -o; do
       timeout 20 sh -c 'until [ -e job$role.done ]; do sleep 0.1; done' && echo done"
 done
 
+# What's kept gets no signal at all, whether or not it has the reader's pipe open.
+cat > listens.sh <<'END'
+trap 'echo signaled' CONT TERM HUP
+touch "$1"
+sleep 1
+echo alive
+END
+for role in -e -o; do
+  for policy in block spill=1M skip; do
+    for pipe in '<&3' '3<&-'; do
+      for code in 0 3; do
+        name=listens$role$policy$code${#pipe}
+        [ "$code" = 0 ] && result=complete || result=error
+        [ "$role$code" = -e3 ] && exit_code=1 || exit_code=0
+        check "$name" short "$exit_code" 'alive\n' "$result" "$role" server "$policy" \
+          "cat > /dev/null; exec 3<&0; sh listens.sh $name $pipe &
+          until [ -e $name ]; do sleep 0.1; done; exit $code"
+      done
+    done
+  done
+done
+
 # The others don't wait for a leftover that takes all of its 5 seconds.
 check others_go_on numbers 0 '1000000\nstill there\n' quit -m 64K -e backup block 'wc -l' \
   -o stubborn block 'trap "" TERM; exec 3<&0; (sleep 3; echo still there; sleep 30; echo late) &'
