@@ -7,6 +7,9 @@ fail() {
   exit 1
 }
 
+# The program's limits don't let a link lead out of $TMPDIR.
+export TMPDIR="$PWD/spill"
+
 seq 3 > in
 touch err
 
@@ -65,6 +68,7 @@ for redirections in '>> log' '2>> log' '>> log 2>&1'; do
 done
 
 # A file that's there already is replaced, whatever the streams are, and nothing more is said.
+rm hard_link
 for redirections in '> /dev/null' '>&-' '| cat'; do
   echo earlier > log
   eval '"$PROGRAM" --report log -e a block "cat > /dev/null" < in 2> err' "$redirections"
