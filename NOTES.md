@@ -19,6 +19,7 @@
 13. A reader never stalls while there's nothing to write to it, or if its pipe has taken bytes within the last DURATION.
 14. A reader that stalls and fails holds nobody up from then on.
 15. A record whose end hasn't arrived is never counted.
+16. fanout never leaves paused what a complete reader left running.
 
 ## Other rules
 - An essential reader that uses up its disk allowance holds the input up until it has caught up a little.
@@ -26,7 +27,7 @@
 - An optional reader with the policy `block` may hold everyone up, but only until it exits, or all of its commands and its shell have closed their input. One that keeps its input open is slow, and hasn't quit.
 - A reader that only closes its input may finish its work. What it leaves running is cut off when its shell exits.
 - A reader has taken the whole stream even if its shell exits first, so long as a background command has already emptied the pipe. That command is kept. Which comes first can vary from run to run, so a script should `wait`.
-- If there's no telling whether a reader took the whole stream, because its helper was killed or didn't answer, what it left running is cut off.
+- If there's no telling whether a reader took the whole stream, because a helper couldn't be started, was killed or didn't answer in 5 seconds, the reader fails and what it left running is cut off.
 - A shell whose trap waits for an end of input is killed with its trap not run, so rule 5 outranks rule 7.
 - A record is a line, or with `--null` the bytes up to and including a NUL. Once the input has ended, bytes after the last delimiter are one more record.
 - Sizes are in powers of 1,024. `--memory` is from 1 byte to 1T, and is reserved at the start, so an amount that the system refuses ends the program with 102 before any reader starts.
@@ -44,7 +45,7 @@
 - Only readers' commands get fanout's environment. Its helper shells get just PATH, where they look for `cat` if /usr/bin and /bin have none.
 - A reader gets no descriptors but the three standard ones, so `>&3` doesn't reach one that fanout was given.
 - A reader runs in a session of its own, so it can't ask for a password on the terminal.
-- When a reader's shell exits after it has been sent the whole stream, what it left running is paused while its pipe is checked. So a server that's kept gets SIGSTOP and SIGCONT. If it can't be paused within 5 seconds, the check goes ahead.
+- What's kept gets no signal at all. While it's running, a helper shell holds the reader's pipe open for the check, which takes one more process for a moment.
 - What a reader leaves running becomes fanout's child until the run ends. A leftover that SIGKILL can't reach is given up on after 2 seconds.
 - A cut-off holds every pipe that the reader's commands have open at that moment, even one that had been sent the whole stream. Pipes that they make afterwards, as to tidy up, end as usual.
 - The commands are paused for a moment before SIGTERM, so they also get SIGCONT. If they can't be paused and their pipes held within 5 seconds, as when the system has no processes to spare or none of them can be found, they get SIGKILL with no SIGTERM.

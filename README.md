@@ -93,7 +93,7 @@ fanout needs 32 open files, 12 more for each reader, and up to 171 for the large
 ## When a reader is cut off
 Each of its commands gets SIGTERM, and SIGKILL 5 seconds later if it's still there. Meanwhile fanout keeps the reader's input open, and every pipe between its commands, including those inside scripts. So in `gzip | upload`, the uploader sees no end of input when gzip dies, and can't take part of the stream for the whole. The other readers carry on.
 
-When a reader quits before the end of the stream, whatever its shell left running is cut off in the same way, and the account gives the shell's own exit code. A reader whose shell exits after it has taken the whole stream keeps what it left running, whatever its exit code, since that may be a server. But before a restart, it's always cut off.
+When a reader quits before the end of the stream, whatever its shell left running is cut off in the same way, and the account gives the shell's own exit code. A reader whose shell exits after it has taken the whole stream keeps what it left running, whatever its exit code, since that may be a server. That gets no signal from fanout. But before a restart, it's always cut off.
 
 A shell puts off a trap until the foreground pipeline or the `$(…)` that it's in has ended. If that's waiting for an end of input, the shell is killed with its trap not run. To be sure that a script tidies up, have it run its work in the background and `wait`:
 ```sh
@@ -160,7 +160,8 @@ These hold whatever the order of events. They don't rule out a crash or a wait t
 
 **What a shell leaves running**
 - fanout chooses to keep it exactly when the reader was sent all that it's due, left nothing unread, hadn't failed and isn't to be restarted. Otherwise the run doesn't end until it has gone.
-- After a shell exits, fanout doesn't empty its pipe until those commands have gone, since they'd see their input end. If the reader may have taken the whole stream, it only waits until they're paused, or the time for that has run out.
+- What's kept is never paused. Only a cut-off sends signals, and none has begun for it.
+- After a shell exits, fanout doesn't close its pipe to empty it until those commands have gone, since they'd see their input end. If it had already closed the pipe, it only waits until they're paused. That the pipe is held open if it's checked any earlier is only tested.
 
 ## What's only tested
 Besides what's named above:

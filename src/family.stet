@@ -2,7 +2,7 @@
 import io
 import unix
 import ./orphans { Orphans }
-import ./proc { Pid, children_of, session_of, status_of }
+import ./proc { Pid, children_of, field, session_of, state_of, status_of }
 
 // The start time tells a process from a later one that has been given the same ID.
 data Member { pid: Pid, start_time: Int }
@@ -52,7 +52,7 @@ pub fn Family.pause(edit self, orphans: Orphans) -> Bool {
 
 // Sends SIGSTOP to the processes that it can find, and returns whether all of them have come to
 // rest. Until then they may start others, so call it again.
-pub fn Family.bring_to_rest(edit self, orphans: Orphans) -> Bool {
+fn Family.bring_to_rest(edit self, orphans: Orphans) -> Bool {
   claim if succeeds and result { Family.pause_one never returned false }
 
   // The eldest are listed again afterwards, since a process that exited may have left orphans.
@@ -100,8 +100,7 @@ fn Family.pause_one(edit self, pid: Pid) -> Bool {
 
   // One in state D is stuck in the kernel, as in a vfork of a child that's paused, and will stop as
   // it comes out.
-  state = field(status_of(pid), "State") else return true
-  not (state.starts_with("R") or state.starts_with("S"))
+  state_of(pid) is not some('R' | 'S')
 }
 
 // Sends the paused processes SIGTERM, when there's no tracker to do that.
@@ -151,11 +150,6 @@ fn info_of(pid: Pid) -> unix.ProcessInfo? {
 // Returns false if the process has gone, or belongs to another user.
 fn Member.signal(self, kind: unix.SignalKind) -> Bool {
   ProcessControl.signal_exact(@pid, @start_time, kind) is :done
-}
-
-fn field(status: Str, name: Str) -> Str? {
-  (_, rest) = status.cut_text("\n{name}:\t")
-  (try rest).cut('\n').0
 }
 
 // Whether a status has SIGTERM in this set of signals, which is a mask in hexadecimal.

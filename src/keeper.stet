@@ -1,6 +1,7 @@
 // Keeps the pipes between a reader's commands from ending when their writers exit.
 import exec
 import net
+import ./own_shell
 
 // A pipe doesn't end while anyone has it open for writing, and /proc lets us open another
 // process's. A shell does that for us, since this program would need `may edit anything` to follow
@@ -49,7 +50,5 @@ pub fn Keeper.start(pids: [Int]) -> Keeper? {
 pub fn Keeper.has_just_answered(self) -> Bool {
   claim result == (Net.read_some returned :ok(1))
 
-  output = Exec.stream(@child, :output) else return false
-  var answer = List<u8>()
-  Net.read_some(output, edit answer, 1) is :ok(count) and count > 0
+  own_shell.has_just_answered(@child)
 }

@@ -25,6 +25,14 @@ pub fn session_of(pid: Pid) -> Int? {
 
 pub fn status_of(pid: Pid) -> Text { read_if_there("/proc/{pid}/status") }
 
+// Returns a letter, such as R for running, S for asleep or T for stopped.
+pub fn state_of(pid: Pid) -> u8? { (try field(status_of(pid), "State")).get(0) }
+
+pub fn field(status: Str, name: Str) -> Str? {
+  (_, rest) = status.cut_text("\n{name}:\t")
+  (try rest).cut('\n').0
+}
+
 // The text is empty if the file's process has gone or is hidden.
 fn read_if_there(path: Path) -> Text {
   io.read(path).utf8_lossy() catch io.Error { reason: :missing | :denied, .. } { "" }

@@ -12,7 +12,7 @@ const grace = 5s
 
 // How long to try to pause a reader and hold its pipes, which usually takes milliseconds. No event
 // tells of that work, so it's polled.
-pub const pause_limit = 5s
+const pause_limit = 5s
 const poll_interval = 1ms
 
 // How long to wait after SIGKILL for what a shell left behind, since some may be out of reach.
@@ -226,18 +226,9 @@ pub fn Process.reap(edit self, now: MonotonicTime) -> Ending? {
   ending
 }
 
-// Pauses whatever the shell left running, and returns whether all of that has come to rest.
-pub fn Process.pause_leftovers(edit self, orphans: Orphans) -> Bool {
-  proved require @is_left_alone()
-
-  @family.bring_to_rest(orphans) catch _ { false }
-}
-
-// Lets what the shell left running carry on, for good.
-pub fn Process.keep_leftovers(edit self) {
-  proved require @is_left_alone()
-
-  @family.release(:cont)
+// Whether a cut-off has paused the commands, and nothing more was to be written to their pipe.
+pub fn Process.is_paused_at_end(self) -> Bool {
+  @input is none and @stage is :holding(_) and @keeper is none
 }
 
 // Returns whether all that the shell left running has gone, or has been given up on after SIGKILL.
@@ -259,8 +250,23 @@ pub fn Process.has_gone(edit self, orphans: Orphans, now: MonotonicTime) -> Bool
   @stage is :gone
 }
 
-// Closes the pipe and starts to empty it, so a command that read from it now would see it end.
-pub fn Process.start_check(edit self, ending: Ending, written: Size, now: MonotonicTime) -> Check {
-  @input = none
-  Check.start(ending, @witness, written, now)
+// Starts to check the pipe. Unless the shell has left something running that's being left alone, it
+// closes the pipe and empties it, so a command that read from it now would see it end.
+pub fn Process.start_check(
+  edit self,
+  ending: Ending,
+  written: Size,
+  orphans: Orphans,
+  now: MonotonicTime,
+) -> Check {
+  proved require @has_exited()
+  claim if result.is_shared {
+    (@input is none) == (old @input is none)
+  } else {
+    not @is_left_alone() or Family.has_gone returned true
+  }
+
+  is_shared = @stage is :running and not @family.has_gone(orphans)
+  if not is_shared { @input = none }
+  Check.start(ending, @witness, is_shared, written, now)
 }

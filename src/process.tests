@@ -153,3 +153,22 @@ test "the shell's group is killed, unless its ID has passed to another process" 
   sent = ProcessControl.signal_group.calls.map(call => (call.args.group, call.args.what))
   expect sent.last() == if is_reused { none } else { (shell, SignalKind.kill) }
 }
+
+test "a pipe that can't be held isn't read while what the shell left may read it too" {
+  var process = start_quitter()
+  holder = each(
+    Script { runnable: false },
+    Script { code: 2 },
+    Script { steps: [:sleep(6s), :stdout("\n"), :read_to_end] },
+  )
+  Exec.register("/bin/sh", holder)
+  start = Clock.monotonic()
+  var orphans = Orphans.adopt(start)
+  expect process.reap(start) == :exited(0)
+  orphans.look(start)
+  var check = process.start_check(:exited(0), written: 9, orphans, start)
+  expect check.poll(process.witness, start + 4s) is none
+  expect check.poll(process.witness, start + 5s) is some(:counted(outcome))
+    and outcome.unread is none
+  expect process.input is not none and ProcessControl.sent_signals.is_empty()
+}

@@ -10,7 +10,7 @@ import ./hub { Hub, Stop }
 import ./notices { Notices }
 import ./orphans { Orphans, look_interval, reap_interval }
 import ./policy { Terms }
-import ./process { Process, StartFailure, pause_limit }
+import ./process { Process, StartFailure }
 import ./reader { batch_bytes }
 import ./seat { Seat }
 import ./spill_file { SpillFile }
@@ -32,9 +32,9 @@ type Phase =
   // For a reader that can stall, it has the time since which its pipe has taken none of the bytes
   // that there are to write.
   | running(stuck_since: MonotonicTime?)
-  // The shell has ended. What it left running is paused, or cut off if the reader has failed or is
-  // to be restarted.
-  | exited(ending: Ending, pause_until: MonotonicTime)
+  // The shell has ended. What it left running is cut off if the reader has failed or is to be
+  // restarted.
+  | exited(Ending)
   | checking(Check)
   // What it left running is cut off, since it may not have had the whole stream, or is to be
   // restarted.
@@ -72,8 +72,7 @@ type Relay {
     if @hub.seats[index].awaits_restart() {
       match job {
         :started(_, :running(_)) => @hub.seats[index].setback is some(:stall(_))
-        :started(_, :exited(ending, _)) | :waiting(ending, _) =>
-          may_restart(@hub.seats[index], ending)
+        :started(_, :exited(ending)) | :waiting(ending, _) => may_restart(@hub.seats[index], ending)
         :started(_, :checking(check)) => may_restart(@hub.seats[index], check.ending)
         :started(_, :clearing(outcome)) => outcome
             is Outcome { ending: some(ending), unread: some(_) }
@@ -164,7 +163,6 @@ pub fn run(requests: [Request], take backlog: Backlog, drain_time: Duration?) ->
   claim never uses Hub.mark_sent except [Relay.feed]
   claim never uses Process.close_input except [Relay.feed]
   claim never uses Check.start except [Relay.start_check]
-  claim never uses Process.keep_leftovers except [Relay.settle]
   claim never uses Process.start except [Relay.start, Relay.restart]
   claim never uses Hub.rewind except [Relay.clear]
 
@@ -259,7 +257,7 @@ fn Relay.run(edit self) {
   claim never uses Stdout
 
   // So would a wait for any one pipe, timer or child. The loop waits for all of them together.
-  claim never uses Net except [Net.read_some, Net.write_some, Net.close, Relay.wait]
+  claim never uses Net except [Net.peek, Net.read_some, Net.write_some, Net.close, Relay.wait]
   claim never uses tasks except [is_interrupted, exec.start, Relay.wait]
   claim never uses Exec.wait except [ending_of, Relay.wait]
 
@@ -333,7 +331,7 @@ fn Relay.reap(edit self, index: Size) -> Bool {
 
   // The ending is the one that the system gave, and only a reader that ended early fails here.
   claim if old @jobs[index] is :started(_, :running(_))
-      and @jobs[index] is :started(_, :exited(noted, _)) {
+      and @jobs[index] is :started(_, :exited(noted)) {
     any ending_of returned ending { ending == noted }
   }
 
@@ -345,9 +343,8 @@ fn Relay.reap(edit self, index: Size) -> Bool {
 
   // A restart depends on whether the input has ended, which only the first wait can tell.
   if not @has_waited and @hub.seats[index].has_restarts_left() { return false }
-  now = Clock.monotonic()
-  ending = process.reap(now) else return false
-  phase = :exited(ending, now + pause_limit)
+  ending = process.reap(Clock.monotonic()) else return false
+  phase = :exited(ending)
 
   // If it has quit, it mustn't hold the input up while it's cut off and checked.
   if not @hub.is_drained(index) { @hub.finish(index, ending == :exited(0), left_unread: false) }
@@ -362,34 +359,25 @@ fn Relay.look_at_orphans(edit self, has_new_exit: Bool) {
   if has_new_exit or now >= @orphans.looked_at + interval { @orphans.look(now) }
 }
 
-// Starts to check what a reader left in its pipe, once none of its commands can read from that.
+// Starts to check what a reader left in its pipe.
 fn Relay.start_check(edit self, index: Size) {
   claim identical(@hub, old @hub)
 
-  // The input of a reader that has failed or is down stays open until its commands have gone. Only
-  // the check can tell whether any other has quit, so its commands are paused first, or the time
-  // for that has run out.
-  claim before Process.start_check(process, ending, _, now) {
-    old @jobs[index] is :started(_, :exited(noted, pause_until))
+  // The input of a reader that has failed or is down stays open until its commands have gone. If it
+  // had already been closed, it's enough that they're paused.
+  claim before Process.start_check(process, ending, _, _, _) {
+    old @jobs[index] is :started(_, :exited(noted))
       and ending == noted
-      and if (old @hub.seats[index]).is_up() {
-        Process.pause_leftovers returned true or now >= pause_until
-      } else {
-        process.is_gone()
-      }
+      and ((old @hub.seats[index]).is_up() or process.is_gone() or process.is_paused_at_end())
   }
 
   :started(process, phase) = edit @jobs[index] else return
-  :exited(ending, pause_until) = phase else return
+  :exited(ending) = phase else return
   now = Clock.monotonic()
-  is_ready = if @hub.seats[index].is_up() {
-    process.pause_leftovers(@orphans) or now >= pause_until
-  } else {
-    process.has_gone(@orphans, now)
-  }
-
   written = @hub.seats[index].reader.written_bytes()
-  if is_ready { phase = :checking(process.start_check(ending, written, now)) }
+  if @hub.seats[index].is_up() or process.has_gone(@orphans, now) or process.is_paused_at_end() {
+    phase = :checking(process.start_check(ending, written, @orphans, now))
+  }
 }
 
 // If a reader's check is over, gives it its result.
@@ -398,10 +386,10 @@ fn Relay.settle(edit self, index: Size) {
 
   // A reader is complete just if it was sent all that it's due, read it all and exited with 0.
   claim every Check.poll returned answer {
-    if answer is some(outcome) and old @hub.seats[index].status is :active {
+    if answer is some(finding) and old @hub.seats[index].status is :active {
       (@hub.seats[index].status is :complete)
         == ((old @hub).is_drained(index)
-          and outcome is Outcome { ending: some(:exited(0)), unread: some([]) })
+          and finding is :counted(Outcome { ending: some(:exited(0)), unread: some([]) }))
     }
   }
 
@@ -411,7 +399,6 @@ fn Relay.settle(edit self, index: Size) {
   // a replay has it restarted.
   claim if old @jobs[index] is not :ended(_) {
     (@jobs[index] is :ended(_)) == @hub.seats[index].status.took_whole_stream()
-      and (@jobs[index] is :ended(_)) == (Process.keep_leftovers called)
   }
 
   // What's kept has never been through any step of a cut-off.
@@ -420,25 +407,32 @@ fn Relay.settle(edit self, index: Size) {
   }
 
   claim every Check.poll returned answer {
-    if answer is some(outcome) {
+    if answer is some(finding) {
       @hub.seats[index].status.took_whole_stream()
         == ((old @hub).is_drained(index)
-          and outcome.unread is some([])
+          and finding is :counted(Outcome { unread: some([]), .. })
           and not @hub.seats[index].awaits_restart())
     }
   }
 
   :started(process, phase) = edit @jobs[index] else return
   :checking(check) = edit phase else return
-  outcome = check.poll(process.witness, Clock.monotonic()) else return
+  ending = check.ending
+  finding = check.poll(process.witness, Clock.monotonic()) else return
+  :counted(outcome) = finding else {
+    // That's counted by a second check, during the cut-off.
+    @hub.finish(index, ending == :exited(0), left_unread: true)
+    phase = :exited(ending)
+    return
+  }
+
   if outcome.unread is some(unread) {
-    @hub.finish(index, outcome.ending == :exited(0), left_unread: not unread.is_empty())
+    @hub.finish(index, ending == :exited(0), left_unread: not unread.is_empty())
   } else {
     @hub.fail_reader(index, :unchecked)
   }
 
   if @hub.seats[index].status.took_whole_stream() {
-    process.keep_leftovers()
     @jobs[index] = :ended(outcome)
   } else {
     phase = :clearing(outcome)
@@ -642,7 +636,7 @@ fn Relay.cut_off_failed(edit self) {
   // If a reader has failed or is down, what its shell has left running is cut off, though not in
   // the middle of a check.
   claim every index, job in @jobs {
-    if not @hub.seats[index].is_up() and job is :started(process, :exited(_, _) | :clearing(_)) {
+    if not @hub.seats[index].is_up() and job is :started(process, :exited(_) | :clearing(_)) {
       not process.is_left_alone()
     }
   }
@@ -653,7 +647,7 @@ fn Relay.cut_off_failed(edit self) {
     :started(process, phase) = edit job else continue
     is_due = match phase {
       :running(_) => is_overdue or @hub.must_cut_off(index)
-      :exited(_, _) | :clearing(_) => not @hub.seats[index].is_up()
+      :exited(_) | :clearing(_) => not @hub.seats[index].is_up()
       :checking(_) => false  // A keeper would hold the pipe that the check is reading to its end.
     }
 

@@ -86,6 +86,22 @@ at_the_edge 256 1 64M e:spill=64M o:spill=64M e:skip
 at_the_edge 1024 25 1000 o:block e:spill=65536T
 at_the_edge 256 1 1000 o:block o:block e:spill=65536T
 
+# So many readers can all exit at once and leave a command running, whatever is left in their pipes.
+for reader in 'cat > /dev/null:complete' ':quit'; do
+  set --
+  for number in $(seq 25); do
+    command="${reader%:*}
+      sleep 5 & touch r$number.ready; until [ -e all_ready ]; do sleep 0.1; done"
+    set -- "$@" -e "r$number" block "$command" -o "o$number" block "$command"
+  done
+
+  limit=$(asked_for "$@")
+  rm -f ./*.ready all_ready ended
+  (total=25; await '\.ready$'; touch all_ready) &
+  under "$limit" "$@" < in > ended
+  expect "readers that are ${reader#*:}" 50 "$(grep -c " block .*${reader#*:}" err)"
+done
+
 # The descriptors that it inherits count too.
 cat > crowded <<'END'
 #!/bin/bash

@@ -20,6 +20,7 @@ check() {
 takes() { echo "dd bs=1 count=$1 of=/dev/null 2> /dev/null"; }
 
 only_looks='bash -c "until read -t 0; do sleep 0.05; done"'
+lingers='exec 3<&0; sleep 1 & sleep 0.2'
 quit='failed: quit before the end of the stream (exit code 0)'
 for role in -e -o; do
   failure=0
@@ -31,6 +32,11 @@ for role in -e -o; do
     printf 'one\ntwo\n' | check "$failure" "1 1 7 1 $quit" "$@" "$(takes 7)"
     printf 'one\ntwo' | check "$failure" "1 1 6 1 $quit" "$@" "$(takes 6)"
     printf 'one\ntwo' | check 0 '2 0 7 0 complete' "$@" 'cat > /dev/null'
+
+    # The pipe is checked in another way while a command that could read from it is still running.
+    printf 'one\ntwo' | check "$failure" "1 1 6 1 $quit" "$@" "$(takes 6); $lingers"
+    seq 12000 | check "$failure" "0 12,000 0 60,894 $quit" "$@" "$lingers"
+    printf 'one\ntwo' | check 0 '2 0 7 0 complete' "$@" "$(takes 7); $lingers"
   done
 done
 
@@ -66,9 +72,11 @@ for pid in $(cat /proc/"$fanout"/task/*/children); do
 done
 END
 for signal in KILL STOP; do
-  echo hello | check 0 "1 0 6 0 failed: couldn't check what it had read (exit code 0)" \
-    -e backup block 'cat > /dev/null' \
-    -o sly block "cat > /dev/null; sh kills_helper \$PPID $signal"
+  for leftover in '' '; sleep 50 &'; do
+    echo hello | check 0 "1 0 6 0 failed: couldn't check what it had read (exit code 0)" \
+      -e backup block 'cat > /dev/null' \
+      -o sly block "cat > /dev/null; sh kills_helper \$PPID $signal$leftover"
+  done
 done
 echo hello | check 0 "1 0 6 0 failed: couldn't check what it had read (exit code 0)" \
   -o sly block 'sh kills_helper $PPID KILL; cat > /dev/null'
