@@ -339,6 +339,74 @@ test "whatever fails, a lossless reader that sees the end has had every byte" wi
 
 const every_policy: List<Text> = ["block", "spill=1M", "skip", "skip=1K"]
 
+type NextMove = end | byte | signal | other_fails
+
+test "when a reader exits with 0 and nothing to read, what the input does next decides"
+    with scenarios {
+  role = each("-e", "-o")
+  policy = every_policy[each(0..every_policy.size)]
+  next = each(NextMove.all)
+  (has_others, text) = each((false, ""), (false, "one\n"), (true, ""), (true, "one\n"))
+  if next is :other_fails and not has_others { return }
+  with_tool(() => {
+    command = if text == "" { "exit 0" } else { "read 1" }
+    backup = if next is :other_fails { "sleep 101 exit 4" } else { "save b" }
+    others = if has_others { "-e twin block '{command}' -e backup block '{backup}'" } else { "" }
+    tool = start_command("-d . --drain 0s {role} early {policy} '{command}' {others}")
+    if text != "" { tool.type_text(text) }
+    _ = tasks.sleep(100s)
+    expect tool.stderr() == ""
+    match next {
+      :end => tool.close_input()
+      :byte => tool.type_text("t")
+      :signal => tool.signal(:term)
+      :other_fails => {}
+    }
+
+    expect tool.wait_for_exit(2s) == match next {
+      :end => 0
+      :byte => if role == "-e" or has_others { 1 } else { 0 }
+      :signal => 143
+      :other_fails => 1
+    }
+
+    result = if next is :end {
+      "complete"
+    } else {
+      "quit before the end of the stream (exit code 0)"
+    }
+
+    for row in tool.stderr().lines() {
+      if row.starts_with("early ") or row.starts_with("twin ") { expect row.ends_with(result) }
+    }
+
+    expect tool.stderr().contains("\nearly ")
+    expect read_file("b") == if has_others and next is :end { text } else { none }
+  })
+}
+
+test "the others carry on while the input has yet to decide for a reader" with scenarios {
+  with_tool(() => {
+    readers = "-o early block 'read 1' -e late block 'sleep 5 crash_once flag read 1 save b'"
+    tool = start_command("--restart late 1 --replay late 1K {readers}")
+    tool.type_text("one\n")
+    _ = tasks.sleep(20s)
+    expect tool.stderr() == "fanout: late crashed (exit code 1), and is starting again: restart 1\n"
+    tool.close_input()
+    expect tool.wait_for_exit(1s) == 0 and tool.stderr().count("complete") == 2
+  })
+}
+
+test "a reader that has caught up still quits at once if it exits with an error, or is due more"
+    with scenarios {
+  (reader, text) = each(("block 'read 1 exit 4'", "one\n"), ("skip 'read 1'", "one\ntw"))
+  with_tool(() => {
+    tool = start_command("-e early {reader}")
+    tool.type_text(text)
+    expect tool.wait_for_exit(1s) == 1 and tool.stderr().contains("failed: quit")
+  })
+}
+
 test "an optional reader that hangs fails when its time is up, and holds nobody up from then on"
     with scenarios {
   policy = every_policy[each(0..every_policy.size)]

@@ -338,6 +338,13 @@ fn Relay.reap(edit self, index: Size) -> Bool {
   claim identical(@hub, old @hub)
     or (ending_of returned some(_) and not (old @hub).is_drained(index))
 
+  // Exiting with 0 is no fault in a reader that has been sent all that there is so far.
+  claim if ending_of returned some(:exited(0))
+      and (old @hub.seats[index]).is_up()
+      and (old @hub.seats[index].reader).has_had_all(@hub.backlog.memory.stream) {
+    @hub.seats[index].is_up() and @hub.stop == old @hub.stop
+  }
+
   :started(process, phase) = edit @jobs[index] else return false
   if phase is not :running(_) { return false }
 

@@ -40,6 +40,60 @@ leaves_a_line() {
   grep -q '^a .* quit' err
 }
 
+wait_for() { timeout 30 sh -c "until $1; do sleep 0.1; done"; }
+
+# decides NEXT ROLE POLICY
+# The reader leaves an uploader on its pipe, which has to run on while fanout waits. It's shown an
+# end of input just if the input ends. Otherwise it gets SIGTERM.
+decides() {
+  next=$1
+  cat > uploads <<'END'
+trap 'touch told; exit 1' TERM
+until [ -e exited ]; do sleep 0.1; done
+sleep 1
+touch ran_on
+cat > /dev/null
+touch whole
+END
+  {
+    echo one
+    wait_for '[ -e ran_on ]'
+    [ -s err ] || [ -e whole ] || [ -e told ] || touch waited
+    case $next in
+      end) exit ;;
+      byte) printf t ;;
+      signal) kill "$(cat pid)" ;;
+    esac
+    wait_for '[ -e told ]'
+  } | timeout 60 sh -c 'echo $$ > pid; exec "$@"' sh "$PROGRAM" -d . \
+    "$2" a "$3" 'read -r line; exec 3<&0; sh uploads <&3 & touch exited' 2> err || touch failed
+
+  [ -e waited ]
+  if [ "$next" = end ]; then
+    wait_for '[ -e whole ]'
+    [ ! -e told ] && [ ! -e failed ] && grep -q '^a .* complete' err
+  else
+    [ -e told ] && [ ! -e whole ] && grep -q '^a .* quit.*(exit code 0)' err
+  fi
+}
+
+# quits ROLE POLICY LEFTOVER
+# A reader that leaves bytes unread fails at once, with the input still open.
+quits() {
+  { echo one two; wait_for 'grep -qs quit err' && touch in_time; } \
+    | timeout 60 "$PROGRAM" -d . "$1" a "$2" "dd bs=1 count=4 > /dev/null 2>&1; $3" 2> err || true
+  [ -e in_time ]
+  grep -qE '^a .* 0 +1 +4 +4 +failed: quit' err
+}
+
+for role in -e -o; do
+  for policy in block spill=1M skip; do
+    for next in end byte signal; do start decides "$next" "$role" "$policy"; done
+    start quits "$role" "$policy" ''
+    start quits "$role" "$policy" 'exec 3<&0; sleep 50 &'
+  done
+done
+
 start restores
 start takes_nothing
 start leaves_a_line
