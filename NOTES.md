@@ -2,6 +2,7 @@
 
 ## Open questions about the spec
 - **What if a start that stalled is still there a second later?** The new start is meant to come then, but rule 10 forbids an overlap, and rule 7 gives the old one its time to tidy up. I keep both, so the new start comes a second after the stall or as soon as the old one has gone, whichever is later. For a command that ignores SIGTERM, that's about 5 seconds.
+- **Has a `skip` reader read all that it's due, if the start of a record is being held back from it?** I say no, so if it exits then, it has quit at once. More bytes would mean that anyway, and an end of input would make that fragment a last record, which it was due and never read.
 
 ## Rules that must always hold
 1. A lossless reader is sent every byte in order, or is reported as failed.
@@ -20,12 +21,14 @@
 14. A reader that stalls and fails holds nobody up from then on.
 15. A record whose end hasn't arrived is never counted.
 16. fanout never leaves paused what a complete reader left running.
+17. A reader that's sent the whole stream, reads it all and exits with 0 is complete, however late the input closes, unless the run stops first.
 
 ## Other rules
 - An essential reader that uses up its disk allowance holds the input up until it has caught up a little.
 - When an essential reader fails with input still to read, the run stops and the others are cut off. If the input has ended, they finish.
 - An optional reader with the policy `block` may hold everyone up, but only until it exits, or all of its commands and its shell have closed their input. One that keeps its input open is slow, and hasn't quit.
 - A reader that only closes its input may finish its work. What it leaves running is cut off when its shell exits.
+- While the input has yet to decide for a reader that has exited, what that left running runs on, and sees no end of input. Any further byte means that the reader has quit, even one that a `skip` reader would have skipped.
 - A reader has taken the whole stream even if its shell exits first, so long as a background command has already emptied the pipe. That command is kept. Which comes first can vary from run to run, so a script should `wait`.
 - If there's no telling whether a reader took the whole stream, because a helper couldn't be started, was killed or didn't answer in 5 seconds, the reader fails and what it left running is cut off.
 - A shell whose trap waits for an end of input is killed with its trap not run, so rule 5 outranks rule 7.

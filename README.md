@@ -42,7 +42,9 @@ A `block` reader that stops reading but keeps its input open, as `head | less` d
 | `--report FILE` | Also save the account as JSON. Its folder has to exist, and it can't be a file that standard input, output or error is redirected to or from. To add it to the output, name `/dev/stdout` or `/dev/stderr`. |
 | `-0`, `--null` | Records end with a NUL, and not a newline. |
 
-A reader is complete if it reads all that it's sent, up to the end of the stream, and exits with 0. Ctrl-C, SIGTERM and SIGHUP cut every reader off, and the account is still printed. To finish cleanly, end the input instead.
+A reader is complete if it reads all that it's sent, up to the end of the stream, and exits with 0. It needn't wait to see that end, as `tar x` doesn't. If it exits with 0 having read all that it's due so far, fanout waits for what the input does next, even with no other reader left. If the input ends, the reader is complete. If another byte comes, or the run stops, it has quit early.
+
+Ctrl-C, SIGTERM and SIGHUP cut every reader off, and the account is still printed. To finish cleanly, end the input instead.
 
 The exit code is 0 if every essential reader is complete, 1 if one failed, 2 for a mistake in the command line or too low a limit on open files, and 3 if the input couldn't be read or the report couldn't be saved.
 
@@ -140,7 +142,8 @@ These hold whatever the order of events. They don't rule out a crash or a wait t
 - A stall fails a reader if it has no restart to spare, and the input then never waits for it again. Otherwise it's marked for a restart. That the cut-off follows is only tested.
 
 **The account**
-- A reader is only reported complete if the input ended, it was sent all that it's due, it left nothing unread, and it exited with 0. That's also enough, unless it had already failed, as it does by exiting before fanout has seen the input end.
+- A reader is only reported complete if the input ended, it was sent all that it's due, it left nothing unread, and it exited with 0. That's also enough, unless it had already failed.
+- A reader doesn't fail just by exiting with 0 once it has been sent all that there is so far. If it left nothing unread, it's complete when the input ends, however much later. It has quit if another byte comes first, or the run stops.
 - Sent counts the bytes and the whole records that the command read, once each over all of its starts. Missed counts the rest, so they add up to what was offered. Bytes after the last delimiter only count as a record if the input has ended.
 - The exit code of a run is only 0 if every essential reader is complete. If they all are, it's 0 unless the run was stopped or the report wasn't saved. Ending by a signal is only tested.
 
@@ -152,6 +155,9 @@ These hold whatever the order of events. They don't rule out a crash or a wait t
 - While it feeds the readers, fanout never blocks on any one pipe, or on a print. It does wait for the disk, and for a helper or a restarted command to start.
 - To make room for input, fanout only drops an optional `spill` reader, and only if that input would take it over its allowance, or a write to the disk fails. `--drain` only drops optional readers, once its time has run out.
 - The input only waits while a `block` or essential `spill` reader is at least a full memory behind. That the `spill` reader gets to use its allowance first is only tested.
+
+**fanout's own helper shells**
+- Each is started with the environment cleared, apart from PATH and what fanout itself sets.
 
 **A cut-off**
 - It doesn't close the reader's input.
@@ -168,9 +174,10 @@ Besides what's named above:
 - That the disk's space is freed.
 - That a `skip` reader skips no more than it has to, and that a full disk drops the right reader.
 - That fanout wakes when a pipe has room, a command exits or a deadline passes, so that a stall is noticed on time and the others do go on to finish.
-- That a cut-off which is due is carried out, through to SIGKILL, and that what's kept goes on running.
+- That a cut-off which is due is carried out, through to SIGKILL, and that what's kept goes on running, with its input open until the stream ends.
 - That the open files which a run asks for are enough.
-- That each reader's bytes go to its own command.
+- That each reader's bytes go to its own command, with fanout's environment.
+- That a report is refused if it would replace a standard stream's file, or has no folder.
 - That a reader which is due a restart gets it on time, and what a start is told in its environment.
 - The command line, the account's text and JSON, and how the system's pipes, processes and signals behave.
 

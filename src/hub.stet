@@ -136,9 +136,36 @@ fn Hub.room(self) -> Int {
   room
 }
 
+// Records that more input has come, so any reader that has already exited has quit.
+pub fn Hub.drop_undecided(edit self) {
+  claim @backlog.has_same_stream(old @backlog)
+  claim @stop == old @stop or @stop is some(:essential_failed(_))
+  claim every index, seat in old @seats {
+    if seat.is_undecided() {
+      @seats[index].status is :failed(:quit)
+    } else {
+      @seats[index].status == seat.status or @seats[index].status is :failed(:run_stopped)
+    }
+  }
+
+  for index in 0..@seats.size {
+    invariant @seats.size == old @seats.size and every other, seat in old @seats {
+      if seat.is_undecided() {
+        @seats[other].status is :failed(:quit) or (other >= index and @seats[other].is_undecided())
+      } else {
+        not @seats[other].is_undecided()
+          and (@seats[other].status == seat.status or @seats[other].status is :failed(:run_stopped))
+      }
+    }
+
+    if @seats[index].is_undecided() { @fail_reader(index, :quit) }
+  }
+}
+
 // Adds as much of `input` to the stream as there's room for, and returns how much that was.
 pub fn Hub.admit(edit self, input: [u8]) -> Size {
   require not @backlog.has_ended
+  proved require every seat in @seats { not seat.is_undecided() }
   claim result <= input.size
     and @backlog.memory.stream == old @backlog.memory.stream + input[..result]
   claim spares_the_rest(old @seats, @seats) and @stop == old @stop
@@ -254,7 +281,7 @@ pub fn Hub.is_drained(self, index: Size) -> Bool {
   claim result
     == (seat.is_up() and @backlog.has_ended and seat.reader.has_had_all(@backlog.memory.stream))
 
-  @seats[index].is_up() and @seats[index].reader.is_drained(@backlog)
+  @seats[index].is_up() and @backlog.has_ended and @seats[index].reader.is_caught_up(@backlog)
 }
 
 // Whether a new start of a reader's command would be sent anything, or may be once there's more
@@ -265,7 +292,19 @@ pub fn Hub.has_more_for(self, index: Size, left_unread: Bool) -> Bool {
     or (@seats[index].reader.history is some(history) and history.has_replay())
 }
 
-// Records that a reader's command has exited. How it did no longer matters if it's already down.
+// Records that a reader's shell has exited, before anything is known of its pipe. If it has quit or
+// crashed, it mustn't hold the input up while it's cut off and checked.
+pub fn Hub.note_exit(edit self, index: Size, has_succeeded: Bool) {
+  if @is_drained(index) { return }
+  edit seat = @seats[index]
+  if has_succeeded and seat.is_up() and seat.reader.is_caught_up(@backlog) {
+    seat.exited_early = true
+  } else {
+    @finish(index, has_succeeded, left_unread: false)
+  }
+}
+
+// Gives a reader that has exited its result. How it exited no longer matters if it's already down.
 pub fn Hub.finish(edit self, index: Size, has_succeeded: Bool, left_unread: Bool) {
   claim @spares_others(old self, index) and not @seats[index].is_up()
   claim if old @seats[index].status is :active {
@@ -341,6 +380,7 @@ pub fn Hub.mark_restarted(edit self, index: Size) {
   proved require index < @seats.size and @seats[index].awaits_restart()
 
   @seats[index].setback = none
+  @seats[index].exited_early = false
   @seats[index].restarts += 1
 }
 
@@ -365,6 +405,12 @@ pub fn Hub.fail_reader(edit self, index: Size, failure: Failure) {
   claim identical(@seats[index].reader, old @seats[index].reader)
     and @keeps_other_readers(old self, index)
 
+  claim every other, seat in old @seats {
+    other == index
+      or identical(@seats[other], seat)
+      or @seats[other].status == seat.stopped_status()
+  }
+
   // An optional reader's failure touches no other reader.
   claim if not @seats[index].reader.terms.is_essential {
     @stop == old @stop
@@ -388,10 +434,13 @@ pub fn Hub.stop_run(edit self, stop: Stop) {
   }
 
   claim @stop == (old @stop else old stop)
+  claim every index, seat in old @seats { @seats[index].status == seat.stopped_status() }
 
   if @stop is none { @stop = stop }
   for edit seat in @seats {
-    if seat.status is :active { seat.status = :failed(:run_stopped) }
+    if seat.status is :active {
+      seat.status = :failed(if seat.is_undecided() { :quit } else { :run_stopped })
+    }
   }
 
   @trim()

@@ -66,6 +66,21 @@ test "an essential reader that quits stops the run" {
   expect hub.stop == :essential_failed("essential") and not hub.wants_input()
 }
 
+test "a reader that exits with 0 when it has caught up is left for the input to decide" {
+  var hub = hub_of(4, [essential(:block), optional(:skip(none)), optional(:block)])
+  expect hub.offer("a\n") == 2 and hub.send(0) == "a\n" and hub.send(1) == "a\n"
+  for index in 0..3 { hub.note_exit(index, has_succeeded: true) }
+  expect hub.statuses() == [:active, :active, :failed(:quit)] and hub.wants_input()
+  if each(false, true) {
+    hub.end_input()
+    expect hub.is_drained(0) and hub.is_drained(1)
+  } else {
+    hub.drop_undecided()
+    expect hub.statuses() == [:failed(:quit), :failed(:quit), :failed(:quit)]
+    expect hub.stop == :essential_failed("essential")
+  }
+}
+
 test "once the input has ended, the others finish without an essential reader" {
   var hub = hub_of(4, [essential(:block), optional(:block)])
   expect hub.offer("abc") == 3 and hub.send(0) == "abc"
@@ -315,6 +330,7 @@ fn Trial.play(edit self, step: Step) {
       // Counting up makes it unlikely that two records are alike.
       var input = List.filled_by(letters, i => u8('A' + (@stream.size + i) % 50))
       if ends_record { input.push('\n') }
+      @hub.drop_undecided()
       taken = @hub.offer(input)
       @stream.extend(input[..taken])
       if taken < input.size { expect @hub.seats.any(seat => may_hold_input(seat)) }
@@ -322,7 +338,7 @@ fn Trial.play(edit self, step: Step) {
     :send(reader, bytes) => @send(Int(reader) % @received.size, bytes)
     :quit(reader) => {
       index = Int(reader) % @received.size
-      if not @hub.seats[index].reader.terms.is_essential { @hub.finish(index, true, false) }
+      if not @hub.seats[index].reader.terms.is_essential { @hub.note_exit(index, true) }
     }
     :set_disk(is_full) => Fs.free_bytes = if is_full { 0 } else { 1 << 20 }
   }

@@ -268,7 +268,7 @@ type CallOff = signal | essential_fails | drain | allowance
 test "a restart is called off at once if the reader is cut off while it waits" with scenarios {
   call_off = each(CallOff.all)
   with_tool(() => {
-    backup = if call_off is :essential_fails { "nap 500 exit 0" } else { "save a" }
+    backup = if call_off is :essential_fails { "nap 500 exit 4" } else { "save a" }
     readers = "-e backup block '{backup}' -o index spill=0 'crash_once flag save b'"
     tool = start_command("-m 4 --drain 10ms --restart index 9 {readers}")
     _ = tasks.sleep(500ms)

@@ -231,9 +231,9 @@ pub fn Reader.records_before_start(self) -> Int {
   @outbox.sent_delimiters - history.kept.count_from(@outbox.delimiter, history.next)
 }
 
-// Whether the stream has ended, and nothing is left to send to this reader.
-pub fn Reader.is_drained(self, backlog: Backlog) -> Bool {
-  backlog.has_ended and @position == backlog.end() and @outbox.is_empty() and not @is_resending()
+// Whether nothing is left to send to this reader, unless more input comes.
+pub fn Reader.is_caught_up(self, backlog: Backlog) -> Bool {
+  @position == backlog.end() and @outbox.is_empty() and not @is_resending()
 }
 
 // Whether these are the last bytes that went to the reader, as any that are still in its pipe are.

@@ -36,6 +36,7 @@ type Phase =
   // restarted.
   | exited(Ending)
   | checking(Check)
+  | checked(Outcome)  // It stays so for as long as the input has yet to decide.
   // What it left running is cut off, since it may not have had the whole stream, or is to be
   // restarted.
   | clearing(Outcome)
@@ -58,12 +59,13 @@ type Relay {
   notices: Notices = Notices.new(),
 }
   // Each reader has a job. Until it finishes, fails, crashes or stalls, none of its commands is cut
-  // off, and its shell runs unless the input has ended.
+  // off, and its shell runs unless the input has ended or is to decide.
   claim @jobs.size == @hub.seats.size and every index, seat in @hub.seats {
     if seat.is_up() {
       @jobs[index] is :started(process, phase)
         and process.is_left_alone()
-        and (phase is :running(_) or (phase is not :clearing(_) and @hub.backlog.has_ended))
+        and (phase is :running(_)
+          or (phase is not :clearing(_) and (@hub.backlog.has_ended or seat.exited_early)))
     }
   }
 
@@ -74,6 +76,8 @@ type Relay {
         :started(_, :running(_)) => @hub.seats[index].setback is some(:stall(_))
         :started(_, :exited(ending)) | :waiting(ending, _) => may_restart(@hub.seats[index], ending)
         :started(_, :checking(check)) => may_restart(@hub.seats[index], check.ending)
+        :started(_, :checked(outcome)) =>
+          outcome.ending is some(ending) and may_restart(@hub.seats[index], ending)
         :started(_, :clearing(outcome)) => outcome
             is Outcome { ending: some(ending), unread: some(_) }
           and may_restart(@hub.seats[index], ending)
@@ -91,6 +95,10 @@ type Relay {
 
   claim every job in @jobs {
     if job is :started(process, phase) { phase is :running(_) or process.has_exited() }
+  }
+
+  claim every job in @jobs {
+    if job is :started(_, :checked(outcome)) { outcome.ending is not none }
   }
 
   // Nothing is cut off for a reader that took the whole stream.
@@ -157,6 +165,7 @@ pub fn run(requests: [Request], take backlog: Backlog, drain_time: Duration?) ->
   claim never uses Stdin except [Relay.wait]
   claim never uses Hub.end_input except [Relay.wait]
   claim never uses Hub.admit except [Relay.pump]
+  claim never uses Hub.drop_undecided except [Relay.pump]
   claim never uses Relay.feed except [Relay.feed_and_watch]
   claim never uses Hub.stall except [Relay.feed_and_watch]
   claim never uses Process.write except [Relay.feed]
@@ -243,6 +252,14 @@ fn variables_for(seat: Seat) -> List<exec.EnvVar> {
 
 fn Relay.is_done(self) -> Bool { @jobs.all(job => job is :ended(_)) }
 
+// Whether a reader has exited and read all that it was sent, so that only the input can tell if
+// it's complete. What it left running runs on meanwhile, and isn't shown an end of input.
+fn Relay.awaits_input(self, index: Size) -> Bool {
+  @jobs[index] is :started(_, :checked(Outcome { unread: some([]), .. }))
+    and @hub.seats[index].is_undecided()
+    and not @hub.backlog.has_ended
+}
+
 // A signal cancels this task, but only when it lets the others run.
 fn is_interrupted() -> Bool { not tasks.yield_now() }
 
@@ -278,6 +295,7 @@ fn Relay.run(edit self) {
     @look_at_orphans(has_new_exit)
     for index in 0..@jobs.size {
       @start_check(index)
+      @end_check(index)
       @settle(index)
       @clear(index)
     }
@@ -352,15 +370,18 @@ fn Relay.reap(edit self, index: Size) -> Bool {
   if not @has_waited and @hub.seats[index].has_restarts_left() { return false }
   ending = process.reap(Clock.monotonic()) else return false
   phase = :exited(ending)
-
-  // If it has quit, it mustn't hold the input up while it's cut off and checked.
-  if not @hub.is_drained(index) { @hub.finish(index, ending == :exited(0), left_unread: false) }
+  @hub.note_exit(index, ending == :exited(0))
   true
 }
 
 // An older look would miss what a shell has only just left behind.
 fn Relay.look_at_orphans(edit self, has_new_exit: Bool) {
-  is_awaited = @jobs.any(job => job is :started(_, phase) and phase is not :running(_))
+  var is_awaited = false
+  for index, job in @jobs {
+    :started(_, phase) = job else continue
+    if phase is not :running(_) and not @awaits_input(index) { is_awaited = true }
+  }
+
   interval = if is_awaited { look_interval } else { reap_interval }
   now = Clock.monotonic()
   if has_new_exit or now >= @orphans.looked_at + interval { @orphans.look(now) }
@@ -387,20 +408,49 @@ fn Relay.start_check(edit self, index: Size) {
   }
 }
 
-// If a reader's check is over, gives it its result.
+// If a reader's check is over, notes what it found.
+fn Relay.end_check(edit self, index: Size) {
+  claim @hub.spares_others(old @hub, index) and @hub.completes_nobody(old @hub)
+  claim Check.poll returned some(:not_empty) or identical(@hub, old @hub)
+  claim if @jobs[index] is :started(_, :checked(outcome))
+      and old @jobs[index] is not :started(_, :checked(_)) {
+    any Check.poll returned some(:counted(found)) { found == outcome }
+  }
+
+  :started(process, phase) = edit @jobs[index] else return
+  :checking(check) = edit phase else return
+  ending = check.ending
+  match check.poll(process.witness, Clock.monotonic()) {
+    some(:counted(outcome)) => phase = :checked(outcome)
+    // That's counted by a second check, during the cut-off.
+    some(:not_empty) => {
+      @hub.finish(index, ending == :exited(0), left_unread: true)
+      phase = :exited(ending)
+    }
+    none => {}
+  }
+}
+
+// Gives a reader whose pipe has been checked its result, unless the input has yet to decide that.
 fn Relay.settle(edit self, index: Size) {
   claim @hub.spares_others(old @hub, index)
 
   // A reader is complete just if it was sent all that it's due, read it all and exited with 0.
-  claim every Check.poll returned answer {
-    if answer is some(finding) and old @hub.seats[index].status is :active {
-      (@hub.seats[index].status is :complete)
-        == ((old @hub).is_drained(index)
-          and finding is :counted(Outcome { ending: some(:exited(0)), unread: some([]) }))
-    }
+  claim if old @jobs[index] is :started(_, :checked(outcome))
+      and old @hub.seats[index].status is :active {
+    (@hub.seats[index].status is :complete)
+      == ((old @hub).is_drained(index)
+        and outcome is Outcome { ending: some(:exited(0)), unread: some([]) })
   }
 
-  claim Check.poll returned some(_) or identical(@hub, old @hub)
+  // It doesn't matter how long after such an exit the input ends.
+  claim if old @jobs[index]
+        is :started(_, :checked(Outcome { ending: some(:exited(0)), unread: some([]) }))
+      and (old @hub.seats[index]).is_undecided() {
+    @hub.seats[index].status == if @hub.backlog.has_ended { :complete } else { :active }
+  }
+
+  claim old @jobs[index] is :started(_, :checked(_)) or identical(@hub, old @hub)
 
   // Only a reader that took the whole stream keeps what it left running, and it always does, unless
   // a replay has it restarted.
@@ -408,41 +458,31 @@ fn Relay.settle(edit self, index: Size) {
     (@jobs[index] is :ended(_)) == @hub.seats[index].status.took_whole_stream()
   }
 
+  claim if old @jobs[index] is :started(_, :checked(outcome)) {
+    @hub.seats[index].status.took_whole_stream()
+      == ((old @hub).is_drained(index)
+        and outcome.unread is some([])
+        and not @hub.seats[index].awaits_restart())
+  }
+
   // What's kept has never been through any step of a cut-off.
   claim if @jobs[index] is :ended(_) and old @jobs[index] is :started(process, _) {
     process.is_left_alone()
   }
 
-  claim every Check.poll returned answer {
-    if answer is some(finding) {
-      @hub.seats[index].status.took_whole_stream()
-        == ((old @hub).is_drained(index)
-          and finding is :counted(Outcome { unread: some([]), .. })
-          and not @hub.seats[index].awaits_restart())
-    }
-  }
-
-  :started(process, phase) = edit @jobs[index] else return
-  :checking(check) = edit phase else return
-  ending = check.ending
-  finding = check.poll(process.witness, Clock.monotonic()) else return
-  :counted(outcome) = finding else {
-    // That's counted by a second check, during the cut-off.
-    @hub.finish(index, ending == :exited(0), left_unread: true)
-    phase = :exited(ending)
-    return
-  }
-
+  if @awaits_input(index) { return }
+  :started(_, phase) = edit @jobs[index] else return
+  :checked(outcome) = phase else return
   if outcome.unread is some(unread) {
-    @hub.finish(index, ending == :exited(0), left_unread: not unread.is_empty())
+    @hub.finish(index, outcome.ending == :exited(0), left_unread: not unread.is_empty())
   } else {
     @hub.fail_reader(index, :unchecked)
   }
 
   if @hub.seats[index].status.took_whole_stream() {
-    @jobs[index] = :ended(outcome)
+    @jobs[index] = :ended(copy outcome)
   } else {
-    phase = :clearing(outcome)
+    phase = :clearing(copy outcome)
   }
 }
 
@@ -519,11 +559,17 @@ fn Relay.restart(edit self, index: Size) {
 fn Relay.pump(edit self) {
   claim @hub.stop == old @hub.stop or @hub.stop is some(:essential_failed(_))
   claim @admitted == @inbox.size or @hub.is_held_up()
+
+  // A reader that has exited is only taken to have quit if another byte has come.
+  claim before Hub.drop_undecided(_) { old @admitted < old @inbox.size }
   claim @input() == (old self).input() and @hub.backlog.has_ended == old @hub.backlog.has_ended
 
   loop {
+    invariant old @admitted <= @admitted and @inbox == old @inbox
+
     for index in 0..@jobs.size { @feed_and_watch(index) }
     if @admitted == @inbox.size { return }
+    @hub.drop_undecided()
     count = @hub.admit(@inbox[@admitted..])
     if count == 0 { return }
     @admitted += count
@@ -643,7 +689,8 @@ fn Relay.cut_off_failed(edit self) {
   // If a reader has failed or is down, what its shell has left running is cut off, though not in
   // the middle of a check.
   claim every index, job in @jobs {
-    if not @hub.seats[index].is_up() and job is :started(process, :exited(_) | :clearing(_)) {
+    if not @hub.seats[index].is_up()
+        and job is :started(process, :exited(_) | :checked(_) | :clearing(_)) {
       not process.is_left_alone()
     }
   }
@@ -654,7 +701,7 @@ fn Relay.cut_off_failed(edit self) {
     :started(process, phase) = edit job else continue
     is_due = match phase {
       :running(_) => is_overdue or @hub.must_cut_off(index)
-      :exited(_) | :clearing(_) => not @hub.seats[index].is_up()
+      :exited(_) | :checked(_) | :clearing(_) => not @hub.seats[index].is_up()
       :checking(_) => false  // A keeper would hold the pipe that the check is reading to its end.
     }
 
@@ -727,6 +774,7 @@ fn Relay.wait(edit self) {
     }
 
     :started(process, phase) = job else continue
+    if @awaits_input(index) { continue }
     if phase is :running(stuck_since) {
       awaited.append(process.awaited(has_pending: not @hub.pending(index).is_empty()))
       if stuck_since is some(since) and @hub.seats[index].reader.terms.stall_time is some(time) {

@@ -35,11 +35,16 @@ pub data Seat {
   status: Status = :active,
   setback: Setback? = none,  // It has one until its command has been started again.
   restarts: Size = 0,
+  // Whether its latest start exited with 0 before the input ended, with nothing left to be sent.
+  exited_early: Bool = false,
 }
 
 pub fn Seat.is_up(self) -> Bool { @status is :active and @setback is none }
 
 pub fn Seat.awaits_restart(self) -> Bool { @status is :active and @setback is not none }
+
+// Whether it has yet to turn out if the reader took the whole stream, or quit.
+pub fn Seat.is_undecided(self) -> Bool { @is_up() and @exited_early }
 
 pub fn Seat.has_restarts_left(self) -> Bool {
   @reader.terms.restart is some(restart) and @restarts < restart.times
@@ -48,10 +53,16 @@ pub fn Seat.has_restarts_left(self) -> Bool {
 // An active reader can go on from where it is, and a complete one was sent all that it was due.
 pub spec fn Seat.is_sound(self, backlog: Backlog) -> Bool {
   match @status {
-    :active => @reader.follows(backlog)
+    :active => @reader.follows(backlog) and (not @is_undecided() or @reader.is_caught_up(backlog))
     :complete => backlog.has_ended and @reader.has_had_all(backlog.memory.stream)
     :failed(_) => true
   }
+}
+
+// What a stop of the run makes of this reader.
+pub spec fn Seat.stopped_status(self) -> Status {
+  if @status is not :active { return @status }
+  if @is_undecided() { :failed(:quit) } else { :failed(:run_stopped) }
 }
 
 // Whether this is an essential reader that has failed, and not just because the run stopped.
@@ -85,7 +96,7 @@ pub spec fn Seat.allows(self, memory_start: Int) -> Bool {
 
 // Deals with a reader that will be too far behind once the memory starts at `memory_start`.
 pub fn Seat.apply_policy(edit self, backlog: Backlog, memory_start: Int) {
-  proved require @is_sound(backlog) and memory_start <= backlog.end()
+  proved require @is_sound(backlog) and not @is_undecided() and memory_start <= backlog.end()
   proved require memory_start + backlog.memory.capacity() - backlog.end() <= @room(backlog)
   claim @is_sound(backlog) and @allows(memory_start) and @reader.terms == old @reader.terms
   claim if (old @reader).is_intact(backlog) { @reader.is_intact(backlog) }

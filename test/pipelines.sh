@@ -100,7 +100,8 @@ produce() {
 
   case $reason in
     none) touch go ;;
-    essential | quit*) touch quit; wait_for ended ;;
+    essential | quit_at_end*) touch quit; wait_for ended ;;
+    quit_midway*) touch quit; until [ -e ended ]; do sleep 2; echo more; done ;;
     signal) kill "$(cat pid)"; wait_for ended ;;
     unpaused) leave_descriptors 0; signal_and_watch ;;
     unheld) leave_descriptors 4; signal_and_watch ;;
