@@ -1,7 +1,6 @@
 # Notes
 
 ## Open questions about the spec
-- **What if a start that stalled is still there a second later?** The new start is meant to come then, but rule 10 forbids an overlap, and rule 7 gives the old one its time to tidy up. I keep both, so the new start comes a second after the stall or as soon as the old one has gone, whichever is later. For a command that ignores SIGTERM, that's about 5 seconds.
 - **Has a `skip` reader read all that it's due, if the start of a record is being held back from it?** I say no, so if it exits then, it has quit at once. More bytes would mean that anyway, and an end of input would make that fragment a last record, which it was due and never read.
 
 ## Rules that must always hold
