@@ -48,7 +48,6 @@ pub proof fn count_the_rest(
 
   spec all = range_list(0, stream.size)
   count_record_ends(stream, all, stream, delimiter, has_ended)
-  count_split(all, _ => true, at => offsets.has(at))
   count_split(
     all,
     at => ends_record(stream, at, delimiter, has_ended),
