@@ -26,7 +26,7 @@
 - An essential reader that uses up its disk allowance holds the input up until it has caught up a little.
 - When an essential reader fails with input still to read, the run stops and the others are cut off. If the input has ended, they finish.
 - An optional reader with the policy `block` may hold everyone up, but only until it exits, or all of its commands and its shell have closed their input. One that keeps its input open is slow, and hasn't quit.
-- A reader that only closes its input may finish its work. What it leaves running is cut off when its shell exits.
+- A reader that fails only by closing its input may finish its work. What it leaves running is cut off when its shell exits.
 - While the input has yet to decide for a reader that has exited, what that left running runs on, and sees no end of input. Any further byte means that the reader has quit, even one that a `skip` reader would have skipped.
 - A reader has taken the whole stream even if its shell exits first, so long as a background command has already emptied the pipe. That command is kept. Which comes first can vary from run to run, so a script should `wait`.
 - If there's no telling whether a reader took the whole stream, because a helper couldn't be started, was killed or didn't answer in 5 seconds, the reader fails and what it left running is cut off.
