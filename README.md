@@ -44,6 +44,10 @@ A `block` reader that stops reading but keeps its input open, as `head | less` d
 
 A reader is complete if it reads all that it's sent, up to the end of the stream, and exits with 0. It needn't wait to see that end, as `tar x` doesn't. If it exits with 0 having read all that it's due so far, fanout waits for what the input does next, even with no other reader left. If the input ends, the reader is complete. If another byte comes, or the run stops, it has quit early.
 
+A record is a line, or with `--null` the bytes up to and including a NUL. Once the input has ended, any bytes after the last delimiter are one more record. Sizes are in powers of 1,024. A `skip` reader may miss a record that's over half of `--memory`.
+
+When an essential reader fails with input still to read, the run stops and the others are cut off. If the input has ended, they finish.
+
 Ctrl-C, SIGTERM and SIGHUP cut every reader off, and the account is still printed. To finish cleanly, end the input instead.
 
 The exit code is 0 if every essential reader is complete, 1 if one failed, 2 for a mistake in the command line or too low a limit on open files, and 3 if the input couldn't be read or the report couldn't be saved.
