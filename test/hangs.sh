@@ -1,26 +1,9 @@
 #!/bin/sh
 # --stall gives up on a reader that hangs. This is where real pipes fill up, a page at a time.
-set -eu
+. "$(dirname "$0")/helpers.sh"
 
-# check NAME INPUT EXIT_CODE OUTPUT PATTERN_ON_STANDARD_ERROR ARGUMENTS...
-# The cases run side by side, and each is over long before a command that hangs would be.
-cases=
-check() {
-  (
-    name=$1 input=$2 expected_code=$3 output=$4 pattern=$5
-    shift 5
-    {
-      code=0
-      timeout 40 "$PROGRAM" "$@" < "$input" 2> "$name.err" || code=$?
-      echo "$code" > "$name.code"
-    } | cat > "$name.out"
-    [ "$(cat "$name.code")" = "$expected_code" ] && printf "$output" | cmp -s - "$name.out" \
-      && tr -s ' ' < "$name.err" | grep -q "$pattern" && exit
-    echo "$name: got exit code $(cat "$name.code" "$name.out" "$name.err")"
-    exit 1
-  ) &
-  cases="$cases $!"
-}
+# Each case has to be over long before a command that hangs would be.
+time_limit=40
 
 # Each record is 100 bytes, and begins with its number.
 records() { seq -f "%04g $(printf '%094d' 0 | tr 0 x)" "$1"; }
@@ -55,13 +38,8 @@ check by_the_byte pages 1 '' 'index failed: stalled$' \
   --stall index 2s -e index block "$(sips 1 100); wc -c"
 
 # It's cut off as any other is: it may tidy up, and none of its commands sees an end of input.
-cat > tidy <<'END'
-trap 'sleep 2; echo tidied; exit 0' TERM
-cat > /dev/null
-echo whole
-END
 check tidies thousand 1 'tidied\n' 'index failed: stalled$' \
-  --stall index 1s -e index block '(sleep 60; cat) | sh tidy'
+  --stall index 1s -e index block '(sleep 60; cat) | sh tidier'
 
 # The backup doesn't wait for the 5 seconds that this one takes to go.
 check stubborn thousand 0 '1000\nstill there\n' 'failed: stalled (signal 9)$' \
@@ -112,7 +90,7 @@ outlasts() {
       [ ! /proc/\$(cat $1.pid)/cwd -ef . ] || echo overlap; wc -l"
 }
 
-outlasts slow_to_go '(sleep 60; cat) | sh tidy' 'tidied\n1000\n'
+outlasts slow_to_go '(sleep 60; cat) | sh tidier' 'tidied\n1000\n'
 outlasts deaf "trap '' TERM; sleep 60" '1000\n'
 
 # With the largest replay, the new start has just the records from 64M before the stall.
@@ -131,10 +109,7 @@ for copy in $(seq 50); do
     '[ "$FANOUT_RESTARTS" = 2 ] && exec cat > /dev/null; sleep 60 | sh -c "cat; echo whole"'
 done
 
-limit=$( (ulimit -n 20; "$PROGRAM" "$@" < /dev/null 2>&1) | sed -n 's/.*ulimit -n //p')
-ulimit -n "$limit"
+ulimit -n "$(limit_needed "$@")"
 check crowd thousand 0 '' '^r50 .* 1,000 0 100,000 0 complete, restarts: 2$' "$@"
 
-status=0
-for pid in $cases; do wait "$pid" || status=1; done
-exit "$status"
+finish

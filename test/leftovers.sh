@@ -1,32 +1,12 @@
 #!/bin/sh
 # What a reader leaves running is cut off if it quit, and kept if it took the whole stream.
-set -eu
-
-# An uploader that doesn't die of SIGTERM, and publishes when its input ends.
-cat > up.sh <<'END'
-trap '' TERM
-cat > /dev/null
-echo whole
-END
-
-cat > tidy.sh <<'END'
-trap 'sleep 1; echo tidied; exit 1' TERM
-cat > /dev/null
-echo whole
-END
-
-cat > slow.sh <<'END'
-read -r line
-echo "$line"
-sleep 2
-cat
-END
+. "$(dirname "$0")/helpers.sh"
 
 cat > job.sh <<'END'
 trap 'exit 1' TERM
 (sleep 0.5; kill $$) &
 exec 3<&0
-sh slow.sh <&3 | sh up.sh &
+sh dawdler 2 <&3 | sh uploader &
 wait $!
 END
 
@@ -34,35 +14,15 @@ printf 'one\ntwo\n' > short
 yes "$(printf '%099d' 0 | tr 0 x)" | head -n 720 > long
 seq 1000000 > numbers
 
-# check NAME INPUT EXIT_CODE OUTPUT WORDS_IN_THE_ACCOUNT ARGUMENTS...
-# The output goes through a pipe, so it includes what's printed after the program has exited.
-cases=
-check() {
-  (
-    name=$1 input=$2 expected_code=$3 output=$4 words=$5
-    shift 5
-    {
-      code=0
-      timeout 60 "$PROGRAM" "$@" < "$input" 2> "$name.err" || code=$?
-      echo "$code" > "$name.code"
-    } | cat > "$name.out"
-    [ "$(cat "$name.code")" = "$expected_code" ] && printf "$output" | cmp -s - "$name.out" \
-      && grep -q "$words" "$name.err" && exit
-    echo "$name: got exit code $(cat "$name.code" "$name.out" "$name.err")"
-    exit 1
-  ) &
-  cases="$cases $!"
-}
-
 check killed_script short 1 '' 'quit.*(exit code 1)' -e backup block 'sh job.sh'
 check late_reader short 1 '' 'quit.*(exit code 1)' \
   -e b block 'exec 3<&0; (sleep 1; cat <&3; echo whole) & exit 1'
 check optional short 0 'one\ntwo\n' 'quit.*(exit code 1)' -e backup block 'sleep 3; cat' \
   -o upload spill=1M 'exec 3<&0; (sleep 2; cat <&3; echo whole) & exit 1'
 check tidies_up short 0 'one\ntwo\ntidied\n' 'quit.*(exit code 0)' -e backup block cat \
-  -o upload block 'exec 3<&0; sh slow.sh <&3 | sh tidy.sh & sleep 0.5'
+  -o upload block 'exec 3<&0; sh dawdler 2 <&3 | sh tidier & sleep 0.5'
 check skipping long 0 '720\n' 'quit.*(exit code 0)' -m 1K -e index block 'sleep 2; wc -l' \
-  -o upload skip 'exec 3<&0; gzip <&3 | sh up.sh & sleep 0.5'
+  -o upload skip 'exec 3<&0; gzip <&3 | sh uploader & sleep 0.5'
 
 check server short 0 'alive\none\ntwo\n' 'server .* complete' -e backup block 'sleep 3; cat' \
   -o server block '(sleep 1; echo alive) & cat > /dev/null'
@@ -115,10 +75,10 @@ check closed_first numbers 0 'finished\n' 'quit.*(exit code 7)' \
 echo 'if [ -e hops.code ]; then echo outlived; else sh hop.sh & fi' > hop.sh
 check hops short 1 '' quit -e b block 'sh hop.sh'
 check under_a_session short 1 '' quit -e b block \
-  'exec 3<&0; ((sleep 2; sh up.sh <&3) & exec setsid sleep 3) & sleep 0.5'
+  'exec 3<&0; ((sleep 2; sh uploader <&3) & exec setsid sleep 3) & sleep 0.5'
 
 check shell_killed short 1 '' 'quit.*(signal 9)' \
-  -e b block 'exec 3<&0; sh slow.sh <&3 | sh up.sh & sleep 0.5; kill -9 $$'
+  -e b block 'exec 3<&0; sh dawdler 2 <&3 | sh uploader & sleep 0.5; kill -9 $$'
 
 # Reaping a daemon's first process leaves the rest of its group alone.
 check daemon short 0 'alive\none\ntwo\n' 'server .* complete' -e backup block 'sleep 5; cat' \
@@ -128,13 +88,10 @@ check daemon short 0 'alive\none\ntwo\n' 'server .* complete' -e backup block 's
 check reaped short 0 '' complete -o server block 'sleep 1 & echo $! > pid; cat > /dev/null' \
   -e backup block 'cat > /dev/null; until [ -s pid ] && [ ! -e "/proc/$(cat pid)" ]; do sleep 0.1; done'
 
-status=0
-for pid in $cases; do wait "$pid" || status=1; done
+finish
 
 # Nobody waits 5 seconds for a reader that left nothing, a command that dies of SIGTERM or a server.
 for command in 'exit 1' 'sleep 30 &' 'sleep 5 & cat'; do
   timeout 4 "$PROGRAM" -o brief block "$command" < short > out 2> err \
-    || { echo "$command was waited for: $(cat err)"; status=1; }
+    || { echo "$command was waited for: $(cat err)"; exit 1; }
 done
-
-exit "$status"

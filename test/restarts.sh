@@ -1,27 +1,7 @@
 #!/bin/sh
 # A reader that crashes is started again from where it stopped. A simulated pipe doesn't keep unread
 # bytes, so this is where they're seen to reach the new start.
-set -eu
-
-# check NAME INPUT EXIT_CODE OUTPUT PATTERN_IN_THE_ACCOUNT ARGUMENTS...
-# The cases run side by side, since each restart takes a second.
-cases=
-check() {
-  (
-    name=$1 input=$2 expected_code=$3 output=$4 pattern=$5
-    shift 5
-    {
-      code=0
-      timeout 60 "$PROGRAM" "$@" < "$input" 2> "$name.err" || code=$?
-      echo "$code" > "$name.code"
-    } | cat > "$name.out"
-    [ "$(cat "$name.code")" = "$expected_code" ] && printf "$output" | cmp -s - "$name.out" \
-      && tr -s ' ' < "$name.err" | grep -q "$pattern" && exit
-    echo "$name: got exit code $(cat "$name.code" "$name.out" "$name.err")"
-    exit 1
-  ) &
-  cases="$cases $!"
-}
+. "$(dirname "$0")/helpers.sh"
 
 printf 'one\ntwo\n' > two
 printf 'one\ntwo\nthree\nfour\nfive\n' > five
@@ -30,7 +10,6 @@ printf 'one\0two\0three' > nulls
 hello='echo "start $FANOUT_RESTARTS at ${FANOUT_FIRST_RECORD-none}"'
 in_pairs="$hello"'; for i in 1 2; do read -r line || exit 0; echo "$line"; done; exit 1'
 first='[ "$FANOUT_RESTARTS" = 0 ]'
-takes() { echo "dd bs=1 count=$1 > /dev/null 2>&1"; }
 
 check resumes five 0 'start 0 at 1\none\ntwo\nstart 1 at 3\nthree\nfour\nstart 2 at 5\nfive\n' \
   ' 5 0 24 0 complete, restarts: 2$' --restart index 2 -e index spill=1M "$in_pairs"
@@ -77,28 +56,6 @@ check skipping two 0 'start 0 at none\none\nstart 1 at none\ntwo\n' ' 2 0 8 0 co
   --restart preview 1 -e preview skip "$hello"'; read -r line; echo "$line"; ! '"$first"
 unset FANOUT_RESTARTS FANOUT_FIRST_RECORD
 
-# What a start leaves running is cut off first, and sees no end of input. That's so whether the
-# input has ended, as the file has, or is held open.
-cat > slow <<'END'
-read -r line
-echo "$line"
-sleep 30
-cat
-END
-
-cat > tidy <<'END'
-trap 'sleep 2; echo tidied; exit 1' TERM
-cat > /dev/null
-echo whole
-END
-
-cat > stubborn <<'END'
-trap '' TERM
-echo $$ > "$1.pid"
-cat > /dev/null
-echo whole
-END
-
 # open_until NAME FILE
 # Makes a named pipe that has two records, and only ends once the file is there.
 open_until() {
@@ -106,20 +63,22 @@ open_until() {
   timeout 60 sh -c 'exec > "$1"; cat two; until [ -e "$2" ]; do sleep 0.1; done' sh "$1" "$2" &
 }
 
-leaving() { echo "if $first; then exec 3<&0; sh slow <&3 | sh $1 & sleep 0.5; $2; fi"; }
+# What a start leaves running is cut off first, and sees no end of input. That's so whether the
+# input has ended, as the file has, or is held open.
+leaving() { echo "if $first; then exec 3<&0; sh dawdler 30 <&3 | sh $1 & sleep 0.5; $2; fi"; }
 again='sed "s/^/again /"'
 check tidies two 0 'one\ntwo\ntidied\nagain two\n' 'complete, restarts: 1$' --restart preview 1 \
-  -e backup block cat -o preview skip "$(leaving tidy 'exit 1'); $again"
+  -e backup block cat -o preview skip "$(leaving tidier 'exit 1'); $again"
 open_until midway midway.began
 check midway midway 0 'tidied\nagain two\n' 'complete, restarts: 1$' --restart index 1 \
-  -e index block "$(leaving tidy 'exit 1'); touch midway.began; $again"
+  -e index block "$(leaving tidier 'exit 1'); touch midway.began; $again"
 for name in exits killed; do
   crash='exit 1'
   [ "$name" = exits ] || crash='kill -9 $$'
   open_until "$name" "$name.began"
   check "$name" "$name" 0 'again two\n' 'complete, restarts: 1$' --restart index 1 \
-    -e index spill=1M "$(leaving "stubborn $name" "$crash")
-      [ ! /proc/\$(cat $name.pid)/cwd -ef . ] || echo overlap; touch $name.began; $again"
+    -e index spill=1M "$(leaving "uploader $name" "$crash")
+      [ ! /proc/\$(cat $name.pids)/cwd -ef . ] || echo overlap; touch $name.began; $again"
 done
 
 # With nothing to send again, a server is kept, as it is without --restart.
@@ -149,6 +108,4 @@ for replay in 0 500000; do
   done
 done
 
-status=0
-for pid in $cases; do wait "$pid" || status=1; done
-exit "$status"
+finish

@@ -1,0 +1,6 @@
+# sh dawdler SECONDS
+# Passes on the first line, and the rest after so long.
+read -r line
+echo "$line"
+sleep "$1"
+cat
