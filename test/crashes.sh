@@ -1,10 +1,7 @@
 #!/bin/sh
 # Readers that crash again and again, on long streams and under tight limits.
-set -eu
-
-expect_account() {
-  tr -s ' ' < err | grep -q -- "$1" || { echo "expected '$1', but got: $(cat err)"; exit 1; }
-}
+. "$(dirname "$0")/helpers.sh"
+time_limit=100
 
 # The indexer from README.md reads ahead and is killed every 300,000 records, yet handles each record once.
 handles_each_once() {
@@ -16,7 +13,7 @@ awk -v first="$FANOUT_FIRST_RECORD" -v handled="$(wc -l < index)" '
 END
   sed -i 's/fflush("index")/&; if (NR == 300000) system("kill -9 $PPID")/' index.sh
   seq 1000000 > in
-  timeout 100 "$PROGRAM" -m 64K -d . --restart indexer 10 --replay indexer 1M \
+  fanout -m 64K -d . --restart indexer 10 --replay indexer 1M \
     -e backup block 'cat > a' -e indexer spill=1G 'sh index.sh' < in 2> err
   cmp in a
   cmp in index
@@ -26,7 +23,7 @@ END
 # With the largest replay, the new start has just the records from 64M before the crash.
 replays_64m() {
   stream() { seq 100000000 120000000; }
-  stream | timeout 100 "$PROGRAM" -m 1M --restart index 1 --replay index 64M -e index block \
+  stream | fanout -m 1M --restart index 1 --replay index 64M -e index block \
     '[ "$FANOUT_RESTARTS" = 1 ] || { head -c 150000005 > /dev/null; exit 1; }
     echo "$FANOUT_FIRST_RECORD" > first; cksum > sum' 2> err
   [ "$(cat first)" = $(((150000005 - 67108864 + 9) / 10 + 1)) ]
@@ -38,8 +35,8 @@ replays_64m() {
 # have so many restarts that the run would time out if the backup had to wait for them.
 holds_nobody_up() {
   seq 1000000 > in
-  (seq 9; timeout 60 sh -c 'until grep -qs "preview crashed" err; do sleep 0.1; done'; seq 10 1000000) \
-    | timeout 100 "$PROGRAM" -m 64K -d . --restart preview 1000000 --restart index 1000000 \
+  (seq 9; within 60 grep -qs 'preview crashed' err; seq 10 1000000) \
+    | fanout -m 64K -d . --restart preview 1000000 --restart index 1000000 \
       -e backup block 'cat > a; touch saved' \
       -o preview skip '[ -e saved ] && exec cat >> b; read -r line && echo "$line" >> b; exit 1' \
       -o index spill=1G '[ -e saved ] && exec cat > c; trap "" TERM; sleep 50 & exit 1' 2> err
@@ -62,28 +59,22 @@ fits() {
       sleep 50 | sh -c "cat; touch whole" & exit 1'
   done
 
-  limit=$( (ulimit -n 20; "$PROGRAM" "$@" < /dev/null 2>&1) | sed -n 's/.*ulimit -n //p')
+  limit=$(limit_needed "$@")
   [ "$limit" -le "$ceiling" ]
   seq 10 > in
-  (ulimit -n "$limit"; timeout 100 "$PROGRAM" "$@" < in 2> err) || { cat err; exit 1; }
+  (ulimit -n "$limit"; fanout "$@" < in 2> err)
   [ "$(tr -s ' ' < err | grep -c ' 10 0 21 0 complete, restarts: 5$')" = "$copies" ]
   [ ! -e whole ]
 }
 
 # Each restart finds the program with the same number of files open.
 leaks_nothing() {
-  echo unread | timeout 100 "$PROGRAM" --restart index 4 -o index skip '
+  echo unread | fanout --restart index 4 -o index skip '
     fanout=$(cut -d " " -f 4 /proc/$PPID/stat)
     for look in 1 2 3; do sleep 0.2; ls /proc/$fanout/fd | wc -l; done | sort -n | head -n 1 >> counts
     sleep 50 & exit 1' 2> err
   [ "$(wc -l < counts)" = 5 ]
   [ "$(tail -n 4 counts | uniq | wc -l)" = 1 ]
-}
-
-cases= status=0
-start() {
-  (mkdir "$*"; cd "$*"; "$@") &
-  cases="$cases $!:$1"
 }
 
 start handles_each_once
@@ -92,5 +83,4 @@ start holds_nobody_up
 start fits 50 1024
 start fits 3 256
 start leaks_nothing
-for case in $cases; do wait "${case%:*}" || { echo "${case#*:} failed"; status=1; }; done
-exit "$status"
+finish

@@ -1,20 +1,14 @@
 #!/bin/sh
 # A run that could use up its open files is refused before it starts.
-set -eu
+. "$(dirname "$0")/helpers.sh"
+time_limit=100
 
 # under LIMIT ARGUMENTS...
 # Runs the program with that limit on open files, and prints its exit code.
 under() {
   code=0
-  timeout 100 sh -c 'echo $$ > pid; ulimit -n "$1"; shift; exec "$PROGRAM" "$@"' sh "$@" \
-    > out 2> err || code=$?
+  (ulimit -n "$1"; shift; fanout "$@") > out 2> err || code=$?
   echo "$code"
-}
-
-expect() {
-  [ "$2" = "$3" ] && return
-  echo "expected $2 for $1, but got $3: $(head -n 5 err)"
-  exit 1
 }
 
 seq 10 > in
@@ -25,14 +19,6 @@ expect 'the exit code' 2 "$code"
 grep -q 'open files.* 1024' err
 cmp in unread
 [ ! -e started ]
-
-# Prints the limit that the program asks for when it's given too little.
-asked_for() {
-  under 20 "$@" < /dev/null > /dev/null
-  sed -n 's/.*open files.*ulimit -n \([0-9]*\).*/\1/p' err | grep . || echo 20
-}
-
-count() { ls | grep -c "$1" || true; }
 
 # It stays until every reader has had SIGTERM, so that all of the cut-offs overlap.
 cat > catches <<'END'
@@ -63,12 +49,12 @@ at_the_edge() {
   done
 
   rm -f ./*.ready ./*.term all_told ended
-  limit=$(asked_for "$@" --drain 1ms)
+  limit=$(limit_needed "$@" --drain 1ms)
   [ "$limit" -le "$ceiling" ]
   rm -f ./*.ready ./*.term
   {
     await '\.ready$'
-    head -c "$bytes" /dev/zero && kill "$(cat pid)" && await '\.term$'
+    head -c "$bytes" /dev/zero && kill "$(cat fanout.pid)" && await '\.term$'
     touch all_told
   } | under "$limit" "$@" > ended
   expect 'readers cut off' "$total" "$(grep -c 'cut off when the run stopped (signal 15)' err)"
@@ -95,7 +81,7 @@ for reader in 'cat > /dev/null:complete' ':quit'; do
     set -- "$@" -e "r$number" block "$command" -o "o$number" block "$command"
   done
 
-  limit=$(asked_for "$@")
+  limit=$(limit_needed "$@")
   rm -f ./*.ready all_ready ended
   (total=25; await '\.ready$'; touch all_ready) &
   under "$limit" "$@" < in > ended

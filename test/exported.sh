@@ -1,6 +1,6 @@
 #!/bin/sh
 # What's exported for a shell reaches the readers' commands, and none of fanout's own helpers.
-set -eu
+. "$(dirname "$0")/helpers.sh"
 
 command -v cc > /dev/null || { echo 'there is no C compiler' > "$SKIP_FILE"; exit 0; }
 
@@ -21,22 +21,21 @@ library=$PWD/as_bash.so
 with() {
   setting=$1
   shift
-  timeout 60 env LD_PRELOAD="$library" "$setting" "$PROGRAM" "$@" > out 2> err
+  timeout "$time_limit" env LD_PRELOAD="$library" "$setting" "$PROGRAM" "$@" > out 2> err
 }
 
 has_no_hole() {
   (seq 10; sleep 3; seq 11 100000) | with "$1" -o p block 'cat > got && echo published'
   seq 100000 | cmp - got
-  grep -q 'p .* complete' err
+  expect_account 'p .* complete'
 }
 
 # The uploader is still there to be killed, long after gzip has died.
 shows_no_end() {
-  echo 'trap "" TERM; touch ready; cat > /dev/null; touch whole' > upload
-  echo one | with "$1" --drain 1s -o p block '(cat; sleep 60) | gzip | sh upload'
-  [ -e ready ]
-  [ ! -e whole ]
-  grep -q 'p .* ran out of time to drain' err
+  echo one | with "$1" --drain 1s -o p block '(cat; sleep 60) | gzip | sh uploader'
+  [ -e uploader.ready ]
+  [ ! -e uploader.whole ]
+  expect_account 'p .* ran out of time to drain'
 }
 
 reaches_the_reader() {
@@ -44,14 +43,7 @@ reaches_the_reader() {
   [ "$(cat out)" = '1 bash' ]
 }
 
-cases= status=0
-start() {
-  (cd "$(mktemp -d ./XXXXXX)"; trap '[ $? = 0 ] || echo "$* failed: $(cat err)"' EXIT; "$@") &
-  cases="$cases $!"
-}
-
 start has_no_hole TMOUT=1
 start shows_no_end TMOUT=1
 start reaches_the_reader TMOUT=1
-for pid in $cases; do wait "$pid" || status=1; done
-exit "$status"
+finish

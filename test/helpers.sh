@@ -15,8 +15,58 @@ fanout() { timeout "$time_limit" sh -c 'echo $$ > fanout.pid; exec "$@"' sh "$PR
 # A run of spaces in the file counts as one, so that a pattern needn't follow the account's columns.
 has_line() { tr -s ' ' < "$2" | grep -q -- "$1"; }
 
+# expect WHAT EXPECTED ACTUAL
+expect() {
+  [ "$2" = "$3" ] && return
+  echo "expected '$2' for $1, but got '$3': $(cat err)"
+  exit 1
+}
+
+# expect_exit EXIT_CODE ARGUMENTS...
+# Runs the program, with its standard error in the file err.
+expect_exit() {
+  expected_code=$1
+  shift
+  code=0
+  fanout "$@" 2> err || code=$?
+  expect "the exit code of $*" "$expected_code" "$code"
+}
+
+# expect_account PATTERN
+expect_account() { has_line "$1" err || { echo "expected '$1', but got: $(cat err)"; exit 1; }; }
+
+# within SECONDS COMMAND...
+# Tries the command until it succeeds.
+within() {
+  tries=$(($1 * 10))
+  shift
+  until "$@"; do
+    [ $((tries -= 1)) -gt 0 ] || { echo "gave up waiting for: $*" >&2; return 1; }
+    sleep 0.1
+  done
+}
+
+# wait_for FILE
+wait_for() { within "$time_limit" test -e "$1"; }
+
+# Prints how many files here have a name that matches.
+count() { ls | grep -c "$1" || true; }
+
 # Most cases spend their time waiting, so they run side by side until `finish` is called.
 cases=
+
+# start COMMAND...
+# Starts a case in a folder of its own.
+start() {
+  (
+    cd "$(mktemp -d ./XXXXXX)"
+    cp "$commands"/* .
+    title=$*
+    trap '[ $? = 0 ] || echo "$title failed:" $(ls) "$(cat err)"' EXIT
+    "$@"
+  ) &
+  cases="$cases $!"
+}
 
 # check NAME INPUT EXIT_CODE OUTPUT PATTERN_ON_STANDARD_ERROR ARGUMENTS...
 # Starts a case that's one run of the program. The output goes through a pipe, so it includes what's

@@ -1,46 +1,30 @@
 #!/bin/sh
 # When a reader exits with 0 and has read all that it's due so far, the input's next move decides.
-set -eu
-
-cases= status=0
-start() {
-  (
-    cd "$(mktemp -d ./XXXXXX)"
-    trap '[ $? = 0 ] || echo "$* failed: $(ls; cat err)"' EXIT
-    "$@"
-  ) &
-  cases="$cases $!"
-}
-
-finish() { for pid in $cases; do wait "$pid" || status=1; done; cases=; }
+. "$(dirname "$0")/helpers.sh"
 
 restores() {
   mkdir files out
   seq 100000 > files/numbers
-  (tar c files; sleep 1) \
-    | timeout 60 "$PROGRAM" -e restore block 'tar x -C out' -e backup block 'gzip > f' 2> err
+  (tar c files; sleep 1) | fanout -e restore block 'tar x -C out' -e backup block 'gzip > f' 2> err
   cmp files/numbers out/files/numbers
   tar c files | gzip | cmp - f
 }
 
 takes_nothing() {
   : > empty
-  timeout 60 "$PROGRAM" -e a block true -e b block 'wc -l' -e c block cat < empty > out 2> err
+  fanout -e a block true -e b block 'wc -l' -e c block cat < empty > out 2> err
   [ "$(cat out)" = 0 ]
-  timeout 60 "$PROGRAM" -d . -e a spill=1M true -e b skip true -e c block 'wc -c' -o d block cat \
+  fanout -d . -e a spill=1M true -e b skip true -e c block 'wc -c' -o d block cat \
     < empty > out 2> err
   [ "$(cat out) $(grep -c complete err)" = '0 4' ]
 }
 
 leaves_a_line() {
-  code=0
-  printf 'one\ntwo\n' | timeout 60 "$PROGRAM" -e a block 'read -r line; echo $line' \
-    -e b block 'cat > /dev/null' > out 2> err || code=$?
-  [ "$code $(cat out)" = '1 one' ]
-  grep -q '^a .* quit' err
+  printf 'one\ntwo\n' \
+    | expect_exit 1 -e a block 'read -r line; echo $line' -e b block 'cat > /dev/null' > out
+  [ "$(cat out)" = one ]
+  expect_account '^a .* quit'
 }
-
-wait_for() { timeout 30 sh -c "until $1; do sleep 0.1; done"; }
 
 # decides NEXT ROLE POLICY
 # The reader leaves an uploader on its pipe, which has to run on while fanout waits. It's shown an
@@ -57,20 +41,20 @@ touch whole
 END
   {
     echo one
-    wait_for '[ -e ran_on ]'
+    within 30 test -e ran_on
     [ -s err ] || [ -e whole ] || [ -e told ] || touch waited
     case $next in
       end) exit ;;
       byte) printf t ;;
-      signal) kill "$(cat pid)" ;;
+      signal) kill "$(cat fanout.pid)" ;;
     esac
-    wait_for '[ -e told ]'
-  } | timeout 60 sh -c 'echo $$ > pid; exec "$@"' sh "$PROGRAM" -d . \
-    "$2" a "$3" 'read -r line; exec 3<&0; sh uploads <&3 & touch exited' 2> err || touch failed
+    within 30 test -e told
+  } | fanout -d . "$2" a "$3" 'read -r line; exec 3<&0; sh uploads <&3 & touch exited' 2> err \
+    || touch failed
 
   [ -e waited ]
   if [ "$next" = end ]; then
-    wait_for '[ -e whole ]'
+    within 30 test -e whole
     [ ! -e told ] && [ ! -e failed ] && grep -q '^a .* complete' err
   else
     [ -e told ] && [ ! -e whole ] && grep -q '^a .* quit.*(exit code 0)' err
@@ -80,10 +64,10 @@ END
 # quits ROLE POLICY LEFTOVER
 # A reader that leaves bytes unread fails at once, with the input still open.
 quits() {
-  { echo one two; wait_for 'grep -qs quit err' && touch in_time; } \
-    | timeout 60 "$PROGRAM" -d . "$1" a "$2" "dd bs=1 count=4 > /dev/null 2>&1; $3" 2> err || true
+  { echo one two; within 30 grep -qs quit err && touch in_time; } \
+    | fanout -d . "$1" a "$2" "$(takes 4); $3" 2> err || true
   [ -e in_time ]
-  grep -qE '^a .* 0 +1 +4 +4 +failed: quit' err
+  expect_account '^a .* 0 1 4 4 failed: quit'
 }
 
 for role in -e -o; do
@@ -98,5 +82,3 @@ start restores
 start takes_nothing
 start leaves_a_line
 finish
-
-exit "$status"

@@ -10,9 +10,11 @@
 #
 # In two runs, the program is short of descriptors when the signal comes. With none, it can't pause
 # the commands, and with a few it can't hold their pipes. They then get SIGKILL and no SIGTERM.
-set -eu
+. "$(dirname "$0")/helpers.sh"
+time_limit=100
 
-# Each of these commands is given its reader's name, and leaves files that say what it has seen.
+# Like the uploader, each of these commands is given its reader's name, and leaves files that say
+# what it has seen.
 write_commands() {
   # Passes on the first line, and the rest only when it's told to.
   cat > front <<'END'
@@ -22,14 +24,6 @@ echo "$line"
 touch "$1.started"
 until [ -e go ]; do sleep 0.5; done
 cat
-END
-
-  cat > ignores <<'END'
-trap '' TERM
-echo $$ >> "$1.pids"
-touch "$1.ready"
-cat > /dev/null
-touch "$1.whole"
 END
 
   cat > catches <<'END'
@@ -46,7 +40,7 @@ cat > /dev/null
 END
 }
 
-# In these lines for bash, FRONT and LAST stand for the commands above.
+# In these lines for bash, FRONT and LAST stand for those commands.
 shapes='
 pair          FRONT | LAST
 long          FRONT | cat | gzip | cat | LAST
@@ -61,9 +55,6 @@ named_pipe    mkfifo NAME.pipe; LAST < NAME.pipe & FRONT > NAME.pipe; wait
 substituted   LAST < <(FRONT)
 '
 
-count() { ls | grep -c "$1" || true; }
-wait_for() { until [ -e "$1" ]; do sleep 0.1; done; }
-
 # A process in another folder has only been given the same ID.
 survivors() { for pid in $(cat ./*.pids); do [ ! "/proc/$pid/cwd" -ef . ] || echo "$pid"; done; }
 
@@ -72,21 +63,14 @@ paused() { for pid in $(cat ./*.pids); do grep -s '^State:.T' "/proc/$pid/status
 # Lets the program open just so many more files.
 leave_descriptors() {
   limit=0 spare=$1
-  while [ -L "/proc/$(cat pid)/fd/$limit" ] || [ $((spare -= 1)) -ge 0 ]; do limit=$((limit + 1)); done
-  prlimit --pid "$(cat pid)" --nofile="$limit"
+  while [ -L "/proc/$(cat fanout.pid)/fd/$limit" ] || [ $((spare -= 1)) -ge 0 ]; do limit=$((limit + 1)); done
+  prlimit --pid "$(cat fanout.pid)" --nofile="$limit"
 }
 
 # Signals the program, and notes the most commands that were ever seen paused.
 signal_and_watch() {
-  kill "$(cat pid)"
+  kill "$(cat fanout.pid)"
   until [ -e ended ]; do paused; sleep 0.2; done | sort -n | tail -n 1 > most_paused
-}
-
-expect() {
-  [ "$2" = "$3" ] && return
-  echo "$reason: expected $2 for $1, but got $3:" $(ls | grep -e whole -e term)
-  cat err
-  exit 1
 }
 
 # Writes the stream, and brings the cut-off about once every command is ready for it.
@@ -102,7 +86,7 @@ produce() {
     none) touch go ;;
     essential | quit_at_end*) touch quit; wait_for ended ;;
     quit_midway*) touch quit; until [ -e ended ]; do sleep 2; echo more; done ;;
-    signal) kill "$(cat pid)"; wait_for ended ;;
+    signal) kill "$(cat fanout.pid)"; wait_for ended ;;
     unpaused) leave_descriptors 0; signal_and_watch ;;
     unheld) leave_descriptors 4; signal_and_watch ;;
     allowance | disk | stall*) seq 300000 ;;
@@ -114,8 +98,6 @@ produce() {
 run() {
   reason=$1 expected_code=$2 result=$3 policy=$4
   shift 4
-  mkdir "$reason"
-  cd "$reason"
   write_commands
   total=0
   while read -r shape line; do
@@ -126,7 +108,7 @@ run() {
 
     # Its first cat takes the whole stream, so that reader hasn't quit.
     case $reason-$shape in quit_at_end*-script) continue ;; esac
-    for last in ignores catches; do
+    for last in uploader catches; do
       name=$shape-$last
       echo "$line" | sed "s/FRONT/sh front NAME/; s/LAST/sh $last NAME/; s/NAME/$name/g" > "$name"
       case $reason in
@@ -146,7 +128,7 @@ END
 
   produce | {
     code=0
-    timeout 100 sh -c 'echo $$ > pid; exec "$@"' sh "$PROGRAM" -m 64K -d . "$@" 2> err || code=$?
+    fanout -m 64K -d . "$@" > out 2> err || code=$?
     echo "$code" > ended
   }
 
@@ -163,10 +145,6 @@ END
   expect SIGTERMs "$terms" "$(count '\.term$')"
   [ "$reason" = none ] || expect 'commands left' 0 "$(survivors | wc -l)"
 }
-
-runs= status=0
-start() { "$@" & runs="$runs $!"; }
-finish() { for pid in $runs; do wait "$pid" || status=1; done; runs=; }
 
 # A limit on the size of files stands in for a full disk.
 with_full_disk() { ulimit -f 200; "$@"; }
@@ -190,5 +168,3 @@ finish
 start run stall 0 'failed: stalled' block
 start run stall_restart 0 'complete, restarts: 1' spill=1G
 finish
-
-exit "$status"

@@ -1,6 +1,6 @@
 #!/bin/sh
 # A report that would destroy something, or has nowhere to go, is refused before the run starts.
-set -eu
+. "$(dirname "$0")/helpers.sh"
 
 fail() {
   echo "$*: got exit code $code: $(cat log err)"

@@ -1,22 +1,6 @@
 #!/bin/sh
 # Runs the built program, $PROGRAM, with real pipes and commands. It starts in an empty folder.
-set -eu
-
-# Runs the program, saves its account in the file err, and checks its exit code.
-expect_exit() {
-  expected_code=$1
-  shift
-  code=0
-  timeout 60 "$PROGRAM" "$@" 2> err || code=$?
-  if [ "$code" != "$expected_code" ]; then
-    echo "$*: expected exit code $expected_code, but got $code: $(cat err)"
-    exit 1
-  fi
-}
-
-expect_account() {
-  grep -qE -- "$1" err || { echo "expected '$1', but got: $(cat err)"; exit 1; }
-}
+. "$(dirname "$0")/helpers.sh"
 
 seq 300000 > in
 
@@ -27,7 +11,7 @@ cmp in b
 cat in | expect_exit 0 -m 7K -e fast block 'cat > a' -e piped block 'gzip | gunzip > b'
 cmp in a
 cmp in b
-expect_account 'piped +essential +block +300,000 +0 +1,988,895 +0 +complete'
+expect_account 'piped essential block 300,000 0 1,988,895 0 complete'
 
 expect_exit 0 -e empty block 'cat > a' < /dev/null
 cmp /dev/null a
@@ -72,7 +56,7 @@ sort -cnu b
   = "$(wc -l < b) 300000 $(wc -c < b)" ]
 
 printf 'a\nb\0c' | expect_exit 0 --null -e preview skip 'cat > b'
-expect_account 'preview +essential +skip +2 +0 +5 +0 +complete'
+expect_account 'preview essential skip 2 0 5 0 complete'
 
 # What follows the last delimiter is only a record if the input has ended.
 printf 'one\ntw' | expect_exit 0 -e a block 'cat > a'
@@ -80,7 +64,7 @@ expect_account 'read 2 records'
 printf 'one\n%0200000d\n' 0 > cut
 expect_exit 1 -m 1K -e a block 'read -r line; sleep 0.5; exit 1' < cut
 expect_account 'after 1 record '
-expect_account 'a +essential +block +1 +0 +4 '
+expect_account 'a essential block 1 0 4 '
 
 # A spilling reader that's stuck until the backup is done still gets every byte. One with too small
 # an allowance is cut off, and doesn't see an end of input. Nothing is left on disk.
@@ -107,7 +91,7 @@ expect_account 'holding the input up'
 
 # A signal is noticed even if the input never pauses, and the program then ends by that signal.
 "$PROGRAM" -e backup block 'touch started; cat > /dev/null; touch whole' < /dev/zero 2> err &
-until [ -e started ]; do sleep 0.1; done
+wait_for started
 kill $!
 code=0
 wait $! || code=$?
@@ -117,7 +101,7 @@ expect_account 'because a signal arrived'
 
 # The report is still saved after a signal if a reader takes all of its 5 seconds.
 "$PROGRAM" --report report -e stubborn block 'trap "" TERM; touch deaf; sleep 50' < /dev/zero 2> err &
-until [ -e deaf ]; do sleep 0.1; done
+wait_for deaf
 kill $!
 code=0
 wait $! || code=$?
@@ -131,7 +115,7 @@ expect_account 'deaf .* failed: quit.*signal 15'
 # An optional reader that never reads can't keep the program from ending.
 expect_exit 0 --drain 100ms -e backup block 'cat > a' -o stuck skip 'sleep 100' < in
 cmp in a
-expect_account 'stuck +optional +skip +0 +300,000 .*ran out of time'
+expect_account 'stuck optional skip 0 300,000 .*ran out of time'
 
 # The report never takes the place of the input, by whatever name.
 ln -s a link

@@ -1,16 +1,6 @@
 #!/bin/sh
 # Dealing with an optional reader's failure mustn't make the others wait.
-set -eu
-
-# within SECONDS COMMAND...
-within() {
-  tries=$(($1 * 10))
-  shift
-  until "$@"; do
-    [ $((tries -= 1)) -gt 0 ] || { echo "gave up waiting for: $*" >&2; return 1; }
-    sleep 0.1
-  done
-}
+. "$(dirname "$0")/helpers.sh"
 
 seq 300000 > in
 
@@ -19,7 +9,7 @@ seq 300000 > in
 fill_pipe() { yes '' | dd of=/dev/stdout oflag=nonblock bs=4096 2> /dev/null || true; }
 with_full_stderr() {
   fill_pipe
-  timeout 60 "$PROGRAM" -m 64K -d . -e backup block 'cat > a; touch saved' -o weak "$@" 2>&1
+  fanout -m 64K -d . -e backup block 'cat > a; touch saved' -o weak "$@" 2>&1
 }
 
 for reader in 'block true' 'skip true' 'spill=100K sleep 50'; do
@@ -28,7 +18,7 @@ for reader in 'block true' 'skip true' 'spill=100K sleep 50'; do
     | with_full_stderr "${reader%% *}" "${reader#* }" \
     | (within 20 cmp -s in a; cat > err)
   [ -e told ]
-  grep -q 'backup .* complete' err
+  expect_account 'backup .* complete'
 done
 
 rm a saved
@@ -40,7 +30,7 @@ fanout: read 300,000 records (1,988,895 bytes)' ]
 # Nor does it matter if standard error is closed, or on a full disk.
 with_a_failure() {
   code=0
-  timeout 60 "$PROGRAM" -m 64K -e backup block 'cat > a' -o weak block "$1" < in || code=$?
+  fanout -m 64K -e backup block 'cat > a' -o weak block "$1" < in || code=$?
   cmp in a && echo "$code" >> codes
 }
 with_a_failure 'until [ -e closed ]; do sleep 0.1; done' 2>&1 | (exec <&-; touch closed)
@@ -58,18 +48,12 @@ fanout: read' ]
 # The helper is only freed once the backup is done, so a count shows that the backup didn't wait.
 with_a_late_helper() {
   rm -f saved
-  timeout 60 "$PROGRAM" -m 64K -e backup block "cat > a; $2" -o weak block "$1" < in 2> err
+  fanout -m 64K -e backup block "cat > a; $2" -o weak block "$1" < in 2> err
   cmp in a
-  grep -qE 'weak +optional +block +0 +300,000 .*quit' err || { cat err; exit 1; }
+  expect_account 'weak optional block 0 300,000 .*quit'
 }
 
-cat > stops_helper <<'END'
-fanout=$(cut -d ' ' -f 4 "/proc/$1/stat")
-for pid in $(cat /proc/"$fanout"/task/*/children); do
-  if [ "$(cat "/proc/$pid/comm")" = sh ]; then kill -s STOP "$pid"; echo "$pid" > helper; fi
-done
-END
-with_a_late_helper 'sleep 0.3; sh stops_helper $PPID' 'kill -s CONT "$(cat helper)" || true'
+with_a_late_helper 'sleep 0.3; sh signal_helpers STOP $PPID' 'kill -s CONT $(cat helpers) || true'
 
 # It's also late if the reader has left something running that could write to that pipe.
 with_a_late_helper \
