@@ -90,8 +90,8 @@ FakeProc is ProcessControl {
   }
 }
 
-// Nor can it open standard error as a stream. This one always has room, and test/stalls.sh has one
-// that doesn't.
+// Nor can it open standard error as a stream. This one always has room, and
+// test/optional_failure.sh has one that doesn't.
 data RoomyStderr {}
 
 RoomyStderr is ErrorStream {

@@ -22,6 +22,17 @@ code=0
 "$PROGRAM" --report missing/r.json -e a block cat < in > log 2> err || code=$?
 [ "$code" = 2 ] && [ ! -s log ] && grep -q missing/r.json err || fail 'a missing folder'
 
+# The report never takes the place of the input, by whatever name.
+cp in a
+ln -s a to_input
+for name in a ./a to_input; do
+  expect_exit 2 --report "$name" -e backup block 'cat > /dev/null' < a
+  expect_account 'would overwrite the input'
+  cmp in a
+done
+expect_exit 0 --report a -e backup block 'cat > /dev/null' < in
+expect_exit 0 --report /dev/null -e backup block cat < /dev/null
+
 # try NAME REDIRECTIONS
 # Whatever the report is called and wherever the output goes, the log loses nothing. The run either
 # touches nothing and names the file, or all of its output is kept.

@@ -1,6 +1,6 @@
 #!/bin/sh
-# A reader that crashes is started again from where it stopped. A simulated pipe doesn't keep unread
-# bytes, so this is where they're seen to reach the new start.
+# --restart and --replay start a reader that crashes again, from where it stopped. A simulated pipe
+# doesn't keep unread bytes, so this is where they're seen to reach the new start.
 . "$(dirname "$0")/helpers.sh"
 
 printf 'one\ntwo\n' > two

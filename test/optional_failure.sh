@@ -1,8 +1,17 @@
 #!/bin/sh
-# Dealing with an optional reader's failure mustn't make the others wait.
+# An optional reader's failure mustn't stop the others, and dealing with it mustn't make them wait.
 . "$(dirname "$0")/helpers.sh"
 
 seq 300000 > in
+
+# An optional reader that quits, isn't found or only closes its input doesn't stop the others.
+expect_exit 0 -m 100K -e backup block 'cat > a; touch saved' -o head block 'head -n 1 > b' \
+  -o typo block 'no-such-command' \
+  -o deaf block 'exec <&-; until [ -e saved ]; do sleep 0.1; done' < in
+cmp in a
+expect_account 'head .* failed: quit'
+expect_account 'typo .* failed: quit.*exit code 127'
+expect_account 'deaf .* failed: quit'
 
 # Standard error is a full pipe, as under a pager that a preview has filled. The backup gets the
 # whole input all the same, and the failure is told as soon as there's room, or else at the end.

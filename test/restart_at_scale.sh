@@ -1,5 +1,5 @@
 #!/bin/sh
-# Readers that crash again and again, on long streams and under tight limits.
+# --restart on long streams, with many readers and under tight limits. restart.sh has its rules.
 . "$(dirname "$0")/helpers.sh"
 time_limit=100
 
