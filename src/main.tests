@@ -545,54 +545,6 @@ test "a restart after a stall is called off if the time to drain runs out" with 
   })
 }
 
-table Mistake | arguments: Str                 | message: Str {
-  no_readers  | ""                             | "name a reader with --essential or --optional"
-  same_name   | "-e a block x -o a block y"    | "two readers are named a"
-  no_name     | "-e '' block x"                | "a reader needs a name"
-  no_command  | "-e a block ' '"               | "a needs a command"
-  bad_policy  | "-e a wait x"                  | "the policy of a has to be block, spill=SIZE, skip or skip=SIZE"
-  no_folder   | "-d gone -e a spill=1M x"      | "can't spill to \"gone\": no such file or folder"
-  no_place    | "--report gone/r -e a block x" | "--report gone/r has no folder to go in"
-  no_memory   | "-m 0 -e a block x"            | "--memory has to be a size from 1 to 1T, such as 64M"
-}
-
-table RestartMistake | options: Str                              | message: Str {
-  unknown_name       | "--restart x 1"                           | "no reader is named x"
-  repeated           | "--restart a 1 --restart a 1"             | "--restart was given twice for a"
-  optional_block     | "--restart b 1"                           | "b can't have --restart, since an optional block reader would hold everyone up"
-  zero               | "--restart a 0"                           | "--restart for a has to be a number from 1 to 1000000"
-  negative           | "--restart a -1"                          | "--restart for a has to be a number from 1 to 1000000"
-  too_many           | "--restart a 1000001"                     | "--restart for a has to be a number from 1 to 1000000"
-  no_number          | "--restart a 1K"                          | "--restart for a has to be a number from 1 to 1000000"
-  unknown_replay     | "--replay x 1"                            | "no reader is named x"
-  no_restart         | "--replay a 0"                            | "--replay for a needs --restart"
-  two_replays        | "--replay a 0 --restart a 1 --replay a 0" | "--replay was given twice for a"
-  skip_replay        | "--restart c 1 --replay c 1"              | "c can't have --replay, since it's a skip reader"
-  too_large          | "--restart a 1 --replay a 67108865"       | "--replay for a has to be a size of up to 64M, such as 64K"
-  no_size            | "--restart a 1 --replay a -1"             | "--replay for a has to be a size of up to 64M, such as 64K"
-}
-
-test "a mistake about restarting names the reader" with scenarios {
-  mistake = each(RestartMistake.all)
-  with_tool(() => {
-    expect run_command("-e a block x {mistake.options} -o b block x -o c skip x")
-      == CommandResult { exit_code: 2, stderr: "fanout: {mistake.message}\n" }
-  })
-}
-
-test "a mistake about stalling names the reader" with scenarios {
-  bad_time = "--stall for a has to be a length of time above zero, such as 30s"
-  (options, message) = each(
-    ("--stall x 1s", "no reader is named x"),
-    ("--stall a 1s --stall a 1s", "--stall was given twice for a"),
-    ("--stall a {each("0", "0s", "-1s", "5", "soon", "''", "1.5us", "40000y")}", bad_time),
-  )
-  with_tool(() => {
-    expect run_command("-e a block x {options}")
-      == CommandResult { exit_code: 2, stderr: "fanout: {message}\n" }
-  })
-}
-
 test "the time to stall is written as for --drain" with scenarios {
   time = each("1us", "1.5s", "1h30m", "PT5M", "2 days", "36000y")
   with_tool(() => {
@@ -601,7 +553,47 @@ test "the time to stall is written as for --drain" with scenarios {
   })
 }
 
-test "a wrong command line starts nothing" with scenarios {
+const times_message = "--restart for a has to be a number from 1 to 1000000"
+const replay_message = "--replay for a has to be a size of up to 64M, such as 64K"
+const stall_message = "--stall for a has to be a length of time above zero, such as 30s"
+
+fn among_readers(options: Str) -> Text { "-e a block x {options} -o b block x -o c skip x" }
+
+table Mistake     | arguments: Text                          | message: Str {
+  no_readers      | ""                                       | "name a reader with --essential or --optional"
+  same_name       | "-e a block x -o a block y"              | "two readers are named a"
+  no_name         | "-e '' block x"                          | "a reader needs a name"
+  no_command      | "-e a block ' '"                         | "a needs a command"
+  bad_policy      | "-e a wait x"                            | "the policy of a has to be block, spill=SIZE, skip or skip=SIZE"
+  no_folder       | "-d gone -e a spill=1M x"                | "can't spill to \"gone\": no such file or folder"
+  no_place        | "--report gone/r -e a block x"           | "--report gone/r has no folder to go in"
+  no_memory       | "-m 0 -e a block x"                      | "--memory has to be a size from 1 to 1T, such as 64M"
+  unknown_restart | among_readers("--restart x 1")           | "no reader is named x"
+  two_restarts    | among_readers("--restart a 1 --restart a 1") | "--restart was given twice for a"
+  optional_block  | among_readers("--restart b 1")           | "b can't have --restart, since an optional block reader would hold everyone up"
+  zero_times      | among_readers("--restart a 0")           | times_message
+  negative_times  | among_readers("--restart a -1")          | times_message
+  too_many_times  | among_readers("--restart a 1000001")     | times_message
+  bad_times       | among_readers("--restart a 1K")          | times_message
+  unknown_replay  | among_readers("--replay x 1")            | "no reader is named x"
+  no_restart      | among_readers("--replay a 0")            | "--replay for a needs --restart"
+  two_replays     | among_readers("--replay a 0 --restart a 1 --replay a 0") | "--replay was given twice for a"
+  skip_replay     | among_readers("--restart c 1 --replay c 1") | "c can't have --replay, since it's a skip reader"
+  large_replay    | among_readers("--restart a 1 --replay a 67108865") | replay_message
+  bad_replay      | among_readers("--restart a 1 --replay a -1") | replay_message
+  unknown_stall   | "-e a block x --stall x 1s"              | "no reader is named x"
+  two_stalls      | "-e a block x --stall a 1s --stall a 1s" | "--stall was given twice for a"
+  bare_zero       | "-e a block x --stall a 0"               | stall_message
+  zero_time       | "-e a block x --stall a 0s"              | stall_message
+  negative_time   | "-e a block x --stall a -1s"             | stall_message
+  no_unit         | "-e a block x --stall a 5"               | stall_message
+  no_time         | "-e a block x --stall a soon"            | stall_message
+  empty_time      | "-e a block x --stall a ''"              | stall_message
+  tiny_time       | "-e a block x --stall a 1.5us"           | stall_message
+  huge_time       | "-e a block x --stall a 40000y"          | stall_message
+}
+
+test "a wrong command line starts nothing, and is told what's wrong" with scenarios {
   mistake = each(Mistake.all)
   with_tool(() => {
     expect run_command(mistake.arguments)
