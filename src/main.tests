@@ -562,6 +562,7 @@ fn among_readers(options: Str) -> Text { "-e a block x {options} -o b block x -o
 table Mistake     | arguments: Text                          | message: Str {
   no_readers      | ""                                       | "name a reader with --essential or --optional"
   same_name       | "-e a block x -o a block y"              | "two readers are named a"
+  same_skip_name  | "-e backup block cat -o backup skip cat" | "two readers are named backup"
   no_name         | "-e '' block x"                          | "a reader needs a name"
   no_command      | "-e a block ' '"                         | "a needs a command"
   bad_policy      | "-e a wait x"                            | "the policy of a has to be block, spill=SIZE, skip or skip=SIZE"

@@ -103,3 +103,6 @@ limit_needed() {
 
 # Prints a command that reads just so many bytes.
 takes() { echo "dd bs=1 count=$1 of=/dev/null 2> /dev/null"; }
+
+# Prints so many records of 100 bytes, each of which begins with its number.
+records() { seq -f "%04g $(printf '%094d' 0 | tr 0 x)" "$1"; }

@@ -13,6 +13,14 @@ expect_account 'head .* failed: quit'
 expect_account 'typo .* failed: quit.*exit code 127'
 expect_account 'deaf .* failed: quit'
 
+# One that only closes its input gets to finish its work.
+rm saved
+records 1000 > thousand
+expect_exit 0 -m 1K -e backup block 'wc -l; touch saved' \
+  -o deaf block 'exec <&-; until [ -e saved ]; do sleep 0.1; done; echo finished' < thousand > out
+printf '1000\nfinished\n' | cmp - out
+expect_account 'deaf .* failed: quit'
+
 # Standard error is a full pipe, as under a pager that a preview has filled. The backup gets the
 # whole input all the same, and the failure is told as soon as there's room, or else at the end.
 fill_pipe() { yes '' | dd of=/dev/stdout oflag=nonblock bs=4096 2> /dev/null || true; }

@@ -31,6 +31,12 @@ sort -cnu b
 printf 'a\nb\0c' | expect_exit 0 --null -e preview skip 'cat > b'
 expect_account 'preview essential skip 2 0 5 0 complete'
 
+# A record that's longer than the memory is skipped whole, even for a reader that keeps up.
+printf 'a\n%040d\nb\n' 0 > long
+expect_exit 0 -m 16 -e preview skip cat < long > out
+printf 'a\nb\n' | cmp - out
+expect_account 'preview essential skip 2 1 4 41 complete'
+
 # What follows the last delimiter is only a record if the input has ended.
 printf 'one\ntw' | expect_exit 0 -e a block 'cat > a'
 expect_account 'read 2 records'
@@ -51,6 +57,21 @@ cmp in b
 expect_account 'small .* failed: used up its disk allowance'
 [ ! -e whole ]
 rmdir spill
+
+# That's so even when the memory is far smaller than a pipe.
+rm saved
+records 1000 > thousand
+after_backup='until [ -e saved ]; do sleep 0.1; done'
+expect_exit 0 -m 1K -d . -e backup block 'wc -l; touch saved' \
+  -e index spill=1M "$after_backup; cut -c 1-4 | sed -n '1p;700p;\$p;\$='" \
+  -o small spill=1K "$after_backup; cat > /dev/null; echo whole" < thousand > out
+printf '1000\n0001\n0700\n1000\n1000\n' | cmp - out
+expect_account 'small .* failed: used up its disk allowance'
+
+# A spill folder that's missing is found before any reader starts.
+expect_exit 2 -d missing -e backup block 'echo started; cat' -o index spill=1M cat < in > out
+expect_account missing
+[ ! -s out ]
 
 # A limit on the size of files stands in for a full disk.
 (

@@ -88,7 +88,17 @@ done
 
 "$PROGRAM" --report /dev/null -e a block cat < in > /dev/null 2>&1
 
+# On standard output, the report is all that fanout itself prints.
+printf 'one\ntwo' | expect_exit 0 --report /dev/stdout -e backup block 'cat > /dev/null' \
+  -o index spill=1M 'cat > /dev/null; exit 5' -d . > out
+counts='"sent":{"bytes":7,"records":2},"missed":{"bytes":0,"records":0}'
+printf '%s%s%s%s\n' '{"offered":{"bytes":7,"records":2},"input_ended":true,"readers":[' \
+  '{"name":"backup","essential":true,"policy":"block","status":"complete","exit_code":0,'"$counts}," \
+  '{"name":"index","essential":false,"policy":"spill","status":"failed",' \
+  '"reason":"ended with an error","exit_code":5,'"$counts}]}" | cmp - out
+
 # Any other trouble is still found at the end.
 code=0
 "$PROGRAM" --report folder/r.json -e a block 'cat; rm -r folder' < in > log 2> err || code=$?
-[ "$code" = 3 ] && grep -q complete err || fail 'a folder that goes'
+[ "$code" = 3 ] && cmp -s in log && grep -q complete err && grep -q "wasn't saved" err \
+  || fail 'a folder that goes'

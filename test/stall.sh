@@ -5,8 +5,6 @@
 # Each case has to be over long before a command that hangs would be.
 time_limit=40
 
-# Each record is 100 bytes, and begins with its number.
-records() { seq -f "%04g $(printf '%094d' 0 | tr 0 x)" "$1"; }
 records 1000 > thousand
 records 1500 > more
 printf 'one\ntwo\n' > two
