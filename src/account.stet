@@ -226,11 +226,11 @@ pub fn describe_failure(failure: Failure) -> Text {
     :quit => "quit before the end of the stream"
     :bad_exit => "ended with an error"
     :unchecked => "couldn't check what it had read"
-    :too_long => "its unfinished record was too long to send again"
+    :record_too_long => "its unfinished record was too long to send again"
     :stalled => "stalled"
     :over_allowance => "used up its disk allowance"
     :disk_failed(reason) => "the disk failed: {reason}"
-    :too_slow => "ran out of time to drain"
+    :out_of_drain_time => "ran out of time to drain"
     :run_stopped => "cut off when the run stopped"
   }
 }

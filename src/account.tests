@@ -2,7 +2,7 @@ import ./backlog { Backlog }
 import ./spool { Spool }
 
 // Returns a hub whose two readers have been sent all of a stream that ends without a newline.
-fn drained_hub() -> Hub {
+fn fully_sent_hub() -> Hub {
   readers = [
     Terms { name: "backup", policy: :block, is_essential: true },
     Terms { name: "preview", policy: :block, is_essential: false },
@@ -19,7 +19,7 @@ fn drained_hub() -> Hub {
 }
 
 test "what a reader left in its pipe counts as missed" {
-  var hub = drained_hub()
+  var hub = fully_sent_hub()
   hub.finish(0, has_succeeded: true, left_unread: false)
   hub.finish(1, has_succeeded: true, left_unread: true)
   account = Account.of(hub, [
@@ -36,7 +36,7 @@ test "what a reader left in its pipe counts as missed" {
 }
 
 test "an essential reader that fails at the very end fails the run" {
-  var hub = drained_hub()
+  var hub = fully_sent_hub()
   hub.finish(0, has_succeeded: false, left_unread: false)
   hub.finish(1, has_succeeded: true, left_unread: false)
   account = Account.of(hub, [Outcome { ending: :killed(9) }, Outcome { ending: :exited(0) }])

@@ -67,7 +67,7 @@ pub spec fn Hub.comes_after(self, before: Hub) -> Bool {
 }
 
 // Whether making room for input has dropped nobody but optional readers that spill.
-spec fn spares_the_rest(before: [Seat], after: [Seat]) -> Bool {
+spec fn only_drops_optional_spillers(before: [Seat], after: [Seat]) -> Bool {
   after.size == before.size and every index, seat in before {
     terms = seat.reader.terms
     after[index].reader.terms == terms
@@ -80,7 +80,7 @@ spec fn spares_the_rest(before: [Seat], after: [Seat]) -> Bool {
 
 // Whether work on one reader has left the run and every other reader alone. Only an essential
 // reader's failure may do more.
-pub spec fn Hub.spares_others(self, before: Hub, index: Int) -> Bool {
+pub spec fn Hub.changes_one_seat_or_stops(self, before: Hub, index: Int) -> Bool {
   @seats.size == before.seats.size
     and 0 <= index < @seats.size
     and @backlog.has_same_stream(before.backlog)
@@ -90,7 +90,7 @@ pub spec fn Hub.spares_others(self, before: Hub, index: Int) -> Bool {
 }
 
 // Whether no other reader has moved or been sent anything, even if the run has stopped.
-pub spec fn Hub.keeps_other_readers(self, before: Hub, index: Int) -> Bool {
+pub spec fn Hub.moves_no_other_reader(self, before: Hub, index: Int) -> Bool {
   @seats.size == before.seats.size and every other, seat in @seats {
     other == index or identical(seat.reader, before.seats[other].reader)
   }
@@ -118,7 +118,8 @@ pub fn Hub.wants_input(self) -> Bool {
   not @backlog.has_ended and @seats.any(seat => seat.status is :active)
 }
 
-// Whether no more input is wanted, and only optional readers, if any, have yet to finish.
+// Whether the time for --drain runs: no more input is wanted, and only optional readers, if any,
+// have yet to finish.
 pub fn Hub.is_draining(self) -> Bool {
   not @wants_input()
     and not @seats.any(seat => seat.status is :active and seat.reader.terms.is_essential)
@@ -168,7 +169,7 @@ pub fn Hub.admit(edit self, input: [u8]) -> Size {
   proved require every seat in @seats { not seat.is_undecided() }
   claim result <= input.size
     and @backlog.memory.stream == old @backlog.memory.stream + input[..result]
-  claim spares_the_rest(old @seats, @seats) and @stop == old @stop
+  claim only_drops_optional_spillers(old @seats, @seats) and @stop == old @stop
 
   // A reader is only dropped if this input would take it over its own allowance, or the disk fails.
   claim Backlog.spill failed _ or every index, seat in old @seats {
@@ -201,7 +202,7 @@ fn Hub.free_memory(edit self, count: Size) {
   proved require count <= @backlog.memory.capacity()
   proved require every seat in @seats { seat.allows(memory_start) }
   claim @backlog.has_same_stream(old @backlog)
-  claim spares_the_rest(old @seats, @seats) and @stop == old @stop
+  claim only_drops_optional_spillers(old @seats, @seats) and @stop == old @stop
   claim Backlog.spill failed _ or identical(@seats, old @seats)
   claim if count > 0 and @backlog.memory.free() == 0 { @is_held_up() }
 
@@ -247,9 +248,9 @@ fn Hub.trim(edit self) {
 
 // Makes a reader's next bytes pending, if it has none.
 pub fn Hub.refill(edit self, index: Size) {
-  claim @spares_others(old self, index) and @completes_nobody(old self)
+  claim @changes_one_seat_or_stops(old self, index) and @completes_nobody(old self)
   claim @seats[index].reader.outbox.sent == old @seats[index].reader.outbox.sent
-  claim @keeps_other_readers(old self, index)
+  claim @moves_no_other_reader(old self, index)
   claim @seats[index].reader.written() == (old @seats[index].reader).written()
   claim @seats[index].status == old @seats[index].status or SpillFile.read failed _
   claim (old @seats[index].reader).pending().is_empty()
@@ -269,14 +270,14 @@ pub fn Hub.pending(self, index: Size) -> [u8] {
 }
 
 pub fn Hub.mark_sent(edit self, index: Size, count: Size) {
-  claim @keeps_other_readers(old self, index)
+  claim @moves_no_other_reader(old self, index)
   claim if count == 0 { @pending(index).size == (old self).pending(index).size }
 
   @seats[index].reader.mark_sent(count)
 }
 
 // Whether a reader has been sent all that it's due, so that its input can be closed.
-pub fn Hub.is_drained(self, index: Size) -> Bool {
+pub fn Hub.has_sent_all(self, index: Size) -> Bool {
   spec seat = @seats[index]
   claim result
     == (seat.is_up() and @backlog.has_ended and seat.reader.has_had_all(@backlog.memory.stream))
@@ -287,7 +288,7 @@ pub fn Hub.is_drained(self, index: Size) -> Bool {
 // Whether a new start of a reader's command would be sent anything, or may be once there's more
 // input.
 pub fn Hub.has_more_for(self, index: Size, left_unread: Bool) -> Bool {
-  not @is_drained(index)
+  not @has_sent_all(index)
     or left_unread
     or (@seats[index].reader.history is some(history) and history.has_replay())
 }
@@ -295,7 +296,7 @@ pub fn Hub.has_more_for(self, index: Size, left_unread: Bool) -> Bool {
 // Records that a reader's shell has exited, before anything is known of its pipe. If it has quit or
 // crashed, it mustn't hold the input up while it's cut off and checked.
 pub fn Hub.note_exit(edit self, index: Size, has_succeeded: Bool) {
-  if @is_drained(index) { return }
+  if @has_sent_all(index) { return }
   edit seat = @seats[index]
   if has_succeeded and seat.is_up() and seat.reader.is_caught_up(@backlog) {
     seat.exited_early = true
@@ -306,10 +307,10 @@ pub fn Hub.note_exit(edit self, index: Size, has_succeeded: Bool) {
 
 // Gives a reader that has exited its result. How it exited no longer matters if it's already down.
 pub fn Hub.finish(edit self, index: Size, has_succeeded: Bool, left_unread: Bool) {
-  claim @spares_others(old self, index) and not @seats[index].is_up()
+  claim @changes_one_seat_or_stops(old self, index) and not @seats[index].is_up()
   claim if old @seats[index].status is :active {
     (@seats[index].status is :complete)
-      == ((old self).is_drained(index) and has_succeeded and not left_unread)
+      == ((old self).has_sent_all(index) and has_succeeded and not left_unread)
   }
 
   // A reader is restarted just if it crashed with a restart to spare, and more to be sent.
@@ -325,7 +326,7 @@ pub fn Hub.finish(edit self, index: Size, has_succeeded: Bool, left_unread: Bool
   if not @seats[index].is_up() { return }
   if not has_succeeded and @seats[index].has_restarts_left() and @has_more_for(index, left_unread) {
     @seats[index].setback = :crash
-  } else if not @is_drained(index) or left_unread {
+  } else if not @has_sent_all(index) or left_unread {
     @fail_reader(index, :quit)
   } else if not has_succeeded {
     @fail_reader(index, :bad_exit)
@@ -338,8 +339,10 @@ pub fn Hub.finish(edit self, index: Size, has_succeeded: Bool, left_unread: Bool
 pub fn Hub.stall(edit self, index: Size, now: MonotonicTime) {
   proved require index < @seats.size and @seats[index].is_up()
   proved require @seats[index].reader.terms.stall_time is not none
-  claim @spares_others(old self, index) and @completes_nobody(old self) and @must_cut_off(index)
-  claim @keeps_other_readers(old self, index)
+  claim @changes_one_seat_or_stops(old self, index)
+    and @completes_nobody(old self)
+    and @must_cut_off(index)
+  claim @moves_no_other_reader(old self, index)
   claim every other, seat in @seats { other == index or seat.setback == old @seats[other].setback }
 
   // It fails just if it has no restart to spare, and then the input never waits for it again.
@@ -360,7 +363,7 @@ pub fn Hub.stall(edit self, index: Size, now: MonotonicTime) {
 // its pipe. It fails if that's too far back.
 pub fn Hub.rewind(edit self, index: Size, unread: Size) {
   proved require index < @seats.size and @seats[index].awaits_restart()
-  claim @spares_others(old self, index)
+  claim @changes_one_seat_or_stops(old self, index)
   claim if @seats[index].status is :active {
     @seats[index].awaits_restart()
       and @seats[index].reader.written_bytes() == 0
@@ -369,10 +372,10 @@ pub fn Hub.rewind(edit self, index: Size, unread: Size) {
       and history.furthest == max(before.furthest, before.next - unread)
       and history.resumes_at(history.first, history.furthest)
   } else {
-    @seats[index].status is :failed(:too_long) and History.rewind returned false
+    @seats[index].status is :failed(:record_too_long) and History.rewind returned false
   }
 
-  if not @seats[index].reader.rewind(unread) { @fail_reader(index, :too_long) }
+  if not @seats[index].reader.rewind(unread) { @fail_reader(index, :record_too_long) }
 }
 
 // Records that a reader's command is being started again.
@@ -395,7 +398,7 @@ pub fn Hub.fail_reader(edit self, index: Size, failure: Failure) {
     and @seats[index].reader.terms == old @seats[index].reader.terms
 
   claim if old @seats[index].status is :active { @seats[index].status == :failed(failure) }
-  claim @spares_others(old self, index)
+  claim @changes_one_seat_or_stops(old self, index)
   claim every other, seat in @seats {
     if seat.status.took_whole_stream() and other != index {
       old @seats[other].status == seat.status
@@ -403,7 +406,7 @@ pub fn Hub.fail_reader(edit self, index: Size, failure: Failure) {
   }
 
   claim identical(@seats[index].reader, old @seats[index].reader)
-    and @keeps_other_readers(old self, index)
+    and @moves_no_other_reader(old self, index)
 
   claim every other, seat in old @seats {
     other == index

@@ -73,7 +73,7 @@ test "a reader that exits with 0 when it has caught up is left for the input to 
   expect hub.statuses() == [:active, :active, :failed(:quit)] and hub.wants_input()
   if each(false, true) {
     hub.end_input()
-    expect hub.is_drained(0) and hub.is_drained(1)
+    expect hub.has_sent_all(0) and hub.has_sent_all(1)
   } else {
     hub.drop_undecided()
     expect hub.statuses() == [:failed(:quit), :failed(:quit), :failed(:quit)]
@@ -135,7 +135,7 @@ test "a last record without a delimiter is sent once the input ends, unless it's
   var hub = hub_of(4, [optional(:skip(none))])
   expect hub.trickle(0, "a\n{last}") == "a\n"
   hub.end_input()
-  expect hub.send(0) == expected and hub.is_drained(0)
+  expect hub.send(0) == expected and hub.has_sent_all(0)
 }
 
 test "a limit on lag skips records that are still in memory" {
@@ -226,9 +226,9 @@ test "once the input has ended, a reader is only restarted if there's something 
   var hub = hub_of(16, [essential(:block).restarting(9, replay)])
   expect hub.offer("one\ntwo") == 7 and hub.send(0) == "one\ntwo"
   hub.end_input()
-  expect hub.crash(0, unread) == (again != "") and not hub.is_drained(0)
+  expect hub.crash(0, unread) == (again != "") and not hub.has_sent_all(0)
   expect hub.send(0) == again
-  expect if again == "" { hub.statuses() == [:failed(:bad_exit)] } else { hub.is_drained(0) }
+  expect if again == "" { hub.statuses() == [:failed(:bad_exit)] } else { hub.has_sent_all(0) }
 }
 
 test "a reader that stalls is restarted whatever it exits with, until it has no restart left" {
@@ -268,7 +268,8 @@ test "a reader fails if it crashes over 1M into a record" {
   var hub = hub_of(2 << 20, [essential(:block).restarting(1)])
   expect hub.offer(record) == record.size and hub.send(0, record.size) == record
   expect not hub.crash(0, unread: 0)
-  expect hub.statuses() == [:failed(:too_long)] and hub.stop == :essential_failed("essential")
+  expect hub.statuses() == [:failed(:record_too_long)]
+    and hub.stop == :essential_failed("essential")
 }
 
 type Small = Int where 1 <= it <= 12
@@ -465,7 +466,7 @@ test "in any order of events, each start resumes at the right record, and nothin
 
   trial.hub.end_input()
   starts.receive(trial.hub.send(0, 1 << 20))
-  expect trial.hub.is_drained(0) and starts.first + starts.latest.size == starts.once.size
+  expect trial.hub.has_sent_all(0) and starts.first + starts.latest.size == starts.once.size
   if choice.kind is :block | :spill { expect starts.once == trial.stream }
   _ = whole_records(trial.stream, starts.once, may_be_cut: false)
 

@@ -13,7 +13,8 @@ pub type Times = Int where 1 <= it <= 1_000_000
 pub type Replay = Int where 0 <= it <= 64 << 20
 pub type StallTime = Duration where it > 0s
 
-// How often a command that crashes is started again, and how many bytes it may have read ahead.
+// How often a command that crashes or stalls is started again, and how many bytes it may have read
+// ahead.
 pub data Restart { times: Times, replay: Replay = 0 }
 
 pub data Terms {

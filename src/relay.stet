@@ -345,7 +345,7 @@ fn Relay.account(self) -> Account {
 
 // Returns whether a reader's shell has just ended.
 fn Relay.reap(edit self, index: Size) -> Bool {
-  claim @hub.spares_others(old @hub, index)
+  claim @hub.changes_one_seat_or_stops(old @hub, index)
 
   // The ending is the one that the system gave, and only a reader that ended early fails here.
   claim if old @jobs[index] is :started(_, :running(_))
@@ -354,7 +354,7 @@ fn Relay.reap(edit self, index: Size) -> Bool {
   }
 
   claim identical(@hub, old @hub)
-    or (ending_of returned some(_) and not (old @hub).is_drained(index))
+    or (ending_of returned some(_) and not (old @hub).has_sent_all(index))
 
   // Exiting with 0 is no fault in a reader that has been sent all that there is so far.
   claim if ending_of returned some(:exited(0))
@@ -410,7 +410,7 @@ fn Relay.start_check(edit self, index: Size) {
 
 // If a reader's check is over, notes what it found.
 fn Relay.end_check(edit self, index: Size) {
-  claim @hub.spares_others(old @hub, index) and @hub.completes_nobody(old @hub)
+  claim @hub.changes_one_seat_or_stops(old @hub, index) and @hub.completes_nobody(old @hub)
   claim Check.poll returned some(:not_empty) or identical(@hub, old @hub)
   claim if @jobs[index] is :started(_, :checked(outcome))
       and old @jobs[index] is not :started(_, :checked(_)) {
@@ -433,13 +433,13 @@ fn Relay.end_check(edit self, index: Size) {
 
 // Gives a reader whose pipe has been checked its result, unless the input has yet to decide that.
 fn Relay.settle(edit self, index: Size) {
-  claim @hub.spares_others(old @hub, index)
+  claim @hub.changes_one_seat_or_stops(old @hub, index)
 
   // A reader is complete just if it was sent all that it's due, read it all and exited with 0.
   claim if old @jobs[index] is :started(_, :checked(outcome))
       and old @hub.seats[index].status is :active {
     (@hub.seats[index].status is :complete)
-      == ((old @hub).is_drained(index)
+      == ((old @hub).has_sent_all(index)
         and outcome is Outcome { ending: some(:exited(0)), unread: some([]) })
   }
 
@@ -460,7 +460,7 @@ fn Relay.settle(edit self, index: Size) {
 
   claim if old @jobs[index] is :started(_, :checked(outcome)) {
     @hub.seats[index].status.took_whole_stream()
-      == ((old @hub).is_drained(index)
+      == ((old @hub).has_sent_all(index)
         and outcome.unread is some([])
         and not @hub.seats[index].awaits_restart())
   }
@@ -488,7 +488,7 @@ fn Relay.settle(edit self, index: Size) {
 
 // Once all that a reader left running has gone, ends its job or has it wait for a new start.
 fn Relay.clear(edit self, index: Size) {
-  claim @hub.spares_others(old @hub, index)
+  claim @hub.changes_one_seat_or_stops(old @hub, index)
   claim identical(@hub, old @hub) or (old @hub.seats[index]).awaits_restart()
   claim if @jobs[index] is :ended(_) {
     old @jobs[index] is :ended(_) or Process.has_gone returned true
@@ -506,7 +506,7 @@ fn Relay.clear(edit self, index: Size) {
     or @jobs[index] is not :waiting(_, _)
     or old @jobs[index] is :waiting(_, _)
   claim @hub.seats[index].status == old @hub.seats[index].status
-    or @hub.seats[index].status is :failed(:too_long)
+    or @hub.seats[index].status is :failed(:record_too_long)
 
   // It only waits once all has gone, so that no two starts run at once. The second counts from
   // then, or from the stall.
@@ -534,7 +534,7 @@ fn Relay.clear(edit self, index: Size) {
 
 // Starts a reader's command again once its wait is over, unless it has failed meanwhile.
 fn Relay.restart(edit self, index: Size) {
-  claim @hub.spares_others(old @hub, index)
+  claim @hub.changes_one_seat_or_stops(old @hub, index)
   claim before Process.start(_, _, _) {
     (old @hub.seats[index]).awaits_restart()
       and old @jobs[index] is :waiting(_, until)
@@ -581,7 +581,7 @@ fn Relay.pump(edit self) {
 fn Relay.feed_and_watch(edit self, index: Size) {
   require index < @jobs.size
   spec allowed = old @hub.seats[index].reader.terms.stall_time
-  claim @hub.spares_others(old @hub, index) and @hub.completes_nobody(old @hub)
+  claim @hub.changes_one_seat_or_stops(old @hub, index) and @hub.completes_nobody(old @hub)
   claim @hub.seats[index].status == old @hub.seats[index].status
     or Net.write_some returned :closed
     or SpillFile.read failed _
@@ -640,7 +640,7 @@ fn Relay.feed_and_watch(edit self, index: Size) {
 // Writes to a reader just once, so that one with a long way to catch up can't starve the rest.
 fn Relay.feed(edit self, index: Size) {
   require index < @jobs.size
-  claim @hub.spares_others(old @hub, index) and @hub.completes_nobody(old @hub)
+  claim @hub.changes_one_seat_or_stops(old @hub, index) and @hub.completes_nobody(old @hub)
 
   // What counts as sent is just what the pipe took, and a reader that refuses it has failed.
   claim Process.write.calls.size <= 1
@@ -663,7 +663,7 @@ fn Relay.feed(edit self, index: Size) {
     or SpillFile.read failed _
 
   // A reader is only shown the end of its input once it has had all that it's due.
-  claim before Process.close_input(_) { last Hub.is_drained(_, index) returned true }
+  claim before Process.close_input(_) { last Hub.has_sent_all(_, index) returned true }
 
   if edit @jobs[index] is :started(process, :running(_)) {
     @hub.refill(index)
@@ -673,7 +673,7 @@ fn Relay.feed(edit self, index: Size) {
       @hub.refill(index)
     }
 
-    if @hub.is_drained(index) { process.close_input() }
+    if @hub.has_sent_all(index) { process.close_input() }
   }
 }
 
@@ -738,7 +738,7 @@ fn Relay.limit_drain(edit self, now: MonotonicTime) -> Bool {
 
   deadline = @drain_deadline else return false
   if now < deadline { return false }
-  for index in 0..@jobs.size { @hub.fail_reader(index, :too_slow) }
+  for index in 0..@jobs.size { @hub.fail_reader(index, :out_of_drain_time) }
   true
 }
 

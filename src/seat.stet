@@ -17,14 +17,14 @@ pub fn Status.took_whole_stream(self) -> Bool { self is :complete | :failed(:bad
 
 pub type Failure =
   | not_started(reason: Text)
-  | quit       // It exited, or closed its input, before it had read all that it was due.
-  | bad_exit   // It read all that it was due, but didn't exit with 0.
-  | unchecked  // There's no telling what it left in its pipe.
-  | too_long   // It crashed or stalled in a record whose beginning is no longer kept.
-  | stalled    // Its pipe took nothing for too long.
+  | quit             // It exited, or closed its input, before it had read all that it was due.
+  | bad_exit         // It read all that it was due, but didn't exit with 0.
+  | unchecked        // There's no telling what it left in its pipe.
+  | record_too_long  // It crashed or stalled in a record whose beginning is no longer kept.
+  | stalled          // Its pipe took nothing for too long.
   | over_allowance
   | disk_failed(reason: Text)
-  | too_slow  // It was still going when the time to drain ran out.
+  | out_of_drain_time  // It was still going when the time for --drain ran out.
   | run_stopped
 
 // Why a reader is down, with its command to be started again. Neither makes the reader fail.
