@@ -40,33 +40,29 @@ pub fn Family.has_gone(self, orphans: Orphans) -> Bool {
 
 pub fn Family.paused_ids(self) -> List<Int> { @paused.map(member => member.pid) }
 
-// Like `bring_to_rest`, but finding none doesn't count, since they may only be hidden.
+// Sends SIGSTOP to the processes that it can find, and returns whether all of them have come to
+// rest. Until then they may start others, so call it again. Finding none doesn't count, since they
+// may only be hidden.
 pub fn Family.pause(edit self, orphans: Orphans) -> Bool {
   // It only says yes if it has paused some process, and every one that it met was at rest.
   claim if succeeds and result {
     not @paused_ids().is_empty() and Family.pause_one never returned false
   }
 
-  @bring_to_rest(orphans) and not @paused.is_empty()
-}
-
-// Sends SIGSTOP to the processes that it can find, and returns whether all of them have come to
-// rest. Until then they may start others, so call it again.
-fn Family.bring_to_rest(edit self, orphans: Orphans) -> Bool {
-  claim if succeeds and result { Family.pause_one never returned false }
-
   // The eldest are listed again afterwards, since a process that exited may have left orphans.
-  if @is_orphaned {
+  is_at_rest = if @is_orphaned {
     eldest = orphans.last_seen_in(@sessions) else return false
-    if eldest.is_empty() { return true }
+    if eldest.is_empty() { return not @paused.is_empty() }
     @signal_group(:stop)
-    return @pause_from(eldest) and orphans.now_in(@sessions) == eldest
+    @pause_from(eldest) and orphans.now_in(@sessions) == eldest
+  } else {
+    if @tracker is none { @tracker = @find_tracker() }
+    tracker = @tracker else return false
+    eldest = children_of(tracker)
+    @pause_from(eldest) and children_of(tracker) == eldest
   }
 
-  if @tracker is none { @tracker = @find_tracker() }
-  tracker = @tracker else return false
-  eldest = children_of(tracker)
-  @pause_from(eldest) and children_of(tracker) == eldest
+  is_at_rest and not @paused.is_empty()
 }
 
 // Returns whether these processes and their descendants are all at rest.
