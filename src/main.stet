@@ -13,7 +13,7 @@ import ./backlog { Backlog }
 import ./descriptors
 import ./options { Invalid, Options }
 import ./process
-import ./relay { Request }
+import ./relay
 import ./report
 import ./report_file
 import ./spool { Spool }

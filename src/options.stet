@@ -1,8 +1,7 @@
 // The command line.
 import cli
 import settings
-import ./policy { Policy, Replay, Restart, StallTime, Terms, Times, parse_size }
-import ./relay { Request }
+import ./policy { Policy, Replay, Request, Restart, StallTime, Terms, Times, parse_size }
 import ./ring { Capacity }
 
 // Copies standard input to several commands, each with its own policy for falling behind.

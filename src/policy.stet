@@ -25,6 +25,9 @@ pub data Terms {
   stall_time: StallTime? = none,  // How long its pipe may refuse what there is to write.
 }
 
+// A reader as the user asked for it. Its command is a line for the shell.
+pub data Request { terms: Terms, command: Text }
+
 // Reads "block", "spill=SIZE", "skip" or "skip=SIZE".
 pub fn Policy.parse(text: Str) -> Policy? {
   match text.cut('=') {

@@ -9,15 +9,12 @@ import ./ending { Ending, ending_of }
 import ./hub { Hub, Stop }
 import ./notices { Notices }
 import ./orphans { Orphans, look_interval, reap_interval }
-import ./policy { Terms }
+import ./policy { Request }
 import ./process { Process, StartFailure }
 import ./reader { batch_bytes }
 import ./seat { Seat }
 import ./spill_file { SpillFile }
 import ./witness { Check }
-
-// A reader as the user asked for it. Its command is a line for the shell.
-pub data Request { terms: Terms, command: Text }
 
 // How long a reader waits for its new start: from a stall, or once all that a crash left running
 // has gone.
