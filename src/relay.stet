@@ -5,7 +5,9 @@ import tasks
 import unix { ProcessControl }
 import ./account { Account, Outcome }
 import ./backlog { Backlog }
+import ./drain { Drain }
 import ./ending { Ending, ending_of }
+import ./events { wait_for_any }
 import ./hub { Hub, Stop }
 import ./notices { Notices }
 import ./orphans { Orphans, look_interval, reap_interval }
@@ -50,8 +52,7 @@ type Relay {
   inbox: List<u8> = [],
   admitted: Size = 0,
   has_waited: Bool = false,
-  drain_time: Duration?,
-  drain_deadline: MonotonicTime? = none,
+  drain: Drain,
   orphans: Orphans,
   notices: Notices = Notices.new(),
 }
@@ -110,8 +111,8 @@ type Relay {
     }
   }
 
-  // The time to drain only runs if the user gave one, and only for optional readers.
-  claim if @drain_deadline is not none { @drain_time is not none and @hub.is_draining() }
+  // The time to drain only runs for optional readers.
+  claim if @drain.deadline is not none { @hub.is_draining() }
   claim @admitted <= @inbox.size and if @hub.backlog.has_ended { @admitted == @inbox.size }
   claim every method { @hub.comes_after(old @hub) }
 
@@ -208,7 +209,8 @@ fn Relay.start(requests: [Request], take backlog: Backlog, drain_time: Duration?
     jobs.push(start_job(edit hub, index, request.command))
   }
 
-  Relay { hub, commands: requests.map(request => request.command), jobs, drain_time, orphans }
+  commands = requests.map(request => request.command)
+  Relay { hub, commands, jobs, drain: Drain.new(drain_time), orphans }
 }
 
 fn start_job(edit hub: Hub, index: Size, command: Str) -> Job {
@@ -693,7 +695,7 @@ fn Relay.cut_off_failed(edit self) {
   }
 
   now = Clock.monotonic()
-  is_overdue = @limit_drain(now)
+  is_overdue = @drain.enforce(edit @hub, now)
   for index, edit job in @jobs {
     :started(process, phase) = edit job else continue
     is_due = match phase {
@@ -704,39 +706,6 @@ fn Relay.cut_off_failed(edit self) {
 
     if is_due { process.cut_off(@orphans, now) }
   }
-}
-
-// Returns whether the time to drain has run out, and if so gives up on the readers that are left.
-fn Relay.limit_drain(edit self, now: MonotonicTime) -> Bool {
-  claim @hub.stop == old @hub.stop and @hub.backlog.has_same_stream(old @hub.backlog)
-  claim every index, seat in old @hub.seats {
-    if seat.reader.terms.is_essential { @hub.seats[index].status == seat.status }
-  }
-
-  claim @drain_deadline == old @drain_deadline
-    or (old @drain_deadline is none and @drain_time is some(time) and @drain_deadline == now + time)
-  claim result == (@drain_deadline is some(deadline) and now >= deadline)
-  claim if result {
-    (old @hub).is_draining() and every seat in @hub.seats { seat.status is not :active }
-  } else {
-    identical(@hub, old @hub)
-  }
-
-  // The time runs whenever there's no input and no essential reader left to wait for.
-  claim if @drain_time is not none and @drain_deadline is none {
-    any seat in @hub.seats {
-      seat.status is :active and (seat.reader.terms.is_essential or not @hub.backlog.has_ended)
-    }
-  }
-
-  if @drain_deadline is none and @hub.is_draining() and @drain_time is some(time) {
-    @drain_deadline = now + time
-  }
-
-  deadline = @drain_deadline else return false
-  if now < deadline { return false }
-  for index in 0..@jobs.size { @hub.fail_reader(index, :out_of_drain_time) }
-  true
 }
 
 // Waits until a pipe has room, a command ends, a deadline passes or input arrives.
@@ -767,7 +736,7 @@ fn Relay.wait(edit self) {
   for index, job in @jobs {
     if job is :waiting(_, until) {
       due = if @hub.seats[index].status is :active { until } else { now }
-      timeout = min(timeout, min(due, @drain_deadline else due) - now)
+      timeout = min(timeout, min(due, @drain.deadline else due) - now)
     }
 
     :started(process, phase) = job else continue
@@ -779,7 +748,7 @@ fn Relay.wait(edit self) {
       }
     }
 
-    if process.deadline(@drain_deadline, now) is some(deadline) {
+    if process.deadline(@drain.deadline, now) is some(deadline) {
       timeout = min(timeout, deadline - now)
     }
   }
@@ -797,30 +766,4 @@ fn Relay.wait(edit self) {
     :malformed => @hub.stop_run(:input_failed("the read broke"))
     :timed_out | :canceled => {}
   }
-}
-
-fn wait_for_any(awaited: [exec.Awaited], timeout: Duration) {
-  tasks.limit_waits(timeout, () => {
-    match Exec.wait_for_any(awaited) {
-      :ready(indexes) => if not indexes.all(index => is_false_alarm(awaited[index])) { return }
-      :unknown => {}
-      else => return
-    }
-
-    // The system can't wait for all of these at once, so each gets a task.
-    tasks.each_index(awaited.size, index => {
-      match awaited[index] {
-        :child(child) => _ = Exec.wait_without_reaping(child)
-        :readable(pipe) => _ = Net.wait_for_any([pipe], [])
-        :writable(pipe) => _ = Net.wait_for_any([], [pipe])
-      }
-
-      tasks.cancel_siblings()
-    })
-  })
-}
-
-// A command that has ever been paused is reported as ready from then on.
-fn is_false_alarm(ready: exec.Awaited) -> Bool {
-  ready is :child(child) and not Exec.has_ended(child)
 }
