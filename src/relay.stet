@@ -1,4 +1,6 @@
 // The event loop, which moves bytes from standard input through the hub to the readers' commands.
+part relay/jobs, relay/feeding, relay/stall_clock, relay/exits
+
 import exec
 import net
 import tasks
@@ -17,32 +19,6 @@ import ./reader { batch_bytes }
 import ./seat { Seat }
 import ./spill_file { SpillFile }
 import ./witness { Check }
-
-// How long a reader waits for its new start: from a stall, or once all that a crash left running
-// has gone.
-const restart_delay = 1s
-
-type Job =
-  | started(Process, Phase)
-  | waiting(ending: Ending, until: MonotonicTime)  // It's to be started again.
-  | ended(Outcome)
-
-type Phase =
-  // For a reader that can stall, it has the time since which its pipe has taken none of the bytes
-  // that there are to write.
-  | running(stuck_since: MonotonicTime?)
-  // The shell has ended. What it left running is cut off if the reader has failed or is to be
-  // restarted.
-  | exited(Ending)
-  | checking(Check)
-  | checked(Outcome)  // It stays so for as long as the input has yet to decide.
-  // What it left running is cut off, since it may not have had the whole stream, or is to be
-  // restarted.
-  | clearing(Outcome)
-
-spec fn Job.stuck_since(self) -> MonotonicTime? {
-  if self is :started(_, :running(since)) { since } else { none }
-}
 
 type Relay {
   hub: Hub,
@@ -118,20 +94,6 @@ type Relay {
 
 // All that has been read from the input.
 spec fn Relay.input(self) -> [u8] { @hub.backlog.memory.stream + @inbox[@admitted..] }
-
-spec fn Relay.sent_to(self, index: Int) -> [u8] { @hub.seats[index].reader.written() }
-
-// Whether a reader's pipe has been stuck for all of its time to stall.
-spec fn Relay.is_out_of_time(self, index: Int, now: MonotonicTime) -> Bool {
-  @jobs[index].stuck_since() is some(since)
-    and @hub.seats[index].reader.terms.stall_time is some(time)
-    and now - since >= time
-}
-
-// Whether a start that ended like this crashed, or had stalled.
-spec fn may_restart(seat: Seat, ending: Ending) -> Bool {
-  ending != :exited(0) or seat.setback is some(:stall(_))
-}
 
 // Whether a stop that's blamed on the input or a signal really came from there.
 spec fn is_founded(stop: Stop?) -> Bool {
@@ -213,51 +175,7 @@ fn Relay.start(requests: [Request], take backlog: Backlog, drain_time: Duration?
   Relay { hub, commands, jobs, drain: Drain.new(drain_time), orphans }
 }
 
-fn start_job(edit hub: Hub, index: Size, command: Str) -> Job {
-  proved require index < hub.seats.size and hub.seats[index].reader.written_bytes() == 0
-
-  // Each start has the whole time to stall.
-  claim result is :started(_, :running(none)) | :ended(_)
-
-  terms = hub.seats[index].reader.terms
-
-  // An optional reader that blocks would hold everyone up if it closed its input unnoticed.
-  notices_close = terms.policy is :block and not terms.is_essential
-  process = Process.start(
-    command,
-    notices_close,
-    variables_for(hub.seats[index]),
-  ) catch StartFailure(failure) {
-    hub.fail_reader(index, :not_started(failure.reason))
-    return :ended(Outcome {})
-  }
-
-  :started(process, :running(none))
-}
-
-// Returns what a new start is told in its environment.
-fn variables_for(seat: Seat) -> List<exec.EnvVar> {
-  proved require seat.reader.written_bytes() == 0
-
-  if seat.reader.terms.restart is none { return [] }
-  first_record = if seat.reader.terms.policy is :skip(_) {
-    exec.unset("FANOUT_FIRST_RECORD")
-  } else {
-    exec.any_env("FANOUT_FIRST_RECORD", "{seat.reader.records_before_start() + 1}")
-  }
-
-  [exec.any_env("FANOUT_RESTARTS", "{seat.restarts}"), first_record]
-}
-
 fn Relay.is_done(self) -> Bool { @jobs.all(job => job is :ended(_)) }
-
-// Whether a reader has exited and read all that it was sent, so that only the input can tell if
-// it's complete. What it left running runs on meanwhile, and isn't shown an end of input.
-fn Relay.awaits_input(self, index: Size) -> Bool {
-  @jobs[index] is :started(_, :checked(Outcome { unread: some([]), .. }))
-    and @hub.seats[index].is_undecided()
-    and not @hub.backlog.has_ended
-}
 
 // A signal cancels this task, but only when it lets the others run.
 fn is_interrupted() -> Bool { not tasks.yield_now() }
@@ -340,372 +258,6 @@ fn Relay.account(self) -> Account {
   })
 
   Account.of(@hub, outcomes)
-}
-
-// Returns whether a reader's shell has just ended.
-fn Relay.reap(edit self, index: Size) -> Bool {
-  claim @hub.changes_one_seat_or_stops(old @hub, index)
-
-  // The ending is the one that the system gave, and only a reader that ended early fails here.
-  claim if old @jobs[index] is :started(_, :running(_))
-      and @jobs[index] is :started(_, :exited(noted)) {
-    any ending_of returned ending { ending == noted }
-  }
-
-  claim identical(@hub, old @hub)
-    or (ending_of returned some(_) and not (old @hub).has_sent_all(index))
-
-  // Exiting with 0 is no fault in a reader that has been sent all that there is so far.
-  claim if ending_of returned some(:exited(0))
-      and (old @hub.seats[index]).is_up()
-      and (old @hub.seats[index].reader).has_had_all(@hub.backlog.memory.stream) {
-    @hub.seats[index].is_up() and @hub.stop == old @hub.stop
-  }
-
-  :started(process, phase) = edit @jobs[index] else return false
-  if phase is not :running(_) { return false }
-
-  // A restart depends on whether the input has ended, which only the first wait can tell.
-  if not @has_waited and @hub.seats[index].has_restarts_left() { return false }
-  ending = process.reap(Clock.monotonic()) else return false
-  phase = :exited(ending)
-  @hub.note_exit(index, ending == :exited(0))
-  true
-}
-
-// An older look would miss what a shell has only just left behind.
-fn Relay.look_at_orphans(edit self, has_new_exit: Bool) {
-  var is_awaited = false
-  for index, job in @jobs {
-    :started(_, phase) = job else continue
-    if phase is not :running(_) and not @awaits_input(index) { is_awaited = true }
-  }
-
-  interval = if is_awaited { look_interval } else { reap_interval }
-  now = Clock.monotonic()
-  if has_new_exit or now >= @orphans.looked_at + interval { @orphans.look(now) }
-}
-
-// Starts to check what a reader left in its pipe.
-fn Relay.start_check(edit self, index: Size) {
-  claim identical(@hub, old @hub)
-
-  // The input of a reader that has failed or is down stays open until its commands have gone. If it
-  // had already been closed, it's enough that they're paused.
-  claim before Process.start_check(process, ending, _, _, _) {
-    old @jobs[index] is :started(_, :exited(noted))
-      and ending == noted
-      and ((old @hub.seats[index]).is_up() or process.is_gone() or process.is_paused_at_end())
-  }
-
-  :started(process, phase) = edit @jobs[index] else return
-  :exited(ending) = phase else return
-  now = Clock.monotonic()
-  written = @hub.seats[index].reader.written_bytes()
-  if @hub.seats[index].is_up() or process.has_gone(@orphans, now) or process.is_paused_at_end() {
-    phase = :checking(process.start_check(ending, written, @orphans, now))
-  }
-}
-
-// If a reader's check is over, notes what it found.
-fn Relay.end_check(edit self, index: Size) {
-  claim @hub.changes_one_seat_or_stops(old @hub, index) and @hub.completes_nobody(old @hub)
-  claim Check.poll returned some(:not_empty) or identical(@hub, old @hub)
-  claim if @jobs[index] is :started(_, :checked(outcome))
-      and old @jobs[index] is not :started(_, :checked(_)) {
-    any Check.poll returned some(:counted(found)) { found == outcome }
-  }
-
-  :started(process, phase) = edit @jobs[index] else return
-  :checking(check) = edit phase else return
-  ending = check.ending
-  match check.poll(process.witness, Clock.monotonic()) {
-    some(:counted(outcome)) => phase = :checked(outcome)
-    // That's counted by a second check, during the cut-off.
-    some(:not_empty) => {
-      @hub.finish(index, ending == :exited(0), left_unread: true)
-      phase = :exited(ending)
-    }
-    none => {}
-  }
-}
-
-// Gives a reader whose pipe has been checked its result, unless the input has yet to decide that.
-fn Relay.settle(edit self, index: Size) {
-  claim @hub.changes_one_seat_or_stops(old @hub, index)
-
-  // A reader is complete just if it was sent all that it's due, read it all and exited with 0.
-  claim if old @jobs[index] is :started(_, :checked(outcome))
-      and old @hub.seats[index].status is :active {
-    (@hub.seats[index].status is :complete)
-      == ((old @hub).has_sent_all(index)
-        and outcome is Outcome { ending: some(:exited(0)), unread: some([]) })
-  }
-
-  // It doesn't matter how long after such an exit the input ends.
-  claim if old @jobs[index]
-        is :started(_, :checked(Outcome { ending: some(:exited(0)), unread: some([]) }))
-      and (old @hub.seats[index]).is_undecided() {
-    @hub.seats[index].status == if @hub.backlog.has_ended { :complete } else { :active }
-  }
-
-  claim old @jobs[index] is :started(_, :checked(_)) or identical(@hub, old @hub)
-
-  // Only a reader that took the whole stream keeps what it left running, and it always does, unless
-  // a replay has it restarted.
-  claim if old @jobs[index] is not :ended(_) {
-    (@jobs[index] is :ended(_)) == @hub.seats[index].status.took_whole_stream()
-  }
-
-  claim if old @jobs[index] is :started(_, :checked(outcome)) {
-    @hub.seats[index].status.took_whole_stream()
-      == ((old @hub).has_sent_all(index)
-        and outcome.unread is some([])
-        and not @hub.seats[index].awaits_restart())
-  }
-
-  // What's kept has never been through any step of a cut-off.
-  claim if @jobs[index] is :ended(_) and old @jobs[index] is :started(process, _) {
-    process.is_left_alone()
-  }
-
-  if @awaits_input(index) { return }
-  :started(_, phase) = edit @jobs[index] else return
-  :checked(outcome) = phase else return
-  if outcome.unread is some(unread) {
-    @hub.finish(index, outcome.ending == :exited(0), left_unread: not unread.is_empty())
-  } else {
-    @hub.fail_reader(index, :unchecked)
-  }
-
-  if @hub.seats[index].status.took_whole_stream() {
-    @jobs[index] = :ended(copy outcome)
-  } else {
-    phase = :clearing(copy outcome)
-  }
-}
-
-// Once all that a reader left running has gone, ends its job or has it wait for a new start.
-fn Relay.clear(edit self, index: Size) {
-  claim @hub.changes_one_seat_or_stops(old @hub, index)
-  claim identical(@hub, old @hub) or (old @hub.seats[index]).awaits_restart()
-  claim if @jobs[index] is :ended(_) {
-    old @jobs[index] is :ended(_) or Process.has_gone returned true
-  }
-
-  // A reader goes back by just what was found in its pipe, and only fails if it can't.
-  claim before Hub.rewind(_, reader, count) {
-    reader == index
-      and old @jobs[index] is :started(_, :clearing(outcome))
-      and outcome.unread?.size == count
-      and Process.has_gone returned true
-  }
-
-  claim Hub.rewind called
-    or @jobs[index] is not :waiting(_, _)
-    or old @jobs[index] is :waiting(_, _)
-  claim @hub.seats[index].status == old @hub.seats[index].status
-    or @hub.seats[index].status is :failed(:record_too_long)
-
-  // It only waits once all has gone, so that no two starts run at once. The second counts from
-  // then, or from the stall.
-  claim if @jobs[index] is :waiting(_, until) and old @jobs[index] is not :waiting(_, _) {
-    any Process.has_gone(_, _, now) returned true {
-      until == if old @hub.seats[index].setback is some(:stall(at)) { at + 1s } else { now + 1s }
-    }
-  }
-
-  :started(process, phase) = edit @jobs[index] else return
-  :clearing(outcome) = phase else return
-  now = Clock.monotonic()
-  if not process.has_gone(@orphans, now) { return }
-  if @hub.seats[index].awaits_restart() and outcome.unread is some(unread) {
-    @hub.rewind(index, unread.size)
-  }
-
-  @jobs[index] = if @hub.seats[index].awaits_restart() and outcome.ending is some(ending) {
-    wait_from = if @hub.seats[index].setback is some(:stall(at)) { at } else { now }
-    :waiting(ending, wait_from + restart_delay)
-  } else {
-    :ended(copy outcome)
-  }
-}
-
-// Starts a reader's command again once its wait is over, unless it has failed meanwhile.
-fn Relay.restart(edit self, index: Size) {
-  claim @hub.changes_one_seat_or_stops(old @hub, index)
-  claim before Process.start(_, _, _) {
-    (old @hub.seats[index]).awaits_restart()
-      and old @jobs[index] is :waiting(_, until)
-      and any Clock.monotonic returned now { now >= until }
-  }
-
-  // Every start is counted, and a reader only fails here if its command can't be started.
-  claim @hub.seats[index].status == old @hub.seats[index].status or Process.start failed _
-  claim Process.start.calls.size == @hub.seats[index].restarts - old @hub.seats[index].restarts
-
-  :waiting(ending, until) = @jobs[index] else return
-  if not @hub.seats[index].awaits_restart() {
-    @jobs[index] = :ended(Outcome { ending })
-  } else if Clock.monotonic() >= until {
-    if @hub.seats[index].setback is some(:crash) { @notices.add_crash(@hub.seats[index], ending) }
-    @hub.mark_restarted(index)
-    @jobs[index] = start_job(edit @hub, index, @commands[index])
-  }
-}
-
-// Feeds the readers and admits input, until the inbox is empty or a reader holds it up.
-fn Relay.pump(edit self) {
-  claim @hub.stop == old @hub.stop or @hub.stop is some(:essential_failed(_))
-  claim @admitted == @inbox.size or @hub.is_held_up()
-
-  // A reader that has exited is only taken to have quit if another byte has come.
-  claim before Hub.drop_undecided(_) { old @admitted < old @inbox.size }
-  claim @input() == (old self).input() and @hub.backlog.has_ended == old @hub.backlog.has_ended
-
-  loop {
-    invariant old @admitted <= @admitted and @inbox == old @inbox
-
-    for index in 0..@jobs.size { @feed_and_watch(index) }
-    if @admitted == @inbox.size { return }
-    @hub.drop_undecided()
-    count = @hub.admit(@inbox[@admitted..])
-    if count == 0 { return }
-    @admitted += count
-  }
-}
-
-// Feeds a reader, and gives up on it if it has stalled. Only a write that's refused after the time
-// is up shows that, since this program may itself have been kept from writing.
-fn Relay.feed_and_watch(edit self, index: Size) {
-  require index < @jobs.size
-  spec allowed = old @hub.seats[index].reader.terms.stall_time
-  claim @hub.changes_one_seat_or_stops(old @hub, index) and @hub.completes_nobody(old @hub)
-  claim @hub.seats[index].status == old @hub.seats[index].status
-    or Net.write_some returned :closed
-    or SpillFile.read failed _
-    or Hub.stall called
-
-  // The clock is read once before the write, and at most once after it.
-  claim before Process.write(_, _) { allowed is none or Clock.monotonic.calls.size == 1 }
-  claim Clock.monotonic.calls.size <= 2
-
-  // A reader only stalls if its time was up before a write, and its pipe took none of that.
-  claim before Hub.stall(_, reader, at) {
-    reader == index
-      and Process.write returned some(0)
-      and Clock.monotonic.calls.size == 1
-      and Clock.monotonic returned at
-      and (old self).is_out_of_time(index, at)
-  }
-
-  // It then always does.
-  claim if Process.write returned some(0) and @hub.seats[index].is_up() {
-    every Clock.monotonic returned now { not (old self).is_out_of_time(index, now) }
-  }
-
-  // The time runs just while there's something to write, and starts afresh if the pipe takes any.
-  claim if allowed is not none
-      and @hub.seats[index].is_up()
-      and @jobs[index] is :started(_, :running(noted)) {
-    (noted is none) == @hub.pending(index).is_empty()
-      and if noted is some(since) {
-        if (old @jobs[index]).stuck_since() is some(earlier)
-            and @sent_to(index) == (old self).sent_to(index) {
-          since == earlier
-        } else {
-          Clock.monotonic.calls.size == 2 and last Clock.monotonic returned since
-        }
-      }
-  }
-
-  stall_time = @hub.seats[index].reader.terms.stall_time else return @feed(index)
-  written = @hub.seats[index].reader.written_bytes()
-  tried_at = Clock.monotonic()
-  @feed(index)
-
-  :started(_, :running(stuck_since)) = edit @jobs[index] else return
-  if @hub.pending(index).is_empty() {
-    stuck_since = none
-  } else if stuck_since is some(since) and @hub.seats[index].reader.written_bytes() == written {
-    if tried_at - since < stall_time { return }
-    @hub.stall(index, tried_at)
-    if @hub.seats[index].awaits_restart() { @notices.add_stall(@hub.seats[index]) }
-  } else {
-    stuck_since = Clock.monotonic()
-  }
-}
-
-// Writes to a reader just once, so that one with a long way to catch up can't starve the rest.
-fn Relay.feed(edit self, index: Size) {
-  require index < @jobs.size
-  claim @hub.changes_one_seat_or_stops(old @hub, index) and @hub.completes_nobody(old @hub)
-
-  // What counts as sent is just what the pipe took, and a reader that refuses it has failed.
-  claim Process.write.calls.size <= 1
-  claim Process.write called or @sent_to(index) == (old self).sent_to(index)
-  claim every Process.write(_, bytes) returned taken {
-    @sent_to(index) == (old self).sent_to(index) + bytes[..taken else 0]
-      and (taken is not none or @hub.seats[index].status is not :active)
-  }
-
-  // What the pipe refuses is still there to write, and the time to stall is left as it was.
-  claim if Process.write returned some(0) and @hub.seats[index].is_up() {
-    @jobs[index] is :started(_, :running(_)) and not @hub.pending(index).is_empty()
-  }
-
-  claim @jobs[index].stuck_since() == (old @jobs[index]).stuck_since()
-
-  // It only fails here if it has closed its input, or its bytes can't be read back.
-  claim @hub.seats[index].status == old @hub.seats[index].status
-    or Net.write_some returned :closed
-    or SpillFile.read failed _
-
-  // A reader is only shown the end of its input once it has had all that it's due.
-  claim before Process.close_input(_) { last Hub.has_sent_all(_, index) returned true }
-
-  if edit @jobs[index] is :started(process, :running(_)) {
-    @hub.refill(index)
-    if not @hub.pending(index).is_empty() {
-      count = process.write(@hub.pending(index)) else return @hub.fail_reader(index, :quit)
-      @hub.mark_sent(index, count)
-      @hub.refill(index)
-    }
-
-    if @hub.has_sent_all(index) { process.close_input() }
-  }
-}
-
-fn Relay.cut_off_failed(edit self) {
-  claim @hub.stop == old @hub.stop and @hub.backlog.has_same_stream(old @hub.backlog)
-  claim identical(@hub, old @hub) or (old @hub).is_draining()
-  claim every index, job in @jobs {
-    if @hub.must_cut_off(index) and job is :started(process, :running(_)) {
-      not process.is_left_alone()
-    }
-  }
-
-  // If a reader has failed or is down, what its shell has left running is cut off, though not in
-  // the middle of a check.
-  claim every index, job in @jobs {
-    if not @hub.seats[index].is_up()
-        and job is :started(process, :exited(_) | :checked(_) | :clearing(_)) {
-      not process.is_left_alone()
-    }
-  }
-
-  now = Clock.monotonic()
-  is_overdue = @drain.enforce(edit @hub, now)
-  for index, edit job in @jobs {
-    :started(process, phase) = edit job else continue
-    is_due = match phase {
-      :running(_) => is_overdue or @hub.must_cut_off(index)
-      :exited(_) | :checked(_) | :clearing(_) => not @hub.seats[index].is_up()
-      :checking(_) => false  // A keeper would hold the pipe that the check is reading to its end.
-    }
-
-    if is_due { process.cut_off(@orphans, now) }
-  }
 }
 
 // Waits until a pipe has room, a command ends, a deadline passes or input arrives.

@@ -1,0 +1,231 @@
+// What follows the exit of a reader's shell.
+part of relay
+
+// How long a reader waits for its new start: from a stall, or once all that a crash left running
+// has gone.
+const restart_delay = 1s
+
+// Whether a start that ended like this crashed, or had stalled.
+spec fn may_restart(seat: Seat, ending: Ending) -> Bool {
+  ending != :exited(0) or seat.setback is some(:stall(_))
+}
+
+// Whether a reader has exited and read all that it was sent, so that only the input can tell if
+// it's complete. What it left running runs on meanwhile, and isn't shown an end of input.
+fn Relay.awaits_input(self, index: Size) -> Bool {
+  @jobs[index] is :started(_, :checked(Outcome { unread: some([]), .. }))
+    and @hub.seats[index].is_undecided()
+    and not @hub.backlog.has_ended
+}
+
+// Returns whether a reader's shell has just ended.
+fn Relay.reap(edit self, index: Size) -> Bool {
+  claim @hub.changes_one_seat_or_stops(old @hub, index)
+
+  // The ending is the one that the system gave, and only a reader that ended early fails here.
+  claim if old @jobs[index] is :started(_, :running(_))
+      and @jobs[index] is :started(_, :exited(noted)) {
+    any ending_of returned ending { ending == noted }
+  }
+
+  claim identical(@hub, old @hub)
+    or (ending_of returned some(_) and not (old @hub).has_sent_all(index))
+
+  // Exiting with 0 is no fault in a reader that has been sent all that there is so far.
+  claim if ending_of returned some(:exited(0))
+      and (old @hub.seats[index]).is_up()
+      and (old @hub.seats[index].reader).has_had_all(@hub.backlog.memory.stream) {
+    @hub.seats[index].is_up() and @hub.stop == old @hub.stop
+  }
+
+  :started(process, phase) = edit @jobs[index] else return false
+  if phase is not :running(_) { return false }
+
+  // A restart depends on whether the input has ended, which only the first wait can tell.
+  if not @has_waited and @hub.seats[index].has_restarts_left() { return false }
+  ending = process.reap(Clock.monotonic()) else return false
+  phase = :exited(ending)
+  @hub.note_exit(index, ending == :exited(0))
+  true
+}
+
+// An older look would miss what a shell has only just left behind.
+fn Relay.look_at_orphans(edit self, has_new_exit: Bool) {
+  var is_awaited = false
+  for index, job in @jobs {
+    :started(_, phase) = job else continue
+    if phase is not :running(_) and not @awaits_input(index) { is_awaited = true }
+  }
+
+  interval = if is_awaited { look_interval } else { reap_interval }
+  now = Clock.monotonic()
+  if has_new_exit or now >= @orphans.looked_at + interval { @orphans.look(now) }
+}
+
+// Starts to check what a reader left in its pipe.
+fn Relay.start_check(edit self, index: Size) {
+  claim identical(@hub, old @hub)
+
+  // The input of a reader that has failed or is down stays open until its commands have gone. If it
+  // had already been closed, it's enough that they're paused.
+  claim before Process.start_check(process, ending, _, _, _) {
+    old @jobs[index] is :started(_, :exited(noted))
+      and ending == noted
+      and ((old @hub.seats[index]).is_up() or process.is_gone() or process.is_paused_at_end())
+  }
+
+  :started(process, phase) = edit @jobs[index] else return
+  :exited(ending) = phase else return
+  now = Clock.monotonic()
+  written = @hub.seats[index].reader.written_bytes()
+  if @hub.seats[index].is_up() or process.has_gone(@orphans, now) or process.is_paused_at_end() {
+    phase = :checking(process.start_check(ending, written, @orphans, now))
+  }
+}
+
+// If a reader's check is over, notes what it found.
+fn Relay.end_check(edit self, index: Size) {
+  claim @hub.changes_one_seat_or_stops(old @hub, index) and @hub.completes_nobody(old @hub)
+  claim Check.poll returned some(:not_empty) or identical(@hub, old @hub)
+  claim if @jobs[index] is :started(_, :checked(outcome))
+      and old @jobs[index] is not :started(_, :checked(_)) {
+    any Check.poll returned some(:counted(found)) { found == outcome }
+  }
+
+  :started(process, phase) = edit @jobs[index] else return
+  :checking(check) = edit phase else return
+  ending = check.ending
+  match check.poll(process.witness, Clock.monotonic()) {
+    some(:counted(outcome)) => phase = :checked(outcome)
+    // That's counted by a second check, during the cut-off.
+    some(:not_empty) => {
+      @hub.finish(index, ending == :exited(0), left_unread: true)
+      phase = :exited(ending)
+    }
+    none => {}
+  }
+}
+
+// Gives a reader whose pipe has been checked its result, unless the input has yet to decide that.
+fn Relay.settle(edit self, index: Size) {
+  claim @hub.changes_one_seat_or_stops(old @hub, index)
+
+  // A reader is complete just if it was sent all that it's due, read it all and exited with 0.
+  claim if old @jobs[index] is :started(_, :checked(outcome))
+      and old @hub.seats[index].status is :active {
+    (@hub.seats[index].status is :complete)
+      == ((old @hub).has_sent_all(index)
+        and outcome is Outcome { ending: some(:exited(0)), unread: some([]) })
+  }
+
+  // It doesn't matter how long after such an exit the input ends.
+  claim if old @jobs[index]
+        is :started(_, :checked(Outcome { ending: some(:exited(0)), unread: some([]) }))
+      and (old @hub.seats[index]).is_undecided() {
+    @hub.seats[index].status == if @hub.backlog.has_ended { :complete } else { :active }
+  }
+
+  claim old @jobs[index] is :started(_, :checked(_)) or identical(@hub, old @hub)
+
+  // Only a reader that took the whole stream keeps what it left running, and it always does, unless
+  // a replay has it restarted.
+  claim if old @jobs[index] is not :ended(_) {
+    (@jobs[index] is :ended(_)) == @hub.seats[index].status.took_whole_stream()
+  }
+
+  claim if old @jobs[index] is :started(_, :checked(outcome)) {
+    @hub.seats[index].status.took_whole_stream()
+      == ((old @hub).has_sent_all(index)
+        and outcome.unread is some([])
+        and not @hub.seats[index].awaits_restart())
+  }
+
+  // What's kept has never been through any step of a cut-off.
+  claim if @jobs[index] is :ended(_) and old @jobs[index] is :started(process, _) {
+    process.is_left_alone()
+  }
+
+  if @awaits_input(index) { return }
+  :started(_, phase) = edit @jobs[index] else return
+  :checked(outcome) = phase else return
+  if outcome.unread is some(unread) {
+    @hub.finish(index, outcome.ending == :exited(0), left_unread: not unread.is_empty())
+  } else {
+    @hub.fail_reader(index, :unchecked)
+  }
+
+  if @hub.seats[index].status.took_whole_stream() {
+    @jobs[index] = :ended(copy outcome)
+  } else {
+    phase = :clearing(copy outcome)
+  }
+}
+
+// Once all that a reader left running has gone, ends its job or has it wait for a new start.
+fn Relay.clear(edit self, index: Size) {
+  claim @hub.changes_one_seat_or_stops(old @hub, index)
+  claim identical(@hub, old @hub) or (old @hub.seats[index]).awaits_restart()
+  claim if @jobs[index] is :ended(_) {
+    old @jobs[index] is :ended(_) or Process.has_gone returned true
+  }
+
+  // A reader goes back by just what was found in its pipe, and only fails if it can't.
+  claim before Hub.rewind(_, reader, count) {
+    reader == index
+      and old @jobs[index] is :started(_, :clearing(outcome))
+      and outcome.unread?.size == count
+      and Process.has_gone returned true
+  }
+
+  claim Hub.rewind called
+    or @jobs[index] is not :waiting(_, _)
+    or old @jobs[index] is :waiting(_, _)
+  claim @hub.seats[index].status == old @hub.seats[index].status
+    or @hub.seats[index].status is :failed(:record_too_long)
+
+  // It only waits once all has gone, so that no two starts run at once. The second counts from
+  // then, or from the stall.
+  claim if @jobs[index] is :waiting(_, until) and old @jobs[index] is not :waiting(_, _) {
+    any Process.has_gone(_, _, now) returned true {
+      until == if old @hub.seats[index].setback is some(:stall(at)) { at + 1s } else { now + 1s }
+    }
+  }
+
+  :started(process, phase) = edit @jobs[index] else return
+  :clearing(outcome) = phase else return
+  now = Clock.monotonic()
+  if not process.has_gone(@orphans, now) { return }
+  if @hub.seats[index].awaits_restart() and outcome.unread is some(unread) {
+    @hub.rewind(index, unread.size)
+  }
+
+  @jobs[index] = if @hub.seats[index].awaits_restart() and outcome.ending is some(ending) {
+    wait_from = if @hub.seats[index].setback is some(:stall(at)) { at } else { now }
+    :waiting(ending, wait_from + restart_delay)
+  } else {
+    :ended(copy outcome)
+  }
+}
+
+// Starts a reader's command again once its wait is over, unless it has failed meanwhile.
+fn Relay.restart(edit self, index: Size) {
+  claim @hub.changes_one_seat_or_stops(old @hub, index)
+  claim before Process.start(_, _, _) {
+    (old @hub.seats[index]).awaits_restart()
+      and old @jobs[index] is :waiting(_, until)
+      and any Clock.monotonic returned now { now >= until }
+  }
+
+  // Every start is counted, and a reader only fails here if its command can't be started.
+  claim @hub.seats[index].status == old @hub.seats[index].status or Process.start failed _
+  claim Process.start.calls.size == @hub.seats[index].restarts - old @hub.seats[index].restarts
+
+  :waiting(ending, until) = @jobs[index] else return
+  if not @hub.seats[index].awaits_restart() {
+    @jobs[index] = :ended(Outcome { ending })
+  } else if Clock.monotonic() >= until {
+    if @hub.seats[index].setback is some(:crash) { @notices.add_crash(@hub.seats[index], ending) }
+    @hub.mark_restarted(index)
+    @jobs[index] = start_job(edit @hub, index, @commands[index])
+  }
+}
