@@ -4,7 +4,7 @@ import io
 import unix
 import ./spool
 
-// Four for its pipe and witness, three to watch its shell, and five more during a cut-off.
+// Four for its pipe and any proxy, three to watch its shell, and five more during a cut-off.
 const per_reader = 12
 
 // For the standard streams, the runtime's own and a few that were inherited.

@@ -12,10 +12,10 @@ import ./error_stream { ErrorStream }
 fn shell(_program: Str) -> u8 {
   line = Env.args().last() else panic("the shell is given a line")
 
-  // A simulated pipe doesn't keep unread bytes, so the witness's helper has nothing to tell.
+  // A simulated pipe doesn't keep unread bytes, so a proxy has nothing to tell.
   if line.contains("/proc/self/fd") { return 0 }
 
-  if line.contains("$pids") { return keeper() }
+  if line.contains("$pids") { return pipeline_holder() }
 
   var words = Deque.of("{line}".words().map(word => copy word))
   while words.pop_front() is some(step) {
@@ -49,7 +49,7 @@ fn shell(_program: Str) -> u8 {
   0
 }
 
-fn keeper() -> u8 {
+fn pipeline_holder() -> u8 {
   io.write_stdout("\n") catch _ { return 1 }
   _ = io.read_stdin() catch _ { return 1 }
   0

@@ -3,9 +3,10 @@ import exec
 import net
 import ./ending { Ending, ending_of }
 import ./family { Family }
-import ./keeper { Keeper }
+import ./holder { PipelineHolder }
 import ./orphans { Orphans, look_interval }
-import ./witness { Check, Witness }
+import ./pipe_access { Check, PipeAccess }
+import ./proxy { Proxy }
 
 // How long a command has to exit, between SIGTERM and SIGKILL.
 const grace = 5s
@@ -23,27 +24,27 @@ pub const max_cut_off_time = pause_limit + grace + pause_limit
 pub type Process {
   child: exec.Child,
   input: net.Conn?,
-  pub readonly witness: Witness,
+  pub readonly access: PipeAccess,
   family: Family,
-  keeper: Keeper? = none,
+  holder: PipelineHolder? = none,
   stage: Stage = :running,
 }
-  // A keeper is only started for processes that were found and paused, and for all of those. It
+  // A holder is only started for processes that were found and paused, and for all of those. It
   // then stays for as long as they may run.
   claim match @stage {
-    :running | :pausing(_) => @keeper is none
+    :running | :pausing(_) => @holder is none
     :holding(_) => not @family.paused_ids().is_empty()
-      and (if @keeper is some(keeper) { keeper.pids == @family.paused_ids() })
-    :signaling(_) | :terminating(_) | :killing(_) => @keeper is not none
+      and (if @holder is some(holder) { holder.pids == @family.paused_ids() })
+    :signaling(_) | :terminating(_) | :killing(_) => @holder is not none
     :killed(_) => true
-    :gone => @keeper is none and @family.is_orphaned
+    :gone => @holder is none and @family.is_orphaned
   }
 
 // The steps of a cut-off, each with the time at which it's over at the latest.
 type Stage =
   | running
   | pausing(until: MonotonicTime)      // The commands are paused, so that they make no new pipes.
-  | holding(until: MonotonicTime)      // The keeper takes hold of the pipes that they have.
+  | holding(until: MonotonicTime)      // The holder takes hold of the pipes that they have.
   | signaling(until: MonotonicTime)    // SIGTERM is on its way to them.
   | terminating(until: MonotonicTime)  // They run again, and may tidy up.
   | killing(until: MonotonicTime)      // They're paused, so that none sees another die.
@@ -79,10 +80,10 @@ pub fn Process.start(command: Str, notices_close: Bool, settings: [exec.EnvVar] 
     input_permit: exec.any_input(),
   }
 
-  witness: Witness = if notices_close {
-    Witness.start_helper(writing_end) else fail StartFailure { reason: "its helper can't be run" }
+  access: PipeAccess = if notices_close {
+    :by_proxy(Proxy.start(writing_end) else fail StartFailure { reason: "its helper can't be run" })
   } else {
-    :reading_end(reading_end)
+    :direct(reading_end)
   }
 
   child = match exec.start(exec.any_shell("/bin/sh", command), options) {
@@ -92,7 +93,7 @@ pub fn Process.start(command: Str, notices_close: Bool, settings: [exec.EnvVar] 
   }
 
   family = Family.of(Exec.pid(child))
-  Process { child, input: writing_end, witness, family }
+  Process { child, input: writing_end, access, family }
 }
 
 // Writes as much as the pipe has room for, and returns how much that was. Returns none if the
@@ -111,15 +112,15 @@ pub fn Process.write(self, bytes: [u8]) -> Size? {
 
 // Shows the command the end of its input.
 pub fn Process.close_input(edit self) {
-  if @input.take() is not none { @witness.stop_writing() }
+  if @input.take() is not none { @access.stop_writing() }
 }
 
-// SIGTERM is only sent once some processes are paused, and the keeper of just those has answered.
+// SIGTERM is only sent once some processes are paused, and the holder of just those has answered.
 spec fn Process.may_terminate(self) -> Bool {
   paused = @family.paused_ids()
   @stage is :holding(_)
     and not paused.is_empty()
-    and any Keeper.has_just_answered(keeper) returned true { keeper.pids == paused }
+    and any PipelineHolder.has_just_answered(holder) returned true { holder.pids == paused }
 }
 
 // Takes the next step towards ending the command, and never waits. Its input and the pipes inside
@@ -154,7 +155,7 @@ pub fn Process.cut_off(edit self, orphans: Orphans, now: MonotonicTime) {
 
   // The command's own input stays open.
   claim (@input is none) == (old @input is none)
-  claim never uses Witness.stop_writing
+  claim never uses PipeAccess.stop_writing
 
   // A signal fails only if the command is gone or isn't ours to signal, and then we can only wait.
   // A look at /proc that fails is tried again at the next call.
@@ -177,12 +178,12 @@ pub fn Process.cut_off(edit self, orphans: Orphans, now: MonotonicTime) {
   }
 }
 
-// Starts the keeper if it has to, and returns whether the paused commands' pipes are held.
+// Starts the holder if it has to, and returns whether the paused commands' pipes are held.
 fn Process.holds_pipes(edit self) -> Bool {
   proved require @stage is :holding(_)
 
-  if @keeper is none { @keeper = Keeper.start(@family.paused_ids()) }
-  @keeper is some(keeper) and keeper.has_just_answered()
+  if @holder is none { @holder = PipelineHolder.start(@family.paused_ids()) }
+  @holder is some(holder) and holder.has_just_answered()
 }
 
 fn Process.kill(edit self, now: MonotonicTime) {
@@ -219,7 +220,7 @@ pub fn Process.reap(edit self, now: MonotonicTime) -> Ending? {
 
   // If it exited by itself just as it was being paused, the others may have been missed.
   if @stage is :holding(_) | :signaling(_) {
-    @keeper = none
+    @holder = none
     @stage = :pausing(now + pause_limit)
   }
 
@@ -228,7 +229,7 @@ pub fn Process.reap(edit self, now: MonotonicTime) -> Ending? {
 
 // Whether a cut-off has paused the commands, and nothing more was to be written to their pipe.
 pub fn Process.is_paused_at_end(self) -> Bool {
-  @input is none and @stage is :holding(_) and @keeper is none
+  @input is none and @stage is :holding(_) and @holder is none
 }
 
 // Returns whether all that the shell left running has gone, or has been given up on after SIGKILL.
@@ -243,7 +244,7 @@ pub fn Process.has_gone(edit self, orphans: Orphans, now: MonotonicTime) -> Bool
   }
 
   if @family.has_gone(orphans) or (@stage is :killed(until) and now >= until) {
-    @keeper = none
+    @holder = none
     @stage = :gone
   }
 
@@ -268,5 +269,5 @@ pub fn Process.start_check(
 
   is_shared = @stage is :running and not @family.has_gone(orphans)
   if not is_shared { @input = none }
-  Check.start(ending, @witness, is_shared, written, now)
+  Check.start(ending, @access, is_shared, written, now)
 }

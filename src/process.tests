@@ -54,7 +54,7 @@ fn signals_to(pid: Int) -> List<SignalKind> {
   kinds
 }
 
-test "SIGTERM waits for the keeper, and SIGKILL for the grace" {
+test "SIGTERM waits for the holder, and SIGKILL for the grace" {
   var process = start_stubborn()
   Exec.register("/bin/sh", Script { steps: [:sleep(2s), :stdout("\n"), :read_to_end] })
   expect 7s <= process.cut_off_fully() < 7100ms
@@ -82,12 +82,12 @@ test "commands that can't be paused get SIGKILL, and no SIGTERM" {
 
 test "commands whose pipes can't be held get SIGKILL, and never run again" {
   var process = start_stubborn()
-  keeper = each(
+  holder = each(
     Script { runnable: false },
     Script { code: 2 },
     Script { steps: [:sleep(6s), :stdout("\n"), :read_to_end] },
   )
-  Exec.register("/bin/sh", keeper)
+  Exec.register("/bin/sh", holder)
   expect 5s <= process.cut_off_fully() < 5100ms
   expect Exec.signals == [:kill]
   expect signals_to(each(20, 30)) == [:stop, :kill]
@@ -167,8 +167,8 @@ test "a pipe that can't be held isn't read while what the shell left may read it
   expect process.reap(start) == :exited(0)
   orphans.look(start)
   var check = process.start_check(:exited(0), written: 9, orphans, start)
-  expect check.poll(process.witness, start + 4s) is none
-  expect check.poll(process.witness, start + 5s) is some(:counted(outcome))
+  expect check.poll(process.access, start + 4s) is none
+  expect check.poll(process.access, start + 5s) is some(:counted(outcome))
     and outcome.unread is none
   expect process.input is not none and ProcessControl.sent_signals.is_empty()
 }

@@ -13,12 +13,12 @@ import ./events { wait_for_any }
 import ./hub { Hub, Stop }
 import ./notices { Notices }
 import ./orphans { Orphans, look_interval, reap_interval }
+import ./pipe_access { Check }
 import ./policy { Request }
 import ./process { Process, StartFailure }
 import ./reader { batch_bytes }
 import ./seat { Seat }
 import ./spill_file { SpillFile }
-import ./witness { Check }
 
 type Relay {
   hub: Hub,

@@ -95,7 +95,7 @@ fn Relay.end_check(edit self, index: Size) {
   :started(process, phase) = edit @jobs[index] else return
   :checking(check) = edit phase else return
   ending = check.ending
-  match check.poll(process.witness, Clock.monotonic()) {
+  match check.poll(process.access, Clock.monotonic()) {
     some(:counted(outcome)) => phase = :checked(outcome)
     // That's counted by a second check, during the cut-off.
     some(:not_empty) => {

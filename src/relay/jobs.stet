@@ -80,7 +80,7 @@ fn Relay.cut_off_failed(edit self) {
     is_due = match phase {
       :running(_) => is_overdue or @hub.must_cut_off(index)
       :exited(_) | :checked(_) | :clearing(_) => not @hub.seats[index].is_up()
-      :checking(_) => false  // A keeper would hold the pipe that the check is reading to its end.
+      :checking(_) => false  // A holder would hold the pipe that the check is reading to its end.
     }
 
     if is_due { process.cut_off(@orphans, now) }
