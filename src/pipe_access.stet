@@ -1,8 +1,7 @@
 // How this program gets at what a command has left unread in its pipe.
 import exec
 import net
-import ./account { Outcome }
-import ./ending { Ending, ending_of }
+import ./ending { ending_of }
 import ./helper { answer_limit }
 import ./holder { InputHolder }
 import ./proc { Pid, state_of }
@@ -18,7 +17,6 @@ pub fn PipeAccess.stop_writing(self) {
 
 // A look at what's left of the `written` bytes, in the pipe of a shell that has ended.
 pub type Check {
-  pub readonly ending: Ending,
   // Whether commands that are still running may read from the pipe. If so, it isn't let end.
   pub readonly is_shared: Bool,
   written: Size,
@@ -29,17 +27,16 @@ pub type Check {
 }
 
 // What's in a shared pipe may be left there uncounted.
-pub type Finding = counted(Outcome) | not_empty
+pub type Finding = counted(unread: List<u8>?) | not_empty
 
 // Unless the pipe is shared, this program's writing end has to be closed first.
 pub fn Check.start(
-  ending: Ending,
   access: PipeAccess,
   is_shared: Bool,
   written: Size,
   now: MonotonicTime,
 ) -> Check {
-  var check = Check { ending, is_shared, written, until: now + answer_limit }
+  var check = Check { is_shared, written, until: now + answer_limit }
   match access {
     :direct(pipe) => if is_shared { check.holder = InputHolder.start(pipe) }
     :by_proxy(proxy) => if is_shared { proxy.hold_and_copy() } else { proxy.copy_to_end() }
@@ -50,7 +47,6 @@ pub fn Check.start(
 
 // Never waits. Returns none if a shell has yet to answer, and then has to be called again.
 pub fn Check.poll(edit self, access: PipeAccess, now: MonotonicTime) -> Finding? {
-  claim if result is some(:counted(outcome)) { outcome.ending == old @ending }
   claim result is not none or now < @until
 
   is_known = match access {
@@ -75,7 +71,7 @@ pub fn Check.poll(edit self, access: PipeAccess, now: MonotonicTime) -> Finding?
   }
 
   if @is_shared and not is_known and now < @until { return none }
-  :counted(Outcome { ending: @ending, unread: if is_known { @unread } else { none } })
+  :counted(if is_known { @unread } else { none })
 }
 
 // A pipe that's held never ends. But once `cat` has answered, it only sleeps if that pipe is empty,

@@ -255,7 +255,6 @@ pub fn Process.has_gone(edit self, orphans: Orphans, now: MonotonicTime) -> Bool
 // closes the pipe and empties it, so a command that read from it now would see it end.
 pub fn Process.start_check(
   edit self,
-  ending: Ending,
   written: Size,
   orphans: Orphans,
   now: MonotonicTime,
@@ -269,5 +268,5 @@ pub fn Process.start_check(
 
   is_shared = @stage is :running and not @family.has_gone(orphans)
   if not is_shared { @input = none }
-  Check.start(ending, @access, is_shared, written, now)
+  Check.start(@access, is_shared, written, now)
 }

@@ -14,7 +14,7 @@ import ./hub { Hub, Stop }
 import ./notices { Notices }
 import ./orphans { Orphans, look_interval, reap_interval }
 import ./pipe_access { Check }
-import ./policy { Request }
+import ./policy { Request, Terms }
 import ./process { Process, StartFailure }
 import ./reader { batch_bytes }
 import ./seat { Seat }
@@ -36,10 +36,13 @@ type Relay {
   // off, and its shell runs unless the input has ended or is to decide.
   claim @jobs.size == @hub.seats.size and every index, seat in @hub.seats {
     if seat.is_up() {
-      @jobs[index] is :started(process, phase)
-        and process.is_left_alone()
-        and (phase is :running(_)
-          or (phase is not :clearing(_) and (@hub.backlog.has_ended or seat.exited_early)))
+      match @jobs[index] {
+        :started(process, :running(_)) => process.is_left_alone()
+        :started(process, :after_exit(_, step)) => process.is_left_alone()
+          and step is not :clearing(_)
+          and (@hub.backlog.has_ended or seat.exited_early)
+        :waiting(_, _) | :ended(_) => false
+      }
     }
   }
 
@@ -48,14 +51,9 @@ type Relay {
     if @hub.seats[index].awaits_restart() {
       match job {
         :started(_, :running(_)) => @hub.seats[index].setback is some(:stall(_))
-        :started(_, :exited(ending)) | :waiting(ending, _) => may_restart(@hub.seats[index], ending)
-        :started(_, :checking(check)) => may_restart(@hub.seats[index], check.ending)
-        :started(_, :checked(outcome)) =>
-          outcome.ending is some(ending) and may_restart(@hub.seats[index], ending)
-        :started(_, :clearing(outcome)) => outcome
-            is Outcome { ending: some(ending), unread: some(_) }
-          and may_restart(@hub.seats[index], ending)
-        :ended(_) => false
+        :started(_, :after_exit(_, :clearing(none))) | :ended(_) => false
+        :started(_, :after_exit(ending, _)) | :waiting(ending, _) =>
+          may_restart(@hub.seats[index], ending)
       }
     }
   }
@@ -68,11 +66,7 @@ type Relay {
   }
 
   claim every job in @jobs {
-    if job is :started(process, phase) { phase is :running(_) or process.has_exited() }
-  }
-
-  claim every job in @jobs {
-    if job is :started(_, :checked(outcome)) { outcome.ending is not none }
+    if job is :started(process, :after_exit(_, _)) { process.has_exited() }
   }
 
   // Nothing is cut off for a reader that took the whole stream.
@@ -158,8 +152,8 @@ fn Relay.start(requests: [Request], take backlog: Backlog, drain_time: Duration?
   var hub = Hub.new(requests.map(request => request.terms), backlog), jobs = List<Job>()
   for index, request in requests {
     invariant jobs.size == index and hub.seats.size == requests.size
-    invariant every earlier, job in jobs {
-      if hub.seats[earlier].status is :active {
+    invariant every other, job in jobs {
+      if hub.seats[other].status is :active {
         job is :started(process, :running(_)) and process.is_left_alone()
       }
     }
@@ -210,13 +204,7 @@ fn Relay.run(edit self) {
     }
 
     @look_at_orphans(has_new_exit)
-    for index in 0..@jobs.size {
-      @start_check(index)
-      @end_check(index)
-      @settle(index)
-      @clear(index)
-    }
-
+    for index in 0..@jobs.size { @follow_exit(index) }
     for index in 0..@jobs.size { @restart(index) }
     @pump()
     if @is_done() { return }
@@ -286,23 +274,11 @@ fn Relay.wait(edit self) {
   var awaited = List<exec.Awaited>(), timeout = @orphans.looked_at + reap_interval - now
   if @notices.awaited() is some(room) { awaited.push(room) }
   for index, job in @jobs {
-    if job is :waiting(_, until) {
-      due = if @hub.seats[index].status is :active { until } else { now }
-      timeout = min(timeout, min(due, @drain.deadline else due) - now)
-    }
-
-    :started(process, phase) = job else continue
-    if @awaits_input(index) { continue }
-    if phase is :running(stuck_since) {
+    if job is :started(process, :running(_)) {
       awaited.append(process.awaited(has_pending: not @hub.pending(index).is_empty()))
-      if stuck_since is some(since) and @hub.seats[index].reader.terms.stall_time is some(time) {
-        timeout = min(timeout, since + time - now)
-      }
     }
 
-    if process.deadline(@drain.deadline, now) is some(deadline) {
-      timeout = min(timeout, deadline - now)
-    }
+    if @deadline_of(index, now) is some(deadline) { timeout = min(timeout, deadline - now) }
   }
 
   if @admitted < @inbox.size or not @hub.wants_input() { return wait_for_any(awaited, timeout) }

@@ -5,6 +5,14 @@ part of relay
 // has gone.
 const restart_delay = 1s
 
+type Step =
+  | reaped  // What it left running is cut off if the reader has failed or is to be restarted.
+  | checking(Check)
+  | checked(unread: List<u8>?)  // It stays so for as long as the input has yet to decide.
+  // What it left running is cut off, since it may not have had the whole stream, or is to be
+  // restarted.
+  | clearing(unread: List<u8>?)
+
 // Whether a start that ended like this crashed, or had stalled.
 spec fn may_restart(seat: Seat, ending: Ending) -> Bool {
   ending != :exited(0) or seat.setback is some(:stall(_))
@@ -13,9 +21,19 @@ spec fn may_restart(seat: Seat, ending: Ending) -> Bool {
 // Whether a reader has exited and read all that it was sent, so that only the input can tell if
 // it's complete. What it left running runs on meanwhile, and isn't shown an end of input.
 fn Relay.awaits_input(self, index: Size) -> Bool {
-  @jobs[index] is :started(_, :checked(Outcome { unread: some([]), .. }))
+  @jobs[index] is :started(_, :after_exit(_, :checked(some([]))))
     and @hub.seats[index].is_undecided()
     and not @hub.backlog.has_ended
+}
+
+// Takes as many steps as a reader whose shell has exited is ready for, short of a restart.
+fn Relay.follow_exit(edit self, index: Size) {
+  claim @jobs[index].ending() == (old @jobs[index]).ending()
+
+  @start_check(index)
+  @end_check(index)
+  @settle(index)
+  @clear(index)
 }
 
 // Returns whether a reader's shell has just ended.
@@ -24,7 +42,7 @@ fn Relay.reap(edit self, index: Size) -> Bool {
 
   // The ending is the one that the system gave, and only a reader that ended early fails here.
   claim if old @jobs[index] is :started(_, :running(_))
-      and @jobs[index] is :started(_, :exited(noted)) {
+      and @jobs[index] is :started(_, :after_exit(noted, _)) {
     any ending_of returned ending { ending == noted }
   }
 
@@ -44,7 +62,7 @@ fn Relay.reap(edit self, index: Size) -> Bool {
   // A restart depends on whether the input has ended, which only the first wait can tell.
   if not @has_waited and @hub.seats[index].has_restarts_left() { return false }
   ending = process.reap(Clock.monotonic()) else return false
-  phase = :exited(ending)
+  phase = :after_exit(ending, :reaped)
   @hub.note_exit(index, ending == :exited(0))
   true
 }
@@ -53,8 +71,7 @@ fn Relay.reap(edit self, index: Size) -> Bool {
 fn Relay.look_at_orphans(edit self, has_new_exit: Bool) {
   var is_awaited = false
   for index, job in @jobs {
-    :started(_, phase) = job else continue
-    if phase is not :running(_) and not @awaits_input(index) { is_awaited = true }
+    if job is :started(_, :after_exit(_, _)) and not @awaits_input(index) { is_awaited = true }
   }
 
   interval = if is_awaited { look_interval } else { reap_interval }
@@ -68,18 +85,17 @@ fn Relay.start_check(edit self, index: Size) {
 
   // The input of a reader that has failed or is down stays open until its commands have gone. If it
   // had already been closed, it's enough that they're paused.
-  claim before Process.start_check(process, ending, _, _, _) {
-    old @jobs[index] is :started(_, :exited(noted))
-      and ending == noted
+  claim before Process.start_check(process, _, _, _) {
+    old @jobs[index] is :started(_, :after_exit(_, :reaped))
       and ((old @hub.seats[index]).is_up() or process.is_gone() or process.is_paused_at_end())
   }
 
-  :started(process, phase) = edit @jobs[index] else return
-  :exited(ending) = phase else return
+  :started(process, :after_exit(_, step)) = edit @jobs[index] else return
+  if step is not :reaped { return }
   now = Clock.monotonic()
   written = @hub.seats[index].reader.written_bytes()
   if @hub.seats[index].is_up() or process.has_gone(@orphans, now) or process.is_paused_at_end() {
-    phase = :checking(process.start_check(ending, written, @orphans, now))
+    step = :checking(process.start_check(written, @orphans, now))
   }
 }
 
@@ -87,20 +103,19 @@ fn Relay.start_check(edit self, index: Size) {
 fn Relay.end_check(edit self, index: Size) {
   claim @hub.changes_one_seat_or_stops(old @hub, index) and @hub.completes_nobody(old @hub)
   claim Check.poll returned some(:not_empty) or identical(@hub, old @hub)
-  claim if @jobs[index] is :started(_, :checked(outcome))
-      and old @jobs[index] is not :started(_, :checked(_)) {
-    any Check.poll returned some(:counted(found)) { found == outcome }
+  claim if @jobs[index] is :started(_, :after_exit(_, :checked(unread)))
+      and old @jobs[index] is not :started(_, :after_exit(_, :checked(_))) {
+    any Check.poll returned some(:counted(found)) { found == unread }
   }
 
-  :started(process, phase) = edit @jobs[index] else return
-  :checking(check) = edit phase else return
-  ending = check.ending
+  :started(process, :after_exit(ending, step)) = edit @jobs[index] else return
+  :checking(check) = edit step else return
   match check.poll(process.access, Clock.monotonic()) {
-    some(:counted(outcome)) => phase = :checked(outcome)
+    some(:counted(unread)) => step = :checked(unread)
     // That's counted by a second check, during the cut-off.
     some(:not_empty) => {
       @hub.finish(index, ending == :exited(0), left_unread: true)
-      phase = :exited(ending)
+      step = :reaped
     }
     none => {}
   }
@@ -111,21 +126,19 @@ fn Relay.settle(edit self, index: Size) {
   claim @hub.changes_one_seat_or_stops(old @hub, index)
 
   // A reader is complete just if it was sent all that it's due, read it all and exited with 0.
-  claim if old @jobs[index] is :started(_, :checked(outcome))
+  claim if old @jobs[index] is :started(_, :after_exit(ending, :checked(unread)))
       and old @hub.seats[index].status is :active {
     (@hub.seats[index].status is :complete)
-      == ((old @hub).has_sent_all(index)
-        and outcome is Outcome { ending: some(:exited(0)), unread: some([]) })
+      == ((old @hub).has_sent_all(index) and ending == :exited(0) and unread is some([]))
   }
 
   // It doesn't matter how long after such an exit the input ends.
-  claim if old @jobs[index]
-        is :started(_, :checked(Outcome { ending: some(:exited(0)), unread: some([]) }))
+  claim if old @jobs[index] is :started(_, :after_exit(:exited(0), :checked(some([]))))
       and (old @hub.seats[index]).is_undecided() {
     @hub.seats[index].status == if @hub.backlog.has_ended { :complete } else { :active }
   }
 
-  claim old @jobs[index] is :started(_, :checked(_)) or identical(@hub, old @hub)
+  claim old @jobs[index] is :started(_, :after_exit(_, :checked(_))) or identical(@hub, old @hub)
 
   // Only a reader that took the whole stream keeps what it left running, and it always does, unless
   // a replay has it restarted.
@@ -133,31 +146,31 @@ fn Relay.settle(edit self, index: Size) {
     (@jobs[index] is :ended(_)) == @hub.seats[index].status.took_whole_stream()
   }
 
-  claim if old @jobs[index] is :started(_, :checked(outcome)) {
+  claim if old @jobs[index] is :started(_, :after_exit(_, :checked(unread))) {
     @hub.seats[index].status.took_whole_stream()
       == ((old @hub).has_sent_all(index)
-        and outcome.unread is some([])
+        and unread is some([])
         and not @hub.seats[index].awaits_restart())
   }
 
   // What's kept has never been through any step of a cut-off.
-  claim if @jobs[index] is :ended(_) and old @jobs[index] is :started(process, _) {
+  claim if @jobs[index] is :ended(_) and old @jobs[index] is :started(process, :after_exit(_, _)) {
     process.is_left_alone()
   }
 
   if @awaits_input(index) { return }
-  :started(_, phase) = edit @jobs[index] else return
-  :checked(outcome) = phase else return
-  if outcome.unread is some(unread) {
-    @hub.finish(index, outcome.ending == :exited(0), left_unread: not unread.is_empty())
+  :started(_, :after_exit(ending, step)) = edit @jobs[index] else return
+  :checked(unread) = step else return
+  if unread is some(bytes) {
+    @hub.finish(index, ending == :exited(0), left_unread: not bytes.is_empty())
   } else {
     @hub.fail_reader(index, :unchecked)
   }
 
   if @hub.seats[index].status.took_whole_stream() {
-    @jobs[index] = :ended(copy outcome)
+    @jobs[index] = :ended(Outcome { ending, unread: copy unread })
   } else {
-    phase = :clearing(copy outcome)
+    step = :clearing(copy unread)
   }
 }
 
@@ -172,8 +185,8 @@ fn Relay.clear(edit self, index: Size) {
   // A reader goes back by just what was found in its pipe, and only fails if it can't.
   claim before Hub.rewind(_, reader, count) {
     reader == index
-      and old @jobs[index] is :started(_, :clearing(outcome))
-      and outcome.unread?.size == count
+      and old @jobs[index] is :started(_, :after_exit(_, :clearing(unread)))
+      and unread?.size == count
       and Process.has_gone returned true
   }
 
@@ -191,19 +204,16 @@ fn Relay.clear(edit self, index: Size) {
     }
   }
 
-  :started(process, phase) = edit @jobs[index] else return
-  :clearing(outcome) = phase else return
+  :started(process, :after_exit(ending, :clearing(unread))) = edit @jobs[index] else return
   now = Clock.monotonic()
   if not process.has_gone(@orphans, now) { return }
-  if @hub.seats[index].awaits_restart() and outcome.unread is some(unread) {
-    @hub.rewind(index, unread.size)
-  }
+  if @hub.seats[index].awaits_restart() and unread is some(bytes) { @hub.rewind(index, bytes.size) }
 
-  @jobs[index] = if @hub.seats[index].awaits_restart() and outcome.ending is some(ending) {
+  @jobs[index] = if @hub.seats[index].awaits_restart() {
     wait_from = if @hub.seats[index].setback is some(:stall(at)) { at } else { now }
     :waiting(ending, wait_from + restart_delay)
   } else {
-    :ended(copy outcome)
+    :ended(Outcome { ending, unread: copy unread })
   }
 }
 

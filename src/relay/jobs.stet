@@ -10,14 +10,15 @@ type Phase =
   // For a reader that can stall, it has the time since which its pipe has taken none of the bytes
   // that there are to write.
   | running(stuck_since: MonotonicTime?)
-  // The shell has ended. What it left running is cut off if the reader has failed or is to be
-  // restarted.
-  | exited(Ending)
-  | checking(Check)
-  | checked(Outcome)  // It stays so for as long as the input has yet to decide.
-  // What it left running is cut off, since it may not have had the whole stream, or is to be
-  // restarted.
-  | clearing(Outcome)
+  | after_exit(Ending, Step)  // The steps are in exits.stet.
+
+spec fn Job.ending(self) -> Ending? {
+  match self {
+    :started(_, :running(_)) => none
+    :started(_, :after_exit(ending, _)) | :waiting(ending, _) => ending
+    :ended(outcome) => outcome.ending
+  }
+}
 
 fn start_job(edit hub: Hub, index: Size, command: Str) -> Job {
   proved require index < hub.seats.size and hub.seats[index].reader.written_bytes() == 0
@@ -55,6 +56,28 @@ fn variables_for(seat: Seat) -> List<exec.EnvVar> {
   [exec.any_env("FANOUT_RESTARTS", "{seat.restarts}"), first_record]
 }
 
+// Returns when a job next has something to do that no event will tell of.
+fn Relay.deadline_of(self, index: Size, now: MonotonicTime) -> MonotonicTime? {
+  seat = @hub.seats[index]
+  match @jobs[index] {
+    :started(process, :running(stuck_since)) => earlier(
+      stall_deadline(seat.reader.terms, stuck_since),
+      process.deadline(@drain.deadline, now),
+    )
+    :started(process, :after_exit(_, _)) => if @awaits_input(index) {
+      none
+    } else {
+      process.deadline(@drain.deadline, now)
+    }
+    :waiting(_, until) => earlier(if seat.status is :active { until } else { now }, @drain.deadline)
+    :ended(_) => none
+  }
+}
+
+fn earlier(a: MonotonicTime?, b: MonotonicTime?) -> MonotonicTime? {
+  if a is some(first) and b is some(second) { min(first, second) } else { a else b }
+}
+
 fn Relay.cut_off_failed(edit self) {
   claim @hub.stop == old @hub.stop and @hub.backlog.has_same_stream(old @hub.backlog)
   claim identical(@hub, old @hub) or (old @hub).is_draining()
@@ -68,7 +91,7 @@ fn Relay.cut_off_failed(edit self) {
   // the middle of a check.
   claim every index, job in @jobs {
     if not @hub.seats[index].is_up()
-        and job is :started(process, :exited(_) | :checked(_) | :clearing(_)) {
+        and job is :started(process, :after_exit(_, :reaped | :checked(_) | :clearing(_))) {
       not process.is_left_alone()
     }
   }
@@ -76,13 +99,16 @@ fn Relay.cut_off_failed(edit self) {
   now = Clock.monotonic()
   is_overdue = @drain.enforce(edit @hub, now)
   for index, edit job in @jobs {
-    :started(process, phase) = edit job else continue
-    is_due = match phase {
-      :running(_) => is_overdue or @hub.must_cut_off(index)
-      :exited(_) | :checked(_) | :clearing(_) => not @hub.seats[index].is_up()
-      :checking(_) => false  // A holder would hold the pipe that the check is reading to its end.
+    match edit job {
+      :started(process, :running(_)) => if is_overdue or @hub.must_cut_off(index) {
+        process.cut_off(@orphans, now)
+      }
+      // A holder would hold the pipe that the check is reading to its end.
+      :started(_, :after_exit(_, :checking(_))) => {}
+      :started(process, :after_exit(_, _)) => if not @hub.seats[index].is_up() {
+        process.cut_off(@orphans, now)
+      }
+      :waiting(_, _) | :ended(_) => {}
     }
-
-    if is_due { process.cut_off(@orphans, now) }
   }
 }

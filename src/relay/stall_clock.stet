@@ -5,6 +5,11 @@ spec fn Job.stuck_since(self) -> MonotonicTime? {
   if self is :started(_, :running(since)) { since } else { none }
 }
 
+// Returns when a reader's time to stall is up, if that's running.
+fn stall_deadline(terms: Terms, stuck_since: MonotonicTime?) -> MonotonicTime? {
+  (try stuck_since) + (try terms.stall_time)
+}
+
 // Whether a reader's pipe has been stuck for all of its time to stall.
 spec fn Relay.is_out_of_time(self, index: Int, now: MonotonicTime) -> Bool {
   @jobs[index].stuck_since() is some(since)
@@ -47,9 +52,9 @@ fn Relay.feed_and_watch(edit self, index: Size) {
       and @jobs[index] is :started(_, :running(noted)) {
     (noted is none) == @hub.pending(index).is_empty()
       and if noted is some(since) {
-        if (old @jobs[index]).stuck_since() is some(earlier)
+        if (old @jobs[index]).stuck_since() is some(before)
             and @sent_to(index) == (old self).sent_to(index) {
-          since == earlier
+          since == before
         } else {
           Clock.monotonic.calls.size == 2 and last Clock.monotonic returned since
         }
