@@ -1,11 +1,13 @@
 // A reader's command, and the pipe to its standard input.
 import exec
 import net
+import ./count { Count }
 import ./ending { Ending, ending_of }
 import ./family { Family }
 import ./holder { PipelineHolder }
 import ./orphans { Orphans, look_interval }
-import ./pipe_access { Check, PipeAccess }
+import ./pipe_access { PipeAccess }
+import ./probe { Probe }
 import ./proxy { Proxy }
 
 // How long a command has to exit, between SIGTERM and SIGKILL.
@@ -24,7 +26,7 @@ pub const max_cut_off_time = pause_limit + grace + pause_limit
 pub type Process {
   child: exec.Child,
   input: net.Conn?,
-  pub readonly access: PipeAccess,
+  access: PipeAccess,
   family: Family,
   holder: PipelineHolder? = none,
   stage: Stage = :running,
@@ -251,22 +253,25 @@ pub fn Process.has_gone(edit self, orphans: Orphans, now: MonotonicTime) -> Bool
   @stage is :gone
 }
 
-// Starts to check the pipe. Unless the shell has left something running that's being left alone, it
-// closes the pipe and empties it, so a command that read from it now would see it end.
-pub fn Process.start_check(
-  edit self,
-  written: Size,
-  orphans: Orphans,
-  now: MonotonicTime,
-) -> Check {
+// Whether the shell may have left something running.
+pub fn Process.has_leftovers(self, orphans: Orphans) -> Bool {
   proved require @has_exited()
-  claim if result.is_shared {
-    (@input is none) == (old @input is none)
-  } else {
-    not @is_left_alone() or Family.has_gone returned true
-  }
+  claim result or Family.has_gone returned true
 
-  is_shared = @stage is :running and not @family.has_gone(orphans)
-  if not is_shared { @input = none }
-  Check.start(@access, is_shared, written, now)
+  not @family.has_gone(orphans)
+}
+
+// Starts to check the pipe, and leaves it as open as it was.
+pub fn Process.start_probe(self, written: Size, now: MonotonicTime) -> Probe {
+  proved require @has_exited()
+
+  Probe.start(@access, written, now)
+}
+
+// Closes the pipe and starts to empty it, so a command that read from it now would see it end.
+pub fn Process.start_count(edit self, written: Size, now: MonotonicTime) -> Count {
+  proved require @has_exited()
+
+  @input = none
+  Count.start(@access, written, now)
 }

@@ -166,8 +166,9 @@ test "a pipe that can't be held isn't read while what the shell left may read it
   var orphans = Orphans.adopt(start)
   expect process.reap(start) == :exited(0)
   orphans.look(start)
-  var check = process.start_check(written: 9, orphans, start)
-  expect check.poll(process.access, start + 4s) is none
-  expect check.poll(process.access, start + 5s) is some(:counted(none))
+  expect process.has_leftovers(orphans)
+  var probe = process.start_probe(written: 9, start)
+  expect probe.poll(start + 4s) is :pending
+  expect probe.poll(start + 5s) is :counted(none)
   expect process.input is not none and ProcessControl.sent_signals.is_empty()
 }

@@ -7,14 +7,15 @@ import tasks
 import unix { ProcessControl }
 import ./account { Account, Outcome }
 import ./backlog { Backlog }
+import ./count { Count }
 import ./drain { Drain }
 import ./ending { Ending, ending_of }
 import ./events { wait_for_any }
 import ./hub { Hub, Stop }
 import ./notices { Notices }
 import ./orphans { Orphans, look_interval, reap_interval }
-import ./pipe_access { Check }
 import ./policy { Request, Terms }
+import ./probe { Probe }
 import ./process { Process, StartFailure }
 import ./reader { batch_bytes }
 import ./seat { Seat }
@@ -125,7 +126,8 @@ pub fn run(requests: [Request], take backlog: Backlog, drain_time: Duration?) ->
   claim never uses Process.write except [Relay.feed]
   claim never uses Hub.mark_sent except [Relay.feed]
   claim never uses Process.close_input except [Relay.feed]
-  claim never uses Check.start except [Relay.start_check]
+  claim never uses Probe.start except [Relay.start_probe]
+  claim never uses Count.start except [Relay.start_count]
   claim never uses Process.start except [Relay.start, Relay.restart]
   claim never uses Hub.rewind except [Relay.clear]
 

@@ -6,8 +6,10 @@ part of relay
 const restart_delay = 1s
 
 type Step =
-  | reaped  // What it left running is cut off if the reader has failed or is to be restarted.
-  | checking(Check)
+  | reaped
+  | probing(Probe)
+  | uncounted  // What it left running is cut off, if the reader has failed or is to be restarted.
+  | counting(Count)
   | checked(unread: List<u8>?)  // It stays so for as long as the input has yet to decide.
   // What it left running is cut off, since it may not have had the whole stream, or is to be
   // restarted.
@@ -30,8 +32,10 @@ fn Relay.awaits_input(self, index: Size) -> Bool {
 fn Relay.follow_exit(edit self, index: Size) {
   claim @jobs[index].ending() == (old @jobs[index]).ending()
 
-  @start_check(index)
-  @end_check(index)
+  @start_probe(index)
+  @end_probe(index)
+  @start_count(index)
+  @end_count(index)
   @settle(index)
   @clear(index)
 }
@@ -79,46 +83,77 @@ fn Relay.look_at_orphans(edit self, has_new_exit: Bool) {
   if has_new_exit or now >= @orphans.looked_at + interval { @orphans.look(now) }
 }
 
-// Starts to check what a reader left in its pipe.
-fn Relay.start_check(edit self, index: Size) {
+// A reader that's still up may get to keep what it left running, so that mustn't see its input end.
+fn Relay.start_probe(edit self, index: Size) {
   claim identical(@hub, old @hub)
-
-  // The input of a reader that has failed or is down stays open until its commands have gone. If it
-  // had already been closed, it's enough that they're paused.
-  claim before Process.start_check(process, _, _, _) {
-    old @jobs[index] is :started(_, :after_exit(_, :reaped))
-      and ((old @hub.seats[index]).is_up() or process.is_gone() or process.is_paused_at_end())
+  claim before Process.start_probe(_, _, _) {
+    old @jobs[index] is :started(_, :after_exit(_, :reaped)) and (old @hub.seats[index]).is_up()
   }
 
   :started(process, :after_exit(_, step)) = edit @jobs[index] else return
   if step is not :reaped { return }
-  now = Clock.monotonic()
-  written = @hub.seats[index].reader.written_bytes()
-  if @hub.seats[index].is_up() or process.has_gone(@orphans, now) or process.is_paused_at_end() {
-    step = :checking(process.start_check(written, @orphans, now))
+  step = if @hub.seats[index].is_up() and process.has_leftovers(@orphans) {
+    :probing(process.start_probe(@hub.seats[index].reader.written_bytes(), Clock.monotonic()))
+  } else {
+    :uncounted
   }
 }
 
-// If a reader's check is over, notes what it found.
-fn Relay.end_check(edit self, index: Size) {
+fn Relay.end_probe(edit self, index: Size) {
   claim @hub.changes_one_seat_or_stops(old @hub, index) and @hub.completes_nobody(old @hub)
-  claim Check.poll returned some(:not_empty) or identical(@hub, old @hub)
+  claim Probe.poll returned :not_empty or identical(@hub, old @hub)
   claim if @jobs[index] is :started(_, :after_exit(_, :checked(unread)))
       and old @jobs[index] is not :started(_, :after_exit(_, :checked(_))) {
-    any Check.poll returned some(:counted(found)) { found == unread }
+    any Probe.poll returned :counted(found) { found == unread }
   }
 
-  :started(process, :after_exit(ending, step)) = edit @jobs[index] else return
-  :checking(check) = edit step else return
-  match check.poll(process.access, Clock.monotonic()) {
-    some(:counted(unread)) => step = :checked(unread)
-    // That's counted by a second check, during the cut-off.
-    some(:not_empty) => {
+  :started(_, :after_exit(ending, step)) = edit @jobs[index] else return
+  :probing(probe) = edit step else return
+  match probe.poll(Clock.monotonic()) {
+    :pending => {}
+    :counted(unread) => step = :checked(unread)
+    :not_empty => {
       @hub.finish(index, ending == :exited(0), left_unread: true)
-      step = :reaped
+      step = :uncounted
     }
-    none => {}
   }
+}
+
+fn Relay.start_count(edit self, index: Size) {
+  claim identical(@hub, old @hub)
+
+  // The input stays open until the reader's commands have gone. If it had already been closed, it's
+  // enough that they're paused.
+  claim before Process.start_count(process, _, _) {
+    old @jobs[index] is :started(_, :after_exit(_, :uncounted))
+      and (process.is_gone()
+        or process.is_paused_at_end()
+        or ((old @hub.seats[index]).is_up() and Process.has_leftovers returned false))
+  }
+
+  :started(process, :after_exit(_, step)) = edit @jobs[index] else return
+  if step is not :uncounted { return }
+  now = Clock.monotonic()
+  can_empty = if @hub.seats[index].is_up() {
+    not process.has_leftovers(@orphans)
+  } else {
+    process.has_gone(@orphans, now) or process.is_paused_at_end()
+  }
+
+  written = @hub.seats[index].reader.written_bytes()
+  if can_empty { step = :counting(process.start_count(written, now)) }
+}
+
+fn Relay.end_count(edit self, index: Size) {
+  claim identical(@hub, old @hub)
+  claim if @jobs[index] is :started(_, :after_exit(_, :checked(unread)))
+      and old @jobs[index] is not :started(_, :after_exit(_, :checked(_))) {
+    any Count.poll returned :counted(found) { found == unread }
+  }
+
+  :started(_, :after_exit(_, step)) = edit @jobs[index] else return
+  :counting(count) = edit step else return
+  if count.poll(Clock.monotonic()) is :counted(unread) { step = :checked(unread) }
 }
 
 // Gives a reader whose pipe has been checked its result, unless the input has yet to decide that.

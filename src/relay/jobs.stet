@@ -91,7 +91,8 @@ fn Relay.cut_off_failed(edit self) {
   // the middle of a check.
   claim every index, job in @jobs {
     if not @hub.seats[index].is_up()
-        and job is :started(process, :after_exit(_, :reaped | :checked(_) | :clearing(_))) {
+        and job
+          is :started(process, :after_exit(_, :reaped | :uncounted | :checked(_) | :clearing(_))) {
       not process.is_left_alone()
     }
   }
@@ -103,8 +104,8 @@ fn Relay.cut_off_failed(edit self) {
       :started(process, :running(_)) => if is_overdue or @hub.must_cut_off(index) {
         process.cut_off(@orphans, now)
       }
-      // A holder would hold the pipe that the check is reading to its end.
-      :started(_, :after_exit(_, :checking(_))) => {}
+      // A holder would hold the pipe that a count is reading to its end.
+      :started(_, :after_exit(_, :probing(_) | :counting(_))) => {}
       :started(process, :after_exit(_, _)) => if not @hub.seats[index].is_up() {
         process.cut_off(@orphans, now)
       }
