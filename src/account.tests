@@ -20,8 +20,8 @@ fn fully_sent_hub() -> Hub {
 
 test "what a reader left in its pipe counts as missed" {
   var hub = fully_sent_hub()
-  hub.finish(0, has_succeeded: true, left_unread: false)
-  hub.finish(1, has_succeeded: true, left_unread: true)
+  hub.finish(0, has_succeeded: true)
+  hub.fall_short(1, has_succeeded: true)
   account = Account.of(hub, [
     Outcome { ending: :exited(0) },
     Outcome { ending: :exited(0), unread: copy "o\nthree".bytes },
@@ -37,8 +37,8 @@ test "what a reader left in its pipe counts as missed" {
 
 test "an essential reader that fails at the very end fails the run" {
   var hub = fully_sent_hub()
-  hub.finish(0, has_succeeded: false, left_unread: false)
-  hub.finish(1, has_succeeded: true, left_unread: false)
+  hub.finish(0, has_succeeded: false)
+  hub.finish(1, has_succeeded: true)
   account = Account.of(hub, [Outcome { ending: :killed(9) }, Outcome { ending: :exited(0) }])
   expect account.exit_code() == 1
   expect account.entries[0].result() == "failed: ended with an error (signal 9)"

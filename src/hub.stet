@@ -285,14 +285,6 @@ pub fn Hub.has_sent_all(self, index: Size) -> Bool {
   @seats[index].is_up() and @backlog.has_ended and @seats[index].reader.is_caught_up(@backlog)
 }
 
-// Whether a new start of a reader's command would be sent anything, or may be once there's more
-// input.
-pub fn Hub.has_more_for(self, index: Size, left_unread: Bool) -> Bool {
-  not @has_sent_all(index)
-    or left_unread
-    or (@seats[index].reader.history is some(history) and history.has_replay())
-}
-
 // Records that a reader's shell has exited, before anything is known of its pipe. If it has quit or
 // crashed, it mustn't hold the input up while it's cut off and checked.
 pub fn Hub.note_exit(edit self, index: Size, has_succeeded: Bool) {
@@ -301,37 +293,52 @@ pub fn Hub.note_exit(edit self, index: Size, has_succeeded: Bool) {
   if has_succeeded and seat.is_up() and seat.reader.is_caught_up(@backlog) {
     seat.exited_early = true
   } else {
-    @finish(index, has_succeeded, left_unread: false)
+    @fall_short(index, has_succeeded)
   }
 }
 
-// Gives a reader that has exited its result. How it exited no longer matters if it's already down.
-pub fn Hub.finish(edit self, index: Size, has_succeeded: Bool, left_unread: Bool) {
-  claim @changes_one_seat_or_stops(old self, index) and not @seats[index].is_up()
-  claim if old @seats[index].status is :active {
-    (@seats[index].status is :complete)
-      == ((old self).has_sent_all(index) and has_succeeded and not left_unread)
-  }
+// Records that a reader has exited without taking the whole stream. How it exited no longer matters
+// if it's already down.
+pub fn Hub.fall_short(edit self, index: Size, has_succeeded: Bool) {
+  claim @changes_one_seat_or_stops(old self, index) and @completes_nobody(old self)
+  claim not @seats[index].is_up()
 
-  // A reader is restarted just if it crashed with a restart to spare, and more to be sent.
-  claim if (old @seats[index]).is_up() {
-    @seats[index].awaits_restart()
-      == (not has_succeeded
-        and (old @seats[index]).has_restarts_left()
-        and (old self).has_more_for(index, left_unread))
-  } else {
+  // It's restarted if it crashed with a restart to spare, and otherwise it has quit.
+  claim if not (old @seats[index]).is_up() {
     identical(self, old self)
+  } else if not has_succeeded and (old @seats[index]).has_restarts_left() {
+    @seats[index].awaits_restart()
+  } else {
+    @seats[index].status is :failed(:quit)
   }
 
   if not @seats[index].is_up() { return }
-  if not has_succeeded and @seats[index].has_restarts_left() and @has_more_for(index, left_unread) {
+  if not has_succeeded and @seats[index].has_restarts_left() {
     @seats[index].setback = :crash
-  } else if not @has_sent_all(index) or left_unread {
-    @fail_reader(index, :quit)
-  } else if not has_succeeded {
-    @fail_reader(index, :bad_exit)
   } else {
-    @seats[index].status = :complete
+    @fail_reader(index, :quit)
+  }
+}
+
+// Records that a reader has exited, having read the whole stream.
+pub fn Hub.finish(edit self, index: Size, has_succeeded: Bool) {
+  proved require index < @seats.size and @has_sent_all(index)
+  claim @changes_one_seat_or_stops(old self, index) and not @seats[index].is_up()
+  claim (@seats[index].status is :complete) == has_succeeded
+
+  // It's restarted just if it crashed with a restart to spare, and a replay to be sent.
+  claim @seats[index].awaits_restart()
+    == (not has_succeeded
+      and (old @seats[index]).has_restarts_left()
+      and (old @seats[index].reader).has_replay())
+
+  edit seat = @seats[index]
+  if has_succeeded {
+    seat.status = :complete
+  } else if seat.has_restarts_left() and seat.reader.has_replay() {
+    seat.setback = :crash
+  } else {
+    @fail_reader(index, :bad_exit)
   }
 }
 

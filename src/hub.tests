@@ -37,6 +37,15 @@ fn Hub.send(edit self, index: Size, max_bytes: Int = 1000) -> List<u8> {
   }
 }
 
+// Has a reader's command exit, with its result to be given at once.
+fn Hub.exit(edit self, index: Size, has_succeeded: Bool, left_unread: Bool = false) {
+  if @has_sent_all(index) and not left_unread {
+    @finish(index, has_succeeded)
+  } else {
+    @fall_short(index, has_succeeded)
+  }
+}
+
 fn Hub.statuses(self) -> List<Status> { @seats.map(seat => seat.status) }
 
 test "the slowest blocking reader holds the input up, and the backlog is trimmed behind it" {
@@ -52,16 +61,16 @@ test "the slowest blocking reader holds the input up, and the backlog is trimmed
 test "an optional reader that quits no longer holds the input up" {
   var hub = hub_of(4, [essential(:block), optional(:block)])
   expect hub.offer("abcdef") == 4 and hub.send(0) == "abcd"
-  hub.finish(1, has_succeeded: true, left_unread: false)
+  hub.exit(1, has_succeeded: true)
   expect hub.offer("ef") == 2 and hub.send(0) == "ef"
   hub.end_input()
-  hub.finish(0, has_succeeded: true, left_unread: false)
+  hub.exit(0, has_succeeded: true)
   expect hub.statuses() == [:complete, :failed(:quit)] and hub.stop is none
 }
 
 test "an essential reader that quits stops the run" {
   var hub = hub_of(4, [essential(:block), optional(:block)])
-  hub.finish(0, has_succeeded: true, left_unread: false)
+  hub.exit(0, has_succeeded: true)
   expect hub.statuses() == [:failed(:quit), :failed(:run_stopped)]
   expect hub.stop == :essential_failed("essential") and not hub.wants_input()
 }
@@ -85,9 +94,9 @@ test "once the input has ended, the others finish without an essential reader" {
   var hub = hub_of(4, [essential(:block), optional(:block)])
   expect hub.offer("abc") == 3 and hub.send(0) == "abc"
   hub.end_input()
-  hub.finish(0, has_succeeded: false, left_unread: false)
+  hub.exit(0, has_succeeded: false)
   expect hub.send(1) == "abc"
-  hub.finish(1, has_succeeded: true, left_unread: false)
+  hub.exit(1, has_succeeded: true)
   expect hub.statuses() == [:failed(:bad_exit), :complete]
 }
 
@@ -95,7 +104,7 @@ test "a reader that leaves bytes in its pipe hasn't completed" {
   var hub = hub_of(4, [essential(:block)])
   expect hub.offer("abc") == 3 and hub.send(0) == "abc"
   hub.end_input()
-  hub.finish(0, has_succeeded: true, left_unread: true)
+  hub.exit(0, has_succeeded: true, left_unread: true)
   expect hub.statuses() == [:failed(:quit)]
 }
 
@@ -199,7 +208,7 @@ fn Terms.restarting(self, times: Times, replay: Replay = 0) -> Terms {
 
 // Has a reader's command crash with so many bytes in its pipe, and returns whether it's restarted.
 fn Hub.crash(edit self, index: Size, unread: Size) -> Bool {
-  @finish(index, has_succeeded: false, left_unread: unread > 0)
+  @exit(index, has_succeeded: false, left_unread: unread > 0)
   if @seats[index].awaits_restart() { @rewind(index, unread) }
   if @seats[index].awaits_restart() { @mark_restarted(index) }
   @seats[index].is_up()
@@ -216,7 +225,7 @@ test "an essential reader that crashes only stops the run once it has no restart
 test "a reader isn't restarted if it exits with 0, or has been cut off" {
   var hub = hub_of(4, [optional(:skip(none)).restarting(9), optional(:spill(0)).restarting(9)])
   expect hub.offer("abcde") == 5
-  hub.finish(0, has_succeeded: true, left_unread: false)
+  hub.exit(0, has_succeeded: true)
   expect not hub.crash(1, unread: 0)
   expect hub.statuses() == [:failed(:quit), :failed(:over_allowance)]
 }
@@ -236,7 +245,7 @@ test "a reader that stalls is restarted whatever it exits with, until it has no 
   expect hub.offer("one\ntwo\n") == 8 and hub.send(0, max_bytes: 6) == "one\ntw"
   hub.stall(0, Clock.monotonic())
   expect hub.must_cut_off(0) and not hub.must_cut_off(1) and hub.send(0) == ""
-  hub.finish(0, has_succeeded: each(false, true), left_unread: true)
+  hub.exit(0, has_succeeded: each(false, true), left_unread: true)
   hub.rewind(0, unread: 1)
   hub.mark_restarted(0)
   expect not hub.must_cut_off(0) and hub.send(0, max_bytes: 3) == "two"
@@ -247,7 +256,7 @@ test "a reader that stalls is restarted whatever it exits with, until it has no 
 test "a reader that's down is merely slow" {
   readers = [essential(:block), optional(:spill(2)), optional(:skip(none))]
   var hub = hub_of(4, readers.map(terms => terms.restarting(1)))
-  for index in 0..3 { hub.finish(index, has_succeeded: false, left_unread: false) }
+  for index in 0..3 { hub.exit(index, has_succeeded: false) }
   expect hub.offer("a\nb\nc\nd\n") == 4 and hub.statuses() == [:active, :active, :active]
   hub.mark_restarted(0)
   expect hub.send(0) == "a\nb\n" and hub.offer("c\nd\n") == 4
@@ -378,7 +387,7 @@ test "in any order of events, each reader gets what its policy promises" (
   trial.hub.end_input()
   for index in 0..3 {
     trial.send(index, 1 << 20)
-    trial.hub.finish(index, has_succeeded: true, left_unread: false)
+    trial.hub.exit(index, has_succeeded: true)
   }
 
   Trial { hub, stream, received } = take trial

@@ -60,6 +60,8 @@ pub spec fn Process.has_exited(self) -> Bool { @family.is_orphaned }
 
 pub spec fn Process.is_gone(self) -> Bool { @stage is :gone }
 
+pub fn Process.is_being_cut_off(self) -> Bool { @stage is not :running }
+
 pub data StartFailure { reason: Text }
 
 // Starts a shell line. Writes only notice that the command has closed its input if it

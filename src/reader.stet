@@ -55,6 +55,10 @@ pub fn Reader.written_bytes(self) -> Size {
 
 fn Reader.is_resending(self) -> Bool { @history is some(history) and history.is_resending() }
 
+// Whether a new start would be sent anything again, even if the latest has read all that it was
+// sent.
+pub fn Reader.has_replay(self) -> Bool { @history is some(history) and history.has_replay() }
+
 // Whether the reader has been handed just what its policy says of this stream so far: for a
 // lossless one its start, and for a skipping one some of its whole records.
 pub spec fn Reader.is_intact(self, backlog: Backlog) -> Bool {

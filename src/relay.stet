@@ -41,7 +41,8 @@ type Relay {
         :started(process, :running(_)) => process.is_left_alone()
         :started(process, :after_exit(_, step)) => process.is_left_alone()
           and step is not :clearing(_)
-          and (@hub.backlog.has_ended or seat.exited_early)
+          and (seat.is_undecided()
+            or (@hub.backlog.has_ended and seat.reader.is_caught_up(@hub.backlog)))
         :waiting(_, _) | :ended(_) => false
       }
     }

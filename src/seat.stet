@@ -43,7 +43,8 @@ pub fn Seat.is_up(self) -> Bool { @status is :active and @setback is none }
 
 pub fn Seat.awaits_restart(self) -> Bool { @status is :active and @setback is not none }
 
-// Whether it has yet to turn out if the reader took the whole stream, or quit.
+// Whether the reader has exited, and it's left to the input to decide its result. It has quit if
+// another byte comes, or the run stops. If the input ends first, it has been sent the whole stream.
 pub fn Seat.is_undecided(self) -> Bool { @is_up() and @exited_early }
 
 pub fn Seat.has_restarts_left(self) -> Bool {

@@ -20,14 +20,6 @@ spec fn may_restart(seat: Seat, ending: Ending) -> Bool {
   ending != :exited(0) or seat.setback is some(:stall(_))
 }
 
-// Whether a reader has exited and read all that it was sent, so that only the input can tell if
-// it's complete. What it left running runs on meanwhile, and isn't shown an end of input.
-fn Relay.awaits_input(self, index: Size) -> Bool {
-  @jobs[index] is :started(_, :after_exit(_, :checked(some([]))))
-    and @hub.seats[index].is_undecided()
-    and not @hub.backlog.has_ended
-}
-
 // Takes as many steps as a reader whose shell has exited is ready for, short of a restart.
 fn Relay.follow_exit(edit self, index: Size) {
   claim @jobs[index].ending() == (old @jobs[index]).ending()
@@ -73,12 +65,7 @@ fn Relay.reap(edit self, index: Size) -> Bool {
 
 // An older look would miss what a shell has only just left behind.
 fn Relay.look_at_orphans(edit self, has_new_exit: Bool) {
-  var is_awaited = false
-  for index, job in @jobs {
-    if job is :started(_, :after_exit(_, _)) and not @awaits_input(index) { is_awaited = true }
-  }
-
-  interval = if is_awaited { look_interval } else { reap_interval }
+  interval = if @jobs.any(job => job.is_polled()) { look_interval } else { reap_interval }
   now = Clock.monotonic()
   if has_new_exit or now >= @orphans.looked_at + interval { @orphans.look(now) }
 }
@@ -113,7 +100,7 @@ fn Relay.end_probe(edit self, index: Size) {
     :pending => {}
     :counted(unread) => step = :checked(unread)
     :not_empty => {
-      @hub.finish(index, ending == :exited(0), left_unread: true)
+      @hub.fall_short(index, ending == :exited(0))
       step = :uncounted
     }
   }
@@ -193,18 +180,17 @@ fn Relay.settle(edit self, index: Size) {
     process.is_left_alone()
   }
 
-  if @awaits_input(index) { return }
   :started(_, :after_exit(ending, step)) = edit @jobs[index] else return
   :checked(unread) = step else return
-  if unread is some(bytes) {
-    @hub.finish(index, ending == :exited(0), left_unread: not bytes.is_empty())
-  } else {
-    @hub.fail_reader(index, :unchecked)
+  match unread {
+    some([]) => if @hub.has_sent_all(index) { @hub.finish(index, ending == :exited(0)) }
+    some(_) => @hub.fall_short(index, ending == :exited(0))
+    none => @hub.fail_reader(index, :unchecked)
   }
 
   if @hub.seats[index].status.took_whole_stream() {
     @jobs[index] = :ended(Outcome { ending, unread: copy unread })
-  } else {
+  } else if not @hub.seats[index].is_up() {
     step = :clearing(copy unread)
   }
 }

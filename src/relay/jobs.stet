@@ -20,6 +20,12 @@ spec fn Job.ending(self) -> Ending? {
   }
 }
 
+// Whether the shell has exited, and a check or a cut-off is under way. No event tells how those go.
+fn Job.is_polled(self) -> Bool {
+  self is :started(process, :after_exit(_, step))
+    and (step is not :checked(_) or process.is_being_cut_off())
+}
+
 fn start_job(edit hub: Hub, index: Size, command: Str) -> Job {
   proved require index < hub.seats.size and hub.seats[index].reader.written_bytes() == 0
 
@@ -64,10 +70,10 @@ fn Relay.deadline_of(self, index: Size, now: MonotonicTime) -> MonotonicTime? {
       stall_deadline(seat.reader.terms, stuck_since),
       process.deadline(@drain.deadline, now),
     )
-    :started(process, :after_exit(_, _)) => if @awaits_input(index) {
-      none
-    } else {
+    :started(process, :after_exit(_, _)) => if @jobs[index].is_polled() {
       process.deadline(@drain.deadline, now)
+    } else {
+      none
     }
     :waiting(_, until) => earlier(if seat.status is :active { until } else { now }, @drain.deadline)
     :ended(_) => none
