@@ -1,4 +1,5 @@
 // The event loop, which moves bytes from standard input through the hub to the readers' commands.
+// What it does at each turn is in its parts.
 part relay/jobs, relay/feeding, relay/stall_clock, relay/exits
 
 import exec
@@ -28,7 +29,6 @@ type Relay {
   // The bytes that have been read from the input, and how many of them the hub has admitted.
   inbox: List<u8> = [],
   admitted: Size = 0,
-  has_waited: Bool = false,
   drain: Drain,
   orphans: Orphans,
   notices: Notices = Notices.new(),
@@ -192,7 +192,9 @@ fn Relay.run(edit self) {
   claim never uses tasks except [is_interrupted, exec.start, Relay.wait]
   claim never uses Exec.wait except [ending_of, Relay.wait]
 
-  while not is_interrupted() {
+  if is_interrupted() { return }
+  @reap_before_first_read()
+  loop {
     // No result is ever taken back.
     invariant @hub.comes_after(old @hub)
 
@@ -201,14 +203,7 @@ fn Relay.run(edit self) {
     invariant @hub.stop == old @hub.stop or is_founded(@hub.stop)
 
     spec input = @input()
-    var has_new_exit = false
-    for index in 0..@jobs.size {
-      if @reap(index) { has_new_exit = true }
-    }
-
-    @look_at_orphans(has_new_exit)
-    for index in 0..@jobs.size { @follow_exit(index) }
-    for index in 0..@jobs.size { @restart(index) }
+    @follow_exits()
     @pump()
     if @is_done() { return }
     @cut_off_failed()
@@ -220,6 +215,8 @@ fn Relay.run(edit self) {
 
     // It only adds to it.
     prove @input().starts_with(input)
+    if is_interrupted() { return }
+    for index in 0..@jobs.size { @reap(index) }
   }
 }
 
@@ -272,7 +269,6 @@ fn Relay.wait(edit self) {
   claim @input().starts_with((old self).input())
   claim @hub.backlog.has_ended == (old @hub.backlog.has_ended or Stdin.read returned :closed)
 
-  @has_waited = true
   now = Clock.monotonic()
   var awaited = List<exec.Awaited>(), timeout = @orphans.looked_at + reap_interval - now
   if @notices.awaited() is some(room) { awaited.push(room) }

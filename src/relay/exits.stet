@@ -1,18 +1,28 @@
-// What follows the exit of a reader's shell.
+// What follows the exit of a reader's shell. The steps are below in this order, and a job never
+// goes back to an earlier one.
+// 1. Reap the shell. A reader that wasn't sent all that it's due has quit or crashed at once. If it
+//    exited with 0 and has had all that there is so far, the hub leaves it for the input to decide.
+// 2. Probe the pipe, if the reader is still up and has left commands running.
+// 3. Count what's in the pipe, unless the probe did, once no command could see the pipe end.
+// 4. Settle the reader's result. One that took the whole stream is done, and keeps its commands.
+// 5. Clear away any other's commands.
+// 6. Restart it, if that's due.
+//
+// None of them waits. From the moment that a reader has failed or is to be restarted,
+// `Relay.cut_off_failed` works on its commands between the steps.
 part of relay
 
 // How long a reader waits for its new start: from a stall, or once all that a crash left running
 // has gone.
 const restart_delay = 1s
 
+// How far a job has got. `unread` is what was left in the pipe, or none if there's no telling.
 type Step =
   | reaped
   | probing(Probe)
-  | uncounted  // What it left running is cut off, if the reader has failed or is to be restarted.
+  | uncounted
   | counting(Count)
-  | checked(unread: List<u8>?)  // It stays so for as long as the input has yet to decide.
-  // What it left running is cut off, since it may not have had the whole stream, or is to be
-  // restarted.
+  | checked(unread: List<u8>?)
   | clearing(unread: List<u8>?)
 
 // Whether a start that ended like this crashed, or had stalled.
@@ -20,20 +30,8 @@ spec fn may_restart(seat: Seat, ending: Ending) -> Bool {
   ending != :exited(0) or seat.setback is some(:stall(_))
 }
 
-// Takes as many steps as a reader whose shell has exited is ready for, short of a restart.
-fn Relay.follow_exit(edit self, index: Size) {
-  claim @jobs[index].ending() == (old @jobs[index]).ending()
-
-  @start_probe(index)
-  @end_probe(index)
-  @start_count(index)
-  @end_count(index)
-  @settle(index)
-  @clear(index)
-}
-
-// Returns whether a reader's shell has just ended.
-fn Relay.reap(edit self, index: Size) -> Bool {
+// Step 1.
+fn Relay.reap(edit self, index: Size) {
   claim @hub.changes_one_seat_or_stops(old @hub, index)
 
   // The ending is the one that the system gave, and only a reader that ended early fails here.
@@ -52,25 +50,48 @@ fn Relay.reap(edit self, index: Size) -> Bool {
     @hub.seats[index].is_up() and @hub.stop == old @hub.stop
   }
 
-  :started(process, phase) = edit @jobs[index] else return false
-  if phase is not :running(_) { return false }
-
-  // A restart depends on whether the input has ended, which only the first wait can tell.
-  if not @has_waited and @hub.seats[index].has_restarts_left() { return false }
-  ending = process.reap(Clock.monotonic()) else return false
+  :started(process, phase) = edit @jobs[index] else return
+  if phase is not :running(_) { return }
+  ending = process.reap(Clock.monotonic()) else return
   phase = :after_exit(ending, :reaped)
   @hub.note_exit(index, ending == :exited(0))
-  true
 }
 
-// An older look would miss what a shell has only just left behind.
-fn Relay.look_at_orphans(edit self, has_new_exit: Bool) {
+// Step 1, for shells that exited while the others were starting. Whether a crash leads to a restart
+// depends on whether the input has ended, so those that have one to spare are left for the loop.
+fn Relay.reap_before_first_read(edit self) {
+  for index in 0..@jobs.size {
+    if not @hub.seats[index].has_restarts_left() { @reap(index) }
+  }
+}
+
+// Takes every job through as many of the other steps as it's ready for.
+fn Relay.follow_exits(edit self) {
+  @look_at_orphans()
+  for index in 0..@jobs.size { @follow_exit(index) }
+  for index in 0..@jobs.size { @restart(index) }
+}
+
+fn Relay.look_at_orphans(edit self) {
+  // An older look would miss what a shell has only just left behind.
+  has_new_exit = @jobs.any(job => job is :started(_, :after_exit(_, :reaped)))
   interval = if @jobs.any(job => job.is_polled()) { look_interval } else { reap_interval }
   now = Clock.monotonic()
   if has_new_exit or now >= @orphans.looked_at + interval { @orphans.look(now) }
 }
 
-// A reader that's still up may get to keep what it left running, so that mustn't see its input end.
+fn Relay.follow_exit(edit self, index: Size) {
+  claim @jobs[index].ending() == (old @jobs[index]).ending()
+
+  @start_probe(index)
+  @end_probe(index)
+  @start_count(index)
+  @end_count(index)
+  @settle(index)
+  @clear(index)
+}
+
+// Step 2. A reader that's still up may get to keep its commands, so they mustn't see the pipe end.
 fn Relay.start_probe(edit self, index: Size) {
   claim identical(@hub, old @hub)
   claim before Process.start_probe(_, _, _) {
@@ -106,6 +127,7 @@ fn Relay.end_probe(edit self, index: Size) {
   }
 }
 
+// Step 3.
 fn Relay.start_count(edit self, index: Size) {
   claim identical(@hub, old @hub)
 
@@ -143,7 +165,7 @@ fn Relay.end_count(edit self, index: Size) {
   if count.poll(Clock.monotonic()) is :counted(unread) { step = :checked(unread) }
 }
 
-// Gives a reader whose pipe has been checked its result, unless the input has yet to decide that.
+// Step 4. A job stays at this step for as long as the hub has no result for its reader.
 fn Relay.settle(edit self, index: Size) {
   claim @hub.changes_one_seat_or_stops(old @hub, index)
 
@@ -195,7 +217,7 @@ fn Relay.settle(edit self, index: Size) {
   }
 }
 
-// Once all that a reader left running has gone, ends its job or has it wait for a new start.
+// Step 5. Once all that a reader left running has gone, its job ends or waits for a new start.
 fn Relay.clear(edit self, index: Size) {
   claim @hub.changes_one_seat_or_stops(old @hub, index)
   claim identical(@hub, old @hub) or (old @hub.seats[index]).awaits_restart()
@@ -238,7 +260,7 @@ fn Relay.clear(edit self, index: Size) {
   }
 }
 
-// Starts a reader's command again once its wait is over, unless it has failed meanwhile.
+// Step 6. The command starts again once its wait is over, unless the reader has failed meanwhile.
 fn Relay.restart(edit self, index: Size) {
   claim @hub.changes_one_seat_or_stops(old @hub, index)
   claim before Process.start(_, _, _) {

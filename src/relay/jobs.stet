@@ -84,6 +84,7 @@ fn earlier(a: MonotonicTime?, b: MonotonicTime?) -> MonotonicTime? {
   if a is some(first) and b is some(second) { min(first, second) } else { a else b }
 }
 
+// Takes the next step of each cut-off that's due, and never waits.
 fn Relay.cut_off_failed(edit self) {
   claim @hub.stop == old @hub.stop and @hub.backlog.has_same_stream(old @hub.backlog)
   claim identical(@hub, old @hub) or (old @hub).is_draining()
