@@ -27,22 +27,9 @@ pub data Account { offered: Tally, has_input_ended: Bool, stop: Stop?, entries: 
 // read, and as missed just the rest of the stream. That rests on the disk and the pipe having given
 // back what went into them.
 pub spec fn Entry.has_true_counts(self, hub: Hub, reader: Reader, unread: [u8]) -> Bool {
-  stream = hub.backlog.memory.stream
   if reader.was_last_sent(unread) and not (hub.has_misread and reader.terms.policy is :spill(_)) {
-    counts_inside(
-      @sent,
-      reader.received(unread),
-      stream,
-      hub.backlog.delimiter,
-      hub.backlog.has_ended,
-    )
-      and counts_outside(
-        @missed,
-        reader.received(unread),
-        stream,
-        hub.backlog.delimiter,
-        hub.backlog.has_ended,
-      )
+    counts_inside(@sent, reader.received(unread), hub.backlog.stream())
+      and counts_outside(@missed, reader.received(unread), hub.backlog.stream())
   }
 }
 
@@ -109,23 +96,7 @@ fn entry_for(hub: Hub, index: Size, outcome: Outcome) -> Entry {
   spec reader = hub.seats[index].reader
   spec unread = outcome.unread else []
   claim result.has_true_counts(hub, reader, unread) by {
-    spec stream = hub.backlog.memory.stream
-    if counts_inside(
-      result.sent,
-      reader.received(unread),
-      stream,
-      hub.backlog.delimiter,
-      hub.backlog.has_ended,
-    ) {
-      count_the_rest(
-        result.sent,
-        result.missed,
-        reader.received(unread),
-        stream,
-        hub.backlog.delimiter,
-        hub.backlog.has_ended,
-      )
-    }
+    count_the_rest(result.sent, result.missed, reader.received(unread), hub.backlog.stream())
   }
 
   claim result.sent.records + result.missed.records == hub.backlog.total().records

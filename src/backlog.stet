@@ -1,6 +1,6 @@
 // The part of the stream that some reader still needs. All readers share it. Its newest
 // bytes are in memory, and any older ones are on disk.
-import ./records { Tally, count_delimiters, delimiters_in, is_boundary }
+import ./records { Stream, Tally, count_delimiters, delimiters_in, is_boundary }
 import ./ring { Capacity, Ring }
 import ./spill_file { disk_is_faithful }
 import ./spool { Spool }
@@ -30,6 +30,10 @@ pub fn Backlog.new(capacity: Capacity, delimiter: u8, take disk: Spool) -> Backl
 }
 
 pub fn Backlog.end(self) -> Size { @memory.end }
+
+pub spec fn Backlog.stream(self) -> Stream {
+  Stream { bytes: @memory.stream, delimiter: @delimiter, has_ended: @has_ended }
+}
 
 // Whether two backlogs differ only in which bytes they keep, and where.
 pub spec fn Backlog.has_same_stream(self, other: Backlog) -> Bool {

@@ -69,7 +69,7 @@ pub spec fn Reader.is_intact(self, backlog: Backlog) -> Bool {
   }
 
   is_excerpt(handed, stream, @offsets)
-    and splits_no_record(@offsets, stream, backlog.delimiter)
+    and splits_no_record(@offsets, backlog.stream())
     and (is_boundary(stream, @batch_end, backlog.delimiter)
       or (backlog.has_ended and @batch_end == stream.size))
 }
@@ -258,12 +258,10 @@ pub spec fn Reader.received(self, unread: [u8]) -> [Int] { @offsets[..max(@read_
 // counts once all of it has gone, and what's sent again counts once.
 pub fn Reader.sent(self, backlog: Backlog, unread: [u8]) -> Tally {
   proved require @outbox.delimiter == backlog.delimiter
-  spec stream = backlog.memory.stream
   claim if @is_intact(backlog) and @was_last_sent(unread) {
-    counts_inside(result, @received(unread), stream, backlog.delimiter, backlog.has_ended)
+    counts_inside(result, @received(unread), backlog.stream())
   } by {
-    spec bytes = @outbox.sent[..@read_to(unread)]
-    count_excerpt(result, bytes, @received(unread), stream, backlog.delimiter, backlog.has_ended)
+    count_excerpt(result, @outbox.sent[..@read_to(unread)], @received(unread), backlog.stream())
   }
 
   never_read = if @history is some(history) { history.never_read(unread) } else { copy unread }

@@ -3,56 +3,35 @@ part of excerpt
 
 // An excerpt has a whole record for each of its delimiters, and one more if it has the end of an
 // input that has ended, and whose last record has none.
-pub proof fn count_excerpt(
-  tally: Tally,
-  bytes: [u8],
-  offsets: [Int],
-  stream: [u8],
-  delimiter: u8,
-  has_ended: Bool,
-) {
-  require is_rising(offsets), is_excerpt(bytes, stream, offsets)
-  require splits_no_record(offsets, stream, delimiter)
+pub proof fn count_excerpt(tally: Tally, bytes: [u8], offsets: [Int], stream: Stream) {
+  require is_rising(offsets), is_excerpt(bytes, stream.bytes, offsets)
+  require splits_no_record(offsets, stream)
+  require tally.bytes == bytes.size, tally.records == record_ends_in(bytes, offsets, stream)
+  claim counts_inside(tally, offsets, stream)
 
-  spec has_bare_record =
-    has_ended and offsets.has(stream.size - 1) and not is_boundary(stream, stream.size, delimiter)
-
-  require tally.bytes == bytes.size
-  require tally.records == delimiters_in(bytes, delimiter) + Int(has_bare_record)
-
-  claim counts_inside(tally, offsets, stream, delimiter, has_ended)
-
-  count_by_offset(offsets, stream.size, _ => true)
-  count_by_offset(offsets, stream.size, at => ends_record(stream, at, delimiter, has_ended))
-  count_record_ends(bytes, offsets, stream, delimiter, has_ended)
-  prove every i, at in offsets { has_record(offsets, stream, at, delimiter) } by {
-    has_start_of_record(offsets, stream, i, delimiter)
+  count_by_offset(offsets, stream.bytes.size, _ => true)
+  count_by_offset(offsets, stream.bytes.size, at => stream.ends_record(at))
+  count_record_ends(bytes, offsets, stream)
+  prove every i, at in offsets { has_record(offsets, stream, at) } by {
+    has_start_of_record(offsets, stream, i)
   }
 }
 
-// What isn't inside is outside.
-pub proof fn count_the_rest(
-  inside: Tally,
-  outside: Tally,
-  offsets: [Int],
-  stream: [u8],
-  delimiter: u8,
-  has_ended: Bool,
-) {
-  require counts_inside(inside, offsets, stream, delimiter, has_ended)
-  require inside.bytes + outside.bytes == stream.size
-  require inside.records + outside.records
-    == delimiters_in(stream, delimiter)
-      + Int(has_ended and not is_boundary(stream, stream.size, delimiter))
-  claim counts_outside(outside, offsets, stream, delimiter, has_ended)
+pub spec fn record_ends_in(bytes: [u8], offsets: [Int], stream: Stream) -> Int {
+  delimiters_in(bytes, stream.delimiter)
+    + Int(stream.has_bare_record() and offsets.has(stream.bytes.size - 1))
+}
 
-  spec all = range_list(0, stream.size)
-  count_record_ends(stream, all, stream, delimiter, has_ended)
-  count_split(
-    all,
-    at => ends_record(stream, at, delimiter, has_ended),
-    at => has_record(offsets, stream, at, delimiter),
-  )
+// What isn't inside is outside.
+pub proof fn count_the_rest(inside: Tally, outside: Tally, offsets: [Int], stream: Stream) {
+  require inside.bytes + outside.bytes == stream.bytes.size
+  require inside.records + outside.records
+    == delimiters_in(stream.bytes, stream.delimiter) + Int(stream.has_bare_record())
+  claim if counts_inside(inside, offsets, stream) { counts_outside(outside, offsets, stream) }
+
+  spec all = range_list(0, stream.bytes.size)
+  count_record_ends(stream.bytes, all, stream)
+  count_split(all, at => stream.ends_record(at), at => has_record(offsets, stream, at))
 }
 
 proof fn count_split(items: [Int], f: fn(Int) -> Bool, g: fn(Int) -> Bool) {
@@ -70,38 +49,23 @@ proof fn count_by_offset(offsets: [Int], size: Int, f: fn(Int) -> Bool) {
   count_by_offset(earlier, size - 1, f)
 }
 
-proof fn count_record_ends(
-  bytes: [u8],
-  offsets: [Int],
-  stream: [u8],
-  delimiter: u8,
-  has_ended: Bool,
-) {
-  require is_rising(offsets), is_excerpt(bytes, stream, offsets)
-  claim offsets.count(at => ends_record(stream, at, delimiter, has_ended))
-    == delimiters_in(bytes, delimiter) + Int(
-      has_ended and offsets.has(stream.size - 1) and not is_boundary(stream, stream.size, delimiter)
-    )
+proof fn count_record_ends(bytes: [u8], offsets: [Int], stream: Stream) {
+  require is_rising(offsets), is_excerpt(bytes, stream.bytes, offsets)
+  claim offsets.count(at => stream.ends_record(at)) == record_ends_in(bytes, offsets, stream)
   decreases offsets.size
 
   if offsets.size > 0 {
-    count_record_ends(
-      bytes[..bytes.size - 1],
-      offsets[..offsets.size - 1],
-      stream,
-      delimiter,
-      has_ended,
-    )
+    count_record_ends(bytes[..bytes.size - 1], offsets[..offsets.size - 1], stream)
   }
 }
 
-proof fn has_start_of_record(offsets: [Int], stream: [u8], i: Int, delimiter: u8) {
-  require 0 <= i < offsets.size, splits_no_record(offsets, stream, delimiter)
-  claim has_record(offsets, stream, offsets[i], delimiter)
+proof fn has_start_of_record(offsets: [Int], stream: Stream, i: Int) {
+  require 0 <= i < offsets.size, splits_no_record(offsets, stream)
+  claim has_record(offsets, stream, offsets[i])
   decreases i
 
-  if i > 0 { has_start_of_record(offsets, stream, i - 1, delimiter) }
+  if i > 0 { has_start_of_record(offsets, stream, i - 1) }
 
   // This byte either starts a record, or follows one that's in the excerpt too.
-  prove is_boundary(stream, offsets[i], delimiter) or (i > 0 and offsets[i - 1] == offsets[i] - 1)
+  prove stream.is_boundary(offsets[i]) or (i > 0 and offsets[i - 1] == offsets[i] - 1)
 }
