@@ -57,7 +57,11 @@ fn Reader.is_resending(self) -> Bool { @history is some(history) and history.is_
 
 // Whether a new start would be sent anything again, even if the latest has read all that it was
 // sent.
-pub fn Reader.has_replay(self) -> Bool { @history is some(history) and history.has_replay() }
+pub fn Reader.has_replay(self) -> Bool {
+  proved require not @is_resending()
+
+  @history is some(history) and history.has_replay()
+}
 
 // Whether the reader has been handed just what its policy says of this stream so far: for a
 // lossless one its start, and for a skipping one some of its whole records.

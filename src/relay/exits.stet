@@ -60,6 +60,8 @@ fn Relay.reap(edit self, index: Size) {
 // Step 1, for shells that exited while the others were starting. Whether a crash leads to a restart
 // depends on whether the input has ended, so those that have one to spare are left for the loop.
 fn Relay.reap_before_first_read(edit self) {
+  claim @hub.stop == old @hub.stop or @hub.stop is some(:essential_failed(_))
+
   for index in 0..@jobs.size {
     if not @hub.seats[index].has_restarts_left() { @reap(index) }
   }
@@ -67,6 +69,8 @@ fn Relay.reap_before_first_read(edit self) {
 
 // Takes every job through as many of the other steps as it's ready for.
 fn Relay.follow_exits(edit self) {
+  claim @hub.stop == old @hub.stop or @hub.stop is some(:essential_failed(_))
+
   @look_at_orphans()
   for index in 0..@jobs.size { @follow_exit(index) }
   for index in 0..@jobs.size { @restart(index) }
@@ -108,6 +112,7 @@ fn Relay.start_probe(edit self, index: Size) {
 }
 
 fn Relay.end_probe(edit self, index: Size) {
+  claim @jobs[index].ending() == (old @jobs[index]).ending()
   claim @hub.changes_one_seat_or_stops(old @hub, index) and @hub.completes_nobody(old @hub)
   claim Probe.poll returned :not_empty or identical(@hub, old @hub)
   claim if @jobs[index] is :started(_, :after_exit(_, :checked(unread)))
@@ -167,6 +172,7 @@ fn Relay.end_count(edit self, index: Size) {
 
 // Step 4. A job stays at this step for as long as the hub has no result for its reader.
 fn Relay.settle(edit self, index: Size) {
+  claim @jobs[index].ending() == (old @jobs[index]).ending()
   claim @hub.changes_one_seat_or_stops(old @hub, index)
 
   // A reader is complete just if it was sent all that it's due, read it all and exited with 0.
@@ -219,6 +225,7 @@ fn Relay.settle(edit self, index: Size) {
 
 // Step 5. Once all that a reader left running has gone, its job ends or waits for a new start.
 fn Relay.clear(edit self, index: Size) {
+  claim @jobs[index].ending() == (old @jobs[index]).ending()
   claim @hub.changes_one_seat_or_stops(old @hub, index)
   claim identical(@hub, old @hub) or (old @hub.seats[index]).awaits_restart()
   claim if @jobs[index] is :ended(_) {
