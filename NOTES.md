@@ -35,6 +35,7 @@ None.
 
 ### Restarts and stalls
 - A start that crashes before the input ends hasn't taken a last record that has no delimiter, since it couldn't know that the record was over. The next start is sent it again.
+- A reader that crashes before the input ends is restarted, even if the input then ends with nothing more for it.
 - A command that enlarges its pipe, and leaves over 64K in it, has the excess taken off the 1M that's kept for its unfinished record.
 - A restart counts once it's tried, so one that's called off during the wait doesn't. If the command can't be started, the reader fails and isn't tried again.
 - `--replay NAME 0` is the same as none.
