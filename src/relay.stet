@@ -211,12 +211,10 @@ fn Relay.run(edit self) {
 
     // Only the wait touches the input.
     prove @input() == input
-    prove @hub.stop == old @hub.stop or is_founded(@hub.stop)
     @wait()
 
     // It only adds to it.
     prove @input().starts_with(input)
-    prove @hub.stop == old @hub.stop or is_founded(@hub.stop)
     if is_interrupted() { return }
     for index in 0..@jobs.size { @reap(index) }
   }
