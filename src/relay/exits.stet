@@ -204,7 +204,7 @@ fn Relay.settle(edit self, index: Size) {
   }
 
   // What's kept has never been through any step of a cut-off.
-  claim if @jobs[index] is :ended(_) and old @jobs[index] is :started(process, :after_exit(_, _)) {
+  claim if @jobs[index] is :ended(_) and old @jobs[index] is :started(process, _) {
     process.is_left_alone()
   }
 
